@@ -1,0 +1,61 @@
+// When the museum is open, which is when its cases are lit.
+import time { Date }
+import ./months { Month }
+
+pub type Hours = Decimal(2)
+pub type DayHours = Hours where 0 <= it <= 24
+pub type MonthHours = Hours where 0 <= it <= 744
+
+// The usual hours from Monday to Sunday, from this day until the next Week begins.
+pub data Week { from: Date, hours: [DayHours; 7] }
+
+// Days that don't keep the usual hours, as for a holiday or a late opening.
+pub data SpecialDays { first: Date, last: Date, hours: DayHours, reason: Text }
+  where first.day_number() <= last.day_number(), "must not end before it begins"
+
+// The first week also stands for all the time before it, so that no month is left without hours.
+pub type Weeks = List<Week> where it.size > 0, "must have at least one week"
+
+// A Schedule never changes, so its table of months can't go out of date.
+pub type Schedule {
+  pub readonly weeks: Weeks,
+  // Where these overlap, the one that's later in the list counts.
+  pub readonly special_days: List<SpecialDays>,
+  by_month: List<MonthHours>,
+} where by_month.size == months.count
+
+pub fn Schedule.new(weeks: Weeks, special_days: [SpecialDays]) -> Schedule {
+  in_order: Weeks = weeks.sorted_by(week => week.from)
+  by_month = List.filled_by(months.count, month => {
+    hours_so_far(in_order, special_days, months.to_calendar(month).last_day())
+  })
+
+  Schedule { weeks: in_order, special_days: copy special_days, by_month }
+}
+
+// What a new museum starts with: ten to six, and closed on Mondays.
+pub fn Schedule.usual(from: Date) -> Schedule {
+  Schedule.new([Week { from, hours: [0, 8, 8, 8, 8, 8, 8] }], [])
+}
+
+pub fn Schedule.hours_in(self, month: Month) -> MonthHours { @by_month[month] }
+
+// The open hours from the first of this day's month through this day.
+pub fn Schedule.hours_through(self, day: Date) -> MonthHours {
+  hours_so_far(@weeks, @special_days, day)
+}
+
+fn hours_so_far(weeks: Weeks, special_days: [SpecialDays], through: Date) -> MonthHours {
+  first = through.with_day(1)
+  nearby = special_days.filter(days => days.first <= through and first <= days.last)
+  first.through(through).sum(day => hours_on(weeks, nearby, day))
+}
+
+fn hours_on(weeks: Weeks, special_days: [SpecialDays], day: Date) -> DayHours {
+  if special_days.last_where(days => days.first <= day <= days.last) is some(special) {
+    return special.hours
+  }
+
+  begun = weeks.partition_point(week => week.from <= day)
+  weeks[max(begun - 1, 0)].hours[day.weekday() - 1]
+}
