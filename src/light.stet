@@ -1,0 +1,125 @@
+// The arithmetic of light: doses, and their totals over rolling periods.
+import ./months { Month, Span }
+import ./opening { MonthHours }
+
+// Direct sunlight is about 120,000 lux.
+pub type Lux = Int where 0 <= it <= 200_000
+
+// Hours have two decimal places and lux has none, so no dose is ever rounded.
+pub type LuxHours = Decimal(2)
+pub type Amount = LuxHours where it >= 0
+pub type Years = Int where 1 <= it <= months.count / 12
+
+// A piece may receive this much light in any run of months that's this many years long.
+pub data Allowance { lux_hours: Amount, years: Years }
+
+// One month of light in one place. A piece's light record is a list of these, in any order.
+pub data Dose { month: Month, lux: Lux, hours: MonthHours, place: Text }
+
+pub fn Dose.lux_hours(self) -> LuxHours { LuxHours.units(@lux * @hours.units) }
+
+// Whether `month` is in the period of so many years that ends with the month `last`.
+pub spec fn in_period(month: Int, years: Int, last: Int) -> Bool {
+  last - 12 * years < month <= last
+}
+
+// What a dose adds to that period, in hundredths of a lux-hour.
+pub spec fn share(dose: Dose, years: Int, last: Int) -> Int {
+  if in_period(dose.month, years, last) { dose.lux * dose.hours.units } else { 0 }
+}
+
+pub spec fn exact_total(doses: [Dose], years: Int, last: Int) -> Int {
+  doses.sum(dose => share(dose, years, last))
+}
+
+pub spec fn exceeds(doses: [Dose], allowance: Allowance, last: Int) -> Bool {
+  exact_total(doses, allowance.years, last) > allowance.lux_hours.units
+}
+
+// The light in the period that ends with the month `last`.
+pub fn total(doses: [Dose], years: Years, last: Month) -> LuxHours {
+  claim result.units == exact_total(doses, years, last)
+
+  first = last - 12 * years + 1
+  var sum: LuxHours = 0
+  for dose in doses {
+    if first <= dose.month <= last { sum += dose.lux_hours() }
+  }
+
+  sum
+}
+
+pub fn is_over(doses: [Dose], allowance: Allowance, last: Month) -> Bool {
+  claim result == exceeds(doses, allowance, last)
+
+  total(doses, allowance.years, last) > allowance.lux_hours
+}
+
+// The first month of `span` that ends a period with too much light.
+pub fn first_month_over(doses: [Dose], allowance: Allowance, span: Span) -> Month? {
+  claim match result {
+    some(due) => span.has(due)
+      and exceeds(doses, allowance, due)
+      and every month in span.first..due { not exceeds(doses, allowance, month) }
+    none => every month in span.first..=span.last { not exceeds(doses, allowance, month) }
+  }
+
+  for month in span.first..=span.last {
+    if is_over(doses, allowance, month) { return month }
+  }
+
+  none
+}
+
+// Whether every period that ends in or after the month `from` is within the allowance.
+pub fn stays_within(doses: [Dose], allowance: Allowance, from: Month) -> Bool {
+  claim if result {
+    every last: Int {
+      if last >= from { not exceeds(doses, allowance, last) }
+    }
+  }
+
+  claim result or any last in from..months.count { exceeds(doses, allowance, last) }
+
+  // A total only rises in a month that has a dose, so the other months needn't be tried.
+  if is_over(doses, allowance, from) { return false }
+  for dose in doses {
+    if dose.month > from and is_over(doses, allowance, dose.month) { return false }
+  }
+
+  prove every last: Int {
+    if last >= from { not exceeds(doses, allowance, last) }
+  } by {
+    if last >= from { lit_months_decide(doses, allowance, from, last) }
+  }
+
+  true
+}
+
+proof fn lit_months_decide(doses: [Dose], allowance: Allowance, from: Int, last: Int) {
+  require from <= last, not exceeds(doses, allowance, from)
+  require every dose in doses {
+    dose.month <= from or not exceeds(doses, allowance, dose.month)
+  }
+
+  decreases last - from
+  claim not exceeds(doses, allowance, last)
+
+  if last > from and every dose in doses { dose.month != last } {
+    lit_months_decide(doses, allowance, from, last - 1)
+    sum_le(
+      doses,
+      dose => share(dose, allowance.years, last),
+      dose => share(dose, allowance.years, last - 1),
+    )
+  }
+}
+
+// As in 45,000 or 10,837.5.
+pub fn amount_name(amount: LuxHours) -> Text {
+  amount.text().without_trailing_zeros().with_commas()
+}
+
+pub fn Allowance.name(self) -> Text {
+  "{amount_name(@lux_hours)} lux-hours in {@years.with_noun("year", "years")}"
+}
