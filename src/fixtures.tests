@@ -1,9 +1,42 @@
 // Short ways for tests to write values.
 import time { Date }
+import ./catalog { Case, CaseId, Dimensions, Piece, PieceId }
+import ./light { Allowance, Amount, Lux }
 import ./months { Month, Span }
+import ./museum { Booking, Museum }
+import ./opening { Schedule, Week }
 
 pub fn day(text: Str) -> Date { Date.parse(text) else panic("{text} isn't a date") }
 
 pub fn month(code: Str) -> Month { months.parse(code) else panic("{code} isn't a month") }
 
 pub fn span(first: Str, last: Str) -> Span { Span { first: month(first), last: month(last) } }
+
+pub fn booking(piece: Int, case: Int, first: Str, last: Str) -> Booking {
+  Booking { piece: PieceId(piece), case: CaseId(case), span: span(first, last) }
+}
+
+// By default, a piece can spend any three months of a year in a case, and no four.
+pub fn piece(id: Int, lux_hours: Amount = 47_000) -> Piece {
+  Piece {
+    id: PieceId(id),
+    name: "Huipil {id}",
+    community: "Usila",
+    technique: "Brocade",
+    size: Dimensions { width: 90, height: 100 },
+    allowance: Allowance { lux_hours, years: 1 },
+  }
+}
+
+pub fn case(id: Int, first_lux: Lux = 50) -> Case {
+  Case { id: CaseId(id), name: "Case {id}", size: Dimensions { width: 90, height: 100 }, first_lux }
+}
+
+// It has pieces 1 to 4 and cases 1 and 2, and is open ten hours every day.
+pub fn small_museum(bookings: [Booking] = []) -> Museum {
+  var made = Museum.new(Schedule.new([Week { from: day("2027-01-01"), hours: [10; 7] }], []))
+  for id in 1..=4 { made.put_piece(piece(id)) }
+  for id in 1..=2 { made.put_case(case(id)) }
+  for each in bookings { made.book(each) }
+  made
+}

@@ -1,0 +1,81 @@
+// The pieces and the cases, each by itself.
+import unicode
+import ./light { Allowance, Lux }
+import ./months { Month, Span }
+import ./opening { MonthHours }
+
+pub type PieceId = distinct Int where 1 <= it
+pub type CaseId = distinct Int where 1 <= it
+pub type Name = Text where it.size > 0, "can't be blank"
+pub type Centimeters = Int where it >= 1
+
+pub data Dimensions { width: Centimeters, height: Centimeters }
+
+pub fn Dimensions.name(self) -> Text { "{@width}×{@height} cm" }
+
+// Light from outside the lanes, such as an old exhibition or a loan. Each month had these hours.
+pub data PastLight { span: Span, lux: Lux, hours: MonthHours, place: Text }
+
+pub data Piece {
+  id: PieceId,
+  name: Name,
+  community: Text,
+  technique: Text,
+  size: Dimensions,
+  allowance: Allowance,
+  past: List<PastLight> = [],
+}
+
+pub data LuxChange { from: Month, lux: Lux }
+
+pub data Case {
+  id: CaseId,
+  name: Name,
+  size: Dimensions,
+  // The brightness before any change. Changes are dated so that they don't rewrite the past.
+  first_lux: Lux,
+  changes: List<LuxChange> = [],
+}
+
+// A garment hangs upright, so it's never turned to fit.
+pub fn fits(piece: Dimensions, case: Dimensions) -> Bool {
+  piece.width <= case.width and piece.height <= case.height
+}
+
+pub fn Case.lux_in(self, month: Month) -> Lux {
+  var lux: Lux = @first_lux, since = -1
+  for change in @changes {
+    if since <= change.from <= month { (lux, since) = (change.lux, change.from) }
+  }
+
+  lux
+}
+
+// Sets the brightness from this month until the next change. With no month, it corrects the
+// brightness that the case began with.
+pub fn Case.set_lux(edit self, from: Month?, lux: Lux) {
+  month = from else {
+    @first_lux = lux
+    return
+  }
+
+  @changes.retain(change => change.from != month)
+  if @lux_in(month) != lux { @changes.push(LuxChange { from: month, lux }) }
+  @changes.sort_by(change => change.from)
+}
+
+// Ignores case, accents and spacing, so that Teotitlán and "teotitlan " are one community.
+pub fn plain_spelling(name: Str) -> Text {
+  var plain = ""
+  for char in unicode.nfd(unicode.name_key(name)).chars {
+    if char is not '\u{300}'..='\u{36f}' { plain.push_char(char) }
+  }
+
+  unicode.words(plain).join(" ")
+}
+
+// Two pieces of unknown origin aren't known to have anything in common.
+pub fn is_same_tradition(one: Str, other: Str) -> Bool {
+  spelling = plain_spelling(one)
+  not spelling.is_empty() and spelling == plain_spelling(other)
+}

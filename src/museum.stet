@@ -1,0 +1,149 @@
+// The collection and its bookings. Every change goes through here, so nothing can break the rules
+// about where a piece may be.
+import ./catalog { Case, CaseId, Piece, PieceId, fits }
+import ./months { Span }
+import ./opening { Schedule }
+
+pub data Booking { piece: PieceId, case: CaseId, span: Span }
+
+pub type Museum {
+  pub schedule: Schedule,
+  pub readonly pieces: Map<PieceId, Piece> = Map(),
+  pub readonly cases: Map<CaseId, Case> = Map(),
+  pub readonly bookings: List<Booking> = [],
+}
+  // No piece is in two cases at once, and no case holds two pieces at once.
+  claim every i in 0..@bookings.size {
+    every j in 0..@bookings.size { i == j or not clashes(@bookings[i], @bookings[j]) }
+  }
+  // Every booking is of a real piece, in a real case that it fits.
+  claim every booking in @bookings { is_fitting(booking, @pieces, @cases) }
+  claim every id, piece in @pieces { piece.id == id }
+  claim every id, case in @cases { case.id == id }
+
+pub spec fn clashes(one: Booking, other: Booking) -> Bool {
+  (one.piece == other.piece or one.case == other.case)
+    and max(one.span.first, other.span.first) <= min(one.span.last, other.span.last)
+}
+
+pub spec fn is_fitting(
+  booking: Booking,
+  pieces: Map<PieceId, Piece>,
+  cases: Map<CaseId, Case>,
+) -> Bool {
+  pieces.get(booking.piece) is some(piece)
+    and cases.get(booking.case) is some(case)
+    and piece.size.width <= case.size.width
+    and piece.size.height <= case.size.height
+}
+
+// Why a change was refused. Each booking is the one that's in the way.
+pub type Refusal =
+  | unknown_piece(PieceId)
+  | unknown_case(CaseId)
+  | does_not_fit(Booking)
+  | piece_is_booked(Booking)
+  | case_is_booked(Booking)
+
+pub fn Museum.new(take schedule: Schedule) -> Museum { Museum { schedule } }
+
+pub fn Museum.piece(self, id: PieceId) -> read Piece {
+  @pieces.get(id) else panic("a piece's id comes from this museum")
+}
+
+pub fn Museum.case(self, id: CaseId) -> read Case {
+  @cases.get(id) else panic("a case's id comes from this museum")
+}
+
+pub fn Museum.next_piece_id(self) -> PieceId {
+  PieceId(Int(@pieces.keys().max() else return 1) + 1)
+}
+
+pub fn Museum.next_case_id(self) -> CaseId { CaseId(Int(@cases.keys().max() else return 1) + 1) }
+
+// Adds the piece, or replaces the one that has its id.
+pub fn Museum.put_piece(edit self, take piece: Piece) {
+  claim @bookings == old @bookings
+
+  for booking in @bookings {
+    if booking.piece == piece.id and not fits(piece.size, @case(booking.case).size) {
+      fail Refusal.does_not_fit(booking)
+    }
+  }
+
+  @pieces[piece.id] = piece
+}
+
+// Adds the case, or replaces the one that has its id.
+pub fn Museum.put_case(edit self, take case: Case) {
+  claim @bookings == old @bookings
+
+  for booking in @bookings {
+    if booking.case == case.id and not fits(@piece(booking.piece).size, case.size) {
+      fail Refusal.does_not_fit(booking)
+    }
+  }
+
+  @cases[case.id] = case
+}
+
+pub fn Museum.remove_piece(edit self, id: PieceId) {
+  if @bookings.first_where(booking => booking.piece == id) is some(booking) {
+    fail Refusal.piece_is_booked(booking)
+  }
+
+  @pieces.retain((other, _) => other != id)
+}
+
+pub fn Museum.remove_case(edit self, id: CaseId) {
+  if @bookings.first_where(booking => booking.case == id) is some(booking) {
+    fail Refusal.case_is_booked(booking)
+  }
+
+  @cases.retain((other, _) => other != id)
+}
+
+pub fn Museum.book(edit self, booking: Booking) {
+  // Nothing is refused without cause.
+  claim succeeds
+    == (is_fitting(booking, @pieces, @cases)
+      and every other in old @bookings { not clashes(booking, other) })
+  claim @bookings == if succeeds { old @bookings + [booking] } else { old @bookings }
+
+  piece = @pieces.get(booking.piece) else fail Refusal.unknown_piece(booking.piece)
+  case = @cases.get(booking.case) else fail Refusal.unknown_case(booking.case)
+  if not fits(piece.size, case.size) { fail Refusal.does_not_fit(booking) }
+  for other in @bookings {
+    if not other.span.overlaps(booking.span) { continue }
+    if other.piece == booking.piece { fail Refusal.piece_is_booked(other) }
+    if other.case == booking.case { fail Refusal.case_is_booked(other) }
+  }
+
+  @bookings.push(booking)
+}
+
+pub fn Museum.unbook(edit self, booking: Booking) {
+  if @bookings.find(booking) is some(at) { @bookings.remove(at) }
+}
+
+// A case's bookings, in order.
+pub fn Museum.lane(self, case: CaseId) -> List<Booking> {
+  @bookings.filter(booking => booking.case == case).sorted_by(booking => booking.span.first)
+}
+
+pub fn Museum.booking_at(self, case: CaseId, month: Int) -> Booking? {
+  @bookings.first_where(booking => booking.case == case and booking.span.has(month))
+}
+
+// The refusal has to have come from a change to this museum.
+pub fn Museum.explain(self, refusal: Refusal) -> Text {
+  match refusal {
+    :unknown_piece(id) => "There's no piece {id}."
+    :unknown_case(id) => "There's no case {id}."
+    :does_not_fit(booking) => "{@piece(booking.piece).name} wouldn't fit in {@case(booking.case).name} ({booking.span.name()})."
+    :piece_is_booked(booking) =>
+      "{@piece(booking.piece).name} is in {@case(booking.case).name}, {booking.span.name()}."
+    :case_is_booked(booking) =>
+      "{@case(booking.case).name} holds {@piece(booking.piece).name}, {booking.span.name()}."
+  }
+}
