@@ -1,0 +1,119 @@
+// Adds a piece's past light to its bookings, and finds when it must come down.
+import ./catalog { PastLight, Piece, PieceId }
+import ./light { Dose, exact_total, exceeds, in_period }
+import ./months { Month }
+import ./museum { Booking, Museum }
+
+// The light from one booking in the period of so many years that ends with the month `last`. Like
+// the three functions below, it's in hundredths of a lux-hour.
+pub spec fn booked_light(museum: Museum, booking: Booking, years: Int, last: Int) -> Int {
+  case = museum.cases.get(booking.case) else return 0
+  range_list(booking.span.first, booking.span.last + 1).sum(month => {
+    if in_period(month, years, last) and 0 <= month < months.count {
+      case.lux_in(month) * museum.schedule.hours_in(month).units
+    } else {
+      0
+    }
+  })
+}
+
+pub spec fn past_light(past: PastLight, years: Int, last: Int) -> Int {
+  range_list(past.span.first, past.span.last + 1).sum(month => {
+    if in_period(month, years, last) { past.lux * past.hours.units } else { 0 }
+  })
+}
+
+pub spec fn light_from(
+  museum: Museum,
+  bookings: [Booking],
+  piece: PieceId,
+  years: Int,
+  last: Int,
+) -> Int {
+  bookings.sum(booking => if booking.piece == piece {
+    booked_light(museum, booking, years, last)
+  } else {
+    0
+  })
+}
+
+pub spec fn all_light(museum: Museum, piece: Piece, years: Int, last: Int) -> Int {
+  piece.past.sum(past => past_light(past, years, last))
+    + light_from(museum, museum.bookings, piece.id, years, last)
+}
+
+pub fn booked_doses(museum: Museum, booking: Booking) -> List<Dose> {
+  claim every years: Int, last: Int {
+    exact_total(result, years, last) == booked_light(museum, booking, years, last)
+  }
+
+  case = museum.case(booking.case)
+  var doses = List<Dose>()
+  for month in booking.span.first..booking.span.last + 1 {
+    hours = museum.schedule.hours_in(month)
+    doses.push(Dose { month, lux: case.lux_in(month), hours, place: case.name })
+  }
+
+  doses
+}
+
+pub fn past_doses(past: PastLight) -> List<Dose> {
+  claim every years: Int, last: Int {
+    exact_total(result, years, last) == past_light(past, years, last)
+  }
+
+  var doses = List<Dose>()
+  for month in past.span.first..past.span.last + 1 {
+    doses.push(Dose { month, lux: past.lux, hours: past.hours, place: past.place })
+  }
+
+  doses
+}
+
+// Every month of light that the piece has had or is booked for.
+pub fn doses(museum: Museum, piece: Piece) -> List<Dose> {
+  claim every years: Int, last: Int {
+    exact_total(result, years, last) == all_light(museum, piece, years, last)
+  }
+
+  var found = List<Dose>()
+  for at, past in piece.past {
+    invariant every years: Int, last: Int {
+      exact_total(found, years, last) == piece.past[..at].sum(each => past_light(each, years, last))
+    }
+
+    found.append(past_doses(past))
+  }
+
+  for at, booking in museum.bookings {
+    invariant every years: Int, last: Int {
+      exact_total(found, years, last)
+        == piece.past.sum(past => past_light(past, years, last))
+          + light_from(museum, museum.bookings[..at], piece.id, years, last)
+    }
+
+    if booking.piece == piece.id { found.append(booked_doses(museum, booking)) }
+  }
+
+  found
+}
+
+pub spec fn is_overexposed(museum: Museum, piece: Piece, last: Int) -> Bool {
+  all_light(museum, piece, piece.allowance.years, last) > piece.allowance.lux_hours.units
+}
+
+// The first month of the booking that would take its piece over its allowance. The piece must come
+// down before that month begins.
+pub fn due_down(museum: Museum, booking: Booking) -> Month? {
+  claim museum.pieces.get(booking.piece) is some(piece) and match result {
+    some(due) => booking.span.has(due)
+      and is_overexposed(museum, piece, due)
+      and every month in booking.span.first..due { not is_overexposed(museum, piece, month) }
+    none => every month in booking.span.first..=booking.span.last {
+      not is_overexposed(museum, piece, month)
+    }
+  }
+
+  piece = museum.piece(booking.piece)
+  light.first_month_over(doses(museum, piece), piece.allowance, booking.span)
+}
