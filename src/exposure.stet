@@ -117,3 +117,9 @@ pub fn due_down(museum: Museum, booking: Booking) -> Month? {
   piece = museum.piece(booking.piece)
   light.first_month_over(doses(museum, piece), piece.allowance, booking.span)
 }
+
+// The last month before this one in which the piece has any light.
+pub fn last_lit(museum: Museum, piece: Piece, before: Month) -> Month? {
+  lit = doses(museum, piece).filter(dose => dose.month < before and dose.lux_hours() > 0)
+  lit.map(dose => dose.month).max()
+}

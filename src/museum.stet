@@ -1,10 +1,15 @@
 // The collection and its bookings. Every change goes through here, so nothing can break the rules
 // about where a piece may be.
 import ./catalog { Case, CaseId, Piece, PieceId, fits }
-import ./months { Span }
+import ./months { Month, Span }
 import ./opening { Schedule }
 
 pub data Booking { piece: PieceId, case: CaseId, span: Span }
+
+// The same booking, with another last month.
+pub fn Booking.through(self, last: Month) -> Booking {
+  Booking { ..self, span: Span { first: @span.first, last } }
+}
 
 pub type Museum {
   pub schedule: Schedule,

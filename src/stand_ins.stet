@@ -1,0 +1,113 @@
+// Finds the pieces that can safely take the place of one that must rest.
+import ./catalog { CaseId, Piece, PieceId, fits, is_same_tradition }
+import ./exposure { all_light, booked_light }
+import ./months { Month, Span }
+import ./museum { Booking, Museum, is_fitting }
+import ./light
+
+// With this booking added, the piece fits the case and isn't anywhere else, and no period from then
+// on has too much light, counting its past and all its other bookings.
+spec fn is_safe(museum: Museum, piece: Piece, booking: Booking) -> Bool {
+  booking.piece == piece.id
+    and is_fitting(booking, museum.pieces, museum.cases)
+    and (every other in museum.bookings {
+      other.piece != piece.id
+        or other.span.last < booking.span.first
+        or booking.span.last < other.span.first
+    })
+    and every last: Int {
+      last < booking.span.first or has_room(museum, piece, booking, last)
+    }
+}
+
+spec fn has_room(museum: Museum, piece: Piece, booking: Booking, last: Int) -> Bool {
+  years = piece.allowance.years
+  all_light(museum, piece, years, last) + booked_light(museum, booking, years, last)
+    <= piece.allowance.lux_hours.units
+}
+
+pub fn can_hang(museum: Museum, booking: Booking) -> Bool {
+  claim museum.pieces.get(booking.piece) is some(piece)
+    and result == is_safe(museum, piece, booking)
+
+  piece = museum.piece(booking.piece)
+  if not fits(piece.size, museum.case(booking.case).size) { return false }
+  if museum.bookings.any(other => other.piece == piece.id and other.span.overlaps(booking.span)) {
+    return false
+  }
+
+  doses = exposure.doses(museum, piece) + exposure.booked_doses(museum, booking)
+  light.stays_within(doses, piece.allowance, booking.span.first)
+}
+
+// As much of `wanted` as is safe, from its first month on.
+pub fn longest_safe(museum: Museum, wanted: Booking) -> Booking? {
+  claim museum.pieces.get(wanted.piece) is some(piece) and match result {
+    some(booking) => is_safe(museum, piece, booking)
+      and booking.case == wanted.case
+      and booking.span.first == wanted.span.first
+      and booking.span.last <= wanted.span.last
+    none => not is_safe(museum, piece, wanted.through(wanted.span.first))
+  }
+
+  var best = wanted.through(wanted.span.first), limit: Month = wanted.span.last
+  if not can_hang(museum, best) { return none }
+  while best.span.last < limit {
+    longer = wanted.through((best.span.last + limit + 1) / 2)
+    if can_hang(museum, longer) { best = longer } else { limit = longer.span.last - 1 }
+  }
+
+  best
+}
+
+pub data StandIn {
+  booking: Booking,
+  shares_community: Bool,
+  shares_technique: Bool,
+  // The last month in which it has light before it goes up, or none if it never has.
+  last_lit: Month?,
+}
+
+// Offers the piece for the months of `gap`, which is booked for the piece that must rest.
+fn offer(museum: Museum, gap: Booking, id: PieceId) -> StandIn? {
+  claim if result is some(stand_in) { is_good(museum, gap, stand_in) }
+
+  if id == gap.piece { return none }
+  resting = museum.piece(gap.piece)
+  piece = museum.piece(id)
+  shares_community = is_same_tradition(piece.community, resting.community)
+  shares_technique = is_same_tradition(piece.technique, resting.technique)
+  if not (shares_community or shares_technique) { return none }
+
+  last_lit = exposure.last_lit(museum, piece, gap.span.first)
+  if last_lit is some(month) and month == gap.span.first - 1 { return none }
+
+  booking = try longest_safe(museum, Booking { ..gap, piece: id })
+  StandIn { booking, shares_community, shares_technique, last_lit }
+}
+
+spec fn is_good(museum: Museum, gap: Booking, stand_in: StandIn) -> Bool {
+  booking = stand_in.booking
+  museum.pieces.get(booking.piece) is some(piece)
+    and is_safe(museum, piece, booking)
+    and booking.piece != gap.piece
+    and booking.case == gap.case
+    and booking.span.first == gap.span.first
+    and booking.span.last <= gap.span.last
+}
+
+// The best come first: those that stay longest, then the closest kin, then the longest rested.
+pub fn suggest(museum: Museum, gap: Booking) -> List<StandIn> {
+  claim every stand_in in result { is_good(museum, gap, stand_in) }
+
+  museum.pieces.keys()
+    .filter_map(id => offer(museum, gap, id))
+    .sorted_by(
+      stand_in => (
+        -stand_in.booking.span.last,
+        not stand_in.shares_community,
+        not stand_in.shares_technique,
+        stand_in.last_lit else -1,
+      )
+    )
+}
