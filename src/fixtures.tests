@@ -40,3 +40,13 @@ pub fn small_museum(bookings: [Booking] = []) -> Museum {
   for each in bookings { made.book(each) }
   made
 }
+
+// Draws the year 2027 in one case, with a piece's number or a dot for each month.
+pub fn year_in(made: Museum, id: Int) -> Text {
+  var picture = ""
+  for each in month("2027-01")..=month("2027-12") {
+    picture.add(if made.booking_at(CaseId(id), each) is some(held) { "{held.piece}" } else { "." })
+  }
+
+  picture
+}

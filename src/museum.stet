@@ -49,6 +49,7 @@ pub type Refusal =
   | does_not_fit(Booking)
   | piece_is_booked(Booking)
   | case_is_booked(Booking)
+  | outside_calendar
 
 pub fn Museum.new(take schedule: Schedule) -> Museum { Museum { schedule } }
 
@@ -144,6 +145,7 @@ pub fn Museum.booking_at(self, case: CaseId, month: Int) -> Booking? {
 pub fn Museum.explain(self, refusal: Refusal) -> Text {
   match refusal {
     :unknown_piece(id) => "There's no piece {id}."
+    :outside_calendar => "The calendar runs from {months.first_year} to {months.last_year}."
     :unknown_case(id) => "There's no case {id}."
     :does_not_fit(booking) => "{@piece(booking.piece).name} wouldn't fit in {@case(booking.case).name} ({booking.span.name()})."
     :piece_is_booked(booking) =>
