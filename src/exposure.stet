@@ -118,8 +118,8 @@ pub fn due_down(museum: Museum, booking: Booking) -> Month? {
   light.first_month_over(doses(museum, piece), piece.allowance, booking.span)
 }
 
-// The last month before this one in which the piece has any light.
-pub fn last_lit(museum: Museum, piece: Piece, before: Month) -> Month? {
-  lit = doses(museum, piece).filter(dose => dose.month < before and dose.lux_hours() > 0)
+// The last month, up to this one, in which the piece has any light.
+pub fn last_lit(museum: Museum, piece: Piece, through: Month) -> Month? {
+  lit = doses(museum, piece).filter(dose => dose.month <= through and dose.lux_hours() > 0)
   lit.map(dose => dose.month).max()
 }

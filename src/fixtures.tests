@@ -5,8 +5,13 @@ import ./light { Allowance, Amount, Lux }
 import ./months { Month, Span }
 import ./museum { Booking, Museum }
 import ./opening { Schedule, Week }
+import ./resting { Today }
 
 pub fn day(text: Str) -> Date { Date.parse(text) else panic("{text} isn't a date") }
+
+pub fn on(date: Str) -> Today {
+  Today.of(day(date)) else panic("{date} is outside the calendar")
+}
 
 pub fn month(code: Str) -> Month { months.parse(code) else panic("{code} isn't a month") }
 

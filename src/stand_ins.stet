@@ -80,7 +80,7 @@ fn offer(museum: Museum, gap: Booking, id: PieceId) -> StandIn? {
   if not (shares_community or shares_technique) { return none }
 
   last_lit = exposure.last_lit(museum, piece, gap.span.first)
-  if last_lit is some(month) and month == gap.span.first - 1 { return none }
+  if last_lit is some(month) and month >= gap.span.first - 1 { return none }
 
   booking = try longest_safe(museum, Booking { ..gap, piece: id })
   StandIn { booking, shares_community, shares_technique, last_lit }

@@ -1,0 +1,95 @@
+// Taking a piece down to rest, without losing the light that it has already had.
+import time { Date }
+import ./catalog { PastLight, PieceId }
+import ./exposure
+import ./lanes
+import ./light { Dose, LuxHours }
+import ./months { Month, Span }
+import ./museum { Booking, Museum }
+
+// A day that's within the calendar of months.
+pub data Today { date: Date, month: Month }
+
+pub fn Today.of(date: Date) -> Today? {
+  Today { date, month: try months.from_calendar(date.year_month()) }
+}
+
+// The part of the booking from this month on.
+pub fn part_from(booking: Booking, month: Int) -> Booking? {
+  Booking { ..booking, span: try months.span(max(booking.span.first, month), booking.span.last) }
+}
+
+// The month in which the booking's piece must come down. It's too late for the months that are
+// over.
+pub fn mark(museum: Museum, booking: Booking, today: Today) -> Month? {
+  exposure.due_down(museum, try part_from(booking, today.month))
+}
+
+// Takes the piece down for the months of `gap`, which is the end of its booking. If a stand-in
+// can't stay for all of them, the piece keeps the rest, so that the plan isn't left with a hole.
+pub fn rest(
+  museum: Museum,
+  booking: Booking,
+  gap: Span,
+  stand_in: Booking?,
+  today: Today,
+) -> Museum {
+  require booking.span.has(gap.first), gap.last == booking.span.last
+
+  var added = List<Booking>()
+  if booking.span.first < gap.first { added.push(booking.through(gap.first - 1)) }
+  if stand_in is some(relief) {
+    added.push(relief)
+    if part_from(booking, relief.span.last + 1) is some(remainder) { added.push(remainder) }
+  }
+
+  var changed = lanes.exchange(museum, [booking], added)
+  if gap.first == today.month { keep_days_so_far(edit changed, booking, today) }
+  changed
+}
+
+// The lanes only have whole months, so the days until a piece comes down go in its past light.
+fn keep_days_so_far(edit museum: Museum, booking: Booking, today: Today) {
+  case = museum.case(booking.case)
+  var piece = copy museum.piece(booking.piece)
+  piece.past.push(PastLight {
+    span: Span { first: today.month, last: today.month },
+    lux: case.lux_in(today.month),
+    hours: museum.schedule.hours_through(today.date),
+    place: "{case.name}, until {today.date}",
+  })
+
+  museum.put_piece(piece)
+}
+
+// The light that each piece has had in each month, up to the end of today.
+fn received(museum: Museum, today: Today) -> Map<(PieceId, Month), LuxHours> {
+  var totals = Map<(PieceId, Month), LuxHours>()
+  for id, piece in museum.pieces {
+    for dose in piece.past.flat_map(past => exposure.past_doses(past)) {
+      totals.get_or_insert((id, dose.month), 0) += dose.lux_hours()
+    }
+  }
+
+  hours_so_far = museum.schedule.hours_through(today.date)
+  for booking in museum.bookings {
+    for dose in exposure.booked_doses(museum, booking) {
+      if dose.month > today.month { break }
+      hours = if dose.month == today.month { hours_so_far } else { dose.hours }
+      totals.get_or_insert((booking.piece, dose.month), 0) += Dose { ..dose, hours }.lux_hours()
+    }
+  }
+
+  totals
+}
+
+// Finds a piece and a month whose record would lose light that has already been received. Comparing
+// the two museums catches every cause, whether it's a booking, a brightness or the hours.
+pub fn erased_light(before: Museum, after: Museum, today: Today) -> (PieceId, Month)? {
+  kept = received(after, today)
+  for key, amount in received(before, today) {
+    if (kept.get(key) else 0) < amount { return key }
+  }
+
+  none
+}

@@ -1,0 +1,69 @@
+import ./fixtures { booking, case, day, month, on, piece, small_museum, span, year_in }
+import ./opening { Schedule, SpecialDays }
+import ./stand_ins
+
+// Its piece goes over in April.
+fn long() -> Booking { booking(1, 1, "2027-01", "2027-09") }
+
+fn rested(stand_in: Booking?, date: Str) -> Museum {
+  rest(small_museum([long()]), long(), span("2027-04", "2027-09"), stand_in, on(date))
+}
+
+test "a piece that's overdue is marked for this month, and a booking that has ended isn't" {
+  museum = small_museum([long()])
+  expect mark(museum, long(), on("2027-01-08")) == month("2027-04")
+  expect mark(museum, long(), on("2027-06-08")) == month("2027-06")
+  expect mark(museum, long(), on("2027-10-01")) is none
+}
+
+test "the piece keeps the months that its stand-in can't cover" {
+  expect year_in(rested(booking(2, 1, "2027-04", "2027-06"), "2027-01-08"), 1) == "111222111..."
+  expect year_in(rested(booking(2, 1, "2027-04", "2027-09"), "2027-01-08"), 1) == "111222222..."
+  expect year_in(rested(none, "2027-01-08"), 1) == "111........."
+}
+
+test "a piece that comes down in the middle of a month keeps the light of the days so far" {
+  museum = rested(none, "2027-04-12")
+  expect museum.piece(PieceId(1)).past == [
+    PastLight {
+      span: span("2027-04", "2027-04"),
+      lux: 50,
+      hours: 120,
+      place: "Case 1, until 2027-04-12",
+    },
+  ]
+  expect erased_light(small_museum([long()]), museum, on("2027-04-12")) is none
+}
+
+test "a piece that has just come down after a few days isn't rested" {
+  brief = booking(2, 2, "2027-04", "2027-04")
+  museum = rest(small_museum([long(), brief]), brief, brief.span, none, on("2027-04-02"))
+  offered = stand_ins.suggest(museum, booking(1, 1, "2027-04", "2027-09"))
+  expect offered.map(each => each.booking.piece) == [3, 4]
+}
+
+test "removing a booking erases light only once it has begun" {
+  (before, after) = (small_museum([long()]), small_museum())
+  expect erased_light(before, after, on("2026-12-31")) is none
+  expect erased_light(before, after, on("2027-01-01")) == (PieceId(1), month("2027-01"))
+  expect erased_light(after, before, on("2027-12-31")) is none
+}
+
+test "backdating a closure or a dimming erases light, but planning one doesn't" {
+  before = small_museum([long()])
+  var closed = copy before, dimmed = copy before, dimmer = case(1)
+  holiday = SpecialDays { first: day("2027-03-20"), last: day("2027-03-21"), hours: 0, reason: "" }
+  closed.schedule = Schedule.new(before.schedule.weeks, [holiday])
+  expect erased_light(before, closed, on("2027-03-19")) is none
+  expect erased_light(before, closed, on("2027-03-20")) is not none
+
+  dimmer.set_lux(month("2027-03"), 49)
+  dimmed.put_case(dimmer)
+  expect erased_light(before, dimmed, on("2027-02-28")) is none
+  expect erased_light(before, dimmed, on("2027-03-01")) is not none
+}
+
+test "removing past light erases it" {
+  expect erased_light(rested(none, "2027-04-12"), rested(none, "2027-01-08"), on("2027-05-01"))
+    == (piece(1).id, month("2027-04"))
+}
