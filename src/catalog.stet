@@ -1,4 +1,6 @@
 // The pieces and the cases, each by itself.
+import json { Json }
+import time
 import unicode
 import ./light { Allowance, Lux }
 import ./months { Month, Span }
@@ -27,6 +29,20 @@ pub data Piece {
 }
 
 pub data LuxChange { from: Month, lux: Lux }
+
+pub data WrittenLuxChange is Json { from: time.YearMonth, lux: Lux }
+
+pub LuxChange is StandIn {
+  rejection = "must be within the years 1900 to 2199"
+
+  fn stand_in(self) -> WrittenLuxChange {
+    WrittenLuxChange { from: months.to_calendar(@from), lux: @lux }
+  }
+
+  fn from_stand_in(take written: WrittenLuxChange) -> LuxChange? {
+    LuxChange { from: try months.from_calendar(written.from), lux: written.lux }
+  }
+}
 
 pub data Case {
   id: CaseId,

@@ -1,4 +1,5 @@
 // Months and runs of months, in which everything is planned.
+import json { Json }
 import time
 
 // The years are limited so that a slip such as 20227 or 0227 is caught as it's typed.
@@ -11,6 +12,21 @@ pub type Month = Int where 0 <= it < count
 
 // A run of months, which includes both its ends.
 pub data Span { first: Month, last: Month } where first <= last
+
+// A file has months as people write them.
+pub data WrittenSpan is Json { first: time.YearMonth, last: time.YearMonth }
+
+pub Span is StandIn {
+  rejection = "must run forward, and be within the years 1900 to 2199"
+
+  fn stand_in(self) -> WrittenSpan {
+    WrittenSpan { first: to_calendar(@first), last: to_calendar(@last) }
+  }
+
+  fn from_stand_in(take written: WrittenSpan) -> Span? {
+    span(try from_calendar(written.first), try from_calendar(written.last))
+  }
+}
 
 // Returns none if there's no such run, because it's empty or leaves the calendar.
 pub fn span(first: Int, last: Int) -> Span? {

@@ -1,0 +1,39 @@
+import ./fixtures { booking, small_museum }
+
+test "a museum is the same after it's saved and read back" (
+  pieces: List<Piece>,
+  cases: List<Case>,
+  weeks: Weeks,
+  special_days: List<SpecialDays>,
+) {
+  var museum = small_museum([booking(1, 1, "2027-01", "2027-03")])
+  museum.schedule = Schedule.new(weeks, special_days)
+  for piece in pieces {
+    museum.put_piece(piece) catch :does_not_fit(_) {}
+  }
+
+  for case in cases {
+    museum.put_case(case) catch :does_not_fit(_) {}
+  }
+
+  expect decode(encode(museum)) == museum
+}
+
+fn reason_after_editing(from: Str, to: Str) -> Text {
+  text =
+    encode(small_museum([booking(1, 1, "2027-01", "2027-03"), booking(1, 2, "2027-04", "2027-05")]))
+  _ = decode(text.replace(from, to)) catch invalid { return invalid.reason }
+  "it was accepted"
+}
+
+test "an edited file is refused if it breaks a rule, or has something that a save would drop" {
+  expect reason_after_editing("2027-04", "2027-03")
+    == "a booking isn't possible. Huipil 1 is in Case 1, Jan 2027 to Mar 2027."
+  expect reason_after_editing(`"case": 2`, `"case": 7`).ends_with("There's no case 7.")
+  expect reason_after_editing(`"id": 4`, `"id": 3`) == "two pieces have the id 3"
+  expect reason_after_editing(`"id": 2`, `"id": 1`) == "two cases have the id 1"
+  expect reason_after_editing("2027-04", "2028-04").contains("must run forward")
+  expect reason_after_editing(`"past"`, `"passed"`).starts_with(`"pieces[0].*": isn't known`)
+  expect reason_after_editing(`"first_lux": 50`, `"first_lux": -50`).contains("first_lux")
+  expect reason_after_editing("47000.00", "47000.001").contains("lux_hours")
+}
