@@ -1,0 +1,29 @@
+// Types into the interface with no terminal.
+import extra/term_ui as ui
+import ./app { App }
+import ./fixtures { on }
+import ./museum { Museum }
+import ./view
+
+pub const up = "\x1b[A"
+pub const down = "\x1b[B"
+pub const right = "\x1b[C"
+pub const left = "\x1b[D"
+pub const home = "\x1b[H"
+pub const page_up = "\x1b[5~"
+pub const page_down = "\x1b[6~"
+pub const escape = "\x1b"
+
+pub data Driver { app: App, session: ui.Session }
+
+// It's the 8th of January 2027.
+pub fn start(take museum: Museum, size: (Int, Int) = (80, 24)) -> Driver {
+  Driver { app: App.new(museum, on("2027-01-08")), session: ui.Session.new(size) }
+}
+
+// Returns the text on the screen after these keys.
+pub fn Driver.press(edit self, keys: Str) -> Text {
+  @session.send_keys(keys, uses_alt: false)
+  edit app = @app
+  @session.render((edit provider) => with ui.View = edit provider { view.show(edit app) }).text()
+}

@@ -1,0 +1,49 @@
+// The main screen: the lanes, what's under the cursor, and the keys that change the plan.
+import extra/term_ui as ui
+import extra/tui { Style }
+import ./app { App }
+import ./exposure
+import ./light
+import ./months
+import ./museum { Booking }
+import ./timeline
+
+pub fn show(edit app: App) {
+  ui.canvas((edit frame) => timeline.draw(edit frame, app))
+  details(app)
+
+  if ui.is_pressed(:left) { app.move_cursor(0, -1) }
+  if ui.is_pressed(:right) { app.move_cursor(0, 1) }
+  if ui.is_pressed(:up) { app.move_cursor(-1, 0) }
+  if ui.is_pressed(:down) { app.move_cursor(1, 0) }
+  if ui.is_pressed(:page_up) { app.move_cursor(0, -12) }
+  if ui.is_pressed(:page_down) { app.move_cursor(0, 12) }
+  if ui.is_pressed(:home) { app.month = app.today.month }
+  if ui.is_pressed(:char('n'), help: "next ▼") { app.go_to_next_mark() }
+}
+
+fn details(app: App) {
+  case = app.museum.case(app.selected_case() else return)
+  hours = app.museum.schedule.hours_in(app.month).text().without_trailing_zeros()
+  title = "{case.name} · {months.name(app.month)} · {case.lux_in(app.month)} lux × {hours} hours"
+  ui.panel(title, height: :fixed(5), padding: (1, 0), () => {
+    if app.selected_booking() is some(booking) {
+      booking_details(app, booking)
+    } else {
+      ui.label("The case is empty this month.", style: Style { dim: true })
+    }
+  })
+}
+
+fn booking_details(app: App, booking: Booking) {
+  piece = app.museum.piece(booking.piece)
+  total = light.total(exposure.doses(app.museum, piece), piece.allowance.years, app.month)
+  about = [piece.name, piece.community, piece.technique, piece.size.name()]
+  ui.label(about.filter(part => not part.is_empty()).join(" · "), style: Style { bold: true })
+  ui.label("{light.amount_name(total)} of {piece.allowance.name()}, by the end of this month")
+
+  booked = "Booked {booking.span.name()}."
+  due = app.due(booking) else return ui.label(booked)
+  deadline = if due == app.today.month { "now" } else { "before {months.name(due)}" }
+  ui.label("{booked} ▼ It must come down {deadline}.", style: Style { color: :red, bold: true })
+}
