@@ -1,8 +1,8 @@
 // The state of the interface, apart from its dialogs. There are no ports here, so the caller says
 // what day it is.
-import ./catalog { CaseId }
+import ./catalog { CaseId, PieceId }
 import ./months { Month }
-import ./museum { Booking, Museum }
+import ./museum { Booking, Museum, Refusal }
 import ./resting { Today }
 
 // The piece of this booking must come down before the month `due`.
@@ -10,12 +10,23 @@ pub data Mark { booking: Booking, due: Month }
 
 pub data Notice { text: Text = "", is_warning: Bool = false }
 
+// A changed museum, what to tell the curator about it, and where the cursor goes.
+pub data Change { museum: Museum, done: Text, month: Month? = none }
+
+// A change that waits for a yes, because it would erase light that this piece had in this month.
+pub data Pending { change: Frozen<Change>, piece: PieceId, month: Month }
+
+// Each step holds a whole museum, so the oldest are let go.
+const max_undo_steps = 100
+
 pub type App {
   // It's frozen because the state is copied for every key.
   pub readonly museum: Frozen<Museum>,
   pub readonly today: Today,
   // The soonest comes first.
   pub readonly marks: List<Mark> = [],
+  pub readonly pending: Pending? = none,
+  history: List<Frozen<Museum>> = [],
   // The cursor: a case's position in the museum's list, and a month.
   pub lane: Size = 0,
   pub month: Month,
@@ -34,6 +45,46 @@ fn App.find_marks(edit self) {
   })
 
   @marks = marks.sorted_by(mark => (mark.due, mark.booking.case))
+}
+
+// Every change to the museum comes through here. Returns false if it's refused.
+pub fn App.attempt(edit self, make: fn(Museum) -> Change fails Refusal) -> Bool {
+  change = make(@museum) catch refusal {
+    @warn("Not possible: {@museum.explain(refusal)}")
+    return false
+  }
+
+  if resting.erased_light(@museum, change.museum, @today) is some((piece, month)) {
+    @pending = Pending { change: Frozen.of(change), piece, month }
+  } else {
+    @apply(change)
+  }
+
+  true
+}
+
+pub fn App.answer_pending(edit self, is_yes: Bool) {
+  pending = @pending.take() else return
+  if is_yes { @apply(pending.change.into_owned()) } else { @tell("Nothing was changed.") }
+}
+
+fn App.apply(edit self, take change: Change) {
+  if @history.size == max_undo_steps { @history.remove(0) }
+  @history.push(@museum)
+  @set_museum(Frozen.of(take change.museum))
+  @tell(change.done)
+  if change.month is some(month) { @month = month }
+}
+
+pub fn App.undo(edit self) {
+  @set_museum(@history.pop() else return @tell("There's nothing to undo."))
+  @tell("Undone.")
+}
+
+fn App.set_museum(edit self, take museum: Frozen<Museum>) {
+  @museum = museum
+  @find_marks()
+  @move_cursor(0, 0)  // Its case may be gone.
 }
 
 // The program may be left open past midnight.

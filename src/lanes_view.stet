@@ -1,10 +1,11 @@
 // The main screen: the lanes, what's under the cursor, and the keys that change the plan.
 import extra/term_ui as ui
 import extra/tui { Style }
-import ./app { App }
+import ./app { App, Change }
 import ./exposure
+import ./lanes
 import ./light
-import ./months
+import ./months { Month }
 import ./museum { Booking }
 import ./timeline
 
@@ -20,6 +21,46 @@ pub fn show(edit app: App) {
   if ui.is_pressed(:page_down) { app.move_cursor(0, 12) }
   if ui.is_pressed(:home) { app.month = app.today.month }
   if ui.is_pressed(:char('n'), help: "next ▼") { app.go_to_next_mark() }
+  if app.selected_booking() is some(booking) { booking_keys(edit app, booking) }
+}
+
+fn booking_keys(edit app: App, booking: Booking) {
+  name = copy app.museum.piece(booking.piece).name
+  length = booking.span.length()
+  if ui.is_pressed(:char('+'), help: "longer") or ui.is_pressed(:char('=')) {
+    _ = app.attempt(museum => Change {
+      museum: lanes.lengthen(museum, booking),
+      done: "{name} stays for {months.length_name(length + 1)}.",
+    })
+  }
+
+  if length > 1 and ui.is_pressed(:char('-'), help: "shorter") {
+    month: Month = min(app.month, booking.span.last - 1)
+    _ = app.attempt(museum => Change {
+      museum: lanes.shorten(museum, booking),
+      done: "{name} stays for {months.length_name(length - 1)}.",
+      month,
+    })
+  }
+
+  if ui.is_pressed(:char('<')) { move(edit app, booking, :earlier) }
+  if ui.is_pressed(:char('>')) { move(edit app, booking, :later) }
+  if ui.is_pressed(:char('x'), help: "remove") {
+    _ = app.attempt(museum => Change {
+      museum: lanes.remove(museum, booking),
+      done: "Removed the booking of {name}.",
+    })
+  }
+}
+
+fn move(edit app: App, booking: Booking, direction: lanes.Direction) {
+  month = app.month
+  _ = app.attempt(museum => {
+    (moved, distance) = lanes.move(museum, booking, direction)
+    done =
+      "{museum.piece(booking.piece).name} goes up in {months.name(booking.span.first + distance)}."
+    Change { museum: moved, done, month: month + distance }
+  })
 }
 
 fn details(app: App) {

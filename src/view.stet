@@ -1,7 +1,7 @@
 // The frame around every screen, and the keys that work on all of them.
 import extra/term_ui as ui
 import extra/tui { Style }
-import ./app { App, Notice }
+import ./app { App, Notice, Pending }
 import ./lanes_view
 import ./months
 
@@ -16,7 +16,25 @@ pub fn show(edit app: App) {
   lanes_view.show(edit app)
   status_line(app)
   ui.key_help()
+  if ui.is_pressed(:char('u'), help: "undo") { app.undo() }
   if ui.is_pressed(:char('q'), help: "quit") { ui.quit() }
+  if app.pending is some(pending) { confirmation(edit app, pending) }
+}
+
+fn confirmation(edit app: App, pending: Pending) {
+  name = copy app.museum.piece(pending.piece).name
+  ui.dialog("confirm", "Erase light that's on record?", width: :fixed(64), gap: 1, () => {
+    ui.text(
+      "The record says that {name} had light in {months.name(pending.month)}, and this change takes "
+        + "some of that away, perhaps from other pieces too. Go ahead only if the record is wrong."
+    )
+    if ui.is_pressed(:char('y'), help: "correct the record") { app.answer_pending(true) }
+    if ui.is_pressed(:char('n'), help: "leave it") or ui.is_pressed(:escape) {
+      app.answer_pending(false)
+    }
+
+    ui.key_help()
+  })
 }
 
 fn status_line(app: App) {
