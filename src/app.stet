@@ -25,6 +25,10 @@ pub type App {
   pub readonly today: Today,
   // The soonest comes first.
   pub readonly marks: List<Mark> = [],
+  // Counts the changes to the museum.
+  pub readonly revision: Int = 0,
+  // Why the last change isn't on the disk.
+  pub save_problem: Text? = none,
   pub readonly pending: Pending? = none,
   history: List<Frozen<Museum>> = [],
   // The cursor: a case's position in the museum's list, and a month.
@@ -83,6 +87,7 @@ pub fn App.undo(edit self) {
 
 fn App.set_museum(edit self, take museum: Frozen<Museum>) {
   @museum = museum
+  @revision += 1
   @find_marks()
   @move_cursor(0, 0)  // Its case may be gone.
 }

@@ -1,6 +1,6 @@
-// textiles FOLDER
+// textiles FOLDER [--sample]
 //
-// Plans a museum's display cases from the keyboard.
+// Plans a museum's display cases from the keyboard. The plan is saved in FOLDER as it changes.
 import cli
 import io
 import screen_io { ScreenIo }
@@ -9,52 +9,121 @@ import terminal
 import zone { Zone }
 import extra/term_ui as ui
 import ./app { App }
+import ./folder
+import ./museum { Museum }
+import ./opening { Schedule }
 import ./resting { Today }
 import ./sample
+import ./saved
 import ./view
 
 // Plans which textile hangs in which case, within each one's allowance of light.
-data Options is cli.Cli {}
+data Options {
+  folder: cli.File,  // where the museum is kept
+  sample: Bool,      // if the folder has no museum yet, begin with a made-up one
+}
+
+Options is cli.Cli { folder as "FOLDER" }
 
 // How long the program has to finish after a signal such as SIGTERM.
 const time_to_stop = 5s
+const retry_interval = 2s
 
 type Failure { message: LogLine }
 
+// `saved_revision` is the revision of the museum that the folder holds.
+type State { app: App, saved_revision: Int }
+
 fn today_in(local: Zone) -> Today? { Today.of(local.to_local(Clock.now()).date) }
 
-fn run_on_screen(edit app: App, local: Zone) -> ui.Ending {
+fn load_or_create(path: Path, wants_sample: Bool, today: Today) -> Museum {
+  found = folder.load(path) catch e {
+    reason: LogLine = match e {
+      io.Error(problem) => "{problem}"
+      saved.Invalid(invalid) => system.unquoted_line(invalid.reason)
+    }
+
+    fail Failure { message: "can't read museum.json: {reason}" }
+  }
+
+  if found is some(museum) { return museum }
+
+  created = if wants_sample {
+    sample.museum(today) catch _ {
+      fail Failure { message: "the computer's date is out of range" }
+    }
+  } else {
+    Museum.new(Schedule.usual(today.date))
+  }
+
+  folder.save(path, created) catch e { fail Failure { message: "can't save the museum: {e}" } }
+  created
+}
+
+fn save_changes(path: Path, edit state: State) {
+  if state.saved_revision == state.app.revision { return }
+  folder.save(path, state.app.museum)
+  state.saved_revision = state.app.revision
+  state.app.save_problem = none
+}
+
+fn autosave(path: Path, edit state: State) {
+  has_changed = ui.has_changed("revision", "{state.app.revision}")
+  if has_changed or (state.app.save_problem is not none and ui.every("retry", retry_interval)) {
+    save_changes(path, edit state) catch e { state.app.save_problem = "{e}" }
+  }
+}
+
+fn run_on_screen(path: Path, edit state: State, local: Zone) -> ui.Ending {
   options = ui.Options { uses_mouse: false, uses_alt: false }
   (ending, received) = terminal.full_screen(time_to_stop, screen => with ScreenIo = screen.io() {
-    ui.run(edit app, options, (edit draft, edit provider) => with ui.View = edit provider {
+    ui.run(edit state, options, (edit draft, edit provider) => with ui.View = edit provider {
       // The timer only makes the view run again, so that an idle screen notices a new day.
       _ = ui.every("calendar", 1m)
-      draft.set_today(today_in(local) else panic("the clock has left the calendar"))
-      view.show(edit draft)
+      draft.app.set_today(today_in(local) else panic("the clock has left the calendar"))
+      view.show(edit draft.app)
+      autosave(path, edit draft)
     })
-  }) catch e {
-    fail Failure { message: "can't use the terminal: {e}" }
-  }
+  })
 
   // If a signal stopped the program, it exits by that signal once main has returned.
   if received is some(signal) { Signals.exit_with_signal(signal) }
   ending
 }
 
-fn run() -> ui.Ending {
+fn run(options: Options) -> ui.Ending {
   local = zone.local(system.time_zone()) catch e { fail Failure { message: "{e}" } }
   today = today_in(local) else fail Failure { message: "the computer's date is out of range" }
-  museum = sample.museum(today) catch _ {
-    fail Failure { message: "the sample doesn't fit in the calendar around the computer's date" }
+  path = options.folder.path()
+  _lock = folder.claim_for_this_run(path) catch e {
+    if e.reason is :busy {
+      fail Failure { message: "that museum is open in another window" }
+    }
+
+    fail Failure { message: "can't use the folder: {e}" }
   }
 
-  var app = App.new(museum, today)
-  run_on_screen(edit app, local)
+  app = App.new(load_or_create(path, options.sample, today), today)
+  var state = State { saved_revision: app.revision, app }
+  ending = run_on_screen(path, edit state, local) catch e {
+    save_before_leaving(path, edit state)
+    fail Failure { message: "can't use the terminal: {e}" }
+  }
+
+  save_before_leaving(path, edit state)
+  ending
+}
+
+fn save_before_leaving(path: Path, edit state: State) {
+  save_changes(path, edit state) catch e {
+    Console.print(saved.encode(state.app.museum))
+    fail Failure { message: "can't save museum.json, so it's printed above: {e}" }
+  }
 }
 
 fn main() -> u8 {
-  _ = cli.read<Options>("textiles") catch e { return cli.report(e) }
-  ending = run() catch failure { return io.report(1, "textiles: {failure.message}") }
+  options = cli.read<Options>("textiles") catch e { return cli.report(e) }
+  ending = run(options) catch failure { return io.report(1, "textiles: {failure.message}") }
   match ending {
     :quit => 0
     :interrupted => 130  // as a shell reports Ctrl-C

@@ -1,39 +1,105 @@
-// These tests run the real main on a fake terminal. Time is simulated, so waiting takes no time.
-import sockets { FakeSignals }
-import system { FakeDisk, FakeEnv, FakeLog, FakeStdin, FakeStdout }
-import unix { FakeTerminal }
-
-with Env = FakeEnv.new(),
-  Fs, Disk, FileInfo, FileControl = FakeDisk.new(),
-  Log = FakeLog.new(),
-  Signals = FakeSignals.new(),
-  Stdin = FakeStdin { input: [], stays_open: true },
-  Stdout, Console = FakeStdout.new(),
-  Terminal = FakeTerminal.new()
-
-test "q quits, and the terminal is put back" {
-  // If the q were lost, the program would rightly keep running.
-  run_as_written()
-  Stdin.after(1s, "n")
-  Stdin.after(2s, "q")
-  expect main() == 0 and Terminal.mode is :normal
-  expect Stdout.out.contains("Gala huipil")
+// These tests run the real main on a simulated machine.
+import extra/tui
+import server/scenarios {
+  HostProcess, becomes_true, power_loss, read_file, run_command, set_disk_fault, start_command,
+  write_file,
 }
 
-test "Ctrl-C isn't a success" {
-  run_as_written()
-  Stdin.after(1s, "\x03")
-  expect main() == 130
+fn screen(program: HostProcess) -> Text {
+  var pane = tui.Pane.new(80, 24, 0)
+  _ = pane.push(program.terminal_output().bytes)
+  pane.frame(0).text()
 }
 
-test "the terminal is put back after SIGTERM" {
-  run_as_written()  // If the signal were lost, the program would rightly keep running.
-  Signals.after(1s, :term)
-  _ = main()
-  expect Terminal.mode is :normal and Signals.exit_signal == :term
+// Types the keys, and waits for the screen to show the text.
+fn press(program: HostProcess, keys: Str, expected: Str) {
+  program.type_text(keys)
+  expect becomes_true(5s, () => screen(program).contains(expected))
 }
 
-test "it says so if there's no terminal" {
-  Terminal.attached = false
-  expect main() == 1 and Log.lines.any(line => line.contains("can't use the terminal"))
+fn open_sample() -> HostProcess {
+  program = start_command("plan --sample", has_terminal: true)
+  press(program, "", "Resting the Textiles")
+  program
+}
+
+// The length of the sample's first booking, which begins as 8 months.
+fn saved_length() -> Int {
+  text = read_file("plan/museum.json") else panic("nothing is saved")
+  museum = saved.decode(text) catch invalid { panic("{invalid.reason}") }
+  museum.lane(museum.cases.keys()[0])[0].span.length()
+}
+
+test "a change is saved by the time it's shown, however the program ends" with scenarios {
+  scenarios.run(main, autostart: false, () => {
+    first = open_sample()
+    press(first, "+", "stays for 9 months")
+    match each(0..4) {
+      0 => {
+        first.type_text("q")
+        expect first.wait_for_exit(5s) == 0
+      }
+      1 => {
+        first.type_text("\x03")
+        expect first.wait_for_exit(5s) == 130
+      }
+      2 => {
+        first.signal(:term)
+        _ = first.wait_for_exit(5s)
+      }
+      else => power_loss()
+    }
+
+    expect saved_length() == 9
+    press(open_sample(), "+", "stays for 10 months")
+  })
+}
+
+test "a second copy is turned away while the first is open" with scenarios {
+  scenarios.run(main, autostart: false, () => {
+    first = open_sample()
+    second = run_command("plan")
+    expect second.exit_code == 1 and second.stderr.contains("open in another window")
+    press(first, "+", "stays for 9 months")
+    expect saved_length() == 9
+  })
+}
+
+test "a save that fails is shown, and tried again" with scenarios {
+  scenarios.run(main, autostart: false, () => {
+    program = open_sample()
+    set_disk_fault(:full)
+    press(program, "+", "NOT SAVED")
+    expect saved_length() == 8
+    set_disk_fault(:ok)
+    expect becomes_true(5s, () => not screen(program).contains("NOT SAVED"))
+    expect saved_length() == 9
+  })
+}
+
+test "a museum that can't be saved is printed at the end" with scenarios {
+  scenarios.run(main, autostart: false, () => {
+    program = open_sample()
+    set_disk_fault(:full)
+    program.type_text("+q")
+    expect program.wait_for_exit(5s) == 1
+    expect program.terminal_output().contains(`"name": "Heron servilleta"`)
+  })
+}
+
+test "a file that isn't a museum is left alone" with scenarios {
+  scenarios.run(main, autostart: false, () => {
+    write_file("plan/museum.json", each("", "shopping list"))
+    before = read_file("plan/museum.json")
+    result = run_command("plan --sample")
+    expect result.exit_code == 1 and result.stderr.contains("can't read museum.json")
+    expect read_file("plan/museum.json") == before
+  })
+}
+
+test "it says so if there's no terminal" with scenarios {
+  scenarios.run(main, autostart: false, () => {
+    result = run_command("plan")
+    expect result.exit_code == 1 and result.stderr.contains("can't use the terminal")
+  })
 }

@@ -38,6 +38,10 @@ fn confirmation(edit app: App, pending: Pending) {
 }
 
 fn status_line(app: App) {
+  if app.save_problem is some(problem) {
+    ui.text("NOT SAVED, and still trying: {problem}", style: Style { color: :red, reverse: true })
+  }
+
   if not app.notice.text.is_empty() {
     return ui.text(app.notice.text, style: Style {
       color: if app.notice.is_warning { :red } else { :green },
