@@ -1,6 +1,6 @@
-// The state of the interface, apart from its dialogs. There are no ports here, so the caller says
-// what day it is.
+// The state of the interface. There are no ports here, so the caller says what day it is.
 import ./catalog { CaseId, PieceId }
+import ./dialogs { Dialog }
 import ./months { Month }
 import ./museum { Booking, Museum, Refusal }
 import ./resting { Today }
@@ -34,6 +34,7 @@ pub type App {
   // The cursor: a case's position in the museum's list, and a month.
   pub lane: Size = 0,
   pub month: Month,
+  pub dialogs: List<Dialog> = [],
   pub notice: Notice = Notice {},
 }
 

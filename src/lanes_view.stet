@@ -7,6 +7,7 @@ import ./lanes
 import ./light
 import ./months { Month }
 import ./museum { Booking }
+import ./stand_in_dialog
 import ./timeline
 
 pub fn show(edit app: App) {
@@ -27,6 +28,7 @@ pub fn show(edit app: App) {
 fn booking_keys(edit app: App, booking: Booking) {
   name = copy app.museum.piece(booking.piece).name
   length = booking.span.length()
+  if ui.is_pressed(:char('s'), help: "stand-in") { stand_in_dialog.open(edit app, booking) }
   if ui.is_pressed(:char('+'), help: "longer") or ui.is_pressed(:char('=')) {
     _ = app.attempt(museum => Change {
       museum: lanes.lengthen(museum, booking),
@@ -79,8 +81,7 @@ fn details(app: App) {
 fn booking_details(app: App, booking: Booking) {
   piece = app.museum.piece(booking.piece)
   total = light.total(exposure.doses(app.museum, piece), piece.allowance.years, app.month)
-  about = [piece.name, piece.community, piece.technique, piece.size.name()]
-  ui.label(about.filter(part => not part.is_empty()).join(" · "), style: Style { bold: true })
+  ui.label(piece.description(), style: Style { bold: true })
   ui.label("{light.amount_name(total)} of {piece.allowance.name()}, by the end of this month")
 
   booked = "Booked {booking.span.name()}."

@@ -2,6 +2,7 @@
 import extra/term_ui as ui
 import extra/tui { Style }
 import ./app { App, Notice, Pending }
+import ./dialogs
 import ./lanes_view
 import ./months
 
@@ -18,6 +19,7 @@ pub fn show(edit app: App) {
   ui.key_help()
   if ui.is_pressed(:char('u'), help: "undo") { app.undo() }
   if ui.is_pressed(:char('q'), help: "quit") { ui.quit() }
+  dialogs.show(edit app)
   if app.pending is some(pending) { confirmation(edit app, pending) }
 }
 

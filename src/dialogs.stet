@@ -1,0 +1,17 @@
+// The dialogs that are open. One may open another, and only the newest is drawn.
+import ./app { App }
+import ./stand_in_dialog
+
+pub type Dialog = stand_ins(stand_in_dialog.Choice)
+
+pub type Outcome = stays_open | closed
+
+pub fn show(edit app: App) {
+  var dialog = app.dialogs.pop() else return
+  position = app.dialogs.size
+  outcome = match edit dialog {
+    :stand_ins(choice) => stand_in_dialog.show(edit app, edit choice)
+  }
+
+  if outcome is :stays_open { app.dialogs.insert(position, dialog) }
+}

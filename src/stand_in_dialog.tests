@@ -1,0 +1,38 @@
+import ./catalog { PieceId }
+import ./driver { down, escape, left, right, start }
+import ./fixtures { booking, small_museum, year_in }
+
+test "stand-ins follow one another until the whole booking is safe" {
+  var user = start(small_museum([booking(1, 1, "2027-01", "2027-08")]))
+  screen = user.press("s")
+  expect screen.contains("Rest Huipil 1, Apr 2027 to Aug 2027") and screen.contains("3 of 5 months")
+  expect user.press(down + "\r").contains("Huipil 3 stands in, Apr 2027 to Jun 2027.")
+  expect year_in(user.app.museum, 1) == "11133311...."
+  _ = user.press("s\r")
+  expect year_in(user.app.museum, 1) == "11133322...." and user.app.marks.is_empty()
+}
+
+test "a piece that has no mark rests from the cursor" {
+  var user = start(small_museum([booking(1, 1, "2027-01", "2027-03")]))
+  _ = user.press(right + right + "s" + escape)
+  expect year_in(user.app.museum, 1) == "111........."
+  _ = user.press("se")
+  expect year_in(user.app.museum, 1) == "11.........."
+}
+
+test "an overdue piece comes down today, and its past stays as it was" {
+  var user = start(small_museum([booking(1, 1, "2026-01", "2027-02")]))
+  expect user.press(left + "s\r").contains("The days so far stay on record.")
+  expect user.app.museum.bookings
+    == [booking(1, 1, "2026-01", "2026-12"), booking(2, 1, "2027-01", "2027-02")]
+  expect user.app.museum.piece(PieceId(1)).past[0].hours == 80
+}
+
+test "it says so if nothing can stand in, or the booking is over" {
+  var museum =
+    small_museum([booking(1, 1, "2027-01", "2027-08"), booking(1, 1, "2026-12", "2026-12")])
+  for id in 2..=4 { museum.remove_piece(PieceId(id)) }
+  var user = start(museum)
+  expect user.press("s\r").contains("No rested piece")
+  expect user.press(escape + left + "s").contains("That booking has already ended.")
+}
