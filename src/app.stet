@@ -112,6 +112,9 @@ pub fn App.tell(edit self, text: Str) { @notice = Notice { text } }
 
 pub fn App.warn(edit self, text: Str) { @notice = Notice { text, is_warning: true } }
 
+// For a dialog that shows the notice itself, since it may cover the status line.
+pub fn App.take_notice(edit self) -> Text { replace(edit @notice, Notice {}).text }
+
 // The cursor stops at the edges of the plan.
 pub fn App.move_cursor(edit self, lanes: Int, distance: Int) {
   @lane = (@lane + lanes).clamp(0, max(@museum.cases.size - 1, 0))

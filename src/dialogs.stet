@@ -1,8 +1,9 @@
 // The dialogs that are open. One may open another, and only the newest is drawn.
 import ./app { App }
+import ./booking_dialog
 import ./stand_in_dialog
 
-pub type Dialog = stand_ins(stand_in_dialog.Choice)
+pub type Dialog = stand_ins(stand_in_dialog.Choice) | booking(booking_dialog.Picker)
 
 pub type Outcome = stays_open | closed
 
@@ -11,6 +12,7 @@ pub fn show(edit app: App) {
   position = app.dialogs.size
   outcome = match edit dialog {
     :stand_ins(choice) => stand_in_dialog.show(edit app, edit choice)
+    :booking(picker) => booking_dialog.show(edit app, edit picker)
   }
 
   if outcome is :stays_open { app.dialogs.insert(position, dialog) }

@@ -2,6 +2,7 @@
 import extra/term_ui as ui
 import extra/tui { Style }
 import ./app { App, Change }
+import ./booking_dialog
 import ./exposure
 import ./lanes
 import ./light
@@ -22,6 +23,10 @@ pub fn show(edit app: App) {
   if ui.is_pressed(:page_down) { app.move_cursor(0, 12) }
   if ui.is_pressed(:home) { app.month = app.today.month }
   if ui.is_pressed(:char('n'), help: "next ▼") { app.go_to_next_mark() }
+  if app.selected_case() is some(case) and ui.is_pressed(:enter, help: "queue") {
+    booking_dialog.open(edit app, case)
+  }
+
   if app.selected_booking() is some(booking) { booking_keys(edit app, booking) }
 }
 
@@ -73,7 +78,9 @@ fn details(app: App) {
     if app.selected_booking() is some(booking) {
       booking_details(app, booking)
     } else {
-      ui.label("The case is empty this month.", style: Style { dim: true })
+      ui.label("The case is empty this month. Press Enter to queue a piece.", style: Style {
+        dim: true,
+      })
     }
   })
 }

@@ -28,7 +28,7 @@ const columns = [
 pub fn show(edit app: App, edit choice: Choice) -> Outcome {
   var outcome = Outcome.stays_open
   title = "Rest {app.museum.piece(choice.gap.piece).name}, {choice.gap.span.name()}"
-  ui.dialog("stand-ins", title, width: :percent(94), gap: 1, () => {
+  ui.dialog("stand-ins", title, width: :fill, gap: 1, () => {
     if choice.offers.is_empty() {
       ui.text(
         "No rested piece of the same community or technique fits the case and has light to spare."

@@ -1,0 +1,33 @@
+import ./catalog { Dimensions, Piece }
+import ./driver { down, escape, left, right, start }
+import ./fixtures { booking, piece, small_museum, year_in }
+
+test "a piece joins the queue behind the booking under the cursor" {
+  var user =
+    start(small_museum([booking(1, 1, "2027-01", "2027-02"), booking(2, 1, "2027-04", "2027-04")]))
+  expect user.press("\r").contains("Queue in Case 1 from Mar 2027")
+  _ = user.press(down + down + right + left + left + "\r")
+  expect year_in(user.app.museum, 1) == "11332......."
+}
+
+test "the list has the pieces that fit and match, and says how long each is safe" {
+  var museum = small_museum([booking(1, 2, "2027-01", "2027-01")])
+  museum.put_piece(Piece { ..piece(2, lux_hours: 10), community: "Yalálag" })
+  museum.put_piece(Piece { ..piece(3), size: Dimensions { width: 200, height: 100 } })
+  var user = start(museum)
+  all = user.press("\r")
+  expect all.contains("on show") and all.contains("must rest") and not all.contains("Huipil 3")
+  expect all.lines().any(line => line.contains("Huipil 4") and line.contains("3 months"))
+
+  narrowed = user.press("yalala BROC")
+  expect narrowed.contains("Huipil 2") and not narrowed.contains("Huipil 4")
+  _ = user.press("zzz\r" + escape)
+  expect user.app.museum.bookings.size == 1 and user.app.dialogs.is_empty()
+}
+
+test "a piece that's in another case is refused, and the list stays open" {
+  var user = start(small_museum([booking(1, 2, "2027-03", "2027-03")]))
+  expect user.press("\r\r").contains("Not possible: Huipil 1 is in Case 2, Mar 2027.")
+  _ = user.press(left + "\r")
+  expect year_in(user.app.museum, 1) == "11.........."
+}
