@@ -1,5 +1,6 @@
 // The state of the interface. There are no ports here, so the caller says what day it is.
 import ./catalog { CaseId, PieceId }
+import ./catalog_view { PieceList }
 import ./dialogs { Dialog }
 import ./months { Month }
 import ./museum { Booking, Museum, Refusal }
@@ -15,6 +16,12 @@ pub data Change { museum: Museum, done: Text, month: Month? = none }
 
 // A change that waits for a yes, because it would erase light that this piece had in this month.
 pub data Pending { change: Frozen<Change>, piece: PieceId, month: Month }
+
+pub table Screen | key: Char | title: Str {
+  lanes          | '1'       | "Lanes"
+  pieces         | '2'       | "Pieces"
+  cases          | '3'       | "Cases"
+}
 
 // Each step holds a whole museum, so the oldest are let go.
 const max_undo_steps = 100
@@ -34,6 +41,8 @@ pub type App {
   // The cursor: a case's position in the museum's list, and a month.
   pub lane: Size = 0,
   pub month: Month,
+  pub screen: Screen = :lanes,
+  pub piece_list: PieceList = PieceList.new(),
   pub dialogs: List<Dialog> = [],
   pub notice: Notice = Notice {},
 }
@@ -53,8 +62,8 @@ fn App.find_marks(edit self) {
 }
 
 // Every change to the museum comes through here. Returns false if it's refused.
-pub fn App.attempt(edit self, make: fn(Museum) -> Change fails Refusal) -> Bool {
-  change = make(@museum) catch refusal {
+pub fn App.attempt<E>(edit self, make: fn(Museum) -> Change fails Refusal | E) -> Bool {
+  change = make(@museum) catch Refusal(refusal) {
     @warn("Not possible: {@museum.explain(refusal)}")
     return false
   }

@@ -1,9 +1,13 @@
 // The dialogs that are open. One may open another, and only the newest is drawn.
 import ./app { App }
 import ./booking_dialog
+import ./form_dialog
 import ./stand_in_dialog
 
-pub type Dialog = stand_ins(stand_in_dialog.Choice) | booking(booking_dialog.Picker)
+pub type Dialog =
+  | stand_ins(stand_in_dialog.Choice)
+  | booking(booking_dialog.Picker)
+  | form(form_dialog.Form)
 
 pub type Outcome = stays_open | closed
 
@@ -13,6 +17,7 @@ pub fn show(edit app: App) {
   outcome = match edit dialog {
     :stand_ins(choice) => stand_in_dialog.show(edit app, edit choice)
     :booking(picker) => booking_dialog.show(edit app, edit picker)
+    :form(form) => form_dialog.show(edit app, edit form)
   }
 
   if outcome is :stays_open { app.dialogs.insert(position, dialog) }

@@ -12,6 +12,14 @@ import ./stand_in_dialog
 import ./timeline
 
 pub fn show(edit app: App) {
+  if app.museum.cases.is_empty() {
+    ui.column(height: :fill, padding: (2, 1), () => {
+      ui.text("There are no cases yet. Press 3 to add the cases, and 2 to add the pieces.")
+    })
+
+    return
+  }
+
   ui.canvas((edit frame) => timeline.draw(edit frame, app))
   details(app)
 

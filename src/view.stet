@@ -1,7 +1,8 @@
 // The frame around every screen, and the keys that work on all of them.
 import extra/term_ui as ui
 import extra/tui { Style }
-import ./app { App, Notice, Pending }
+import ./app { App, Notice, Pending, Screen }
+import ./catalog_view
 import ./dialogs
 import ./lanes_view
 import ./months
@@ -13,14 +14,35 @@ pub fn show(edit app: App) {
     false
   })
 
-  ui.label(" Resting the Textiles", style: Style { bold: true })
-  lanes_view.show(edit app)
+  header(edit app)
+  match app.screen {
+    :lanes => lanes_view.show(edit app)
+    :pieces => {
+      var list = replace(edit app.piece_list, catalog_view.PieceList.new())
+      catalog_view.show_pieces(edit app, edit list)
+      app.piece_list = list
+    }
+    :cases => catalog_view.show_cases(edit app)
+  }
+
   status_line(app)
-  ui.key_help()
+  if app.dialogs.is_empty() and app.pending is none { ui.key_help() } else { ui.label("") }
   if ui.is_pressed(:char('u'), help: "undo") { app.undo() }
   if ui.is_pressed(:char('q'), help: "quit") { ui.quit() }
   dialogs.show(edit app)
   if app.pending is some(pending) { confirmation(edit app, pending) }
+}
+
+fn header(edit app: App) {
+  ui.row(() => {
+    for screen in Screen.all {
+      ui.label(" {screen.key} {screen.title} ", style: Style { reverse: screen == app.screen })
+      if ui.is_pressed(:char(screen.key)) { app.screen = screen }
+    }
+
+    ui.spacer()
+    ui.label("Resting the Textiles", style: Style { bold: true })
+  })
 }
 
 fn confirmation(edit app: App, pending: Pending) {

@@ -1,0 +1,55 @@
+import ./catalog { CaseId, Dimensions }
+import ./driver { down, escape, start }
+import ./fixtures { booking, day, month, on, small_museum }
+import ./opening { Schedule }
+import ./sample
+
+const clear = "\x15"
+
+test "an empty museum is filled in and planned from the keyboard" {
+  var user = start(Museum.new(Schedule.usual(day("2027-01-01"))))
+  expect user.press("").contains("There are no cases yet")
+  _ = user.press("3aNorth\t100\t120\t50\r")
+  expect user.press("1\r").contains("No piece fits this case.")
+  _ = user.press("2aRebozo\tMitla\tIkat\t70\t110\t25,000\t3\r")
+  expect user.press("1\r\r").contains("It must come down before Mar 2027.")
+}
+
+test "a mistake keeps the form open, with the cursor in its field" {
+  var user = start(small_museum())
+  expect user.press("2aRebozo\r").contains("Width must be a whole number.")
+  expect user.press("70\t110\t9000\t0\r").contains("Period must be from 1 to 300.")
+  _ = user.press(clear + "2\r")
+  expect user.app.museum.piece(PieceId(5)).size == Dimensions { width: 70, height: 110 }
+  expect user.press("").contains("may receive 9,000 lux-hours in 2 years")
+}
+
+test "a form that's saved untouched changes nothing" {
+  before = sample.museum(on("2027-01-08"))
+  var user = start(before)
+  expect user.press(each("2/everyday\re\r", "3e\r")).contains("Saved ")
+  expect user.app.museum.value == before
+}
+
+test "a booked piece can't be removed or outgrow its case" {
+  var user = start(small_museum([booking(1, 1, "2027-05", "2027-05")]))
+  expect user.press("2x").contains("Not possible: Huipil 1 is in Case 1, May 2027.")
+  expect user.press("e\t\t\t0\r").contains("Huipil 1 wouldn't fit in Case 1")
+  expect user.press(escape + down + "x").contains("Removed Huipil 2.")
+  expect user.press("3x").contains("Not possible: Case 1 holds Huipil 1")
+  expect user.press(down + "x1").contains("›Case 1")
+}
+
+test "a new brightness has a date, and backdating a dimmer one asks first" {
+  var user = start(small_museum([booking(1, 1, "2026-11", "2027-05")]))
+  expect user.press("3e\t\t\t{clear}30\t{clear}2027-02\r").contains("50 lux, then 30 from Feb 2027")
+  expect user.press("e\t\t\t{clear}40\t{clear}\r").contains("Erase light that's on record?")
+  _ = user.press("n")
+  expect user.app.museum.case(CaseId(1)).lux_in(month("2026-11")) == 50
+}
+
+test "the search narrows the list, and Esc clears it" {
+  var user = start(small_museum())
+  expect not user.press("2/pil 3\r").contains("Huipil 1")
+  expect user.press(escape).contains("Huipil 1")
+}

@@ -1,0 +1,103 @@
+// The fields of a form, and reading what's typed in them.
+import time { Date }
+import unicode
+import ./catalog { Centimeters, Dimensions, Name }
+import ./light { Amount, Lux, LuxHours, Years }
+import ./months { Month }
+import ./opening { DayHours, Hours, MonthHours }
+
+pub data Field { label: Text, text: Text = "", hint: Text = "" }
+
+// What's wrong, and the label of the field to mend.
+pub data Mistake { label: Text, message: Text }
+
+pub data Fields { all: List<Field> }
+
+pub fn mistake(label: Str, message: Str) -> Mistake {
+  Mistake { label, message: "{label} {message}." }
+}
+
+pub fn Fields.text(self, label: Str) -> Text {
+  field = @all.first_where(each => each.label == label) else panic("the form has no field {label}")
+  unicode.trim(field.text)
+}
+
+pub fn Fields.name(self, label: Str) -> Name {
+  Name.of(@text(label)) else fail mistake(label, "can't be blank")
+}
+
+// A comma may only group thousands, so that 7,5 is refused and not read as 75.
+fn Fields.number(self, label: Str) -> Text {
+  typed = @text(label)
+  bare = typed.replace(",", "")
+  if bare.with_commas() == typed { bare } else { typed }
+}
+
+fn Fields.whole(self, label: Str) -> Int {
+  @number(label).to_int() else fail mistake(label, "must be a whole number")
+}
+
+fn Fields.centimeters(self, label: Str) -> Centimeters {
+  Centimeters.of(@whole(label)) else fail mistake(label, "must be at least 1")
+}
+
+pub fn Fields.dimensions(self) -> Dimensions {
+  Dimensions { width: @centimeters("Width"), height: @centimeters("Height") }
+}
+
+pub fn Fields.lux(self, label: Str) -> Lux {
+  Lux.of(@whole(label)) else fail mistake(label, "must be from 0 to 200,000")
+}
+
+pub fn Fields.years(self, label: Str) -> Years {
+  Years.of(@whole(label)) else fail mistake(label, "must be from 1 to 300")
+}
+
+const decimal_rule = "must be a number with at most two decimal places"
+
+pub fn Fields.lux_hours(self, label: Str) -> Amount {
+  Amount.of(LuxHours.read(@number(label)) else fail mistake(label, decimal_rule))
+    else fail mistake(label, "can't be negative")
+}
+
+fn Fields.hours(self, label: Str) -> Hours {
+  Hours.read(@number(label)) else fail mistake(label, decimal_rule)
+}
+
+pub fn Fields.day_hours(self, label: Str) -> DayHours {
+  DayHours.of(@hours(label)) else fail mistake(label, "must be from 0 to 24")
+}
+
+pub fn Fields.month_hours(self, label: Str) -> MonthHours {
+  MonthHours.of(@hours(label)) else fail mistake(label, "must be from 0 to 744")
+}
+
+pub fn Fields.month(self, label: Str) -> Month {
+  months.parse(@text(label))
+    else fail mistake(label, "must be a month such as 2027-03, from 1900 to 2199")
+}
+
+pub fn Fields.date(self, label: Str) -> Date {
+  if Date.parse(@text(label)) is some(date)
+      and months.from_calendar(date.year_month()) is not none {
+    return date
+  }
+
+  fail mistake(label, "must be a date such as 2027-03-21, from 1900 to 2199")
+}
+
+fn typed(text: Str) -> Fields { Fields { all: [Field { label: "It", text }] } }
+
+test "commas group thousands, and are never taken for a decimal point" {
+  expect typed(" 60,000.5 ").lux_hours("It") == 60_000.5 and typed("1,200").lux("It") == 1200
+  expect typed(each("7,5", "1,20", ",5", "7.125", "-1", "", "many")).lux_hours("It") fails Mistake {
+    ..,
+  }
+}
+
+test "whatever is typed is read or refused" (text: Text) {
+  _ = typed(text).lux_hours("It") catch _ {}
+  _ = typed(text).day_hours("It") catch _ {}
+  _ = typed(text).years("It") catch _ {}
+  _ = typed(text).date("It") catch _ {}
+}
