@@ -21,6 +21,7 @@ pub table Screen | key: Char | title: Str {
   lanes          | '1'       | "Lanes"
   pieces         | '2'       | "Pieces"
   cases          | '3'       | "Cases"
+  hours          | '4'       | "Hours"
 }
 
 // Each step holds a whole museum, so the oldest are let go.
@@ -43,6 +44,7 @@ pub type App {
   pub month: Month,
   pub screen: Screen = :lanes,
   pub piece_list: PieceList = PieceList.new(),
+  pub hours_row: Size = 0,
   pub dialogs: List<Dialog> = [],
   pub notice: Notice = Notice {},
 }

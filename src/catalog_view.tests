@@ -1,13 +1,11 @@
 import ./catalog { CaseId, Dimensions }
-import ./driver { down, escape, start }
-import ./fixtures { booking, day, month, on, small_museum }
+import ./driver { clear, down, escape, start }
+import ./fixtures { booking, month, on, small_museum }
 import ./opening { Schedule }
 import ./sample
 
-const clear = "\x15"
-
 test "an empty museum is filled in and planned from the keyboard" {
-  var user = start(Museum.new(Schedule.usual(day("2027-01-01"))))
+  var user = start(Museum.new(Schedule.usual()))
   expect user.press("").contains("There are no cases yet")
   _ = user.press("3aNorth\t100\t120\t50\r")
   expect user.press("1\r").contains("No piece fits this case.")

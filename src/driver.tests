@@ -12,6 +12,7 @@ pub const left = "\x1b[D"
 pub const home = "\x1b[H"
 pub const page_up = "\x1b[5~"
 pub const page_down = "\x1b[6~"
+pub const clear = "\x15"  // Ctrl-U
 pub const escape = "\x1b"
 
 pub data Driver { app: App, session: ui.Session }

@@ -6,10 +6,11 @@ import ./catalog { CaseId, PieceId }
 import ./catalog_forms
 import ./dialogs { Outcome }
 import ./form { Field, Fields, Mistake }
+import ./hours_view
 import ./museum { Museum, Refusal }
 
 // What a form adds or edits.
-pub type Subject = piece(PieceId) | case(CaseId)
+pub type Subject = piece(PieceId) | case(CaseId) | week(Size?) | special_days(Size?)
 
 pub type Form { title: Text, subject: Subject, fields: Fields, problem: Text = "" }
 
@@ -56,5 +57,7 @@ fn change(museum: Museum, form: Form) -> Change {
   match form.subject {
     :piece(id) => catalog_forms.save_piece(museum, id, form.fields)
     :case(id) => catalog_forms.save_case(museum, id, form.fields)
+    :week(position) => hours_view.save_week(museum, position, form.fields)
+    :special_days(position) => hours_view.save_days(museum, position, form.fields)
   }
 }

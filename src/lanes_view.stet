@@ -8,6 +8,7 @@ import ./lanes
 import ./light
 import ./months { Month }
 import ./museum { Booking }
+import ./opening
 import ./stand_in_dialog
 import ./timeline
 
@@ -80,7 +81,7 @@ fn move(edit app: App, booking: Booking, direction: lanes.Direction) {
 
 fn details(app: App) {
   case = app.museum.case(app.selected_case() else return)
-  hours = app.museum.schedule.hours_in(app.month).text().without_trailing_zeros()
+  hours = opening.hours_name(app.museum.schedule.hours_in(app.month))
   title = "{case.name} · {months.name(app.month)} · {case.lux_in(app.month)} lux × {hours} hours"
   ui.panel(title, height: :fixed(5), padding: (1, 0), () => {
     if app.selected_booking() is some(booking) {

@@ -53,7 +53,7 @@ fn load_or_create(path: Path, wants_sample: Bool, today: Today) -> Museum {
       fail Failure { message: "the computer's date is out of range" }
     }
   } else {
-    Museum.new(Schedule.usual(today.date))
+    Museum.new(Schedule.usual())
   }
 
   folder.save(path, created) catch e { fail Failure { message: "can't save the museum: {e}" } }

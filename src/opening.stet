@@ -6,6 +6,9 @@ pub type Hours = Decimal(2)
 pub type DayHours = Hours where 0 <= it <= 24
 pub type MonthHours = Hours where 0 <= it <= 744
 
+// As in 8 or 7.5.
+pub fn hours_name(hours: Hours) -> Text { hours.text().without_trailing_zeros() }
+
 // The usual hours from Monday to Sunday, from this day until the next Week begins.
 pub data Week { from: Date, hours: [DayHours; 7] }
 
@@ -34,7 +37,8 @@ pub fn Schedule.new(weeks: Weeks, special_days: [SpecialDays]) -> Schedule {
 }
 
 // What a new museum starts with: ten to six, and closed on Mondays.
-pub fn Schedule.usual(from: Date) -> Schedule {
+pub fn Schedule.usual() -> Schedule {
+  from = months.to_calendar(0).first_day()
   Schedule.new([Week { from, hours: [0, 8, 8, 8, 8, 8, 8] }], [])
 }
 

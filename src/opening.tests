@@ -7,7 +7,7 @@ fn special(first: Str, last: Str, hours: DayHours) -> SpecialDays {
 }
 
 test "a month's hours follow its real days" {
-  schedule = Schedule.usual(day("2027-01-01"))
+  schedule = Schedule.usual()
   expect schedule.hours_in(month("2027-01")) == 216  // It has four Mondays,
   expect schedule.hours_in(month("2027-03")) == 208  // and this has five.
   expect schedule.hours_in(month("2027-02")) == 192

@@ -53,7 +53,7 @@ fn around(today: Today, first: Int, last: Int) -> Span {
 }
 
 pub fn museum(today: Today) -> Museum {
-  var made = Museum.new(Schedule.usual(today.date))
+  var made = Museum.new(Schedule.usual())
   for at, (name, community, technique, width, height, allowance) in pieces {
     size = Dimensions { width, height }
     made.put_piece(Piece { id: PieceId(at + 1), name, community, technique, size, allowance })

@@ -4,6 +4,7 @@ import extra/tui { Style }
 import ./app { App, Notice, Pending, Screen }
 import ./catalog_view
 import ./dialogs
+import ./hours_view
 import ./lanes_view
 import ./months
 
@@ -23,6 +24,7 @@ pub fn show(edit app: App) {
       app.piece_list = list
     }
     :cases => catalog_view.show_cases(edit app)
+    :hours => hours_view.show(edit app)
   }
 
   status_line(app)

@@ -1,0 +1,35 @@
+import ./driver { clear, down, start }
+import ./fixtures { booking, month, small_museum }
+
+test "a closure takes its hours out of the month, and can lift a mark" {
+  var user = start(small_museum([booking(1, 1, "2027-01", "2027-04")]))
+  expect user.app.marks.size == 1
+  screen = user.press("4s{clear}2027-03-01\t{clear}2027-03-26\t\tRepairs\r")
+  expect screen.contains("2027-03-01 to 2027-03-26  Closed  Repairs")
+  expect user.app.museum.schedule.hours_in(month("2027-03")) == 50 and user.app.marks.is_empty()
+
+  _ = user.press(down + "e\t\t{clear}0.25\r")
+  expect user.app.museum.schedule.hours_in(month("2027-03")) == 56.5 and user.app.marks.size == 1
+  _ = user.press("x")
+  expect user.app.museum.schedule.special_days.is_empty()
+}
+
+test "new usual hours leave earlier months alone" {
+  var user = start(small_museum([booking(1, 1, "2026-12", "2027-02")]))
+  expect user.press("4a{clear}2027-02-01\t{clear}0\r").contains("From 2027-02-01  Mon 0  Tue 10")
+  expect user.app.museum.schedule.hours_in(month("2027-01")) == 310
+  expect user.app.museum.schedule.hours_in(month("2027-02")) == 240
+  expect user.press("e\t{clear}9\r").contains("Erase light that's on record?")
+}
+
+test "hours that make no sense are refused" {
+  var user = start(small_museum())
+  (keys, message) = each(
+    ("x", "needs some usual hours"),
+    ("a\t{clear}24.5\r", "Monday must be from 0 to 24."),
+    ("a{clear}2027-01-01\r", "From is the first day of other usual hours."),
+    ("s{clear}2027-02-30\r", "First day must be a date"),
+    ("s{clear}2027-02-03\r", "Last day can't be before the first."),
+  )
+  expect user.press("4" + keys).contains(message) and user.app.revision == 0
+}
