@@ -8,6 +8,7 @@ import ./exposure
 import ./light
 import ./months
 import ./museum { Museum }
+import ./record_dialog
 import ./search
 import ./timeline
 
@@ -73,6 +74,7 @@ pub fn show_pieces(edit app: App, edit list: PieceList) {
   piece = copy app.museum.piece(list.found.get(list.selected) else return)
   ui.separator()
   ui.label("{piece.size.name()} · may receive {piece.allowance.name()}")
+  if ui.is_pressed(:char('r'), help: "light record") { record_dialog.open(edit app, piece.id) }
   if ui.is_pressed(:char('e'), help: "edit") {
     app.dialogs.push(:form(piece_form(app.museum, piece)))
   }

@@ -2,12 +2,14 @@
 import ./app { App }
 import ./booking_dialog
 import ./form_dialog
+import ./record_dialog
 import ./stand_in_dialog
 
 pub type Dialog =
   | stand_ins(stand_in_dialog.Choice)
   | booking(booking_dialog.Picker)
   | form(form_dialog.Form)
+  | record(record_dialog.Reading)
 
 pub type Outcome = stays_open | closed
 
@@ -18,6 +20,7 @@ pub fn show(edit app: App) {
     :stand_ins(choice) => stand_in_dialog.show(edit app, edit choice)
     :booking(picker) => booking_dialog.show(edit app, edit picker)
     :form(form) => form_dialog.show(edit app, edit form)
+    :record(reading) => record_dialog.show(edit app, edit reading)
   }
 
   if outcome is :stays_open { app.dialogs.insert(position, dialog) }

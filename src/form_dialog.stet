@@ -7,10 +7,17 @@ import ./catalog_forms
 import ./dialogs { Outcome }
 import ./form { Field, Fields, Mistake }
 import ./hours_view
-import ./museum { Museum, Refusal }
+import ./months { Month }
+import ./museum { Museum }
+import ./record_dialog
 
 // What a form adds or edits.
-pub type Subject = piece(PieceId) | case(CaseId) | week(Size?) | special_days(Size?)
+pub type Subject =
+  | piece(PieceId)
+  | past_light(PieceId)
+  | case(CaseId)
+  | week(Size?)
+  | special_days(Size?)
 
 pub type Form { title: Text, subject: Subject, fields: Fields, problem: Text = "" }
 
@@ -42,7 +49,8 @@ pub fn show(edit app: App, edit form: Form) -> Outcome {
 }
 
 fn submit(edit app: App, edit form: Form) -> Outcome {
-  is_accepted = app.attempt(museum => change(museum, form)) catch mistake {
+  this_month = app.today.month
+  is_accepted = app.attempt(museum => change(museum, form, this_month)) catch mistake {
     form.problem = mistake.message
     ui.focus(mistake.label)
     return :stays_open
@@ -53,9 +61,10 @@ fn submit(edit app: App, edit form: Form) -> Outcome {
   :stays_open
 }
 
-fn change(museum: Museum, form: Form) -> Change {
+fn change(museum: Museum, form: Form, this_month: Month) -> Change {
   match form.subject {
     :piece(id) => catalog_forms.save_piece(museum, id, form.fields)
+    :past_light(id) => record_dialog.save_past(museum, id, form.fields, this_month)
     :case(id) => catalog_forms.save_case(museum, id, form.fields)
     :week(position) => hours_view.save_week(museum, position, form.fields)
     :special_days(position) => hours_view.save_days(museum, position, form.fields)

@@ -9,6 +9,7 @@ import ./light
 import ./months { Month }
 import ./museum { Booking }
 import ./opening
+import ./record_dialog
 import ./stand_in_dialog
 import ./timeline
 
@@ -43,6 +44,7 @@ fn booking_keys(edit app: App, booking: Booking) {
   name = copy app.museum.piece(booking.piece).name
   length = booking.span.length()
   if ui.is_pressed(:char('s'), help: "stand-in") { stand_in_dialog.open(edit app, booking) }
+  if ui.is_pressed(:char('r'), help: "record") { record_dialog.open(edit app, booking.piece) }
   if ui.is_pressed(:char('+'), help: "longer") or ui.is_pressed(:char('=')) {
     _ = app.attempt(museum => Change {
       museum: lanes.lengthen(museum, booking),

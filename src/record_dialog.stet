@@ -1,0 +1,122 @@
+// Shows a piece's light record, and adds or removes its past light.
+import extra/term_ui as ui
+import extra/tui { Style }
+import ./app { App, Change }
+import ./catalog { PastLight, PieceId }
+import ./dialogs { Outcome }
+import ./form { Field, Fields }
+import ./form_dialog { Form }
+import ./light { Dose, amount_name }
+import ./months { Month }
+import ./museum { Museum }
+import ./opening
+import ./record { Line }
+
+pub type Reading { piece: PieceId, selected: Size }
+
+pub fn open(edit app: App, piece: PieceId) {
+  lines = record.lines(app.museum, app.museum.piece(piece), app.today.month)
+  selected = lines.find_last_where(line => line.status is not :planned) else 0
+  app.dialogs.push(:record(Reading { piece, selected }))
+}
+
+const columns = [
+  ui.TableColumn { title: "Month", width: :fixed(8) },
+  ui.TableColumn { title: "Place" },
+  ui.TableColumn { title: "Lux", width: :fit, align: :right },
+  ui.TableColumn { title: "Hours", width: :fixed(6), align: :right },
+  ui.TableColumn { title: "Lux-hours", width: :fit, align: :right },
+  ui.TableColumn { title: "In period", width: :fit, align: :right },
+  ui.TableColumn { title: "", width: :fixed(10) },
+]
+
+pub fn show(edit app: App, edit reading: Reading) -> Outcome {
+  var outcome = Outcome.stays_open
+  piece = copy app.museum.piece(reading.piece)
+  lines = record.lines(app.museum, piece, app.today.month)
+  ui.dialog("record", "Light record of {piece.name}", width: :fill, height: :percent(84), () => {
+    ui.label("It may receive {piece.allowance.name()}.")
+    if lines.is_empty() { ui.label("It has had no light, and has no bookings.") }
+    reading.selected = ui.table_list(
+      "lines",
+      columns,
+      lines.size,
+      reading.selected,
+      (row, column) => cell(lines[row], column),
+    )
+
+    if ui.is_pressed(:char('a'), help: "add past light") {
+      app.dialogs.push(:form(past_form(piece.id)))
+    }
+
+    if lines.get(reading.selected) is some(line)
+        and piece.past.find_where(past => accounts_for(past, line.dose)) is some(at)
+        and ui.is_pressed(:char('x'), help: "remove this past light") {
+      remove_past(edit app, piece.id, at)
+    }
+
+    if ui.is_pressed(:escape, help: "close") { outcome = :closed }
+    ui.key_help()
+  })
+
+  outcome
+}
+
+fn cell(line: Line, column: Size) {
+  style = Style { color: if line.is_over { :red } else { :usual } }
+  match column {
+    0 => ui.label(months.name(line.dose.month))
+    1 => ui.label(line.dose.place)
+    2 => ui.label("{line.dose.lux}", align: :right)
+    3 => ui.label(opening.hours_name(line.dose.hours), align: :right)
+    4 => ui.label(amount_name(line.dose.lux_hours()), align: :right)
+    5 => ui.label(
+      "{if line.is_over { "▼ " } else { "" }}{amount_name(line.total)}",
+      style: style,
+      align: :right,
+    )
+    else => ui.label(line.status.title, style: Style { dim: true })
+  }
+}
+
+fn accounts_for(past: PastLight, dose: Dose) -> Bool {
+  past.span.has(dose.month)
+    and (past.lux, past.hours, past.place) == (dose.lux, dose.hours, dose.place)
+}
+
+fn remove_past(edit app: App, id: PieceId, at: Size) {
+  _ = app.attempt(museum => {
+    var piece = copy museum.piece(id), changed = museum
+    removed = piece.past.remove(at)
+    changed.put_piece(piece)
+    Change { museum: changed, done: "Removed the light of {removed.span.name()}." }
+  })
+}
+
+fn past_form(piece: PieceId) -> Form {
+  Form.new("Past light", :past_light(piece), [
+    Field { label: "Place", hint: "an exhibition, a loan, a studio" },
+    Field { label: "First month", hint: "such as 2025-03" },
+    Field { label: "Last month", hint: "blank if it's the same" },
+    Field { label: "Brightness", hint: "lux" },
+    Field { label: "Hours", hint: "in each of those months" },
+  ])
+}
+
+pub fn save_past(museum: Museum, id: PieceId, fields: Fields, this_month: Month) -> Change {
+  last_label = if fields.text("Last month").is_empty() { "First month" } else { "Last month" }
+  span = months.span(fields.month("First month"), fields.month(last_label))
+    else fail form.mistake(last_label, "can't be before the first")
+  if span.last > this_month { fail form.mistake(last_label, "can't be in the future") }
+
+  var piece = copy museum.piece(id), changed = museum
+  piece.past.push(PastLight {
+    span,
+    lux: fields.lux("Brightness"),
+    hours: fields.month_hours("Hours"),
+    place: fields.text("Place"),
+  })
+
+  changed.put_piece(piece)
+  Change { museum: changed, done: "Added the light of {span.name()}." }
+}

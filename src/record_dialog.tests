@@ -1,0 +1,32 @@
+import ./driver { escape, home, start }
+import ./fixtures { booking, month, small_museum }
+
+fn squeezed(screen: Str) -> Text { screen.words().list().join(" ") }
+
+test "past light joins the record, and brings the mark forward" {
+  var user = start(small_museum([booking(1, 1, "2027-01", "2027-03")]))
+  screen = squeezed(user.press("raPuebla\t2026-05\t2026-06\t45\t200.5\r"))
+  expect screen.contains("Jun 2026 Puebla 45 200.5 9,022.5 18,045 past")
+  expect screen.contains("Jan 2027 Case 1 50 310 15,500 33,545 this month")
+  expect screen.contains("Feb 2027 Case 1 50 280 14,000 ▼ 47,545 planned")
+  expect user.app.marks.map(mark => mark.due) == [month("2027-02")]
+
+  expect user.press(home + "x").contains("Erase light that's on record?")
+  expect not user.press("y").contains("Puebla") and user.app.marks.is_empty()
+}
+
+test "a booked month isn't removed from the record" {
+  var user = start(small_museum([booking(1, 1, "2027-01", "2027-03")]))
+  _ = user.press("rx" + escape)
+  expect user.app.revision == 0 and user.app.dialogs.is_empty()
+}
+
+test "past light has to be in the past" {
+  var user = start(small_museum())
+  (keys, message) = each(
+    ("\t2027-02\r", "First month can't be in the future."),
+    ("\t2026-02\t2026-01\r", "Last month can't be before the first."),
+    ("\t2026-02\t\t50\t745\r", "Hours must be from 0 to 744."),
+  )
+  expect user.press("2ra" + keys).contains(message)
+}
