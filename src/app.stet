@@ -4,10 +4,7 @@ import ./catalog_view { PieceList }
 import ./dialogs { Dialog }
 import ./months { Month }
 import ./museum { Booking, Museum, Refusal }
-import ./resting { Today }
-
-// The piece of this booking must come down before the month `due`.
-pub data Mark { booking: Booking, due: Month }
+import ./resting { Mark, Today }
 
 pub data Notice { text: Text = "", is_warning: Bool = false }
 
@@ -22,6 +19,7 @@ pub table Screen | key: Char | title: Str {
   pieces         | '2'       | "Pieces"
   cases          | '3'       | "Cases"
   hours          | '4'       | "Hours"
+  calendar       | '5'       | "Calendar"
 }
 
 // Each step holds a whole museum, so the oldest are let go.
@@ -32,7 +30,7 @@ pub type App {
   pub readonly museum: Frozen<Museum>,
   pub readonly today: Today,
   // The soonest comes first.
-  pub readonly marks: List<Mark> = [],
+  pub readonly marks: List<Mark>,
   // Counts the changes to the museum.
   pub readonly revision: Int = 0,
   // Why the last change isn't on the disk.
@@ -45,22 +43,14 @@ pub type App {
   pub screen: Screen = :lanes,
   pub piece_list: PieceList = PieceList.new(),
   pub hours_row: Size = 0,
+  pub calendar_row: Size = 0,
   pub dialogs: List<Dialog> = [],
   pub notice: Notice = Notice {},
 }
 
 pub fn App.new(take museum: Museum, today: Today) -> App {
-  var app = App { museum: Frozen.of(museum), today, month: today.month }
-  app.find_marks()
-  app
-}
-
-fn App.find_marks(edit self) {
-  marks = @museum.bookings.filter_map(booking => {
-    Mark { booking, due: try resting.mark(@museum, booking, @today) }
-  })
-
-  @marks = marks.sorted_by(mark => (mark.due, mark.booking.case))
+  marks = resting.marks(museum, today)
+  App { museum: Frozen.of(museum), today, marks, month: today.month }
 }
 
 // Every change to the museum comes through here. Returns false if it's refused.
@@ -100,7 +90,7 @@ pub fn App.undo(edit self) {
 fn App.set_museum(edit self, take museum: Frozen<Museum>) {
   @museum = museum
   @revision += 1
-  @find_marks()
+  @marks = resting.marks(@museum, @today)
   @move_cursor(0, 0)  // Its case may be gone.
 }
 
@@ -108,7 +98,7 @@ fn App.set_museum(edit self, take museum: Frozen<Museum>) {
 pub fn App.set_today(edit self, today: Today) {
   if today == @today { return }
   @today = today
-  @find_marks()
+  @marks = resting.marks(@museum, @today)
 }
 
 pub fn App.due(self, booking: Booking) -> Month? {

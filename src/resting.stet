@@ -25,6 +25,16 @@ pub fn mark(museum: Museum, booking: Booking, today: Today) -> Month? {
   exposure.due_down(museum, try part_from(booking, today.month))
 }
 
+// The piece of this booking must come down before the month `due`.
+pub data Mark { booking: Booking, due: Month }
+
+// The soonest comes first.
+pub fn marks(museum: Museum, today: Today) -> List<Mark> {
+  found =
+    museum.bookings.filter_map(booking => Mark { booking, due: try mark(museum, booking, today) })
+  found.sorted_by(each => (each.due, each.booking.case))
+}
+
 // Takes the piece down for the months of `gap`, which is the end of its booking. If a stand-in
 // can't stay for all of them, the piece keeps the rest, so that the plan isn't left with a hole.
 pub fn rest(
