@@ -74,6 +74,14 @@ fn autosave(path: Path, edit state: State) {
   }
 }
 
+fn write_reports(path: Path, edit app: App) {
+  folder.write_reports(path, app.museum, app.today) catch e {
+    return app.warn("Can't write the reports: {e}")
+  }
+
+  app.tell("Wrote changeovers.csv, and a file for each piece in light-records.")
+}
+
 fn run_on_screen(path: Path, edit state: State, local: Zone) -> ui.Ending {
   options = ui.Options { uses_mouse: false, uses_alt: false }
   (ending, received) = terminal.full_screen(time_to_stop, screen => with ScreenIo = screen.io() {
@@ -83,6 +91,7 @@ fn run_on_screen(path: Path, edit state: State, local: Zone) -> ui.Ending {
       draft.app.set_today(today_in(local) else panic("the clock has left the calendar"))
       view.show(edit draft.app)
       autosave(path, edit draft)
+      if ui.is_pressed(:char('w')) { write_reports(path, edit draft.app) }
     })
   })
 
@@ -111,6 +120,10 @@ fn run(options: Options) -> ui.Ending {
   }
 
   save_before_leaving(path, edit state)
+  folder.write_reports(path, state.app.museum, state.app.today) catch e {
+    fail Failure { message: "the museum is saved, but its reports can't be written: {e}" }
+  }
+
   ending
 }
 

@@ -55,6 +55,28 @@ test "a change is saved by the time it's shown, however the program ends" with s
   })
 }
 
+test "the reports are written at w, and again on the way out" with scenarios {
+  scenarios.run(main, autostart: false, () => {
+    program = open_sample()
+    press(program, "w", "Wrote changeovers.csv")
+    before = read_file("plan/light-records/piece-1.csv") else panic("there's no record")
+    program.type_text("+q")
+    expect program.wait_for_exit(5s) == 0
+    after = read_file("plan/light-records/piece-1.csv") else panic("the record is gone")
+    expect after.lines().size == before.lines().size + 1
+  })
+}
+
+test "reports that can't be written are reported" with scenarios {
+  scenarios.run(main, autostart: false, () => {
+    write_file("plan/light-records", "a file that's in the way")
+    program = open_sample()
+    press(program, "w", "Can't write the reports")
+    program.type_text("+q")
+    expect program.wait_for_exit(5s) == 1 and saved_length() == 9
+  })
+}
+
 test "a second copy is turned away while the first is open" with scenarios {
   scenarios.run(main, autostart: false, () => {
     first = open_sample()

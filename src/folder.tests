@@ -1,0 +1,66 @@
+import system { FakeDisk }
+import ./catalog { Piece }
+import ./fixtures { booking, on, piece, small_museum }
+
+with Fs, Disk, FileInfo, FileControl = FakeDisk.new()
+
+fn lines_of(path: Path) -> List<Text> {
+  io.read_text(path).trim_prefix("\u{feff}").lines().map(line => "{line}")
+}
+
+test "the reports have the changeovers and every piece's record" {
+  io.make_folders("plan")
+  write_reports(
+    "plan",
+    small_museum([booking(1, 1, "2026-12", "2027-03"), booking(2, 1, "2027-04", "2027-04")]),
+    on("2027-01-08"),
+  )
+  expect lines_of("plan/changeovers.csv") == [
+    "Start of month,Case,Take down,Put up,Note",
+    "2026-12,Case 1,,Huipil 1 (no. 1),",
+    `2027-03,Case 1,Huipil 1 (no. 1),,"Must rest from this month, but is still booked"`,
+    "2027-04,Case 1,Huipil 1 (no. 1),Huipil 2 (no. 2),",
+    "2027-05,Case 1,Huipil 2 (no. 2),,",
+  ]
+  expect lines_of("plan/light-records/piece-1.csv") == [
+    "Piece,Huipil 1 (no. 1)",
+    "Community,Usila",
+    "Technique,Brocade",
+    `Allowance,"47,000 lux-hours in 1 year"`,
+    "Month,Status,Place,Lux,Hours,Lux-hours,Lux-hours in period,Over allowance",
+    "2026-12,past,Case 1,50,310.00,15500.00,15500.00,no",
+    "2027-01,this month,Case 1,50,310.00,15500.00,31000.00,no",
+    "2027-02,planned,Case 1,50,280.00,14000.00,45000.00,no",
+    "2027-03,planned,Case 1,50,310.00,15500.00,60500.00,yes",
+  ]
+  expect lines_of("plan/light-records/piece-4.csv").size == 5
+}
+
+test "the records follow the collection, and other people's files are left alone" {
+  io.make_folders("plan/light-records")
+  for name in ["piece-04.csv", "piece-4 copy.csv", "4"] {
+    io.save("plan/light-records/{name}", "mine")
+  }
+
+  var museum = small_museum()
+  write_reports("plan", museum, on("2027-01-08"))
+  museum.remove_piece(PieceId(4))
+  museum.put_piece(Piece { ..piece(1), name: "=1+1" })
+  write_reports("plan", museum, on("2027-01-08"))
+
+  expect io.list_names("plan/light-records")
+    == ["4", "piece-04.csv", "piece-1.csv", "piece-2.csv", "piece-3.csv", "piece-4 copy.csv"]
+  expect lines_of("plan/light-records/piece-1.csv")[0].contains("'=1+1")
+}
+
+test "a power cut during a save leaves the old museum or the new one" {
+  (before, after) = (small_museum(), small_museum([booking(1, 1, "2027-01", "2027-03")]))
+  io.make_folders("plan")
+  save("plan", before)
+  Disk.power_loss_after = each(0..10)
+  var is_saved = true
+  save("plan", after) catch _ { is_saved = false }
+  Disk.restart(each(0..5))
+  found = load("plan")
+  expect found == after or (found == before and not is_saved)
+}

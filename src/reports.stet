@@ -1,0 +1,65 @@
+// The calendar and the light records as CSV, for a spreadsheet.
+import csv
+import ./calendar
+import ./catalog { Piece, PieceId }
+import ./months
+import ./museum { Museum }
+import ./record
+import ./resting { Today }
+
+// Without this mark, Excel garbles accented letters.
+const byte_order_mark = "\u{feff}"
+
+pub fn changeovers(museum: Museum, today: Today) -> Text {
+  var sheet = csv.Writer.for_people(',')
+  sheet.write_row(["Start of month", "Case", "Take down", "Put up", "Note"])
+  for each in calendar.changeovers(museum, resting.marks(museum, today)) {
+    sheet.write_row([
+      "{each.month}",
+      museum.case(each.case).name,
+      numbered_name(museum, each.down),
+      numbered_name(museum, each.up),
+      if each.is_needed { "Must rest from this month, but is still booked" } else { "" },
+    ])
+  }
+
+  byte_order_mark + sheet.take_text()
+}
+
+// Pieces often share a name.
+fn numbered_name(museum: Museum, piece: PieceId?) -> Text {
+  id = piece else return ""
+  "{museum.piece(id).name} (no. {id})"
+}
+
+pub fn light_record(museum: Museum, piece: Piece, today: Today) -> Text {
+  var sheet = csv.Writer.for_people(',')
+  sheet.write_row(["Piece", numbered_name(museum, piece.id)])
+  sheet.write_row(["Community", piece.community])
+  sheet.write_row(["Technique", piece.technique])
+  sheet.write_row(["Allowance", piece.allowance.name()])
+  sheet.write_row([
+    "Month",
+    "Status",
+    "Place",
+    "Lux",
+    "Hours",
+    "Lux-hours",
+    "Lux-hours in period",
+    "Over allowance",
+  ])
+  for line in record.lines(museum, piece, today.month) {
+    sheet.write_row([
+      months.code(line.dose.month),
+      line.status.title,
+      line.dose.place,
+      "{line.dose.lux}",
+      "{line.dose.hours}",
+      "{line.dose.lux_hours()}",
+      "{line.total}",
+      if line.is_over { "yes" } else { "no" },
+    ])
+  }
+
+  byte_order_mark + sheet.take_text()
+}
