@@ -2,6 +2,7 @@
 import ./app { App }
 import ./booking_dialog
 import ./form_dialog
+import ./help_dialog
 import ./record_dialog
 import ./stand_in_dialog
 
@@ -10,6 +11,7 @@ pub type Dialog =
   | booking(booking_dialog.Picker)
   | form(form_dialog.Form)
   | record(record_dialog.Reading)
+  | help
 
 pub type Outcome = stays_open | closed
 
@@ -21,6 +23,7 @@ pub fn show(edit app: App) {
     :booking(picker) => booking_dialog.show(edit app, edit picker)
     :form(form) => form_dialog.show(edit app, edit form)
     :record(reading) => record_dialog.show(edit app, edit reading)
+    :help => help_dialog.show()
   }
 
   if outcome is :stays_open { app.dialogs.insert(position, dialog) }

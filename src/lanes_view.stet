@@ -40,19 +40,20 @@ pub fn show(edit app: App) {
   if app.selected_booking() is some(booking) { booking_keys(edit app, booking) }
 }
 
+// A pair of keys shares one entry in the line of help, so that it fits in 80 columns.
 fn booking_keys(edit app: App, booking: Booking) {
   name = copy app.museum.piece(booking.piece).name
   length = booking.span.length()
   if ui.is_pressed(:char('s'), help: "stand-in") { stand_in_dialog.open(edit app, booking) }
   if ui.is_pressed(:char('r'), help: "record") { record_dialog.open(edit app, booking.piece) }
-  if ui.is_pressed(:char('+'), help: "longer") or ui.is_pressed(:char('=')) {
+  if ui.is_pressed(:char('+'), help: "- length") or ui.is_pressed(:char('=')) {
     _ = app.attempt(museum => Change {
       museum: lanes.lengthen(museum, booking),
       done: "{name} stays for {months.length_name(length + 1)}.",
     })
   }
 
-  if length > 1 and ui.is_pressed(:char('-'), help: "shorter") {
+  if length > 1 and ui.is_pressed(:char('-')) {
     month: Month = min(app.month, booking.span.last - 1)
     _ = app.attempt(museum => Change {
       museum: lanes.shorten(museum, booking),
@@ -61,7 +62,7 @@ fn booking_keys(edit app: App, booking: Booking) {
     })
   }
 
-  if ui.is_pressed(:char('<')) { move(edit app, booking, :earlier) }
+  if ui.is_pressed(:char('<'), help: "> move") { move(edit app, booking, :earlier) }
   if ui.is_pressed(:char('>')) { move(edit app, booking, :later) }
   if ui.is_pressed(:char('x'), help: "remove") {
     _ = app.attempt(museum => Change {

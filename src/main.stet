@@ -91,7 +91,8 @@ fn run_on_screen(path: Path, edit state: State, local: Zone) -> ui.Ending {
       draft.app.set_today(today_in(local) else panic("the clock has left the calendar"))
       view.show(edit draft.app)
       autosave(path, edit draft)
-      if ui.is_pressed(:char('w')) { write_reports(path, edit draft.app) }
+      help = if draft.app.screen is :calendar { "write it, and the light records" } else { "" }
+      if ui.is_pressed(:char('w'), help: help) { write_reports(path, edit draft.app) }
     })
   })
 

@@ -19,7 +19,7 @@ fn press(program: HostProcess, keys: Str, expected: Str) {
 
 fn open_sample() -> HostProcess {
   program = start_command("plan --sample", has_terminal: true)
-  press(program, "", "Resting the Textiles")
+  press(program, "", "Entrance case")
   program
 }
 

@@ -31,8 +31,9 @@ pub fn show(edit app: App) {
 
   status_line(app)
   if app.dialogs.is_empty() and app.pending is none { ui.key_help() } else { ui.label("") }
-  if ui.is_pressed(:char('u'), help: "undo") { app.undo() }
-  if ui.is_pressed(:char('q'), help: "quit") { ui.quit() }
+  if ui.is_pressed(:char('u')) { app.undo() }
+  if ui.is_pressed(:char('q')) { ui.quit() }
+  if ui.is_pressed(:char('?')) { app.dialogs.push(:help) }
   dialogs.show(edit app)
   if app.pending is some(pending) { confirmation(edit app, pending) }
 }
@@ -45,7 +46,7 @@ fn header(edit app: App) {
     }
 
     ui.spacer()
-    ui.label("Resting the Textiles", style: Style { bold: true })
+    ui.label("u undo  ? help  q quit", style: Style { dim: true })
   })
 }
 

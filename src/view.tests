@@ -1,5 +1,8 @@
-import ./driver { down, home, left, page_down, page_up, right, start, up }
+import ./driver { down, escape, home, left, page_down, page_up, right, start, up }
 import ./fixtures { booking, case, month, on, small_museum }
+import ./catalog { PieceId }
+import ./exposure
+import ./museum { Museum }
 import ./sample
 
 test "the lanes show each booking, its share of the allowance and its mark" {
@@ -37,4 +40,66 @@ test "the view follows the cursor to the edges of the plan" {
 test "a screen of any size can be drawn" (columns: u8, rows: u8) {
   var user = start(sample.museum(on("2027-01-08")), (Int(columns), Int(rows)))
   _ = user.press("nn")
+}
+
+test "? lists the keys" {
+  var user = start(small_museum())
+  expect user.press("?").contains("choose a stand-in")
+  expect not user.press(escape).contains("choose a stand-in")
+}
+
+const strokes: List<Text> = [
+  up,
+  down,
+  left,
+  right,
+  home,
+  page_up,
+  page_down,
+  escape,
+  "\r",
+  "\t",
+  "\x7f",
+  "1",
+  "1",
+  "1",
+  "2",
+  "3",
+  "4",
+  "5",
+  "n",
+  "s",
+  "s\r",
+  "r",
+  "+",
+  "-",
+  "<",
+  ">",
+  "x",
+  "a",
+  "e",
+  "/",
+  "?",
+]
+
+// What each piece had before this month, found without the code that guards it.
+fn light_so_far(museum: Museum) -> List<Int> {
+  List.filled_by(14, at => {
+    piece = museum.pieces.get(PieceId(at + 1)) else return 0
+    exposure.doses(museum, piece)
+      .sum(dose => if dose.month < month("2027-01") { dose.lux_hours().units } else { 0 })
+  })
+}
+
+test "without y or u, no keys erase past light, and undo restores the start" (choices: [u8; 60]) {
+  before = sample.museum(on("2027-01-08"))
+  var user = start(before)
+  for choice in choices {
+    had = light_so_far(user.app.museum)
+    _ = user.press(strokes[choice % strokes.size])
+    for at, amount in light_so_far(user.app.museum) { expect amount >= had[at] }
+  }
+
+  for _ in 0..choices.size { user.app.undo() }
+  expect user.app.museum.value == before
 }
