@@ -1,13 +1,19 @@
 #!/usr/bin/env python3
 """Types into the built program, PROGRAM, on a pseudo-terminal, and checks what it saves."""
+import calendar
+import csv
+import datetime
 import fcntl
 import json
 import os
 import pty
+import random
 import select
 import struct
 import termios
 import time
+from collections import defaultdict
+from decimal import Decimal
 
 
 class Program:
@@ -55,4 +61,103 @@ def try_the_sample():
     assert load("plan")["bookings"] != before["bookings"]
 
 
+WEEK = [0, 8, 8, 8, 8, 9.25, 5.5]
+
+
+def code(month):
+    return f"{month // 12}-{month % 12 + 1:02}"
+
+
+def open_hours(month):
+    """The museum keeps WEEK, and closes for the first two days of November from 2000 to 2049."""
+    year, number = month // 12, month % 12 + 1
+    first = 3 if number == 11 and 2000 <= year < 2050 else 1
+    days = range(first, calendar.monthrange(year, number)[1] + 1)
+    return sum(Decimal(WEEK[calendar.weekday(year, number, day)]) for day in days)
+
+
+def large_museum():
+    """10,000 related pieces, and 40 cases that are booked from 30 years ago to 10 years ahead.
+
+    The first piece has the first case for the whole calendar.
+    """
+    rng, size = random.Random(1), {"width": 100, "height": 100}
+    now = datetime.date.today().year * 12
+    bookings = [(1, 1, 1900 * 12, 2199 * 12 + 11)]
+    for case in range(2, 41):
+        month = now - 360
+        while month < now + 120:
+            length = rng.randint(2, 8)
+            bookings.append((rng.randrange(case, 10_000, 40), case, month, month + length - 1))
+            month += length
+    museum = {
+        "weeks": [{"from": "1900-01-01", "hours": WEEK}],
+        "special_days": [
+            {"first": f"{year}-11-01", "last": f"{year}-11-02", "hours": 0, "reason": "Muertos"}
+            for year in range(2000, 2050)
+        ],
+        "cases": [
+            {"id": id, "name": f"Case {id}", "size": size, "first_lux": 30 + id}
+            for id in range(1, 41)
+        ],
+        "pieces": [
+            {
+                "id": id,
+                "name": f"Huipil {id}",
+                "community": f"Yalálag {id % 50}",
+                "technique": "Brocade",
+                "size": size,
+                "allowance": {"lux_hours": 60_000, "years": 5},
+            }
+            for id in range(1, 10_001)
+        ],
+        "bookings": [
+            {"piece": piece, "case": case, "span": {"first": code(first), "last": code(last)}}
+            for piece, case, first, last in bookings
+        ],
+    }
+    return museum, bookings
+
+
+def check_records(bookings):
+    """Works out every total again with Python's calendar and decimals."""
+    doses = defaultdict(dict)
+    for piece, case, first, last in bookings:
+        for month in range(first, last + 1):
+            doses[piece][month] = (30 + case) * open_hours(month)
+    for piece in range(1, 10_001):
+        expected = []
+        for month, dose in sorted(doses[piece].items()):
+            total = sum(doses[piece].get(month - back, 0) for back in range(60))
+            expected.append((code(month), dose, total, "yes" if total > 60_000 else "no"))
+        with open(f"large/light-records/piece-{piece}.csv", encoding="utf-8-sig") as file:
+            rows = list(csv.reader(file))[5:]
+        assert [(row[0], Decimal(row[5]), Decimal(row[6]), row[7]) for row in rows] == expected
+
+
+def try_a_large_museum():
+    museum, bookings = large_museum()
+    os.mkdir("large")
+    with open("large/museum.json", "w", encoding="utf-8") as file:
+        json.dump(museum, file)
+
+    program = Program("large")
+    for keys, expected in [
+        ("", "must come down"),
+        ("r", "Light record"),
+        ("\x1bs", "Stand-in"),
+        ("\r", "stands in"),
+        ("u", "Undone"),
+        ("\x1b[B", "Case 2 ·"),
+        ("\r", "Safe for"),
+        ("\x1b2", "Technique"),
+        ("5", "Take down"),
+        ("w", "Wrote"),
+    ]:
+        print(f"{expected}: {program.press(keys, expected):.3f} s")
+    program.quit()
+    check_records(bookings)
+
+
 try_the_sample()
+try_a_large_museum()
