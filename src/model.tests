@@ -1,6 +1,5 @@
 // Compares the marks and the suggestions with a slow model, which adds up the light day by day and
 // tries every period. It's written from the spec, and calls none of the program's arithmetic.
-import arrays
 import time { Date }
 import ./catalog { CaseId, Dimensions, LuxChange, PastLight, Piece, PieceId, Case }
 import ./fixtures { case, day, month, on, piece }
@@ -190,10 +189,8 @@ test "a curator who follows every mark overexposes nothing" (world: World) {
   today = on("2026-12-31")
 
   // Loans are left out here, since no change to the lanes can undo one.
-  planned = World {
-    ..world,
-    pieces: arrays.map(world.pieces, draft => PieceDraft { ..draft, loan: none }),
-  }
+  var planned = copy world
+  for edit draft in planned.pieces { draft.loan = none }
 
   var made = planned.museum()
   while made.bookings.first_where(each => resting.mark(made, each, today) is not none)
