@@ -107,11 +107,6 @@ proof fn lit_months_decide(doses: [Dose], allowance: Allowance, from: Int, last:
 
   if last > from and every dose in doses { dose.month != last } {
     lit_months_decide(doses, allowance, from, last - 1)
-    sum_le(
-      doses,
-      dose => share(dose, allowance.years, last),
-      dose => share(dose, allowance.years, last - 1),
-    )
   }
 }
 
