@@ -12,3 +12,25 @@
 4. A suggested stand-in is rested, is free, shares the community or the technique, fits the case, and stays within its own allowance, including its later bookings.
 5. Light that a piece has already received never leaves its record unless the curator says so.
 6. The curator's work is never lost or half saved, and a file that can't be read is never overwritten.
+
+## Other rules
+- Each piece has its own allowance and its own period, in whole years. Using exactly the allowance is within it.
+- The plan is taken to be what happened. A booked month that has passed is the piece's past, with nothing to confirm.
+- A mark is the first month, from this one on, that ends a period over the allowance. Earlier months that were over are shown in red, but aren't marked.
+- A piece fits if it's no wider and no taller than the case. It's never turned, and depth isn't recorded.
+- Communities and techniques match whatever their case, accents and spacing. A blank matches nothing.
+- Stand-ins are listed by how long they can stay, then by community before technique, then by the longest rest.
+- A piece isn't offered if any period that ends in or after the stand-in's first month would be over, even one that its own later bookings fill by themselves.
+- If a stand-in can't cover the whole gap, the resting piece keeps the remaining months, and is marked again if they're too much.
+- A piece with a mark rests from its mark, and one with none rests from the cursor, but never from before this month.
+- A piece that's rested in the current month keeps the days so far, including today, as past light. Its stand-in is charged the whole month.
+- Queuing or lengthening pushes back the bookings behind, as far as needed. If that would put a piece in two cases, nothing changes. Shortening or removing leaves a gap.
+- A case's brightness changes from a month, and the usual hours from a day, so neither rewrites earlier light. Special days replace the usual hours, and where they overlap, the one added later counts.
+- A new museum is open 8 hours a day and closed on Mondays, until its hours are edited.
+- Past light that's typed in can't run beyond this month. It adds to any other light in the same month.
+- Any change that would lower the light received up to today asks first. Undo doesn't ask, and goes back up to 100 changes of this run.
+- A piece or a case that has bookings, even old ones, can't be removed, or resized so that they no longer fit.
+- Months run from 1900 to 2199, brightness is whole lux up to 200,000, and hours have up to two decimal places.
+- Only one copy of the program can have a folder open. `--sample` does nothing in a folder that has a museum.
+- A save that fails is shown and tried again. If it still fails on leaving, the museum is printed and the exit code is 1.
+- Writing the reports deletes light-records/piece-N.csv for a piece that has been removed, and no other file.
