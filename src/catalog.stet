@@ -62,10 +62,37 @@ pub fn fits(piece: Dimensions, case: Dimensions) -> Bool {
   piece.width <= case.width and piece.height <= case.height
 }
 
+// Whether the change at this position is the latest one by this month. A file that was edited by
+// hand may list them in any order, and if it has two for one month, the one that's listed later
+// counts.
+pub spec fn is_in_force(changes: [LuxChange], at: Int, month: Int) -> Bool {
+  0 <= at < changes.size and changes[at].from <= month and every other, change in changes {
+    change.from > month or (change.from, other) <= (changes[at].from, at)
+  }
+}
+
 pub fn Case.lux_in(self, month: Month) -> Lux {
+  claim if @changes.all(change => change.from > month) {
+    result == @first_lux
+  } else {
+    any at, change in @changes { is_in_force(@changes, at, month) and result == change.lux }
+  }
+
   var lux: Lux = @first_lux, since = -1
-  for change in @changes {
-    if since <= change.from <= month { (lux, since) = (change.lux, change.from) }
+  spec var latest = -1
+  for at, change in @changes {
+    invariant if latest < 0 {
+      since == -1 and lux == @first_lux and @changes[..at].all(each => each.from > month)
+    } else {
+      is_in_force(@changes[..at], latest, month)
+        and since == @changes[latest].from
+        and lux == @changes[latest].lux
+    }
+
+    if since <= change.from <= month {
+      (lux, since) = (change.lux, change.from)
+      spec latest = at
+    }
   }
 
   lux

@@ -23,3 +23,35 @@ test "traditions match however they're typed, but blanks don't" {
   expect not is_same_tradition("San Mateo del Mar", "San Mateo")
   expect not is_same_tradition("", "") and not is_same_tradition(" ", " ")
 }
+
+test "changes that were listed by hand count by their months, whatever their order" {
+  listed = [("2028-01", 30), ("2027-03", 60), ("2027-06", 55), ("2027-06", 50), ("2027-01", 70)]
+  edited = Case {
+    ..case(1, 80),
+    changes: listed.map(((code, lux)) => LuxChange { from: month(code), lux }),
+  }
+
+  expect ["2026-12", "2027-01", "2027-05", "2027-06", "2028-01"].map(
+    code => edited.lux_in(month(code))
+  ) == [80, 70, 60, 50, 30]
+}
+
+type Early = Int where 0 <= it < 8
+
+test "a new brightness lasts from its month until the next change, and no longer" (
+  listed: List<(Early, Lux)>,
+  from: Early,
+  lux: Lux,
+) {
+  before = Case {
+    ..case(1),
+    changes: listed.map(((at, level)) => LuxChange { from: at, lux: level }),
+  }
+
+  var after = copy before
+  after.set_lux(from, lux)
+  for each in 0..9 {
+    is_changed = from <= each and not listed.any(((at, _)) => from < at <= each)
+    expect after.lux_in(each) == if is_changed { lux } else { before.lux_in(each) }
+  }
+}
