@@ -46,6 +46,8 @@ pub fn from_calendar(month: time.YearMonth) -> Month? {
 }
 
 pub fn to_calendar(month: Month) -> time.YearMonth {
+  claim from_calendar(result) == month
+
   time.YearMonth { year: first_year + month / 12, month: month % 12 + 1 }
 }
 

@@ -26,8 +26,38 @@ pub type Schedule {
   pub readonly special_days: List<SpecialDays>,
   by_month: List<MonthHours>,
 } where by_month.size == months.count
+  claim is_in_order(@weeks)
+  claim every month, hours in @by_month {
+    month >= months.count
+      or hours.units == open_time(@weeks, @special_days, months.to_calendar(month).last_day())
+  }
+
+spec fn is_in_order(weeks: [Week]) -> Bool {
+  every j in 0..weeks.size {
+    every i in 0..j { weeks[i].from <= weeks[j].from }
+  }
+}
+
+// How long the museum is open on this day, in hundredths of an hour.
+pub spec fn open_time_on(weeks: [Week], special_days: [SpecialDays], day: Date) -> Int {
+  if special_days.last_where(days => days.first <= day <= days.last) is some(special) {
+    return special.hours.units
+  }
+
+  earliest = weeks.first() else return 0
+  week = weeks.last_where(each => each.from <= day) else earliest
+  week.hours[day.weekday() - 1].units
+}
+
+// The same, for all the days from the first of this day's month through this day.
+pub spec fn open_time(weeks: [Week], special_days: [SpecialDays], through: Date) -> Int {
+  opaque
+  through.with_day(1).through(through).sum(day => open_time_on(weeks, special_days, day))
+}
 
 pub fn Schedule.new(weeks: Weeks, special_days: [SpecialDays]) -> Schedule {
+  claim is_permutation(result.weeks, weeks) and result.special_days == special_days
+
   in_order: Weeks = weeks.sorted_by(week => week.from)
   by_month = List.filled_by(months.count, month => {
     hours_so_far(in_order, special_days, months.to_calendar(month).last_day())
@@ -42,20 +72,53 @@ pub fn Schedule.usual() -> Schedule {
   Schedule.new([Week { from, hours: [0, 8, 8, 8, 8, 8, 8] }], [])
 }
 
-pub fn Schedule.hours_in(self, month: Month) -> MonthHours { @by_month[month] }
+pub fn Schedule.hours_in(self, month: Month) -> MonthHours {
+  claim result.units == open_time(@weeks, @special_days, months.to_calendar(month).last_day())
+
+  @by_month[month]
+}
 
 // The open hours from the first of this day's month through this day.
 pub fn Schedule.hours_through(self, day: Date) -> MonthHours {
+  claim result.units == open_time(@weeks, @special_days, day)
+
   hours_so_far(@weeks, @special_days, day)
 }
 
 fn hours_so_far(weeks: Weeks, special_days: [SpecialDays], through: Date) -> MonthHours {
+  proved require is_in_order(weeks)
+  claim result.units == open_time(weeks, special_days, through)
+
   first = through.with_day(1)
   nearby = special_days.filter(days => days.first <= through and first <= days.last)
+  prove every day in first.through(through) {
+    open_time_on(weeks, nearby, day) == open_time_on(weeks, special_days, day)
+  } by {
+    time.epoch_day_is_monotonic(day, first)
+    time.epoch_day_is_monotonic(through, day)
+    only_nearby_days_count(special_days, first, through, day)
+  }
+
   first.through(through).sum(day => hours_on(weeks, nearby, day))
 }
 
+proof fn only_nearby_days_count(special_days: [SpecialDays], first: Date, last: Date, day: Date) {
+  require first <= day <= last
+  decreases special_days.size
+
+  spec nearby = special_days.filter(days => days.first <= last and first <= days.last)
+  claim nearby.last_where(days => days.first <= day <= days.last)
+    == special_days.last_where(days => days.first <= day <= days.last)
+
+  if special_days.size > 0 {
+    only_nearby_days_count(special_days[..special_days.size - 1], first, last, day)
+  }
+}
+
 fn hours_on(weeks: Weeks, special_days: [SpecialDays], day: Date) -> DayHours {
+  proved require is_in_order(weeks)
+  claim result.units == open_time_on(weeks, special_days, day)
+
   if special_days.last_where(days => days.first <= day <= days.last) is some(special) {
     return special.hours
   }

@@ -34,3 +34,11 @@ test "special days replace the usual hours, and a later entry replaces an earlie
 test "a museum can be open all day and night" {
   expect Schedule.new([every_day("2027-01-01", 24)], []).hours_in(month("2199-12")) == 744
 }
+
+test "a closure that begins and ends in other months covers the whole of this one" {
+  schedule = Schedule.new([every_day("2027-01-01", 10)], [special("2027-01-31", "2027-03-01", 0)])
+  expect ["2027-01", "2027-02", "2027-03"].map(code => schedule.hours_in(month(code)))
+    == [300, 0, 300]
+  expect schedule.hours_through(day("2027-03-01")) == 0
+  expect schedule.hours_through(day("2027-03-02")) == 10
+}
