@@ -47,6 +47,17 @@ pub fn booked_doses(museum: Museum, booking: Booking) -> List<Dose> {
     exact_total(result, years, last) == booked_light(museum, booking, years, last)
   }
 
+  claim every month: Month {
+    has_light(result, month) == booking_lights(museum, booking, month)
+  }
+
+  claim result.size == booking.span.length()
+  claim museum.cases.get(booking.case) is some(shown_in) and every at, dose in result {
+    dose.month == booking.span.first + at
+      and dose.lux == shown_in.lux_in(dose.month)
+      and dose.hours == museum.schedule.hours_in(dose.month)
+  }
+
   case = museum.case(booking.case)
   var doses = List<Dose>()
   for month in booking.span.first..booking.span.last + 1 {
@@ -62,6 +73,12 @@ pub fn past_doses(past: PastLight) -> List<Dose> {
     exact_total(result, years, last) == past_light(past, years, last)
   }
 
+  claim every month: Month { has_light(result, month) == past_lights(past, month) }
+  claim result.size == past.span.length()
+  claim every at, dose in result {
+    dose.month == past.span.first + at and dose.lux == past.lux and dose.hours == past.hours
+  }
+
   var doses = List<Dose>()
   for month in past.span.first..past.span.last + 1 {
     doses.push(Dose { month, lux: past.lux, hours: past.hours, place: past.place })
@@ -70,16 +87,44 @@ pub fn past_doses(past: PastLight) -> List<Dose> {
   doses
 }
 
+spec fn past_lights(past: PastLight, month: Month) -> Bool {
+  past.span.has(month) and past.lux > 0 and past.hours > 0
+}
+
+spec fn booking_lights(museum: Museum, booking: Booking, month: Month) -> Bool {
+  booking.span.has(month)
+    and museum.cases.get(booking.case) is some(case)
+    and case.lux_in(month) > 0
+    and museum.schedule.hours_in(month) > 0
+}
+
+// Whether any light at all falls on the piece in this month. None does in a case that's at 0 lux,
+// or while the museum is closed.
+pub spec fn is_lit(museum: Museum, piece: Piece, month: Month) -> Bool {
+  piece.past.any(past => past_lights(past, month))
+    or museum.bookings.any(each => each.piece == piece.id and booking_lights(museum, each, month))
+}
+
+spec fn has_light(doses: [Dose], month: Month) -> Bool {
+  doses.any(dose => dose.month == month and dose.lux > 0 and dose.hours > 0)
+}
+
 // Every month of light that the piece has had or is booked for.
 pub fn doses(museum: Museum, piece: Piece) -> List<Dose> {
   claim every years: Int, last: Int {
     exact_total(result, years, last) == all_light(museum, piece, years, last)
   }
 
+  claim every month: Month { has_light(result, month) == is_lit(museum, piece, month) }
+
   var found = List<Dose>()
   for at, past in piece.past {
     invariant every years: Int, last: Int {
       exact_total(found, years, last) == piece.past[..at].sum(each => past_light(each, years, last))
+    }
+
+    invariant every month: Month {
+      has_light(found, month) == piece.past[..at].any(each => past_lights(each, month))
     }
 
     found.append(past_doses(past))
@@ -90,6 +135,14 @@ pub fn doses(museum: Museum, piece: Piece) -> List<Dose> {
       exact_total(found, years, last)
         == piece.past.sum(past => past_light(past, years, last))
           + light_from(museum, museum.bookings[..at], piece.id, years, last)
+    }
+
+    invariant every month: Month {
+      has_light(found, month)
+        == (piece.past.any(past => past_lights(past, month))
+          or museum.bookings[..at].any(
+            each => each.piece == piece.id and booking_lights(museum, each, month)
+          ))
     }
 
     if booking.piece == piece.id { found.append(booked_doses(museum, booking)) }
@@ -120,6 +173,11 @@ pub fn due_down(museum: Museum, booking: Booking) -> Month? {
 
 // The last month, up to this one, in which the piece has any light.
 pub fn last_lit(museum: Museum, piece: Piece, through: Month) -> Month? {
+  claim if result is some(last) { last <= through and is_lit(museum, piece, last) }
+  claim every month: Month {
+    if (result else -1) < month <= through { not is_lit(museum, piece, month) }
+  }
+
   lit = doses(museum, piece).filter(dose => dose.month <= through and dose.lux_hours() > 0)
   lit.map(dose => dose.month).max()
 }

@@ -1,6 +1,6 @@
 // Finds the pieces that can safely take the place of one that must rest.
 import ./catalog { CaseId, Piece, PieceId, fits, is_same_tradition }
-import ./exposure { all_light, booked_light }
+import ./exposure { all_light, booked_light, is_lit }
 import ./months { Month, Span }
 import ./museum { Booking, Museum, is_fitting }
 import ./light
@@ -86,11 +86,24 @@ fn offer(museum: Museum, gap: Booking, id: PieceId) -> StandIn? {
   StandIn { booking, shares_community, shares_technique, last_lit }
 }
 
+// It has no light in the month when it goes up, or in the month before.
+spec fn is_rested(museum: Museum, piece: Piece, first: Month) -> Bool {
+  not is_lit(museum, piece, first) and (first == 0 or not is_lit(museum, piece, first - 1))
+}
+
+spec fn is_kin(museum: Museum, piece: Piece, other: PieceId) -> Bool {
+  piece.id != other
+    and museum.pieces.get(other) is some(resting)
+    and (is_same_tradition(piece.community, resting.community)
+      or is_same_tradition(piece.technique, resting.technique))
+}
+
 spec fn is_good(museum: Museum, gap: Booking, stand_in: StandIn) -> Bool {
   booking = stand_in.booking
   museum.pieces.get(booking.piece) is some(piece)
     and is_safe(museum, piece, booking)
-    and booking.piece != gap.piece
+    and is_rested(museum, piece, gap.span.first)
+    and is_kin(museum, piece, gap.piece)
     and booking.case == gap.case
     and booking.span.first == gap.span.first
     and booking.span.last <= gap.span.last

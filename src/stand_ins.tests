@@ -1,5 +1,6 @@
-import ./catalog { Dimensions, PastLight }
-import ./fixtures { booking, piece, small_museum, span }
+import ./catalog { Case, Dimensions, LuxChange, PastLight }
+import ./fixtures { booking, case, day, month, piece, small_museum, span }
+import ./opening { Hours, Schedule, SpecialDays }
 
 // Piece 1 has to rest for these months.
 fn gap() -> Booking { booking(1, 1, "2027-04", "2027-06") }
@@ -49,4 +50,29 @@ test "past light counts until it leaves the period, and the longest rested comes
   }
 
   expect offers(museum) == [(4, 3), (2, 3)]
+}
+
+test "a month on show with no light is a month of rest" {
+  var museum = museum_with([booking(2, 2, "2027-02", "2027-03")])
+  expect offers(museum) == [(3, 3), (4, 3)]
+
+  if each(true, false) {
+    museum.put_case(Case { ..case(2), changes: [LuxChange { from: month("2027-03"), lux: 0 }] })
+  } else {
+    closed = SpecialDays { first: day("2027-03-01"), last: day("2027-03-31"), hours: 0, reason: "" }
+    museum.schedule = Schedule.new(museum.schedule.weeks, [closed])
+  }
+
+  expect offers(museum) == [(3, 3), (4, 3), (2, 2)]
+  expect suggest(museum, gap())[2].last_lit == month("2027-02")
+}
+
+test "the least past light in the month before ends a rest, but none at all doesn't" {
+  var museum = museum_with([])
+  for (id, lux, hours) in [(2, 1, Hours.units(1)), (3, 0, 200), (4, 50, 0)] {
+    loan = PastLight { span: span("2027-03", "2027-03"), lux, hours, place: "Loan" }
+    museum.put_piece(Piece { ..piece(id), past: [loan] })
+  }
+
+  expect offers(museum) == [(3, 3), (4, 3)]
 }
