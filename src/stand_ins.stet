@@ -47,17 +47,44 @@ pub fn longest_safe(museum: Museum, wanted: Booking) -> Booking? {
       and booking.case == wanted.case
       and booking.span.first == wanted.span.first
       and booking.span.last <= wanted.span.last
+      and is_longest(museum, piece, booking, wanted.span.last)
     none => not is_safe(museum, piece, wanted.through(wanted.span.first))
   }
 
   var best = wanted.through(wanted.span.first), limit: Month = wanted.span.last
   if not can_hang(museum, best) { return none }
+  spec piece = museum.piece(wanted.piece)
   while best.span.last < limit {
+    invariant limit == wanted.span.last
+      or (limit < wanted.span.last and not is_safe(museum, piece, wanted.through(limit + 1)))
+
     longer = wanted.through((best.span.last + limit + 1) / 2)
     if can_hang(museum, longer) { best = longer } else { limit = longer.span.last - 1 }
   }
 
+  prove every last in best.span.last + 1..=wanted.span.last {
+    not is_safe(museum, piece, best.through(last))
+  } by {
+    a_shorter_stay_is_safe(museum, piece, best.through(last), limit + 1)
+  }
+
   best
+}
+
+// It isn't safe to stay any longer, up to the month `limit`.
+spec fn is_longest(museum: Museum, piece: Piece, booking: Booking, limit: Month) -> Bool {
+  every last in booking.span.last + 1..=limit { not is_safe(museum, piece, booking.through(last)) }
+}
+
+// This is why the search can halve the months that are left.
+proof fn a_shorter_stay_is_safe(museum: Museum, piece: Piece, booking: Booking, end: Month) {
+  require booking.span.has(end)
+  claim if is_safe(museum, piece, booking) { is_safe(museum, piece, booking.through(end)) }
+
+  prove every last: Int {
+    booked_light(museum, booking.through(end), piece.allowance.years, last)
+      <= booked_light(museum, booking, piece.allowance.years, last)
+  }
 }
 
 pub data StandIn {
@@ -70,7 +97,13 @@ pub data StandIn {
 
 // Offers the piece for the months of `gap`, which is booked for the piece that must rest.
 fn offer(museum: Museum, gap: Booking, id: PieceId) -> StandIn? {
-  claim if result is some(stand_in) { is_good(museum, gap, stand_in) }
+  claim if result is some(stand_in) {
+    stand_in.booking.piece == id and is_good(museum, gap, stand_in)
+  }
+
+  claim if museum.pieces.get(id) is some(piece) and is_eligible(museum, gap, piece) {
+    result is not none
+  }
 
   if id == gap.piece { return none }
   resting = museum.piece(gap.piece)
@@ -107,11 +140,22 @@ spec fn is_good(museum: Museum, gap: Booking, stand_in: StandIn) -> Bool {
     and booking.case == gap.case
     and booking.span.first == gap.span.first
     and booking.span.last <= gap.span.last
+    and is_longest(museum, piece, booking, gap.span.last)
+}
+
+// It could stand in for at least the first month of the gap.
+spec fn is_eligible(museum: Museum, gap: Booking, piece: Piece) -> Bool {
+  is_rested(museum, piece, gap.span.first)
+    and is_kin(museum, piece, gap.piece)
+    and is_safe(museum, piece, Booking { ..gap, piece: piece.id }.through(gap.span.first))
 }
 
 // The best come first: those that stay longest, then the closest kin, then the longest rested.
 pub fn suggest(museum: Museum, gap: Booking) -> List<StandIn> {
   claim every stand_in in result { is_good(museum, gap, stand_in) }
+  claim every id, piece in museum.pieces {
+    if is_eligible(museum, gap, piece) { result.any(stand_in => stand_in.booking.piece == id) }
+  }
 
   museum.pieces.keys()
     .filter_map(id => offer(museum, gap, id))
