@@ -47,6 +47,8 @@ pub type App {
   pub dialogs: List<Dialog> = [],
   pub notice: Notice = Notice {},
 }
+  // The marks are never out of date.
+  claim resting.are_all_marks(@museum, @marks, @today)
 
 pub fn App.new(take museum: Museum, today: Today) -> App {
   marks = resting.marks(museum, today)
@@ -102,6 +104,8 @@ pub fn App.set_today(edit self, today: Today) {
 }
 
 pub fn App.due(self, booking: Booking) -> Month? {
+  claim if @museum.bookings.has(booking) { resting.is_due(@museum, booking, result, @today) }
+
   @marks.first_where(mark => mark.booking == booking)?.due
 }
 

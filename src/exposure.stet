@@ -155,6 +155,26 @@ pub spec fn is_overexposed(museum: Museum, piece: Piece, last: Int) -> Bool {
   all_light(museum, piece, piece.allowance.years, last) > piece.allowance.lux_hours.units
 }
 
+pub proof fn totals_only_fall_in_the_store(museum: Museum, piece: Piece, month: Int) {
+  require every past in piece.past { not past.span.has(month) }
+  require every booking in museum.bookings {
+    booking.piece != piece.id or not booking.span.has(month)
+  }
+
+  spec years = piece.allowance.years
+  claim all_light(museum, piece, years, month) <= all_light(museum, piece, years, month - 1)
+
+  prove every past in piece.past {
+    past_light(past, years, month) <= past_light(past, years, month - 1)
+  }
+
+  prove every booking in museum.bookings {
+    booking.piece != piece.id
+      or booked_light(museum, booking, years, month)
+        <= booked_light(museum, booking, years, month - 1)
+  }
+}
+
 // The first month of the booking that would take its piece over its allowance. The piece must come
 // down before that month begins.
 pub fn due_down(museum: Museum, booking: Booking) -> Month? {

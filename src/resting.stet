@@ -1,7 +1,7 @@
 // Taking a piece down to rest, without losing the light that it has already had.
 import time { Date }
-import ./catalog { PastLight, PieceId }
-import ./exposure
+import ./catalog { PastLight, Piece, PieceId }
+import ./exposure { is_overexposed }
 import ./lanes
 import ./light { Dose, LuxHours }
 import ./months { Month, Span }
@@ -19,20 +19,72 @@ pub fn part_from(booking: Booking, month: Int) -> Booking? {
   Booking { ..booking, span: try months.span(max(booking.span.first, month), booking.span.last) }
 }
 
+// The booking has its piece on show and over its allowance in this month, which isn't yet past.
+pub spec fn is_harmful(museum: Museum, booking: Booking, month: Int, today: Today) -> Bool {
+  today.month <= month
+    and booking.span.has(month)
+    and museum.pieces.get(booking.piece) is some(piece)
+    and is_overexposed(museum, piece, month)
+}
+
+// `due` is the booking's first harmful month, or none if it has none.
+pub spec fn is_due(museum: Museum, booking: Booking, due: Month?, today: Today) -> Bool {
+  (if due is some(first) { is_harmful(museum, booking, first, today) } else { true })
+    and every month in 0..(due else months.count) { not is_harmful(museum, booking, month, today) }
+}
+
 // The month in which the booking's piece must come down. It's too late for the months that are
 // over.
 pub fn mark(museum: Museum, booking: Booking, today: Today) -> Month? {
+  claim is_due(museum, booking, result, today)
+
   exposure.due_down(museum, try part_from(booking, today.month))
 }
 
 // The piece of this booking must come down before the month `due`.
 pub data Mark { booking: Booking, due: Month }
 
+// Each mark is at its booking's first harmful month, and a booking with no mark has no such month.
+pub spec fn are_all_marks(museum: Museum, found: [Mark], today: Today) -> Bool {
+  found.all(
+    each => museum.bookings.has(each.booking) and is_due(museum, each.booking, each.due, today)
+  )
+    and every booking in museum.bookings {
+      is_due(museum, booking, none, today) or found.any(each => each.booking == booking)
+    }
+}
+
 // The soonest comes first.
 pub fn marks(museum: Museum, today: Today) -> List<Mark> {
+  claim are_all_marks(museum, result, today)
+  claim every i in 1..result.size { result[i - 1].due <= result[i].due }
+
   found =
     museum.bookings.filter_map(booking => Mark { booking, due: try mark(museum, booking, today) })
   found.sorted_by(each => (each.due, each.booking.case))
+}
+
+// Marks only fall on booked months, and this says that's enough. With none on the screen, a piece
+// that's within its allowance now never goes over, on show or in the store.
+pub proof fn unmarked_pieces_come_to_no_harm(
+  museum: Museum,
+  piece: Piece,
+  today: Today,
+  last: Int,
+) {
+  require are_all_marks(museum, [], today)
+  require museum.pieces.get(piece.id) == piece, today.month <= last
+  require piece.past.all(past => past.span.last <= today.month)
+  require not is_overexposed(museum, piece, today.month)
+  decreases last - today.month
+  claim not is_overexposed(museum, piece, last)
+
+  if last > today.month {
+    unmarked_pieces_come_to_no_harm(museum, piece, today, last - 1)
+    if not museum.bookings.any(booking => booking.piece == piece.id and booking.span.has(last)) {
+      exposure.totals_only_fall_in_the_store(museum, piece, last)
+    }
+  }
 }
 
 // Takes the piece down for the months of `gap`, which is the end of its booking. If a stand-in
