@@ -2,7 +2,48 @@
 // refused partway leaves nothing half done.
 import ./catalog { CaseId }
 import ./months { Month }
-import ./museum { Booking, Museum, Refusal }
+import ./museum { Booking, Museum, Refusal, differs_only_in_bookings }
+
+// The bookings of `removed` are gone, those of `added` are there, and nothing else has changed.
+pub spec fn is_exchanged(
+  before: Museum,
+  after: Museum,
+  removed: [Booking],
+  added: [Booking],
+) -> Bool {
+  differs_only_in_bookings(before, after)
+    and is_permutation(after.bookings + removed, before.bookings + added)
+    and every booking: Booking {
+      after.bookings.has(booking)
+        == (added.has(booking) or (before.bookings.has(booking) and not removed.has(booking)))
+    }
+}
+
+// How many bookings are of the same piece, in the same case and as long, whenever they begin.
+spec fn count_alike(bookings: [Booking], like: Booking) -> Int {
+  bookings.count(
+    each => each.piece == like.piece
+      and each.case == like.case
+      and each.span.length() == like.span.length()
+  )
+}
+
+// No booking has been lost, repeated, cut short or given to another piece or case. They may have
+// moved, and apart from that, the only difference is that `removed` gave way to `added`.
+spec fn loses_nothing(before: Museum, after: Museum, removed: [Booking], added: [Booking]) -> Bool {
+  differs_only_in_bookings(before, after) and every like: Booking {
+    count_alike(after.bookings, like) + count_alike(removed, like)
+      == count_alike(before.bookings, like) + count_alike(added, like)
+  }
+}
+
+// Nothing has moved in another lane, or ahead of the booking in its own.
+spec fn leaves_the_rest(before: Museum, after: Museum, booking: Booking) -> Bool {
+  every other in before.bookings {
+    after.bookings.has(other)
+      or (other.case == booking.case and other.span.first >= booking.span.first)
+  }
+}
 
 // The first month, from this one on, in which the case is empty.
 pub fn first_empty_month(museum: Museum, case: CaseId, from: Month) -> Month? {
@@ -16,8 +57,22 @@ pub fn first_empty_month(museum: Museum, case: CaseId, from: Month) -> Month? {
 
 // Adds the booking, and moves those behind it back as far as they have to go.
 pub fn queue(museum: Museum, booking: Booking) -> Museum {
+  claim if succeeds {
+    result.bookings.has(booking)
+      and loses_nothing(museum, result, [], [booking])
+      and leaves_the_rest(museum, result, booking)
+  }
+
   var removed = List<Booking>(), added: List<Booking> = [booking], end: Int = booking.span.last
   for other in museum.lane(booking.case) {
+    invariant added.has(booking)
+    invariant removed.all(
+      each => each.case == booking.case and each.span.first >= booking.span.first
+    )
+    invariant every like: Booking {
+      count_alike(added, like) == count_alike(removed, like) + count_alike([booking], like)
+    }
+
     if not booking.span.first <= other.span.first <= end { continue }
     moved = shifted(other, end + 1 - other.span.first)
     end = moved.span.last
@@ -28,15 +83,29 @@ pub fn queue(museum: Museum, booking: Booking) -> Museum {
   exchange(museum, removed, added)
 }
 
-pub fn remove(museum: Museum, booking: Booking) -> Museum { exchange(museum, [booking], []) }
+pub fn remove(museum: Museum, booking: Booking) -> Museum {
+  claim succeeds and is_exchanged(museum, result, [booking], [])
+
+  exchange(museum, [booking], [])
+}
 
 pub fn lengthen(museum: Museum, booking: Booking) -> Museum {
+  claim if succeeds {
+    longer = booking.through(booking.span.last + 1)
+    result.bookings.has(longer)
+      and loses_nothing(museum, result, [booking], [longer])
+      and leaves_the_rest(museum, result, booking)
+  }
+
   last = Month.of(booking.span.last + 1) else fail Refusal.outside_calendar
   queue(remove(museum, booking), booking.through(last))
 }
 
 pub fn shorten(museum: Museum, booking: Booking) -> Museum {
   require booking.span.length() > 1
+  claim if succeeds {
+    is_exchanged(museum, result, [booking], [booking.through(booking.span.last - 1)])
+  }
 
   exchange(museum, [booking], [booking.through(booking.span.last - 1)])
 }
@@ -46,9 +115,23 @@ pub table Direction | step: Int {
   later             | 1
 }
 
+spec fn is_next_to(other: Booking, booking: Booking, direction: Direction) -> Bool {
+  other.case == booking.case and match direction {
+    :earlier => other.span.has(booking.span.first - 1)
+    :later => other.span.has(booking.span.last + 1)
+  }
+}
+
 // Moves the booking by a month, or if another is in the way, has the two trade places. Also returns
 // how many months it has moved.
 pub fn move(museum: Museum, booking: Booking, direction: Direction) -> (Museum, Int) {
+  claim if succeeds { loses_nothing(museum, result.0, [], []) }
+  claim if succeeds {
+    every other in museum.bookings {
+      result.0.bookings.has(other) or other == booking or is_next_to(other, booking, direction)
+    }
+  }
+
   beside = if direction is :earlier { booking.span.first - 1 } else { booking.span.last + 1 }
   neighbor = museum.booking_at(booking.case, beside)
     else return (exchange(museum, [booking], [shifted(booking, direction.step)]), direction.step)
@@ -63,8 +146,21 @@ fn shifted(booking: Booking, distance: Int) -> Booking {
 }
 
 pub fn exchange(museum: Museum, removed: [Booking], added: [Booking]) -> Museum {
+  claim if succeeds { is_exchanged(museum, result, removed, added) }
+  claim succeeds or not added.is_empty()
+
   var changed = museum
-  for booking in removed { changed.unbook(booking) }
-  for booking in added { changed.book(booking) }
+  for at, booking in removed {
+    invariant is_exchanged(museum, changed, removed[..at], [])
+
+    changed.unbook(booking)
+  }
+
+  for at, booking in added {
+    invariant is_exchanged(museum, changed, removed, added[..at])
+
+    changed.book(booking)
+  }
+
   changed
 }

@@ -42,6 +42,12 @@ pub spec fn is_fitting(
     and piece.size.height <= case.size.height
 }
 
+pub spec fn differs_only_in_bookings(one: Museum, other: Museum) -> Bool {
+  identical(one.pieces, other.pieces)
+    and identical(one.cases, other.cases)
+    and identical(one.schedule, other.schedule)
+}
+
 // Why a change was refused. Each booking is the one that's in the way.
 pub type Refusal =
   | unknown_piece(PieceId)
@@ -129,7 +135,12 @@ pub fn Museum.book(edit self, booking: Booking) {
 }
 
 pub fn Museum.unbook(edit self, booking: Booking) {
-  if @bookings.find(booking) is some(at) { @bookings.remove(at) }
+  claim is_permutation(@bookings + [booking], old @bookings)
+  claim every other: Booking {
+    @bookings.has(other) == (other != booking and (old @bookings).has(other))
+  }
+
+  @bookings.remove(@bookings.find(booking) else panic("a booking comes from this museum"))
 }
 
 // A case's bookings, in order.
