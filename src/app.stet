@@ -49,6 +49,11 @@ pub type App {
 }
   // The marks are never out of date.
   claim resting.are_all_marks(@museum, @marks, @today)
+  // Received light is only erased by a yes or an undo. The two helpers count as part of their
+  // callers.
+  claim every method except [answer_pending, undo, apply, set_museum] {
+    resting.keeps_light(old @museum, @museum, @today)
+  }
 
 pub fn App.new(take museum: Museum, today: Today) -> App {
   marks = resting.marks(museum, today)
@@ -72,6 +77,8 @@ pub fn App.attempt<E>(edit self, make: fn(Museum) -> Change fails Refusal | E) -
 }
 
 pub fn App.answer_pending(edit self, is_yes: Bool) {
+  claim is_yes or identical(@museum, old @museum)
+
   pending = @pending.take() else return
   if is_yes { @apply(pending.change.into_owned()) } else { @tell("Nothing was changed.") }
 }

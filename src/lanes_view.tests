@@ -1,4 +1,4 @@
-import ./driver { Driver, escape, right, start }
+import ./driver { Driver, escape, home, right, start }
 import ./fixtures { booking, month, small_museum, year_in }
 
 // The cursor is in January, on a booking that has begun.
@@ -44,4 +44,10 @@ test "a booking that has begun is removed only after y" {
   expect user.press("x").contains("Erase light that's on record?")
   expect user.year_after(each("n", escape)) == "1122333....."
   expect user.year_after("xy") == "..22333....."
+}
+
+test "while a question or a list of stand-ins is open, other keys don't change the museum" {
+  var user = user_with_queue()
+  expect user.year_after(right + right + "-" + home + each("x", "s")) == "112.333....."
+  expect user.year_after(each("u", "+", "-", ">", "x")) == "112.333....."
 }

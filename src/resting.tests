@@ -67,3 +67,20 @@ test "removing past light erases it" {
   expect erased_light(rested(none, "2027-04-12"), rested(none, "2027-01-08"), on("2027-05-01"))
     == (piece(1).id, month("2027-04"))
 }
+
+test "a hundredth of a lux-hour can't be erased, or moved to another month or piece" {
+  var before = small_museum(), after = small_museum()
+  least = PastLight { span: span("2026-05", "2026-05"), lux: 1, hours: 0.01, place: "" }
+  before.put_piece(Piece { ..piece(1), past: [least, least] })
+  after.put_piece(Piece { ..piece(1), past: [least] })
+  match each(0..3) {
+    0 => {}
+    1 => after.put_piece(Piece { ..piece(2), past: [least] })
+    else => after.put_piece(Piece {
+      ..piece(1),
+      past: [least, PastLight { ..least, span: span("2026-06", "2026-06") }],
+    })
+  }
+
+  expect erased_light(before, after, on("2027-01-08")) == (PieceId(1), month("2026-05"))
+}
