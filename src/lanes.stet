@@ -2,7 +2,7 @@
 // refused partway leaves nothing half done.
 import ./catalog { CaseId }
 import ./months { Month }
-import ./museum { Booking, Museum, Refusal, differs_only_in_bookings }
+import ./museum { Booking, Museum, Refusal, clashes, differs_only_in_bookings, is_fitting }
 
 // The bookings of `removed` are gone, those of `added` are there, and nothing else has changed.
 pub spec fn is_exchanged(
@@ -103,9 +103,8 @@ pub fn lengthen(museum: Museum, booking: Booking) -> Museum {
 
 pub fn shorten(museum: Museum, booking: Booking) -> Museum {
   require booking.span.length() > 1
-  claim if succeeds {
-    is_exchanged(museum, result, [booking], [booking.through(booking.span.last - 1)])
-  }
+  claim succeeds
+    and is_exchanged(museum, result, [booking], [booking.through(booking.span.last - 1)])
 
   exchange(museum, [booking], [booking.through(booking.span.last - 1)])
 }
@@ -145,9 +144,18 @@ fn shifted(booking: Booking, distance: Int) -> Booking {
   Booking { ..booking, span: booking.span.shifted(distance) else fail Refusal.outside_calendar }
 }
 
+// Each new booking fits, and clashes with no other, whether that's new or staying.
+spec fn has_room_for(museum: Museum, removed: [Booking], added: [Booking]) -> Bool {
+  every at, booking in added {
+    is_fitting(booking, museum.pieces, museum.cases)
+      and added[..at].all(other => not clashes(booking, other))
+      and museum.bookings.all(other => removed.has(other) or not clashes(booking, other))
+  }
+}
+
 pub fn exchange(museum: Museum, removed: [Booking], added: [Booking]) -> Museum {
   claim if succeeds { is_exchanged(museum, result, removed, added) }
-  claim succeeds or not added.is_empty()
+  claim succeeds or not has_room_for(museum, removed, added)
 
   var changed = museum
   for at, booking in removed {

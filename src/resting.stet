@@ -6,6 +6,7 @@ import ./lanes
 import ./light { Dose, LuxHours }
 import ./months { Month, Span }
 import ./museum { Booking, Museum }
+import ./stand_ins
 
 // A day that's within the calendar of months.
 pub data Today { date: Date, month: Month }
@@ -87,6 +88,27 @@ pub proof fn unmarked_pieces_come_to_no_harm(
   }
 }
 
+// Whether `part` is all of the booking before the gap, or all of it after the stand-in.
+spec fn is_left_over(part: Booking, booking: Booking, gap: Span, stand_in: Booking?) -> Bool {
+  is_before = part.span.first == booking.span.first and part.span.last == gap.first - 1
+  is_after = stand_in is some(relief)
+    and part.span.first == relief.span.last + 1
+    and part.span.last == gap.last
+  part.piece == booking.piece and part.case == booking.case and (is_before or is_after)
+}
+
+// The cases, the hours and the pieces are the same, except perhaps for this piece's past light.
+spec fn differs_only_in_past(before: Museum, after: Museum, id: PieceId) -> Bool {
+  identical(after.cases, before.cases)
+    and identical(after.schedule, before.schedule)
+    and before.pieces.get(id) is some(was)
+    and after.pieces.get(id) is some(now)
+    and now == Piece { ..was, past: now.past }
+    and every other: PieceId {
+      other == id or after.pieces.get(other) == before.pieces.get(other)
+    }
+}
+
 // Takes the piece down for the months of `gap`, which is the end of its booking. If a stand-in
 // can't stay for all of them, the piece keeps the rest, so that the plan isn't left with a hole.
 pub fn rest(
@@ -96,7 +118,45 @@ pub fn rest(
   stand_in: Booking?,
   today: Today,
 ) -> Museum {
-  require booking.span.has(gap.first), gap.last == booking.span.last
+  require museum.bookings.has(booking), booking.span.has(gap.first), gap.last == booking.span.last
+  require if stand_in is some(relief) {
+    relief.piece != booking.piece
+      and relief.case == booking.case
+      and relief.span.first == gap.first
+      and gap.has(relief.span.last)
+  }
+
+  // It's never refused, so long as any stand-in is one that could be suggested.
+  spec is_suggestible =
+    stand_in is some(relief) and stand_ins.is_good(museum, Booking { ..booking, span: gap }, relief)
+  claim if stand_in is none or is_suggestible { succeeds }
+
+  // The piece keeps the months around its rest, and every other booking is as it was.
+  claim if succeeds {
+    every each: Booking {
+      result.bookings.has(each)
+        == (each == stand_in
+          or is_left_over(each, booking, gap, stand_in)
+          or (each != booking and museum.bookings.has(each)))
+    }
+  }
+
+  // Apart from the bookings, only the resting piece's past may change.
+  claim if succeeds { differs_only_in_past(museum, result, booking.piece) }
+
+  // A stand-in that was safe to suggest is within its allowance once it's up, from then on.
+  claim if succeeds and is_suggestible and stand_in is some(relief) {
+    result.pieces.get(relief.piece) is some(piece)
+      and every last: Int { last < gap.first or not is_overexposed(result, piece, last) }
+  }
+
+  // The resting piece has had exactly as much light as before, even if it comes down today.
+  claim if succeeds and gap.first >= today.month {
+    every month: Month {
+      received_in(result, booking.piece, month, today)
+        == received_in(museum, booking.piece, month, today)
+    }
+  }
 
   var added = List<Booking>()
   if booking.span.first < gap.first { added.push(booking.through(gap.first - 1)) }
@@ -112,6 +172,16 @@ pub fn rest(
 
 // The lanes only have whole months, so the days until a piece comes down go in its past light.
 fn keep_days_so_far(edit museum: Museum, booking: Booking, today: Today) {
+  require booking.span.has(today.month)
+  claim succeeds
+    and museum.bookings == (old museum).bookings
+    and differs_only_in_past(old museum, museum, booking.piece)
+  claim every month: Month {
+    recorded_in(museum, booking.piece, month)
+      == recorded_in(old museum, booking.piece, month)
+        + if month == today.month { given_in(old museum, booking, month, today) } else { 0 }
+  }
+
   case = museum.case(booking.case)
   var piece = copy museum.piece(booking.piece)
   piece.past.push(PastLight {

@@ -84,3 +84,14 @@ test "a hundredth of a lux-hour can't be erased, or moved to another month or pi
 
   expect erased_light(before, after, on("2027-01-08")) == (PieceId(1), month("2026-05"))
 }
+
+test "the days so far are kept at this month's brightness" {
+  var before = small_museum([long()]), relit = case(1, 80)
+  for (code, lux) in [("2027-03", 60), ("2027-04", 95), ("2027-05", 20)] {
+    relit.set_lux(month(code), lux)
+  }
+
+  before.put_case(relit)
+  after = rest(before, long(), span("2027-04", "2027-09"), none, on("2027-04-12"))
+  expect after.piece(PieceId(1)).past.map(past => (past.lux, past.hours)) == [(95, 120)]
+}

@@ -98,7 +98,7 @@ pub data StandIn {
 // Offers the piece for the months of `gap`, which is booked for the piece that must rest.
 fn offer(museum: Museum, gap: Booking, id: PieceId) -> StandIn? {
   claim if result is some(stand_in) {
-    stand_in.booking.piece == id and is_good(museum, gap, stand_in)
+    stand_in.booking.piece == id and is_good(museum, gap, stand_in.booking)
   }
 
   claim if museum.pieces.get(id) is some(piece) and is_eligible(museum, gap, piece) {
@@ -131,8 +131,7 @@ spec fn is_kin(museum: Museum, piece: Piece, other: PieceId) -> Bool {
       or is_same_tradition(piece.technique, resting.technique))
 }
 
-spec fn is_good(museum: Museum, gap: Booking, stand_in: StandIn) -> Bool {
-  booking = stand_in.booking
+pub spec fn is_good(museum: Museum, gap: Booking, booking: Booking) -> Bool {
   museum.pieces.get(booking.piece) is some(piece)
     and is_safe(museum, piece, booking)
     and is_rested(museum, piece, gap.span.first)
@@ -152,7 +151,7 @@ spec fn is_eligible(museum: Museum, gap: Booking, piece: Piece) -> Bool {
 
 // The best come first: those that stay longest, then the closest kin, then the longest rested.
 pub fn suggest(museum: Museum, gap: Booking) -> List<StandIn> {
-  claim every stand_in in result { is_good(museum, gap, stand_in) }
+  claim every stand_in in result { is_good(museum, gap, stand_in.booking) }
   claim every id, piece in museum.pieces {
     if is_eligible(museum, gap, piece) { result.any(stand_in => stand_in.booking.piece == id) }
   }
