@@ -2,12 +2,14 @@
 // tries every period. It's written from the spec, and calls none of the program's arithmetic.
 import time { Date }
 import ./catalog { CaseId, Dimensions, LuxChange, PastLight, Piece, PieceId, Case }
+import ./driver { down, start }
+import ./exposure
 import ./fixtures { case, day, month, on, piece }
 import ./light { Allowance }
 import ./months { Span }
 import ./museum { Booking, Museum }
 import ./opening { Schedule, SpecialDays, Week }
-import ./resting
+import ./resting { Today }
 import ./stand_ins
 
 // Months are counted from January 2027, and everything has left its period by this one.
@@ -15,6 +17,7 @@ const horizon = 60
 
 type Offset = Int where 0 <= it < 24
 type Length = Int where 1 <= it <= 8
+type DayOfMonth = Int where 1 <= it <= 31
 type Small = Int where 0 <= it <= 2
 
 data Run { start: Offset, length: Length }
@@ -29,7 +32,21 @@ data PieceDraft {
 }
 
 data BookingDraft { piece: Length, is_bright: Bool, run: Run }
-data World { pieces: [PieceDraft; 4], bookings: [BookingDraft; 10], dimmed_from: Offset }
+
+data World {
+  pieces: [PieceDraft; 4],
+  bookings: [BookingDraft; 10],
+  dimmed_from: Offset,
+  // The first case's lamps are off for this month.
+  dark_month: Offset,
+  // Today is one of the bookings' months, or else it's before them all.
+  now: (Offset, DayOfMonth)?,
+}
+
+fn World.today(self) -> Today {
+  (offset, number) = @now else return on("2026-12-31")
+  on("{Date { year: 2027 + offset / 12, month: offset % 12 + 1, day: 1 }.with_day(number)}")
+}
 
 fn Run.span(self) -> Span {
   Span { first: month("2027-01") + @start, last: month("2027-01") + @start + @length - 1 }
@@ -42,10 +59,20 @@ fn World.museum(self) -> Museum {
         Week { from: day("2027-01-01"), hours: [0, 8, 8, 8, 8, 8, 5.5] },
         Week { from: day("2027-09-15"), hours: [9.25; 7] },
       ],
-      [SpecialDays { first: day("2027-10-30"), last: day("2027-11-02"), hours: 1, reason: "" }],
+      [
+        SpecialDays { first: day("2027-10-30"), last: day("2027-11-02"), hours: 1, reason: "" },
+        SpecialDays { first: day("2028-02-01"), last: day("2028-03-05"), hours: 0, reason: "" },
+      ],
     )
   )
-  made.put_case(case(1, 50))
+
+  // These changes are out of order, as they might be in a file that was edited by hand.
+  dark = month("2027-01") + @dark_month
+  made.put_case(Case {
+    ..case(1, 50),
+    changes: [LuxChange { from: dark + 1, lux: 55 }, LuxChange { from: dark, lux: 0 }],
+  })
+
   made.put_case(Case {
     ..case(2, 80),
     size: Dimensions { width: 200, height: 100 },
@@ -88,6 +115,7 @@ fn World.museum(self) -> Museum {
 // In hundredths of an hour.
 fn open_time(date: Date) -> Int {
   if "2027-10-30" <= "{date}" <= "2027-11-02" { return 100 }
+  if "2028-02-01" <= "{date}" <= "2028-03-05" { return 0 }
   if "{date}" >= "2027-09-15" { return 925 }
   match date.weekday() {
     1 => 0
@@ -107,28 +135,52 @@ fn monthly_open_time() -> List<Int> {
 
 const open_times: List<Int> = monthly_open_time()
 
-fn World.monthly_light(self, bookings: [Booking], id: PieceId) -> List<Int> {
-  List.filled_by(horizon, at => {
+// `taken_down` has the bookings that were cut short today, partway through the month.
+data Plan { bookings: List<Booking>, taken_down: List<Booking> = [] }
+
+fn Plan.with_booking(self, added: Booking) -> Plan {
+  Plan { ..self, bookings: @bookings + [added] }
+}
+
+fn World.lux(self, id: CaseId, at: Int) -> Int {
+  if id == 2 {
+    return if at < @dimmed_from { 80 } else { 35 }
+  }
+
+  if at < @dark_month { 50 } else if at == @dark_month { 0 } else { 55 }
+}
+
+fn World.monthly_light(self, plan: Plan, id: PieceId) -> List<Int> {
+  var lit = List.filled_by(horizon, at => {
     var sum = 0
     if @pieces[Int(id) - 1].loan is some(run) and run.start <= at < run.start + run.length {
       sum += 20 * 9950
     }
 
-    for each in bookings {
+    for each in plan.bookings {
       if each.piece == id and each.span.first <= (2027 - 1900) * 12 + at <= each.span.last {
-        lux = if each.case == 1 { 50 } else if at < @dimmed_from { 80 } else { 35 }
-        sum += lux * open_times[at]
+        sum += @lux(each.case, at) * open_times[at]
       }
     }
 
     sum
   })
+
+  for each in plan.taken_down.filter(each => each.piece == id) {
+    today = @today().date
+    at = (today.year - 2027) * 12 + today.month - 1
+    for date in today.with_day(1).through(today) {
+      lit[at] += @lux(each.case, at) * open_time(date)
+    }
+  }
+
+  lit
 }
 
 // The last month of each period that has too much light.
-fn World.periods_over(self, bookings: [Booking], id: PieceId) -> List<Int> {
+fn World.periods_over(self, plan: Plan, id: PieceId) -> List<Int> {
   draft = @pieces[Int(id) - 1]
-  lit = @monthly_light(bookings, id)
+  lit = @monthly_light(plan, id)
   var over = List<Int>()
   for end in 1..=horizon {
     start = max(end - if draft.is_biennial { 24 } else { 12 }, 0)
@@ -138,12 +190,12 @@ fn World.periods_over(self, bookings: [Booking], id: PieceId) -> List<Int> {
   over
 }
 
-fn World.may_stand_in(self, bookings: [Booking], gap: Booking, tried: Booking) -> Bool {
+fn World.may_stand_in(self, plan: Plan, gap: Booking, tried: Booking) -> Bool {
   (tired, fresh) = (@pieces[Int(gap.piece) - 1], @pieces[Int(tried.piece) - 1])
   start = gap.span.first - (2027 - 1900) * 12
   is_kin = (fresh.community > 0 and fresh.community == tired.community)
     or (fresh.technique > 0 and fresh.technique == tired.technique)
-  is_elsewhere = bookings.any(each => {
+  is_elsewhere = plan.bookings.any(each => {
     each.piece == tried.piece
       and each.span.first <= tried.span.last
       and tried.span.first <= each.span.last
@@ -153,35 +205,49 @@ fn World.may_stand_in(self, bookings: [Booking], gap: Booking, tried: Booking) -
     and is_kin
     and not is_elsewhere
     and not (fresh.is_wide and gap.case == 1)
-    and @monthly_light(bookings, tried.piece)[max(start - 1, 0)..start + 1].sum() == 0
-    and @periods_over(bookings + [tried], tried.piece).all(last => last < gap.span.first)
+    and @monthly_light(plan, tried.piece)[max(start - 1, 0)..start + 1].sum() == 0
+    and @periods_over(plan.with_booking(tried), tried.piece).all(last => last < gap.span.first)
+}
+
+fn World.due(self, plan: Plan, booked: Booking) -> Int? {
+  from = max(booked.span.first, @today().month)
+  @periods_over(plan, booked.piece).first_where(last => from <= last <= booked.span.last)
+}
+
+// The longest stay of each piece that may stand in.
+fn World.offers(self, plan: Plan, gap: Booking) -> List<Booking> {
+  var found = List<Booking>()
+  for id in 1..=4 {
+    for last in reverse gap.span.first..gap.span.last + 1 {
+      tried = Booking {
+        piece: PieceId(id),
+        case: gap.case,
+        span: Span { first: gap.span.first, last },
+      }
+
+      if @may_stand_in(plan, gap, tried) {
+        found.push(tried)
+        break
+      }
+    }
+  }
+
+  found
 }
 
 test "each booking is marked where the model first goes over" (world: World) {
   made = world.museum()
   for each in made.bookings {
-    over = world.periods_over(made.bookings, each.piece)
-    expect resting.mark(made, each, on("2026-12-31"))
-      == over.first_where(last => each.span.first <= last <= each.span.last)
+    expect resting.mark(made, each, world.today())
+      == world.due(Plan { bookings: made.bookings }, each)
   }
 }
 
 test "all who may stand in are offered, for as long as they may, and nobody else" (world: World) {
   made = world.museum()
   for gap in made.bookings {
-    var expected = List<Booking>()
-    for id in made.pieces.keys() {
-      for last in reverse gap.span.first..gap.span.last + 1 {
-        tried = Booking { piece: id, case: gap.case, span: Span { first: gap.span.first, last } }
-        if world.may_stand_in(made.bookings, gap, tried) {
-          expected.push(tried)
-          break
-        }
-      }
-    }
-
     expect stand_ins.suggest(made, gap).map(each => each.booking).sorted_by(each => each.piece)
-      == expected
+      == world.offers(Plan { bookings: made.bookings }, gap)
   }
 }
 
@@ -200,5 +266,60 @@ test "a curator who follows every mark overexposes nothing" (world: World) {
     made = resting.rest(made, tired, gap.span, stand_ins.suggest(made, gap).first()?.booking, today)
   }
 
-  for id in made.pieces.keys() { expect planned.periods_over(made.bookings, id) == [] }
+  for id in made.pieces.keys() {
+    expect planned.periods_over(Plan { bookings: made.bookings }, id) == []
+  }
+}
+
+fn Plan.rest(edit self, tired: Booking, from: Int, relief: Booking?, today: Today) {
+  @bookings.retain(each => each != tired)
+  if from == today.month { @taken_down.push(tired) }
+  if from > tired.span.first {
+    @bookings.push(Booking { ..tired, span: Span { ..tired.span, last: from - 1 } })
+  }
+
+  chosen = relief else return
+  @bookings.push(chosen)
+  if chosen.span.last < tired.span.last {
+    @bookings.push(Booking { ..tired, span: Span { ..tired.span, first: chosen.span.last + 1 } })
+  }
+}
+
+// Each turn is the booking to rest, how far into it the cursor is, and which stand-in to choose.
+test "resting pieces by the keys, on any day, leaves the model's lanes, light and marks" (
+  world: World,
+  turns: [(u8, Small, Small); 5],
+) {
+  today = world.today()
+  var user = start(world.museum()), plan = Plan { bookings: user.app.museum.bookings }
+  user.app.set_today(today)
+  for (which, distance, choice) in turns {
+    coming =
+      plan.bookings.filter(each => each.span.last >= today.month).sorted_by(each => each.span.first)
+    if coming.is_empty() { break }
+    tired = coming[which % coming.size]
+    (user.app.lane, user.app.month) =
+      (Int(tired.case) - 1, min(tired.span.first + distance, tired.span.last))
+    from = world.due(plan, tired) else max(user.app.month, today.month)
+    offers = world.offers(plan, Booking { ..tired, span: Span { ..tired.span, first: from } })
+
+    _ = user.press("s")
+    _ = user.press(if choice < offers.size { down.repeat(choice) + "\r" } else { "e" })
+    expect user.app.dialogs.is_empty() and user.app.pending is none
+
+    made = user.app.museum
+    relief = made.booking_at(tired.case, from)
+    expect if relief is some(chosen) { offers.has(chosen) } else { choice >= offers.size }
+    plan.rest(tired, from, relief, today)
+    expect Set.of(made.bookings) == Set.of(plan.bookings)
+    for each in plan.bookings { expect user.app.due(each) == world.due(plan, each) }
+    for id, each in made.pieces {
+      var lit = List.filled(horizon, 0)
+      for dose in exposure.doses(made, each) {
+        lit[dose.month - month("2027-01")] += dose.lux_hours().units
+      }
+
+      expect lit == world.monthly_light(plan, id)
+    }
+  }
 }
