@@ -1,5 +1,7 @@
 import ./driver { start }
-import ./fixtures { booking, on, small_museum }
+import ./fixtures { booking, month, on, small_museum }
+import ./months { Span }
+import ./reports
 
 fn listed(bookings: [Booking]) -> List<Text> {
   museum = small_museum(bookings)
@@ -38,4 +40,47 @@ test "the screen leaves out the months that are over" {
   screen = user.press("5")
   expect screen.lines().any(line => line.starts_with("Feb 2027") and line.contains("▼ must rest"))
   expect screen.contains("Apr 2027") and not screen.contains("Nov 2026")
+}
+
+type Below12 = Int where 0 <= it < 12
+
+// The rows for one case as one month begins, from what the lanes show then and the month before.
+fn rows_from_lanes(museum: Museum, case: CaseId, at: Int, marks: [Mark]) -> List<Text> {
+  names = [at - 1, at].map(each => {
+    museum.booking_at(case, each).map(held => "Huipil {held.piece} (no. {held.piece})") else ""
+  })
+
+  lead = "{months.code(at)},Case {case}"
+  var rows = List<Text>()
+  if names[0] != names[1] { rows.push("{lead},{names[0]},{names[1]},") }
+  if marks.any(mark => mark.booking.case == case and mark.due == at) {
+    rows.push("{lead},{names[1]},,\"Must rest from this month, but is still booked\"")
+  }
+
+  rows
+}
+
+test "the saved calendar has one row for each change in the lanes and each mark, and no other" (
+  drafts: [(Below12, Bool, Below12, Below12); 12],
+) {
+  var museum = small_museum()
+  for (piece, is_second_case, start, length) in drafts {
+    first = month("2026-08") + start
+
+    // Random bookings often clash, and those are left out.
+    museum.book(Booking {
+      piece: PieceId(piece % 3 + 1),
+      case: CaseId(if is_second_case { 2 } else { 1 }),
+      span: Span { first, last: first + length % 5 },
+    }) catch _ {}
+  }
+
+  today = on("2027-01-08")
+  marks = resting.marks(museum, today)
+  var expected = List<Text>()
+  for at in month("2026-01")..month("2029-01") {
+    for id in 1..=2 { expected += rows_from_lanes(museum, CaseId(id), at, marks) }
+  }
+
+  expect reports.changeovers(museum, today).lines()[1..].map(line => "{line}") == expected
 }

@@ -145,6 +145,12 @@ pub fn Museum.unbook(edit self, booking: Booking) {
 
 // A case's bookings, in order.
 pub fn Museum.lane(self, case: CaseId) -> List<Booking> {
+  claim every each in result { each.case == case and @bookings.has(each) }
+  claim every each in @bookings { each.case != case or result.has(each) }
+  claim every j in 0..result.size {
+    every i in 0..j { result[i].span.last < result[j].span.first }
+  }
+
   @bookings.filter(booking => booking.case == case).sorted_by(booking => booking.span.first)
 }
 
