@@ -14,6 +14,8 @@ pub fn claim_for_this_run(folder: Path) -> io.Lock {
 
 // Returns none only if no museum has been saved here.
 pub fn load(folder: Path) -> Museum? {
+  claim if succeeds and result is none { io.read failed io.Error { reason: :missing, .. } }
+
   saved.decode(io.read("{folder}/museum.json") catch io.Error { reason: :missing, .. } {
     return none
   })

@@ -64,3 +64,11 @@ test "a power cut during a save leaves the old museum or the new one" {
   found = load("plan")
   expect found == after or (found == before and not is_saved)
 }
+
+test "a file that can't be opened isn't taken for a missing one" {
+  io.make_folders("plan")
+  expect load("plan") is none
+  save("plan", small_museum())
+  Fs.denied = ["plan/museum.json"]
+  expect load("plan") fails io.Error { reason: :denied, .. }
+}

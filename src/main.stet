@@ -25,6 +25,17 @@ data Options {
 
 Options is cli.Cli { folder as "FOLDER" }
 
+// The folder is locked before it's read, and nothing is saved over a file that couldn't be read.
+claim before folder.load(_) { folder.claim_for_this_run returned _ }
+claim before folder.save(_, _) { folder.load returned _ }
+
+claim never uses files except [
+  files.read,
+  folder.claim_for_this_run,
+  folder.save,
+  folder.write_reports,
+]
+
 // How long the program has to finish after a signal such as SIGTERM.
 const time_to_stop = 5s
 const retry_interval = 2s
@@ -61,6 +72,9 @@ fn load_or_create(path: Path, wants_sample: Bool, today: Today) -> Museum {
 }
 
 fn save_changes(path: Path, edit state: State) {
+  // A change only counts as saved once a save has succeeded.
+  claim state.saved_revision == (old state).saved_revision or folder.save returned _
+
   if state.saved_revision == state.app.revision { return }
   folder.save(path, state.app.museum)
   state.saved_revision = state.app.revision

@@ -119,6 +119,15 @@ test "a file that isn't a museum is left alone" with scenarios {
   })
 }
 
+test "it stops if museum.json can't be opened" with scenarios {
+  scenarios.run(main, autostart: false, () => {
+    write_file("plan/museum.json/notes", "mine")
+    result = run_command("plan --sample")
+    expect result.exit_code == 1 and result.stderr.contains("can't read museum.json")
+    expect read_file("plan/museum.json/notes") == "mine"
+  })
+}
+
 test "it says so if there's no terminal" with scenarios {
   scenarios.run(main, autostart: false, () => {
     result = run_command("plan")
