@@ -1,8 +1,8 @@
 // These tests run the real main on a simulated machine.
 import extra/tui
 import server/scenarios {
-  HostProcess, becomes_true, power_loss, read_file, run_command, set_disk_fault, start_command,
-  write_file,
+  HostProcess, becomes_true, move_clock, power_loss, read_file, run_command, set_disk_fault,
+  start_command, write_file,
 }
 
 fn screen(program: HostProcess) -> Text {
@@ -52,6 +52,15 @@ test "a change is saved by the time it's shown, however the program ends" with s
 
     expect saved_length() == 9
     press(open_sample(), "+", "stays for 10 months")
+  })
+}
+
+test "a program that's left open notices the day when a piece is due" with scenarios {
+  scenarios.run(main, autostart: false, () => {
+    program = open_sample()
+    press(program, "n", "It must come down before")
+    move_clock(24h * 100)
+    expect becomes_true(2m, () => screen(program).contains("It must come down now."))
   })
 }
 

@@ -1,6 +1,6 @@
 import ./catalog { PieceId }
 import ./driver { down, escape, left, right, start }
-import ./fixtures { booking, small_museum, year_in }
+import ./fixtures { booking, on, small_museum, year_in }
 
 test "stand-ins follow one another until the whole booking is safe" {
   var user = start(small_museum([booking(1, 1, "2027-01", "2027-08")]))
@@ -35,4 +35,20 @@ test "it says so if nothing can stand in, or the booking is over" {
   var user = start(museum)
   expect user.press("s\r").contains("No rested piece")
   expect user.press(escape + left + "s").contains("That booking has already ended.")
+}
+
+test "a choice that's left open until the gap has begun keeps the light since then" {
+  var user = start(small_museum([booking(1, 1, "2027-01", "2027-08")]))
+  _ = user.press("s")
+  user.app.set_today(on("2027-04-03"))
+  _ = user.press("\r")
+  expect user.app.museum.piece(PieceId(1)).past.map(past => past.hours) == [30]
+}
+
+test "a choice that's left open beyond the gap's first month asks before it erases that" {
+  var user = start(small_museum([booking(1, 1, "2027-01", "2027-08")]))
+  _ = user.press("s")
+  user.app.set_today(on("2027-05-01"))
+  expect user.press("\r").contains("Huipil 1 had light in Apr 2027")
+  expect year_in(user.app.museum, 1) == "11111111...."
 }
