@@ -74,10 +74,7 @@ pub fn changeovers(museum: Museum, marks: [Mark]) -> List<Changeover> {
   spec planned = all
   prove planned.all(each => is_true_to(museum.bookings, each) and each.down != each.up)
   prove every booking in museum.bookings { has_both_ends(planned, museum.bookings, booking) }
-  for at, mark in marks {
-    invariant all.size == planned.size + at and all[..planned.size] == planned
-    invariant every done in 0..at { is_for(all[planned.size + done], marks[done]) }
-
+  for mark in marks {
     all.push(Changeover {
       month: months.to_calendar(mark.due),
       case: mark.booking.case,

@@ -65,6 +65,7 @@ pub fn queue(museum: Museum, booking: Booking) -> Museum {
 
   var removed = List<Booking>(), added: List<Booking> = [booking], end: Int = booking.span.last
   for other in museum.lane(booking.case) {
+    // Only bookings behind the new one are taken out, and each goes back in with its own length.
     invariant added.has(booking)
     invariant removed.all(
       each => each.case == booking.case and each.span.first >= booking.span.first

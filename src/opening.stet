@@ -94,8 +94,6 @@ fn hours_so_far(weeks: Weeks, special_days: [SpecialDays], through: Date) -> Mon
   prove every day in first.through(through) {
     open_time_on(weeks, nearby, day) == open_time_on(weeks, special_days, day)
   } by {
-    time.epoch_day_is_monotonic(day, first)
-    time.epoch_day_is_monotonic(through, day)
     only_nearby_days_count(special_days, first, through, day)
   }
 

@@ -80,11 +80,6 @@ spec fn is_longest(museum: Museum, piece: Piece, booking: Booking, limit: Month)
 proof fn a_shorter_stay_is_safe(museum: Museum, piece: Piece, booking: Booking, end: Month) {
   require booking.span.has(end)
   claim if is_safe(museum, piece, booking) { is_safe(museum, piece, booking.through(end)) }
-
-  prove every last: Int {
-    booked_light(museum, booking.through(end), piece.allowance.years, last)
-      <= booked_light(museum, booking, piece.allowance.years, last)
-  }
 }
 
 pub data StandIn {
