@@ -18,6 +18,7 @@
 - The plan is taken to be what happened. A booked month that has passed is the piece's past, with nothing to confirm.
 - A mark is the first month, from this one on, that ends a period over the allowance. Earlier months that were over are shown in red, but aren't marked.
 - A piece fits if it's no wider and no taller than the case. It's never turned, and depth isn't recorded.
+- A month on show at 0 lux, or with the museum closed throughout, counts as a month in the dark.
 - Communities and techniques match whatever their case, accents and spacing. A blank matches nothing.
 - Stand-ins are listed by how long they can stay, then by community before technique, then by the longest rest.
 - A piece isn't offered if any period that ends in or after the stand-in's first month would be over, even one that its own later bookings fill by themselves.
@@ -26,6 +27,7 @@
 - A piece that's rested in the current month keeps the days so far, including today, as past light. Its stand-in is charged the whole month.
 - Queuing or lengthening pushes back the bookings behind, as far as needed. If that would put a piece in two cases, nothing changes. Shortening or removing leaves a gap.
 - A case's brightness changes from a month, and the usual hours from a day, so neither rewrites earlier light. Special days replace the usual hours, and where they overlap, the one added later counts.
+- In a file that was edited by hand, brightness changes count by their months, in any order. Of two for the same month, the one listed later counts.
 - A new museum is open 8 hours a day and closed on Mondays, until its hours are edited.
 - Past light that's typed in can't run beyond this month. It adds to any other light in the same month.
 - Any change that would lower the light received up to today asks first. Undo doesn't ask, and goes back up to 100 changes of this run.
