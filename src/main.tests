@@ -143,3 +143,15 @@ test "it says so if there's no terminal" with scenarios {
     expect result.exit_code == 1 and result.stderr.contains("can't use the terminal")
   })
 }
+
+test "a folder that has lost its museum.json keeps its light records" with scenarios {
+  scenarios.run(main, autostart: false, () => {
+    write_file("plan/light-records/piece-1.csv", "the only copy")
+    program = start_command("plan", has_terminal: true)
+    program.type_text("q")
+    exit_code = program.wait_for_exit(5s)
+    expect read_file("plan/light-records/piece-1.csv") == "the only copy"
+    expect exit_code == 1 and program.terminal_output().contains("museum.json is missing")
+    expect read_file("plan/museum.json") is none
+  })
+}
