@@ -155,3 +155,29 @@ test "a folder that has lost its museum.json keeps its light records" with scena
     expect read_file("plan/museum.json") is none
   })
 }
+
+const kept_files: List<Text> = [
+  "museum.json", "changeovers.csv", "light-records/piece-1.csv", "light-records/piece-14.csv",
+]
+
+test "opening and leaving changes no file, whichever of the others have been lost" with scenarios {
+  scenarios.run(main, autostart: false, () => {
+    first = open_sample()
+    first.type_text("+q")
+    expect first.wait_for_exit(5s) == 0
+
+    var survivors = Map<Text, Text>()
+    for name in kept_files {
+      if each(false, true) { continue }
+      contents = read_file("plan/{name}") else panic("{name} wasn't written")
+      write_file("damaged/{name}", contents)
+      survivors[name] = contents
+    }
+
+    second = start_command(each("damaged", "damaged --sample"), has_terminal: true)
+    second.type_text("q")
+    exit_code = second.wait_for_exit(5s)
+    for name, contents in survivors { expect read_file("damaged/{name}") == contents }
+    expect exit_code == if survivors.is_empty() or survivors.has("museum.json") { 0 } else { 1 }
+  })
+}
