@@ -34,5 +34,6 @@
 - A piece or a case that has bookings, even old ones, can't be removed, or resized so that they no longer fit.
 - Months run from 1900 to 2199, brightness is whole lux up to 200,000, and hours have up to two decimal places.
 - Only one copy of the program can have a folder open. `--sample` does nothing in a folder that has a museum.
+- If museum.json is missing but its reports are still there, the program won't start, since a new museum's reports would replace them.
 - A save that fails is shown and tried again. If it still fails on leaving, the museum is printed and the exit code is 1.
 - Writing the reports deletes light-records/piece-N.csv for a piece that has been removed, and no other file.

@@ -23,6 +23,13 @@ pub fn load(folder: Path) -> Museum? {
 
 pub fn save(folder: Path, museum: Museum) { io.save("{folder}/museum.json", saved.encode(museum)) }
 
+// Whether there's any file that `write_reports` could replace or delete.
+pub fn has_reports(folder: Path) -> Bool {
+  records: Path = "{folder}/light-records"
+  names = io.list_names(records) catch io.Error { reason: :missing | :not_folder, .. } { [] }
+  io.exists("{folder}/changeovers.csv") or names.any(name => record_owner(name) is not none)
+}
+
 // Brings changeovers.csv and the folder light-records up to date.
 pub fn write_reports(folder: Path, museum: Museum, today: Today) {
   write_report("{folder}/changeovers.csv", reports.changeovers(museum, today))

@@ -59,6 +59,17 @@ fn load_or_create(path: Path, wants_sample: Bool, today: Today) -> Museum {
 
   if found is some(museum) { return museum }
 
+  // The reports may be all that's left of a museum, and a new one's would replace them.
+  has_reports = folder.has_reports(path) catch e {
+    fail Failure { message: "can't use the folder: {e}" }
+  }
+
+  if has_reports {
+    fail Failure {
+      message: "museum.json is missing, but its reports are here. Put it back, or to begin again, move changeovers.csv and light-records away",
+    }
+  }
+
   created = if wants_sample {
     sample.museum(today) catch _ {
       fail Failure { message: "the computer's date is out of range" }
