@@ -1,6 +1,6 @@
 import ./catalog { PieceId }
-import ./driver { down, escape, left, right, start }
-import ./fixtures { booking, on, small_museum, year_in }
+import ./driver { clear, down, escape, left, right, start }
+import ./fixtures { booking, month, on, small_museum, year_in }
 
 test "stand-ins follow one another until the whole booking is safe" {
   var user = start(small_museum([booking(1, 1, "2027-01", "2027-08")]))
@@ -51,4 +51,16 @@ test "a choice that's left open beyond the gap's first month asks before it eras
   user.app.set_today(on("2027-05-01"))
   expect user.press("\r").contains("Huipil 1 had light in Apr 2027")
   expect year_in(user.app.museum, 1) == "11111111...."
+}
+
+test "a corrected brightness counts for the days before a piece came down" {
+  var user =
+    start(small_museum([booking(1, 1, "2027-01", "2027-01"), booking(1, 2, "2027-03", "2027-04")]))
+  _ = user.press("se")
+  expect user.app.marks.is_empty()
+
+  // The case turns out to have been at 250 lux since the month began, and not 50.
+  _ = user.press("3e\t\t\t{clear}250\r")
+  expect user.press("2r").contains("20,000")
+  expect user.app.marks.map(mark => mark.due) == [month("2027-04")]
 }
