@@ -1,5 +1,6 @@
 import ./fixtures { booking, case, day, month, on, piece, small_museum, span, year_in }
-import ./opening { Schedule, SpecialDays }
+import ./light { Lux }
+import ./opening { DayHours, Schedule, SpecialDays, Week }
 import ./stand_ins
 
 // Its piece goes over in April.
@@ -94,4 +95,22 @@ test "the days so far are kept at this month's brightness" {
   before.put_case(relit)
   after = rest(before, long(), span("2027-04", "2027-09"), none, on("2027-04-12"))
   expect after.piece(PieceId(1)).past.map(past => (past.lux, past.hours)) == [(95, 120)]
+}
+
+type DayOfYear = Int where 0 <= it < 365
+
+test "a piece's light is its case's brightness times the open hours, as they're now known" (
+  days_up: DayOfYear,
+  lux: Lux,
+  week: [DayHours; 7],
+) {
+  whole_year = booking(1, 1, "2027-01", "2027-12")
+  today = on("{day("2027-01-01").plus_days(days_up) else panic("it's in 2027")}")
+  gap = Span { first: today.month, last: whole_year.span.last }
+  var museum = rest(small_museum([whole_year]), whole_year, gap, none, today)
+
+  museum.put_case(case(1, lux))
+  museum.schedule = Schedule.new([Week { from: day("2027-01-01"), hours: week }], [])
+  expect exposure.doses(museum, museum.piece(PieceId(1))).sum(dose => dose.lux_hours().units)
+    == day("2027-01-01").through(today.date).sum(date => lux * week[date.weekday() - 1].units)
 }
