@@ -24,14 +24,14 @@
 - A piece isn't offered if any period that ends in or after the stand-in's first month would be over, even one that its own later bookings fill by themselves.
 - If a stand-in can't cover the whole gap, the resting piece keeps the remaining months, and is marked again if they're too much.
 - A piece with a mark rests from its mark, and one with none rests from the cursor, but never from before this month.
-- A piece that's rested in the current month keeps the days so far, including today, as past light. Its stand-in is charged the whole month.
+- A piece that's rested in the current month keeps the days so far, including today, on its record. They follow any correction to the case's brightness or the hours, and `x` in the record removes them. Its stand-in is charged the whole month.
 - Queuing or lengthening pushes back the bookings behind, as far as needed. If that would put a piece in two cases, nothing changes. Shortening or removing leaves a gap.
 - A case's brightness changes from a month, and the usual hours from a day, so neither rewrites earlier light. Special days replace the usual hours, and where they overlap, the one added later counts.
 - In a file that was edited by hand, brightness changes count by their months, in any order. Of two for the same month, the one listed later counts.
 - A new museum is open 8 hours a day and closed on Mondays, until its hours are edited.
 - Past light that's typed in can't run beyond this month. It adds to any other light in the same month.
 - Any change that would lower the light received up to today asks first. Undo doesn't ask, and goes back up to 100 changes of this run.
-- A piece or a case that has bookings, even old ones, can't be removed, or resized so that they no longer fit.
+- A piece or a case that has bookings, even old ones, can't be removed, or resized so that they no longer fit. Nor can one be removed while it has the days before a rest on record.
 - Months run from 1900 to 2199, brightness is whole lux up to 200,000, and hours have up to two decimal places.
 - Only one copy of the program can have a folder open. `--sample` does nothing in a folder that has a museum.
 - If museum.json is missing but its reports are still there, the program won't start, since a new museum's reports would replace them.

@@ -2,10 +2,10 @@
 import ./catalog { PastLight, Piece, PieceId }
 import ./light { Dose, exact_total, exceeds, in_period }
 import ./months { Month }
-import ./museum { Booking, Museum }
+import ./museum { Booking, Museum, PartMonth }
 
 // The light from one booking in the period of so many years that ends with the month `last`. Like
-// the three functions below, it's in hundredths of a lux-hour.
+// the five functions below, it's in hundredths of a lux-hour.
 pub spec fn booked_light(museum: Museum, booking: Booking, years: Int, last: Int) -> Int {
   case = museum.cases.get(booking.case) else return 0
   range_list(booking.span.first, booking.span.last + 1).sum(month => {
@@ -37,9 +37,29 @@ pub spec fn light_from(
   })
 }
 
+pub spec fn part_light(museum: Museum, part: PartMonth) -> Int {
+  case = museum.cases.get(part.case) else return 0
+  case.lux_in(part.month()) * museum.schedule.hours_through(part.until).units
+}
+
+spec fn light_from_parts(
+  museum: Museum,
+  parts: [PartMonth],
+  piece: PieceId,
+  years: Int,
+  last: Int,
+) -> Int {
+  parts.sum(part => if part.piece == piece and in_period(part.month(), years, last) {
+    part_light(museum, part)
+  } else {
+    0
+  })
+}
+
 pub spec fn all_light(museum: Museum, piece: Piece, years: Int, last: Int) -> Int {
   piece.past.sum(past => past_light(past, years, last))
     + light_from(museum, museum.bookings, piece.id, years, last)
+    + light_from_parts(museum, museum.part_months, piece.id, years, last)
 }
 
 pub fn booked_doses(museum: Museum, booking: Booking) -> List<Dose> {
@@ -87,6 +107,19 @@ pub fn past_doses(past: PastLight) -> List<Dose> {
   doses
 }
 
+pub fn part_dose(museum: Museum, part: PartMonth) -> Dose {
+  claim result.month == part.month()
+  claim result.lux * result.hours.units == part_light(museum, part)
+
+  case = museum.case(part.case)
+  Dose {
+    month: part.month(),
+    lux: case.lux_in(part.month()),
+    hours: museum.schedule.hours_through(part.until),
+    place: "{case.name}, until {part.until}",
+  }
+}
+
 spec fn past_lights(past: PastLight, month: Month) -> Bool {
   past.span.has(month) and past.lux > 0 and past.hours > 0
 }
@@ -98,11 +131,16 @@ spec fn booking_lights(museum: Museum, booking: Booking, month: Month) -> Bool {
     and museum.schedule.hours_in(month) > 0
 }
 
+spec fn part_lights(museum: Museum, part: PartMonth, month: Month) -> Bool {
+  part.month() == month and part_light(museum, part) > 0
+}
+
 // Whether any light at all falls on the piece in this month. None does in a case that's at 0 lux,
 // or while the museum is closed.
 pub spec fn is_lit(museum: Museum, piece: Piece, month: Month) -> Bool {
   piece.past.any(past => past_lights(past, month))
     or museum.bookings.any(each => each.piece == piece.id and booking_lights(museum, each, month))
+    or museum.part_months.any(each => each.piece == piece.id and part_lights(museum, each, month))
 }
 
 spec fn has_light(doses: [Dose], month: Month) -> Bool {
@@ -148,6 +186,25 @@ pub fn doses(museum: Museum, piece: Piece) -> List<Dose> {
     if booking.piece == piece.id { found.append(booked_doses(museum, booking)) }
   }
 
+  spec whole_months = found
+  for at, part in museum.part_months {
+    invariant every years: Int, last: Int {
+      exact_total(found, years, last)
+        == exact_total(whole_months, years, last)
+          + light_from_parts(museum, museum.part_months[..at], piece.id, years, last)
+    }
+
+    invariant every month: Month {
+      has_light(found, month)
+        == (has_light(whole_months, month)
+          or museum.part_months[..at].any(
+            each => each.piece == piece.id and part_lights(museum, each, month)
+          ))
+    }
+
+    if part.piece == piece.id { found.push(part_dose(museum, part)) }
+  }
+
   found
 }
 
@@ -160,6 +217,8 @@ pub proof fn totals_only_fall_in_the_store(museum: Museum, piece: Piece, month: 
   require every booking in museum.bookings {
     booking.piece != piece.id or not booking.span.has(month)
   }
+
+  require every part in museum.part_months { part.piece != piece.id or part.month() != month }
 
   spec years = piece.allowance.years
   claim all_light(museum, piece, years, month) <= all_light(museum, piece, years, month - 1)

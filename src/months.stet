@@ -10,6 +10,9 @@ pub const count = (last_year - first_year + 1) * 12
 // The number of months since January of `first_year`.
 pub type Month = Int where 0 <= it < count
 
+pub type Day = time.Date
+  where from_calendar(it.year_month()) is not none, "must be within the years 1900 to 2199"
+
 // A run of months, which includes both its ends.
 pub data Span { first: Month, last: Month } where first <= last
 
@@ -43,6 +46,12 @@ pub fn Span.shifted(self, months: Int) -> Span? { span(@first + months, @last + 
 
 pub fn from_calendar(month: time.YearMonth) -> Month? {
   Month.of((month.year - first_year) * 12 + month.month - 1)
+}
+
+pub fn of_day(day: Day) -> Month {
+  claim from_calendar(day.year_month()) == result
+
+  (day.year - first_year) * 12 + day.month - 1
 }
 
 pub fn to_calendar(month: Month) -> time.YearMonth {

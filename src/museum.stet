@@ -1,7 +1,7 @@
 // The collection and its bookings. Every change goes through here, so nothing can break the rules
 // about where a piece may be.
 import ./catalog { Case, CaseId, Piece, PieceId, fits }
-import ./months { Month, Span }
+import ./months { Day, Month, Span }
 import ./opening { Schedule }
 
 pub data Booking { piece: PieceId, case: CaseId, span: Span }
@@ -11,11 +11,19 @@ pub fn Booking.through(self, last: Month) -> Booking {
   Booking { ..self, span: Span { first: @span.first, last } }
 }
 
+// The days of one month that a piece spent in a case before it came down, since a booking can only
+// have whole months. They run from the first of the month through `until`.
+pub data PartMonth { piece: PieceId, case: CaseId, until: Day }
+
+pub fn PartMonth.month(self) -> Month { months.of_day(@until) }
+
 pub type Museum {
   pub schedule: Schedule,
   pub readonly pieces: Map<PieceId, Piece> = Map(),
   pub readonly cases: Map<CaseId, Case> = Map(),
   pub readonly bookings: List<Booking> = [],
+  // In the order in which the pieces came down.
+  pub readonly part_months: List<PartMonth> = [],
 }
   // No piece is in two cases at once, and no case holds two pieces at once.
   claim every i in 0..@bookings.size {
@@ -23,6 +31,7 @@ pub type Museum {
   }
   // Every booking is of a real piece, in a real case that it fits.
   claim every booking in @bookings { is_fitting(booking, @pieces, @cases) }
+  claim every part in @part_months { @pieces.has(part.piece) and @cases.has(part.case) }
   claim every id, piece in @pieces { piece.id == id }
   claim every id, case in @cases { case.id == id }
 
@@ -42,19 +51,24 @@ pub spec fn is_fitting(
     and piece.size.height <= case.size.height
 }
 
-pub spec fn differs_only_in_bookings(one: Museum, other: Museum) -> Bool {
+pub spec fn has_same_setting(one: Museum, other: Museum) -> Bool {
   identical(one.pieces, other.pieces)
     and identical(one.cases, other.cases)
     and identical(one.schedule, other.schedule)
 }
 
-// Why a change was refused. Each booking is the one that's in the way.
+pub spec fn differs_only_in_bookings(one: Museum, other: Museum) -> Bool {
+  has_same_setting(one, other) and one.part_months == other.part_months
+}
+
+// Why a change was refused. Each booking or part of a month is the one that's in the way.
 pub type Refusal =
   | unknown_piece(PieceId)
   | unknown_case(CaseId)
   | does_not_fit(Booking)
   | piece_is_booked(Booking)
   | case_is_booked(Booking)
+  | was_on_show(PartMonth)
   | outside_calendar
 
 pub fn Museum.new(take schedule: Schedule) -> Museum { Museum { schedule } }
@@ -104,12 +118,20 @@ pub fn Museum.remove_piece(edit self, id: PieceId) {
     fail Refusal.piece_is_booked(booking)
   }
 
+  if @part_months.first_where(part => part.piece == id) is some(part) {
+    fail Refusal.was_on_show(part)
+  }
+
   @pieces.retain((other, _) => other != id)
 }
 
 pub fn Museum.remove_case(edit self, id: CaseId) {
   if @bookings.first_where(booking => booking.case == id) is some(booking) {
     fail Refusal.case_is_booked(booking)
+  }
+
+  if @part_months.first_where(part => part.case == id) is some(part) {
+    fail Refusal.was_on_show(part)
   }
 
   @cases.retain((other, _) => other != id)
@@ -143,6 +165,14 @@ pub fn Museum.unbook(edit self, booking: Booking) {
   @bookings.remove(@bookings.find(booking) else panic("a booking comes from this museum"))
 }
 
+pub fn Museum.add_part_month(edit self, part: PartMonth) {
+  if not @pieces.has(part.piece) { fail Refusal.unknown_piece(part.piece) }
+  if not @cases.has(part.case) { fail Refusal.unknown_case(part.case) }
+  @part_months.push(part)
+}
+
+pub fn Museum.remove_part_month(edit self, at: Size) { @part_months.remove(at) }
+
 // A case's bookings, in order.
 pub fn Museum.lane(self, case: CaseId) -> List<Booking> {
   claim every each in result { each.case == case and @bookings.has(each) }
@@ -169,5 +199,7 @@ pub fn Museum.explain(self, refusal: Refusal) -> Text {
       "{@piece(booking.piece).name} is in {@case(booking.case).name}, {booking.span.name()}."
     :case_is_booked(booking) =>
       "{@case(booking.case).name} holds {@piece(booking.piece).name}, {booking.span.name()}."
+    :was_on_show(part) =>
+      "{@piece(part.piece).name} was in {@case(part.case).name} until {part.until}."
   }
 }

@@ -2,8 +2,9 @@
 import extra/term_ui as ui
 import extra/tui { Style }
 import ./app { App, Change }
-import ./catalog { PastLight, PieceId }
+import ./catalog { PastLight, Piece, PieceId }
 import ./dialogs { Outcome }
+import ./exposure
 import ./form { Field, Fields }
 import ./form_dialog { Form }
 import ./light { Dose, amount_name }
@@ -49,12 +50,7 @@ pub fn show(edit app: App, edit reading: Reading) -> Outcome {
       app.dialogs.push(:form(past_form(piece.id)))
     }
 
-    if lines.get(reading.selected) is some(line)
-        and piece.past.find_where(past => accounts_for(past, line.dose)) is some(at)
-        and ui.is_pressed(:char('x'), help: "remove this past light") {
-      remove_past(edit app, piece.id, at)
-    }
-
+    if lines.get(reading.selected) is some(line) { removal_key(edit app, piece, line.dose) }
     if ui.is_pressed(:escape, help: "close") { outcome = :closed }
     ui.key_help()
   })
@@ -77,6 +73,31 @@ fn cell(line: Line, column: Size) {
     )
     else => ui.label(line.status.title, style: Style { dim: true })
   }
+}
+
+// A booked month is removed in the lanes, and any other light is removed here.
+fn removal_key(edit app: App, piece: Piece, dose: Dose) {
+  if piece.past.find_where(past => accounts_for(past, dose)) is some(at) {
+    if ui.is_pressed(:char('x'), help: "remove this past light") {
+      remove_past(edit app, piece.id, at)
+    }
+  } else if find_part_month(app.museum, piece.id, dose) is some(at) {
+    if ui.is_pressed(:char('x'), help: "remove these days") { remove_part_month(edit app, at) }
+  }
+}
+
+fn find_part_month(museum: Museum, id: PieceId, dose: Dose) -> Size? {
+  museum.part_months.find_where(
+    part => part.piece == id and exposure.part_dose(museum, part) == dose
+  )
+}
+
+fn remove_part_month(edit app: App, at: Size) {
+  _ = app.attempt(museum => {
+    var changed = museum
+    changed.remove_part_month(at)
+    Change { museum: changed, done: "Removed the days until {museum.part_months[at].until}." }
+  })
 }
 
 fn accounts_for(past: PastLight, dose: Dose) -> Bool {

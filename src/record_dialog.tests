@@ -30,3 +30,15 @@ test "past light has to be in the past" {
   )
   expect user.press("2ra" + keys).contains(message)
 }
+
+test "the days before a piece came down keep it and its case, until they're removed after a y" {
+  var user = start(small_museum([booking(1, 1, "2027-01", "2027-03")]))
+  _ = user.press("se")
+  for keys in ["3x", "2x"] {
+    expect user.press(keys).contains("Not possible: Huipil 1 was in Case 1 until 2027-01-08.")
+  }
+
+  expect user.press("rx").contains("Erase light that's on record?")
+  expect user.press("y").contains("It has had no light")
+  expect user.press(escape + "x").contains("Removed Huipil 1.")
+}

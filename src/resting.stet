@@ -4,15 +4,15 @@ import ./catalog { PastLight, Piece, PieceId }
 import ./exposure { is_overexposed }
 import ./lanes
 import ./light { Dose, LuxHours }
-import ./months { Month, Span }
-import ./museum { Booking, Museum }
+import ./months { Day, Month, Span }
+import ./museum { Booking, Museum, PartMonth, has_same_setting }
 import ./stand_ins
 
-// A day that's within the calendar of months.
-pub data Today { date: Date, month: Month }
+pub data Today { date: Day, month: Month } where month == months.of_day(date)
 
 pub fn Today.of(date: Date) -> Today? {
-  Today { date, month: try months.from_calendar(date.year_month()) }
+  day = try Day.of(date)
+  Today { date: day, month: months.of_day(day) }
 }
 
 // The part of the booking from this month on.
@@ -76,6 +76,7 @@ pub proof fn unmarked_pieces_come_to_no_harm(
   require are_all_marks(museum, [], today)
   require museum.pieces.get(piece.id) == piece, today.month <= last
   require piece.past.all(past => past.span.last <= today.month)
+  require museum.part_months.all(part => part.month() <= today.month)
   require not is_overexposed(museum, piece, today.month)
   decreases last - today.month
   claim not is_overexposed(museum, piece, last)
@@ -95,18 +96,6 @@ spec fn is_left_over(part: Booking, booking: Booking, gap: Span, stand_in: Booki
     and part.span.first == relief.span.last + 1
     and part.span.last == gap.last
   part.piece == booking.piece and part.case == booking.case and (is_before or is_after)
-}
-
-// The cases, the hours and the pieces are the same, except perhaps for this piece's past light.
-spec fn differs_only_in_past(before: Museum, after: Museum, id: PieceId) -> Bool {
-  identical(after.cases, before.cases)
-    and identical(after.schedule, before.schedule)
-    and before.pieces.get(id) is some(was)
-    and after.pieces.get(id) is some(now)
-    and now == Piece { ..was, past: now.past }
-    and every other: PieceId {
-      other == id or after.pieces.get(other) == before.pieces.get(other)
-    }
 }
 
 // Takes the piece down for the months of `gap`, which is the end of its booking. If a stand-in
@@ -141,8 +130,17 @@ pub fn rest(
     }
   }
 
-  // Apart from the bookings, only the resting piece's past may change.
-  claim if succeeds { differs_only_in_past(museum, result, booking.piece) }
+  // Apart from the bookings, all that changes is that this month's days so far may be recorded.
+  claim if succeeds {
+    has_same_setting(museum, result)
+      and result.part_months
+        == if gap.first == today.month {
+          museum.part_months
+            + [PartMonth { piece: booking.piece, case: booking.case, until: today.date }]
+        } else {
+          museum.part_months
+        }
+  }
 
   // A stand-in that was safe to suggest is within its allowance once it's up, from then on.
   claim if succeeds and is_suggestible and stand_in is some(relief) {
@@ -166,32 +164,15 @@ pub fn rest(
   }
 
   var changed = lanes.exchange(museum, [booking], added)
-  if gap.first == today.month { keep_days_so_far(edit changed, booking, today) }
-  changed
-}
-
-// The lanes only have whole months, so the days until a piece comes down go in its past light.
-fn keep_days_so_far(edit museum: Museum, booking: Booking, today: Today) {
-  require booking.span.has(today.month)
-  claim succeeds
-    and museum.bookings == (old museum).bookings
-    and differs_only_in_past(old museum, museum, booking.piece)
-  claim every month: Month {
-    recorded_in(museum, booking.piece, month)
-      == recorded_in(old museum, booking.piece, month)
-        + if month == today.month { given_in(old museum, booking, month, today) } else { 0 }
+  if gap.first == today.month {
+    changed.add_part_month(PartMonth {
+      piece: booking.piece,
+      case: booking.case,
+      until: today.date,
+    })
   }
 
-  case = museum.case(booking.case)
-  var piece = copy museum.piece(booking.piece)
-  piece.past.push(PastLight {
-    span: Span { first: today.month, last: today.month },
-    lux: case.lux_in(today.month),
-    hours: museum.schedule.hours_through(today.date),
-    place: "{case.name}, until {today.date}",
-  })
-
-  museum.put_piece(piece)
+  changed
 }
 
 // A piece's past light in one month. Like the amounts below, it's in hundredths of a lux-hour.
@@ -226,12 +207,22 @@ spec fn booked_in(
   })
 }
 
+spec fn parts_in(museum: Museum, parts: [PartMonth], id: PieceId, month: Month) -> Int {
+  parts.sum(part => if part.piece == id and part.month() == month {
+    exposure.part_light(museum, part)
+  } else {
+    0
+  })
+}
+
 spec fn recorded_in(museum: Museum, id: PieceId, month: Month) -> Int {
   if museum.pieces.get(id) is some(piece) { past_in(piece.past, month) } else { 0 }
 }
 
 pub spec fn received_in(museum: Museum, id: PieceId, month: Month, today: Today) -> Int {
-  recorded_in(museum, id, month) + booked_in(museum, museum.bookings, id, month, today)
+  recorded_in(museum, id, month)
+    + booked_in(museum, museum.bookings, id, month, today)
+    + parts_in(museum, museum.part_months, id, month)
 }
 
 // No piece has lost any of the light that it has received in any month.
@@ -294,6 +285,17 @@ fn received(museum: Museum, today: Today) -> Map<(PieceId, Month), LuxHours> {
       hours = if dose.month == today.month { hours_so_far } else { dose.hours }
       totals.get_or_insert((booking.piece, dose.month), 0) += Dose { ..dose, hours }.lux_hours()
     }
+  }
+
+  spec whole_months = totals
+  for at, part in museum.part_months {
+    invariant every id: PieceId, month: Month {
+      total_in(totals, id, month)
+        == total_in(whole_months, id, month) + parts_in(museum, museum.part_months[..at], id, month)
+    }
+
+    dose = exposure.part_dose(museum, part)
+    totals.get_or_insert((part.piece, dose.month), 0) += dose.lux_hours()
   }
 
   totals

@@ -10,6 +10,10 @@ fn rested(stand_in: Booking?, date: Str) -> Museum {
   rest(small_museum([long()]), long(), span("2027-04", "2027-09"), stand_in, on(date))
 }
 
+fn doses_in_april(museum: Museum) -> List<Dose> {
+  exposure.doses(museum, museum.piece(PieceId(1))).filter(dose => dose.month == month("2027-04"))
+}
+
 test "a piece that's overdue is marked for this month, and a booking that has ended isn't" {
   museum = small_museum([long()])
   expect mark(museum, long(), on("2027-01-08")) == month("2027-04")
@@ -25,14 +29,8 @@ test "the piece keeps the months that its stand-in can't cover" {
 
 test "a piece that comes down in the middle of a month keeps the light of the days so far" {
   museum = rested(none, "2027-04-12")
-  expect museum.piece(PieceId(1)).past == [
-    PastLight {
-      span: span("2027-04", "2027-04"),
-      lux: 50,
-      hours: 120,
-      place: "Case 1, until 2027-04-12",
-    },
-  ]
+  expect doses_in_april(museum)
+    == [Dose { month: month("2027-04"), lux: 50, hours: 120, place: "Case 1, until 2027-04-12" }]
   expect erased_light(small_museum([long()]), museum, on("2027-04-12")) is none
 }
 
@@ -94,7 +92,7 @@ test "the days so far are kept at this month's brightness" {
 
   before.put_case(relit)
   after = rest(before, long(), span("2027-04", "2027-09"), none, on("2027-04-12"))
-  expect after.piece(PieceId(1)).past.map(past => (past.lux, past.hours)) == [(95, 120)]
+  expect doses_in_april(after).map(dose => (dose.lux, dose.hours)) == [(95, 120)]
 }
 
 type DayOfYear = Int where 0 <= it < 365

@@ -1,7 +1,7 @@
 // The museum as JSON, which a person can read and edit.
 import json { Json }
 import ./catalog { Case, Piece }
-import ./museum { Booking, Museum, Refusal }
+import ./museum { Booking, Museum, PartMonth, Refusal }
 import ./opening { Schedule, SpecialDays, Weeks }
 
 data Saved {
@@ -10,6 +10,7 @@ data Saved {
   cases: List<Case>,
   pieces: List<Piece>,
   bookings: List<Booking>,
+  part_months: List<PartMonth> = [],
 }
 
 Saved is Json { is_saved = true }
@@ -23,6 +24,7 @@ pub fn encode(museum: Museum) -> Text {
     cases: museum.cases.values(),
     pieces: museum.pieces.values(),
     bookings: museum.bookings,
+    part_months: museum.part_months,
   }
 
   json.pretty(json.encode(saved)) + "\n"
@@ -51,4 +53,9 @@ fn enter(edit museum: Museum, saved: Saved) {
   }
 
   for booking in saved.bookings { museum.book(booking) }
+  for part in saved.part_months {
+    museum.add_part_month(part) catch refusal {
+      fail Invalid { reason: "a part month isn't possible. {museum.explain(refusal)}" }
+    }
+  }
 }

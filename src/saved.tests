@@ -1,13 +1,22 @@
-import ./fixtures { booking, small_museum }
+import ./fixtures { booking, day, small_museum }
+
+// The days from 1900 to 2199.
+type DayNumber = Int where 0 <= it < 109_573
 
 test "a museum is the same after it's saved and read back" (
   pieces: List<Piece>,
   cases: List<Case>,
   weeks: Weeks,
   special_days: List<SpecialDays>,
+  days: List<DayNumber>,
 ) {
   var museum = small_museum([booking(1, 1, "2027-01", "2027-03")])
   museum.schedule = Schedule.new(weeks, special_days)
+  for number in days {
+    until = day("1900-01-01").plus_days(number) else panic("it's before 2200")
+    museum.add_part_month(PartMonth { piece: 2, case: 1, until })
+  }
+
   for piece in pieces {
     museum.put_piece(piece) catch :does_not_fit(_) {}
   }
@@ -36,4 +45,16 @@ test "an edited file is refused if it breaks a rule, or has something that a sav
   expect reason_after_editing(`"past"`, `"passed"`).starts_with(`"pieces[0].*": isn't known`)
   expect reason_after_editing(`"first_lux": 50`, `"first_lux": -50`).contains("first_lux")
   expect reason_after_editing("47000.00", "47000.001").contains("lux_hours")
+}
+
+test "part_months may be left out, but has to name a real piece, case and day" {
+  with_part = `"part_months": [{"piece": 1, "case": 2, "until": "2027-01-08"}]`
+  (entry, expected) = each(
+    (with_part, "it was accepted"),
+    (with_part.replace(`"piece": 1`, `"piece": 9`), "There's no piece 9."),
+    (with_part.replace(`"case": 2`, `"case": 9`), "There's no case 9."),
+    (with_part.replace("2027", "2200"), "must be within the years 1900 to 2199"),
+  )
+  expect reason_after_editing(`"part_months": []`, entry).contains(expected)
+  expect reason_after_editing(",\n  \"part_months\": []", "") == "it was accepted"
 }

@@ -1,6 +1,13 @@
 import ./catalog { PieceId }
 import ./driver { clear, down, escape, left, right, start }
+import ./exposure
 import ./fixtures { booking, month, on, small_museum, year_in }
+import ./museum { Museum }
+import ./opening { MonthHours }
+
+fn hours_of_part_months(museum: Museum) -> List<(PieceId, MonthHours)> {
+  museum.part_months.map(part => (part.piece, exposure.part_dose(museum, part).hours))
+}
 
 test "stand-ins follow one another until the whole booking is safe" {
   var user = start(small_museum([booking(1, 1, "2027-01", "2027-08")]))
@@ -25,7 +32,7 @@ test "an overdue piece comes down today, and its past stays as it was" {
   expect user.press(left + "s\r").contains("The days so far stay on record.")
   expect user.app.museum.bookings
     == [booking(1, 1, "2026-01", "2026-12"), booking(2, 1, "2027-01", "2027-02")]
-  expect user.app.museum.piece(PieceId(1)).past[0].hours == 80
+  expect hours_of_part_months(user.app.museum) == [(1, 80)]
 }
 
 test "it says so if nothing can stand in, or the booking is over" {
@@ -42,7 +49,7 @@ test "a choice that's left open until the gap has begun keeps the light since th
   _ = user.press("s")
   user.app.set_today(on("2027-04-03"))
   _ = user.press("\r")
-  expect user.app.museum.piece(PieceId(1)).past.map(past => past.hours) == [30]
+  expect hours_of_part_months(user.app.museum) == [(1, 30)]
 }
 
 test "a choice that's left open beyond the gap's first month asks before it erases that" {
