@@ -84,3 +84,18 @@ test "the saved calendar has one row for each change in the lanes and each mark,
 
   expect reports.changeovers(museum, today).lines()[1..].map(line => "{line}") == expected
 }
+
+test "a piece that goes up and is rested in the same month is taken down" {
+  var user =
+    start(small_museum([booking(2, 1, "2026-12", "2026-12"), booking(1, 1, "2027-01", "2027-02")]))
+  expect user.press("s\r").contains("Huipil 3 stands in")
+  expect reports.changeovers(user.app.museum, user.app.today).lines()[1..] == [
+    "2026-12,Case 1,,Huipil 2 (no. 2),",
+    "2027-01,Case 1,Huipil 2 (no. 2),Huipil 1 (no. 1),",
+    `2027-01,Case 1,Huipil 1 (no. 1),Huipil 3 (no. 3),"Later in the month, on 2027-01-08"`,
+    "2027-03,Case 1,Huipil 3 (no. 3),,",
+  ]
+  expect user.press("5")
+    .lines()
+    .any(line => line.starts_with("on 8 Jan") and line.contains("Huipil 3"))
+}
