@@ -8,6 +8,8 @@ import ./months
 pub data Changeover {
   // It isn't a Month, since a piece that stays to the end of the calendar comes down after it.
   month: YearMonth,
+  // It's none if the changeover is at the start of the month.
+  day: time.Date? = none,
   case: CaseId,
   down: PieceId? = none,
   up: PieceId? = none,

@@ -1,4 +1,5 @@
 import ./driver { start }
+import ./exposure
 import ./fixtures { booking, month, on, small_museum }
 import ./months { Span }
 import ./reports
@@ -60,9 +61,10 @@ fn rows_from_lanes(museum: Museum, case: CaseId, at: Int, marks: [Mark]) -> List
   rows
 }
 
-test "the saved calendar has one row for each change in the lanes and each mark, and no other" (
-  drafts: [(Below12, Bool, Below12, Below12); 12],
-) {
+// A piece, whether it's in the second case, and when and how long it's booked.
+type Draft = (Below12, Bool, Below12, Below12)
+
+fn drafted(drafts: [Draft]) -> Museum {
   var museum = small_museum()
   for (piece, is_second_case, start, length) in drafts {
     first = month("2026-08") + start
@@ -75,6 +77,13 @@ test "the saved calendar has one row for each change in the lanes and each mark,
     }) catch _ {}
   }
 
+  museum
+}
+
+test "the saved calendar has one row for each change in the lanes and each mark, and no other" (
+  drafts: [Draft; 12],
+) {
+  museum = drafted(drafts)
   today = on("2027-01-08")
   marks = resting.marks(museum, today)
   var expected = List<Text>()
@@ -98,4 +107,44 @@ test "a piece that goes up and is rested in the same month is taken down" {
   expect user.press("5")
     .lines()
     .any(line => line.starts_with("on 8 Jan") and line.contains("Huipil 3"))
+}
+
+// Each turn is how many days pass, the case whose piece is rested, and whether another goes up.
+test "staff who follow the calendar hang exactly what the light records say was hung" (
+  drafts: [Draft; 12],
+  turns: [(Below12, Bool, Bool); 8],
+) {
+  var user = start(drafted(drafts))
+  for (wait, is_second_case, wants_stand_in) in turns {
+    user.app.set_today(on("{user.app.today.date.plus_days(wait) else panic("it's in 2027")}"))
+    (user.app.lane, user.app.month) = (if is_second_case { 1 } else { 0 }, user.app.today.month)
+    _ = user.press("s")
+    if wants_stand_in and not user.app.dialogs.is_empty() { _ = user.press("\r") }
+    if not user.app.dialogs.is_empty() { _ = user.press("e") }
+  }
+
+  museum = user.app.museum
+  var recorded = Set<(Text, Int, PieceId)>()
+  for id, piece in museum.pieces {
+    for dose in exposure.doses(museum, piece) {
+      recorded.add((dose.place.cut(',').0, dose.month, id))
+    }
+  }
+
+  var hung = Set<(Text, Int, PieceId)>()
+  lines = changeovers(museum, [])
+  for id, case in museum.cases {
+    var held: PieceId? = none
+    for at in month("2026-01")..month("2029-01") {
+      for line in lines.filter(each => each.case == id and each.month == months.to_calendar(at)) {
+        expect line.down == held and line.up != held
+        if line.day is not none and held is some(piece) { hung.add((case.name, at, piece)) }
+        held = line.up
+      }
+
+      if held is some(piece) { hung.add((case.name, at, piece)) }
+    }
+  }
+
+  expect hung == recorded
 }
