@@ -25,6 +25,7 @@
 - If a stand-in can't cover the whole gap, the resting piece keeps the remaining months, and is marked again if they're too much.
 - A piece with a mark rests from its mark, and one with none rests from the cursor, but never from before this month.
 - A piece that's rested in the current month keeps the days so far, including today, on its record. They follow any correction to the case's brightness or the hours, and `x` in the record removes them. Its stand-in is charged the whole month.
+- The calendar dates a changeover to the start of its month, except that a piece that's rested in the current month comes down on that day.
 - Queuing or lengthening pushes back the bookings behind, as far as needed. If that would put a piece in two cases, nothing changes. Shortening or removing leaves a gap.
 - A case's brightness changes from a month, and the usual hours from a day, so neither rewrites earlier light. Special days replace the usual hours, and where they overlap, the one added later counts.
 - In a file that was edited by hand, brightness changes count by their months, in any order. Of two for the same month, the one listed later counts.

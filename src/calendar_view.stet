@@ -8,7 +8,7 @@ import ./catalog { PieceId }
 import ./museum { Museum }
 
 const columns = [
-  ui.TableColumn { title: "Start of", width: :fixed(8) },
+  ui.TableColumn { title: "Start of", width: :fixed(9) },
   ui.TableColumn { title: "Case", width: :weighted(2) },
   ui.TableColumn { title: "Take down", width: :weighted(3) },
   ui.TableColumn { title: "Put up", width: :weighted(3) },
@@ -34,10 +34,19 @@ pub fn show(edit app: App) {
 
 fn cell(museum: Museum, changeover: Changeover, column: Size) -> Text {
   match column {
-    0 => "{time.month_names[changeover.month.month - 1].first_bytes(3)} {changeover.month.year}"
+    0 => when(changeover)
     1 => museum.case(changeover.case).name
     2 => name(museum, changeover.down)
     else => if changeover.is_needed { "▼ must rest" } else { name(museum, changeover.up) }
+  }
+}
+
+fn when(changeover: Changeover) -> Text {
+  month = time.month_names[changeover.month.month - 1].first_bytes(3)
+  if changeover.day is some(date) {
+    "on {date.day} {month}"
+  } else {
+    "{month} {changeover.month.year}"
   }
 }
 

@@ -1,6 +1,6 @@
 // The calendar and the light records as CSV, for a spreadsheet.
 import csv
-import ./calendar
+import ./calendar { Changeover }
 import ./catalog { Piece, PieceId }
 import ./months
 import ./museum { Museum }
@@ -19,11 +19,16 @@ pub fn changeovers(museum: Museum, today: Today) -> Text {
       museum.case(each.case).name,
       numbered_name(museum, each.down),
       numbered_name(museum, each.up),
-      if each.is_needed { "Must rest from this month, but is still booked" } else { "" },
+      note(each),
     ])
   }
 
   byte_order_mark + sheet.take_text()
+}
+
+fn note(changeover: Changeover) -> Text {
+  if changeover.day is some(day) { return "Later in the month, on {day}" }
+  if changeover.is_needed { "Must rest from this month, but is still booked" } else { "" }
 }
 
 // Pieces often share a name.
