@@ -1,6 +1,6 @@
 import ./driver { down, escape, home, left, page_down, page_up, right, start, up }
-import ./fixtures { booking, case, month, on, small_museum }
-import ./catalog { PieceId }
+import ./fixtures { booking, case, month, on, piece, small_museum, span }
+import ./catalog { PastLight, Piece, PieceId }
 import ./exposure
 import ./museum { Museum }
 import ./sample
@@ -15,6 +15,16 @@ test "the lanes show each booking, its share of the allowance and its mark" {
 
   user.app.set_today(on("2027-05-01"))
   expect user.press("").contains("It must come down now.")
+}
+
+test "a piece that would go over by past light that's dated ahead isn't passed as safe" {
+  var museum = small_museum([booking(1, 1, "2027-01", "2027-03")])
+  loan = PastLight { span: span("2027-06", "2027-07"), lux: 50, hours: 240, place: "Loan" }
+  museum.put_piece(Piece { ..piece(1), past: [loan] })
+  var user = start(museum)
+  screen = user.press("")
+  expect not screen.contains("Nothing has to come down early.")
+  expect screen.contains("Huipil 1 goes over in Jun 2027")
 }
 
 test "n visits each mark in turn" {
