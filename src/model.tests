@@ -2,7 +2,7 @@
 // tries every period. It's written from the spec, and calls none of the program's arithmetic.
 import time { Date }
 import ./catalog { CaseId, Dimensions, LuxChange, PastLight, Piece, PieceId, Case }
-import ./driver { down, start }
+import ./driver { down, home, start }
 import ./exposure
 import ./fixtures { case, day, month, on, piece }
 import ./light { Allowance }
@@ -322,4 +322,34 @@ test "resting pieces by the keys, on any day, leaves the model's lanes, light an
       expect lit == world.monthly_light(plan, id)
     }
   }
+}
+
+test "the screen says that all's well only if no piece is about to go over" (world: World) {
+  var user = start(world.museum())
+  today = world.today()
+  user.app.set_today(today)
+
+  // The marks are followed, so that only the loans are left to do any harm.
+  while user.app.marks.first() is some(mark) {
+    (user.app.lane, user.app.month) = (Int(mark.booking.case) - 1, mark.due)
+    _ = user.press("se")
+  }
+
+  museum = user.app.museum
+  plan = Plan {
+    bookings: museum.bookings,
+    taken_down: museum.part_months.map(part => Booking {
+      piece: part.piece,
+      case: part.case,
+      span: Span { first: today.month, last: today.month },
+    }),
+  }
+
+  says_all_is_well = user.press(home).contains("Nothing has to come down early.")
+  overs = museum.pieces.keys().map(id => world.periods_over(plan, id))
+  if overs.any(over => over.any(last => last > today.month and not over.has(last - 1))) {
+    expect not says_all_is_well
+  }
+
+  if overs.all(over => over.all(last => last <= today.month)) { expect says_all_is_well }
 }
