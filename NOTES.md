@@ -31,6 +31,7 @@
 - In a file that was edited by hand, brightness changes count by their months, in any order. Of two for the same month, the one listed later counts.
 - A new museum is open 8 hours a day and closed on Mondays, until its hours are edited.
 - Past light that's typed in can't run beyond this month. It adds to any other light in the same month.
+- Past light that's dated after this month, by a hand-edited file or a wrong clock, counts in the totals. If a piece is over in such a month, every screen warns of it, one piece at a time.
 - Any change that would lower the light received up to today asks first. Undo doesn't ask, and goes back up to 100 changes of this run.
 - A piece or a case that has bookings, even old ones, can't be removed, or resized so that they no longer fit. Nor can one be removed while it has the days before a rest on record.
 - Months run from 1900 to 2199, brightness is whole lux up to 200,000, and hours have up to two decimal places.

@@ -65,8 +65,66 @@ pub fn marks(museum: Museum, today: Today) -> List<Mark> {
   found.sorted_by(each => (each.due, each.booking.case))
 }
 
-// Marks only fall on booked months, and this says that's enough. With none on the screen, a piece
-// that's within its allowance now never goes over, on show or in the store.
+// Whether the piece has light on record for this month, other than from a booking.
+spec fn has_unbooked_light(museum: Museum, piece: Piece, month: Int) -> Bool {
+  piece.past.any(past => past.span.has(month))
+    or museum.part_months.any(part => part.piece == piece.id and part.month() == month)
+}
+
+spec fn is_harmless_ahead(museum: Museum, piece: Piece, today: Today) -> Bool {
+  every month in today.month + 1..months.count {
+    if has_unbooked_light(museum, piece, month) { not is_overexposed(museum, piece, month) }
+  }
+}
+
+// Light can be on record for a later month if the file was edited by hand, or the clock was wrong.
+// It has no booking to mark, so this finds a piece that it takes over its allowance, and when.
+pub fn over_without_booking(museum: Museum, today: Today) -> (PieceId, Month)? {
+  claim match result {
+    some((id, month)) => month > today.month
+      and museum.pieces.get(id) is some(piece)
+      and has_unbooked_light(museum, piece, month)
+      and is_overexposed(museum, piece, month)
+    none => every _, piece in museum.pieces { is_harmless_ahead(museum, piece, today) }
+  }
+
+  for id, piece in museum.pieces {
+    if over_by_past_light(museum, piece, today) is some(month) { return (id, month) }
+  }
+
+  for part in museum.part_months {
+    if part.month() <= today.month { continue }
+    piece = museum.piece(part.piece)
+    if light.is_over(exposure.doses(museum, piece), piece.allowance, part.month()) {
+      return (part.piece, part.month())
+    }
+  }
+
+  none
+}
+
+fn over_by_past_light(museum: Museum, piece: Piece, today: Today) -> Month? {
+  claim match result {
+    some(month) => month > today.month
+      and has_unbooked_light(museum, piece, month)
+      and is_overexposed(museum, piece, month)
+    none => every month in today.month + 1..months.count {
+      if piece.past.any(past => past.span.has(month)) { not is_overexposed(museum, piece, month) }
+    }
+  }
+
+  for past in piece.past {
+    ahead = months.span(max(past.span.first, today.month + 1), past.span.last) else continue
+    doses = exposure.doses(museum, piece)
+    if light.first_month_over(doses, piece.allowance, ahead) is some(month) { return month }
+  }
+
+  none
+}
+
+// Marks only fall on booked months, and this says that they and the warning above are enough. With
+// neither on the screen, a piece that's within its allowance now never goes over, on show or in
+// the store.
 pub proof fn unmarked_pieces_come_to_no_harm(
   museum: Museum,
   piece: Piece,
@@ -75,15 +133,17 @@ pub proof fn unmarked_pieces_come_to_no_harm(
 ) {
   require are_all_marks(museum, [], today)
   require museum.pieces.get(piece.id) == piece, today.month <= last
-  require piece.past.all(past => past.span.last <= today.month)
-  require museum.part_months.all(part => part.month() <= today.month)
+  require is_harmless_ahead(museum, piece, today)
   require not is_overexposed(museum, piece, today.month)
   decreases last - today.month
   claim not is_overexposed(museum, piece, last)
 
   if last > today.month {
     unmarked_pieces_come_to_no_harm(museum, piece, today, last - 1)
-    if not museum.bookings.any(booking => booking.piece == piece.id and booking.span.has(last)) {
+    if not has_unbooked_light(museum, piece, last)
+        and not museum.bookings.any(
+          booking => booking.piece == piece.id and booking.span.has(last)
+        ) {
       exposure.totals_only_fall_in_the_store(museum, piece, last)
     }
   }

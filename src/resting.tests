@@ -112,3 +112,10 @@ test "a piece's light is its case's brightness times the open hours, as they're 
   expect exposure.doses(museum, museum.piece(PieceId(1))).sum(dose => dose.lux_hours().units)
     == day("2027-01-01").through(today.date).sum(date => lux * week[date.weekday() - 1].units)
 }
+
+test "days on record that lie ahead, once the clock is put right, are found if they're too much" {
+  museum = rested(none, "2027-04-12")
+  expect over_without_booking(museum, on("2027-03-31")) == (PieceId(1), month("2027-04"))
+  expect over_without_booking(museum, on("2027-04-01")) is none
+  expect over_without_booking(rested(none, "2027-04-02"), on("2027-03-31")) is none
+}

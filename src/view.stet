@@ -8,6 +8,7 @@ import ./dialogs
 import ./hours_view
 import ./lanes_view
 import ./months
+import ./resting
 
 pub fn show(edit app: App) {
   // A notice lasts until the next key.
@@ -71,14 +72,28 @@ fn status_line(app: App) {
     ui.text("NOT SAVED, and still trying: {problem}", style: Style { color: :red, reverse: true })
   }
 
+  unmarked = resting.over_without_booking(app.museum, app.today)
+  if unmarked is some((piece, month)) {
+    ui.text(
+      "▼ {app.museum.piece(piece).name} goes over in {months.name(month)}, by past light that's dated ahead.",
+      style: Style { color: :red },
+    )
+  }
+
   if not app.notice.text.is_empty() {
     return ui.text(app.notice.text, style: Style {
       color: if app.notice.is_warning { :red } else { :green },
     })
   }
 
-  soonest = app.marks.first()
-    else return ui.label("Nothing has to come down early.", style: Style { dim: true })
+  soonest = app.marks.first() else {
+    if unmarked is none {
+      ui.label("Nothing has to come down early.", style: Style { dim: true })
+    }
+
+    return
+  }
+
   name = app.museum.piece(soonest.booking.piece).name
   count = app.marks.size.with_noun("booking", "bookings")
   ui.label(
