@@ -1,6 +1,6 @@
-import ./catalog { CaseId, Dimensions }
+import ./catalog { CaseId, Dimensions, LuxChange }
 import ./driver { clear, down, escape, start }
-import ./fixtures { booking, month, on, small_museum }
+import ./fixtures { booking, case, month, on, small_museum }
 import ./opening { Schedule }
 import ./sample
 
@@ -50,4 +50,16 @@ test "the search narrows the list, and Esc clears it" {
   var user = start(small_museum())
   expect not user.press("2/pil 3\r").contains("Huipil 1")
   expect user.press(escape).contains("Huipil 1")
+}
+
+test "changes of brightness that were listed by hand are shown as they count" {
+  listed = [("2028-01", 30), ("2027-03", 60), ("2027-03", 65)]
+  var museum = small_museum()
+  museum.put_case(Case {
+    ..case(1),
+    changes: listed.map(((code, lux)) => LuxChange { from: month(code), lux }),
+  })
+
+  var user = start(museum)
+  expect user.press("3").contains("50 lux, then 65 from Mar 2027, then 30 from Jan 2028")
 }
