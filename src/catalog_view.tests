@@ -1,6 +1,7 @@
 import ./catalog { CaseId, Dimensions, LuxChange }
 import ./driver { clear, down, escape, start }
 import ./fixtures { booking, case, month, on, small_museum }
+import ./light { Lux }
 import ./opening { Schedule }
 import ./sample
 
@@ -62,4 +63,23 @@ test "changes of brightness that were listed by hand are shown as they count" {
 
   var user = start(museum)
   expect user.press("3").contains("50 lux, then 65 from Mar 2027, then 30 from Jan 2028")
+}
+
+type Early = Int where 0 <= it < 8
+
+test "a case's history, read from left to right, is the brightness that the totals use" (
+  listed: List<(Early, Lux)>,
+) {
+  lit = Case { ..case(1), changes: listed.map(((from, lux)) => LuxChange { from, lux }) }
+  steps = lighting_history(lit).split_text(", then ").list()
+  var told = steps[0].trim_suffix(" lux"), next = 1
+  for each in 0..9 {
+    if steps.get(next)?.strip_suffix(" from {months.name(each)}") is some(lux) {
+      (told, next) = (lux, next + 1)
+    }
+
+    expect told == "{lit.lux_in(each)}"
+  }
+
+  expect next == steps.size
 }
