@@ -142,6 +142,7 @@ pub fn show_cases(edit app: App) {
 }
 
 fn lighting_history(case: Case) -> Text {
-  changes = case.changes.map(change => ", then {change.lux} from {months.name(change.from)}")
+  starts = Set.of(case.changes.map(change => change.from)).keys().sorted()
+  changes = starts.map(month => ", then {case.lux_in(month)} from {months.name(month)}")
   "{case.first_lux} lux{changes.join("")}"
 }
