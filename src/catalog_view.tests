@@ -1,6 +1,6 @@
 import ./catalog { CaseId, Dimensions, LuxChange }
 import ./driver { clear, down, escape, start }
-import ./fixtures { booking, case, month, on, small_museum }
+import ./fixtures { booking, case, month, on, piece, small_museum }
 import ./light { Lux }
 import ./opening { Schedule }
 import ./sample
@@ -82,4 +82,14 @@ test "a case's history, read from left to right, is the brightness that the tota
   }
 
   expect next == steps.size
+}
+
+test "a piece and a case can be added after the highest number that there is" {
+  var museum = small_museum()
+  museum.put_piece(piece(Int.max_value()))
+  museum.put_case(case(Int.max_value()))
+  var user = start(museum)
+  _ = user.press("3aNorth\t100\t120\t50\r2aRebozo\tMitla\tIkat\t70\t110\t25,000\t3\r")
+  expect user.app.museum.case(CaseId(3)).name == "North"
+  expect user.app.museum.piece(PieceId(5)).name == "Rebozo"
 }
