@@ -37,3 +37,16 @@ test "only what has no bookings can be removed" {
   expect museum.pieces.size == 3 and museum.next_piece_id() == 5
   expect museum.cases.size == 1 and museum.next_case_id() == 3
 }
+
+test "there's always a number that nothing has, however the others are numbered" (
+  ids: List<PieceId>,
+) {
+  var museum = small_museum()
+  for id in ids {
+    museum.put_piece(piece(Int(id)))
+    museum.put_case(case(Int(id)))
+  }
+
+  expect not museum.pieces.has(museum.next_piece_id())
+  expect not museum.cases.has(museum.next_case_id())
+}
