@@ -82,10 +82,25 @@ pub fn Museum.case(self, id: CaseId) -> read Case {
 }
 
 pub fn Museum.next_piece_id(self) -> PieceId {
-  PieceId(Int(@pieces.keys().max() else return 1) + 1)
+  claim not @pieces.has(result)
+
+  PieceId(next_number(@pieces.keys().map(id => Int(id))))
 }
 
-pub fn Museum.next_case_id(self) -> CaseId { CaseId(Int(@cases.keys().max() else return 1) + 1) }
+pub fn Museum.next_case_id(self) -> CaseId {
+  claim not @cases.has(result)
+
+  CaseId(next_number(@cases.keys().map(id => Int(id))))
+}
+
+// The number after the highest, or if there's no such number, the lowest that's free.
+fn next_number(taken: [Int]) -> Int {
+  claim not taken.has(result)
+
+  var number = (taken.max() else 0).checked_add(1) else 1
+  while taken.has(number) { number += 1 }
+  number
+}
 
 // Adds the piece, or replaces the one that has its id.
 pub fn Museum.put_piece(edit self, take piece: Piece) {
