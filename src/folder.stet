@@ -8,6 +8,8 @@ import ./saved
 
 // Two copies of the program would overwrite each other's changes, so the second is turned away.
 pub fn claim_for_this_run(folder: Path) -> io.Lock {
+  claim if succeeds { io.lock(shared: false) returned _ }
+
   io.make_folders(folder)
   io.lock("{folder}/", 0s)
 }

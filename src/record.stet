@@ -20,6 +20,12 @@ pub fn lines(museum: Museum, piece: Piece, this_month: Month) -> List<Line> {
       and line.is_over == exposure.is_overexposed(museum, piece, line.dose.month)
   }
 
+  // No light is left out or listed twice, so the lines add up to every period's total.
+  claim every years: Int, last: Int {
+    light.exact_total(result.map(line => line.dose), years, last)
+      == exposure.all_light(museum, piece, years, last)
+  }
+
   doses = exposure.doses(museum, piece)
   doses.sorted_by(dose => dose.month).map(dose => {
     total = light.total(doses, piece.allowance.years, dose.month)
