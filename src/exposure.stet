@@ -168,41 +168,42 @@ pub fn doses(museum: Museum, piece: Piece) -> List<Dose> {
     found.append(past_doses(past))
   }
 
-  for at, booking in museum.bookings {
-    invariant every years: Int, last: Int {
-      exact_total(found, years, last)
-        == piece.past.sum(past => past_light(past, years, last))
-          + light_from(museum, museum.bookings[..at], piece.id, years, last)
-    }
-
-    invariant every month: Month {
-      has_light(found, month)
-        == (piece.past.any(past => past_lights(past, month))
-          or museum.bookings[..at].any(
-            each => each.piece == piece.id and booking_lights(museum, each, month)
-          ))
-    }
-
-    if booking.piece == piece.id { found.append(booked_doses(museum, booking)) }
-  }
-
-  spec whole_months = found
+  spec from_past = found
   for at, part in museum.part_months {
     invariant every years: Int, last: Int {
       exact_total(found, years, last)
-        == exact_total(whole_months, years, last)
+        == exact_total(from_past, years, last)
           + light_from_parts(museum, museum.part_months[..at], piece.id, years, last)
     }
 
     invariant every month: Month {
       has_light(found, month)
-        == (has_light(whole_months, month)
+        == (has_light(from_past, month)
           or museum.part_months[..at].any(
             each => each.piece == piece.id and part_lights(museum, each, month)
           ))
     }
 
     if part.piece == piece.id { found.push(part_dose(museum, part)) }
+  }
+
+  spec unbooked = found
+  for at, booking in museum.bookings {
+    invariant every years: Int, last: Int {
+      exact_total(found, years, last)
+        == exact_total(unbooked, years, last)
+          + light_from(museum, museum.bookings[..at], piece.id, years, last)
+    }
+
+    invariant every month: Month {
+      has_light(found, month)
+        == (has_light(unbooked, month)
+          or museum.bookings[..at].any(
+            each => each.piece == piece.id and booking_lights(museum, each, month)
+          ))
+    }
+
+    if booking.piece == piece.id { found.append(booked_doses(museum, booking)) }
   }
 
   found

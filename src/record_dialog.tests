@@ -1,4 +1,4 @@
-import ./driver { escape, home, start }
+import ./driver { down, escape, home, start, up }
 import ./fixtures { booking, month, small_museum }
 
 fn squeezed(screen: Str) -> Text { screen.words().list().join(" ") }
@@ -41,4 +41,16 @@ test "the days before a piece came down keep it and its case, until they're remo
   expect user.press("rx").contains("Erase light that's on record?")
   expect user.press("y").contains("It has had no light")
   expect user.press(escape + "x").contains("Removed Huipil 1.")
+}
+
+test "the days before a rest come first in their month, and x removes only the chosen ones" {
+  var user =
+    start(small_museum([booking(2, 1, "2027-01", "2027-01"), booking(1, 2, "2027-01", "2027-01")]))
+
+  // Both pieces come down, and then the first goes up again in the other case.
+  _ = user.press("se" + down + "se" + up + "\r\r")
+  expect squeezed(user.press("r"))
+    .contains("50 80 4,000 19,500 this month │ │ Jan 2027 Case 1 50 310")
+  _ = user.press(home + "xy")
+  expect user.app.museum.part_months.map(part => part.piece) == [2]
 }
