@@ -1,7 +1,10 @@
 # Notes
 
 ## Open questions
-- **Is a month fine enough for a rolling period?** The plan goes month by month, so a period is taken to be any run of whole calendar months: for 5 years, any 60 in a row. A period that begins in the middle of a month isn't totaled.
+- **Is a month fine enough for a rolling period?** The plan goes month by month, so a period is taken to be any run of whole calendar months: for 5 years, any 60 in a row. A period that begins in the middle of a month isn't totaled, and can be over by up to a month's light with no mark. For example, a piece that may have 8,000 lux-hours a year gets 8,000 in late March and 7,500 early in the next March. The alternative is to count one more month in each period, which is safe but rests pieces sooner.
+- **Should a piece that goes up partway through a month be charged only from that day?** It's charged the whole month, which errs on the safe side, and the calendar puts a queued piece up at the month's start. So a piece that's rested on the 9th and queued in another case that day is recorded in both for nine days. The alternatives are to give a booking a first day, or to refuse such a booking until next month.
+- **Should a brightness that changes nothing be kept?** Entering the brightness that a case already has for that month takes back any change for the month, and records nothing. So to dim a 50-lux case from March to May, enter the dimming first: "50 from June" is dropped if it comes first, and the case then stays dim in the totals. The alternative is to keep every entry, and have a key that removes one.
+- **Should the screens show each piece's number?** Only the list of pieces and the saved reports do. Two pieces with one name look alike in the lanes, the calendar, the queue and the stand-ins. Numbers would take room from the names.
 - **What makes a piece "rested"?** The spec gives no length of rest. Here a stand-in has to have spent at least the month before in the dark, besides having allowance to spare.
 - **May a plan go over an allowance?** The spec says to mark when a piece must come down, so such a booking is accepted and marked, and not refused.
 
@@ -17,9 +20,11 @@
 - Each piece has its own allowance and its own period, in whole years. Using exactly the allowance is within it.
 - The plan is taken to be what happened. A booked month that has passed is the piece's past, with nothing to confirm.
 - A mark is the first month, from this one on, that ends a period over the allowance. Earlier months that were over are shown in red, but aren't marked.
+- From a mark, `n` goes to the one after it. From anywhere else, it goes to the soonest.
+- A new piece or case gets the number after the highest, so it may get that of one that was removed.
 - A piece fits if it's no wider and no taller than the case. It's never turned, and depth isn't recorded.
 - A month on show at 0 lux, or with the museum closed throughout, counts as a month in the dark.
-- Communities and techniques match whatever their case, accents and spacing. A blank matches nothing.
+- Communities and techniques match whatever their case and accents, and however many spaces are between their words. Punctuation counts. A blank matches nothing, but a placeholder such as "unknown" matches itself.
 - Stand-ins are listed by how long they can stay, then by community before technique, then by the longest rest.
 - A piece isn't offered if any period that ends in or after the stand-in's first month would be over, even one that its own later bookings fill by themselves.
 - If a stand-in can't cover the whole gap, the resting piece keeps the remaining months, and is marked again if they're too much.
