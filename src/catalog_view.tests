@@ -1,9 +1,10 @@
 import ./catalog { CaseId, Dimensions, LuxChange }
-import ./driver { clear, down, escape, start }
+import ./driver { Driver, clear, down, escape, start, start_sample }
 import ./fixtures { booking, case, month, on, piece, small_museum }
 import ./light { Lux }
 import ./opening { Schedule }
 import ./sample
+import ./saved
 
 test "an empty museum is filled in and planned from the keyboard" {
   var user = start(Museum.new(Schedule.usual()))
@@ -45,6 +46,20 @@ test "a new brightness has a date, and backdating a dimmer one asks first" {
   expect user.press("e\t\t\t{clear}40\t{clear}\r").contains("Erase light that's on record?")
   _ = user.press("n")
   expect user.app.museum.case(CaseId(1)).lux_in(month("2026-11")) == 50
+}
+
+fn Driver.enter_brightness(edit self, lux: Int, from: Str) -> Text {
+  @press("3e\t\t\t{clear}{lux}\t{clear}{from}\r")
+}
+
+test "a brightness that changes nothing yet is kept, even if the museum is closed and reopened" {
+  var user = start_sample()
+  _ = user.enter_brightness(50, "2027-05")
+  if each(false, true) { user = start(saved.decode(saved.encode(user.app.museum))) }
+  expect user.enter_brightness(20, "2027-02")
+    .contains("50 lux, then 20 from Feb 2027, then 50 from May 2027")
+  expect user.total(1, "2027-06") == 64_560
+  expect user.press("1").contains("It must come down before Jun 2027.")
 }
 
 test "the search narrows the list, and Esc clears it" {

@@ -1,8 +1,12 @@
 // Types into the interface with no terminal.
 import extra/term_ui as ui
 import ./app { App }
-import ./fixtures { on }
+import ./catalog { PieceId }
+import ./exposure
+import ./fixtures { month, on }
+import ./light { LuxHours }
 import ./museum { Museum }
+import ./sample
 import ./view
 
 pub const up = "\x1b[A"
@@ -22,9 +26,22 @@ pub fn start(take museum: Museum, size: (Int, Int) = (80, 24)) -> Driver {
   Driver { app: App.new(museum, on("2027-01-08")), session: ui.Session.new(size) }
 }
 
+// It's the 9th of January 2027, a month with 216 open hours, of which 64 have passed.
+pub fn start_sample() -> Driver {
+  today = on("2027-01-09")
+  museum = sample.museum(today) catch _ { panic("the sample fits the calendar") }
+  Driver { app: App.new(museum, today), session: ui.Session.new((80, 24)) }
+}
+
 // Returns the text on the screen after these keys.
 pub fn Driver.press(edit self, keys: Str) -> Text {
   @session.send_keys(keys, uses_alt: false)
   edit app = @app
   @session.render((edit provider) => with ui.View = edit provider { view.show(edit app) }).text()
+}
+
+// A piece's light in the period that ends with this month.
+pub fn Driver.total(self, id: Int, last: Str) -> LuxHours {
+  piece = @app.museum.piece(PieceId(id))
+  light.total(exposure.doses(@app.museum, piece), piece.allowance.years, month(last))
 }
