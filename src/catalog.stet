@@ -101,6 +101,16 @@ pub fn Case.lux_in(self, month: Month) -> Lux {
 // Sets the brightness from this month until the next change. With no month, it corrects the
 // brightness that the case began with.
 pub fn Case.set_lux(edit self, from: Month?, lux: Lux) {
+  // The entry is kept, and replaces only what was entered for the same month.
+  claim if from is some(entered) {
+    @first_lux == old @first_lux and every change: LuxChange {
+      @changes.has(change)
+        == if change.from == entered { change.lux == lux } else { (old @changes).has(change) }
+    }
+  } else {
+    @first_lux == lux and @changes == old @changes
+  }
+
   month = from else {
     @first_lux = lux
     return

@@ -55,3 +55,19 @@ test "a new brightness lasts from its month until the next change, and no longer
     expect after.lux_in(each) == if is_changed { lux } else { before.lux_in(each) }
   }
 }
+
+// There are few levels, so that an entry often repeats the one that's in force.
+type Level = Int where 49 <= it <= 51
+
+test "a month has the last brightness entered for the latest month by then, in whatever order" (
+  entered: List<(Early, Level)>,
+) {
+  var lit = case(1, 50)
+  for (from, lux) in entered { lit.set_lux(from, lux) }
+
+  var expected = 50
+  for each in 0..9 {
+    expected = entered.last_where(((from, _)) => from == each)?.1 else expected
+    expect lit.lux_in(each) == expected
+  }
+}
