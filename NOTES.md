@@ -3,7 +3,6 @@
 ## Open questions
 - **Is a month fine enough for a rolling period?** The plan goes month by month, so a period is taken to be any run of whole calendar months: for 5 years, any 60 in a row. A period that begins in the middle of a month isn't totaled, and can be over by up to a month's light with no mark. For example, a piece that may have 8,000 lux-hours a year gets 8,000 in late March and 7,500 early in the next March. The alternative is to count one more month in each period, which is safe but rests pieces sooner.
 - **Should a piece that goes up partway through a month be charged only from that day?** It's charged the whole month, which errs on the safe side, and the calendar puts a queued piece up at the month's start. So a piece that's rested on the 9th and queued in another case that day is recorded in both for nine days. The alternatives are to give a booking a first day, or to refuse such a booking until next month.
-- **Should a brightness that changes nothing be kept?** Entering the brightness that a case already has for that month takes back any change for the month, and records nothing. So to dim a 50-lux case from March to May, enter the dimming first: "50 from June" is dropped if it comes first, and the case then stays dim in the totals. The alternative is to keep every entry, and have a key that removes one.
 - **Should the screens show each piece's number?** Only the list of pieces and the saved reports do. Two pieces with one name look alike in the lanes, the calendar, the queue and the stand-ins. Numbers would take room from the names.
 - **What makes a piece "rested"?** The spec gives no length of rest. Here a stand-in has to have spent at least the month before in the dark, besides having allowance to spare.
 - **May a plan go over an allowance?** The spec says to mark when a piece must come down, so such a booking is accepted and marked, and not refused.
@@ -15,6 +14,7 @@
 4. A suggested stand-in is rested, is free, shares the community or the technique, fits the case, and stays within its own allowance, including its later bookings.
 5. Light that a piece has already received never leaves its record unless the curator says so.
 6. The curator's work is never lost or half saved, and a file that can't be read is never overwritten.
+7. Brightnesses for different months give the same totals, in whatever order they're entered.
 
 ## Other rules
 - Each piece has its own allowance and its own period, in whole years. Using exactly the allowance is within it.
@@ -33,6 +33,8 @@
 - The calendar dates a changeover to the start of its month, except that a piece that's rested in the current month comes down on that day.
 - Queuing or lengthening pushes back the bookings behind, as far as needed. If that would put a piece in two cases, nothing changes. Shortening or removing leaves a gap.
 - A case's brightness changes from a month, and the usual hours from a day, so neither rewrites earlier light. Special days replace the usual hours, and where they overlap, the one added later counts.
+- Every brightness that's entered with a month is kept and shown in the case's history, even one that changes nothing. A second entry for the same month replaces the first.
+- The form for editing a case opens with Brightness blank. Left so, it changes no brightness, and From is ignored.
 - In a file that was edited by hand, brightness changes count by their months, in any order. Of two for the same month, the one listed later counts.
 - A new museum is open 8 hours a day and closed on Mondays, until its hours are edited.
 - Past light that's typed in can't run beyond this month. It adds to any other light in the same month.

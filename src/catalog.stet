@@ -117,7 +117,7 @@ pub fn Case.set_lux(edit self, from: Month?, lux: Lux) {
   }
 
   @changes.retain(change => change.from != month)
-  if @lux_in(month) != lux { @changes.push(LuxChange { from: month, lux }) }
+  @changes.push(LuxChange { from: month, lux })
   @changes.sort_by(change => change.from)
 }
 

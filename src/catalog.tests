@@ -8,14 +8,15 @@ test "a change of brightness leaves the months before it alone" {
     == [80, 50, 50, 30]
 }
 
-test "a change is taken back by entering the earlier brightness for its month" {
+test "a second entry for a month replaces the first, even with the earlier brightness" {
   var dimmed = case(1, 80)
   dimmed.set_lux(month("2027-06"), 50)
   dimmed.set_lux(month("2027-06"), 80)
-  expect dimmed == case(1, 80)
+  changes = [LuxChange { from: month("2027-06"), lux: 80 }]
+  expect dimmed == Case { ..case(1, 80), changes }
 
   dimmed.set_lux(none, 70)
-  expect dimmed == case(1, 70)
+  expect dimmed == Case { ..case(1, 70), changes }
 }
 
 test "traditions match however they're typed, but blanks don't" {

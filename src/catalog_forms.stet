@@ -59,11 +59,8 @@ pub fn save_piece(museum: Museum, id: PieceId, fields: Fields) -> Change {
 pub fn case_form(museum: Museum, case: Case?, this_month: Month) -> Form {
   var fields: List<Field> = [Field { label: "Name", text: case?.name else "" }]
   fields += size_fields(case?.size, "cm, inside")
-  fields.push(Field {
-    label: "Brightness",
-    text: case.map(known => "{known.lux_in(this_month)}") else "",
-    hint: "lux",
-  })
+  hint = if case is none { "lux" } else { "lux, or blank to leave it" }
+  fields.push(Field { label: "Brightness", hint })
 
   existing = case else return Form.new("New case", :case(museum.next_case_id()), fields)
 
@@ -77,13 +74,19 @@ pub fn case_form(museum: Museum, case: Case?, this_month: Month) -> Form {
 }
 
 pub fn save_case(museum: Museum, id: CaseId, fields: Fields) -> Change {
-  (name, size, lux) = (fields.name("Name"), fields.dimensions(), fields.lux("Brightness"))
-  var case = Case { id, name, size, first_lux: lux }, changed = museum
+  (name, size) = (fields.name("Name"), fields.dimensions())
+  var changed = museum
   if museum.cases.get(id) is some(before) {
-    case = Case { ..before, name, size }
-    case.set_lux(if fields.text("From").is_empty() { none } else { fields.month("From") }, lux)
+    var case = Case { ..before, name, size }
+    if not fields.text("Brightness").is_empty() {
+      lux = fields.lux("Brightness")
+      case.set_lux(if fields.text("From").is_empty() { none } else { fields.month("From") }, lux)
+    }
+
+    changed.put_case(case)
+  } else {
+    changed.put_case(Case { id, name, size, first_lux: fields.lux("Brightness") })
   }
 
-  changed.put_case(case)
   Change { museum: changed, done: "Saved {name}." }
 }

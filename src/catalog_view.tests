@@ -62,6 +62,21 @@ test "a brightness that changes nothing yet is kept, even if the museum is close
   expect user.press("1").contains("It must come down before Jun 2027.")
 }
 
+test "renaming or resizing a case leaves its brightness alone, whatever From says" {
+  var user = start_sample()
+  _ = user.enter_brightness(20, "2027-02")
+  before = copy user.app.museum.case(CaseId(1))
+  from = each("", clear, "{clear}2027-02", "{clear}soon")
+  expect user.press("e{clear}Foyer\t{clear}120\t\t\t{from}\r").contains("Saved Foyer.")
+  expect user.app.museum.case(CaseId(1))
+    == Case { ..before, name: "Foyer", size: Dimensions { width: 120, height: 140 } }
+}
+
+test "a new case needs a brightness" {
+  var user = start_sample()
+  expect user.press("3aNorth\t100\t120\r").contains("Brightness must be a whole number.")
+}
+
 test "the search narrows the list, and Esc clears it" {
   var user = start(small_museum())
   expect not user.press("2/pil 3\r").contains("Huipil 1")
