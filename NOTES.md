@@ -35,6 +35,7 @@
 - A case's brightness changes from a month, and the usual hours from a day, so neither rewrites earlier light. Special days replace the usual hours, and where they overlap, the one added later counts.
 - Every brightness that's entered with a month is kept and shown in the case's history, even one that changes nothing. A second entry for the same month replaces the first.
 - The form for editing a case opens with Brightness blank. Left so, it changes no brightness, and From is ignored.
+- Any brightness that has a month can be removed. A case's first brightness can only be corrected, by leaving From blank.
 - In a file that was edited by hand, brightness changes count by their months, in any order. Of two for the same month, the one listed later counts.
 - A new museum is open 8 hours a day and closed on Mondays, until its hours are edited.
 - Past light that's typed in can't run beyond this month. It adds to any other light in the same month.

@@ -116,9 +116,22 @@ pub fn Case.set_lux(edit self, from: Month?, lux: Lux) {
     return
   }
 
-  @changes.retain(change => change.from != month)
+  @remove_lux(month)
   @changes.push(LuxChange { from: month, lux })
   @changes.sort_by(change => change.from)
+}
+
+pub fn Case.remove_lux(edit self, from: Month) {
+  claim every change: LuxChange {
+    @changes.has(change) == (change.from != from and (old @changes).has(change))
+  }
+
+  @changes.retain(change => change.from != from)
+}
+
+// The months for which a brightness was entered, in order and once each.
+pub fn Case.months_of_changes(self) -> List<Month> {
+  Set.of(@changes.map(change => change.from)).keys().sorted()
 }
 
 // Ignores case, accents and spacing, so that Teotitlán and "teotitlan " are one community.

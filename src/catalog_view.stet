@@ -2,6 +2,7 @@
 import extra/term_ui as ui
 import extra/tui { Style }
 import ./app { App, Change }
+import ./brightness_dialog
 import ./catalog { Case, Piece, PieceId }
 import ./catalog_forms { case_form, piece_form }
 import ./exposure
@@ -132,6 +133,10 @@ pub fn show_cases(edit app: App) {
     app.dialogs.push(:form(case_form(app.museum, case, app.today.month)))
   }
 
+  if ui.is_pressed(:char('b'), help: "remove a brightness") {
+    brightness_dialog.open(edit app, case)
+  }
+
   if ui.is_pressed(:char('x'), help: "remove") {
     _ = app.attempt(museum => {
       var changed = museum
@@ -142,7 +147,7 @@ pub fn show_cases(edit app: App) {
 }
 
 fn lighting_history(case: Case) -> Text {
-  starts = Set.of(case.changes.map(change => change.from)).keys().sorted()
+  starts = case.months_of_changes()
   changes = starts.map(month => ", then {case.lux_in(month)} from {months.name(month)}")
   "{case.first_lux} lux{changes.join("")}"
 }

@@ -1,5 +1,5 @@
 import ./catalog { CaseId, Dimensions, LuxChange }
-import ./driver { Driver, clear, down, escape, start, start_sample }
+import ./driver { clear, down, escape, start, start_sample }
 import ./fixtures { booking, case, month, on, piece, small_museum }
 import ./light { Lux }
 import ./opening { Schedule }
@@ -46,10 +46,6 @@ test "a new brightness has a date, and backdating a dimmer one asks first" {
   expect user.press("e\t\t\t{clear}40\t{clear}\r").contains("Erase light that's on record?")
   _ = user.press("n")
   expect user.app.museum.case(CaseId(1)).lux_in(month("2026-11")) == 50
-}
-
-fn Driver.enter_brightness(edit self, lux: Int, from: Str) -> Text {
-  @press("3e\t\t\t{clear}{lux}\t{clear}{from}\r")
 }
 
 test "a brightness that changes nothing yet is kept, even if the museum is closed and reopened" {

@@ -1,6 +1,7 @@
 // The dialogs that are open. One may open another, and only the newest is drawn.
 import ./app { App }
 import ./booking_dialog
+import ./brightness_dialog
 import ./form_dialog
 import ./help_dialog
 import ./record_dialog
@@ -9,6 +10,7 @@ import ./stand_in_dialog
 pub type Dialog =
   | stand_ins(stand_in_dialog.Choice)
   | booking(booking_dialog.Picker)
+  | brightness(brightness_dialog.Removal)
   | form(form_dialog.Form)
   | record(record_dialog.Reading)
   | help
@@ -21,6 +23,7 @@ pub fn show(edit app: App) {
   outcome = match edit dialog {
     :stand_ins(choice) => stand_in_dialog.show(edit app, edit choice)
     :booking(picker) => booking_dialog.show(edit app, edit picker)
+    :brightness(removal) => brightness_dialog.show(edit app, edit removal)
     :form(form) => form_dialog.show(edit app, edit form)
     :record(reading) => record_dialog.show(edit app, edit reading)
     :help => help_dialog.show()

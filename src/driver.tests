@@ -40,6 +40,10 @@ pub fn Driver.press(edit self, keys: Str) -> Text {
   @session.render((edit provider) => with ui.View = edit provider { view.show(edit app) }).text()
 }
 
+pub fn Driver.enter_brightness(edit self, lux: Int, from: Str) -> Text {
+  @press("3e\t\t\t{clear}{lux}\t{clear}{from}\r")
+}
+
 // A piece's light in the period that ends with this month.
 pub fn Driver.total(self, id: Int, last: Str) -> LuxHours {
   piece = @app.museum.piece(PieceId(id))

@@ -87,6 +87,7 @@ const strokes: List<Text> = [
   ">",
   "x",
   "a",
+  "b",
   "e",
   "/",
   "?",
