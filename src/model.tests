@@ -135,7 +135,7 @@ fn monthly_open_time() -> List<Int> {
 
 const open_times: List<Int> = monthly_open_time()
 
-// `taken_down` has the bookings that were cut short today, partway through the month.
+// `taken_down` has the bookings that were cut short today, partway through the month, in order.
 data Plan { bookings: List<Booking>, taken_down: List<Booking> = [] }
 
 fn Plan.with_booking(self, added: Booking) -> Plan {
@@ -148,6 +148,11 @@ fn World.lux(self, id: CaseId, at: Int) -> Int {
   }
 
   if at < @dark_month { 50 } else if at == @dark_month { 0 } else { 55 }
+}
+
+// The days through today are spoken for, by a rest of the booking's piece or from its case.
+fn comes_next(taken_down: [Booking], booked: Booking) -> Bool {
+  taken_down.any(each => each.piece == booked.piece or each.case == booked.case)
 }
 
 fn World.monthly_light(self, plan: Plan, id: PieceId) -> List<Int> {
@@ -166,11 +171,19 @@ fn World.monthly_light(self, plan: Plan, id: PieceId) -> List<Int> {
     sum
   })
 
-  for each in plan.taken_down.filter(each => each.piece == id) {
-    today = @today().date
-    at = (today.year - 2027) * 12 + today.month - 1
-    for date in today.with_day(1).through(today) {
-      lit[at] += @lux(each.case, at) * open_time(date)
+  if plan.taken_down.is_empty() { return lit }
+  today = @today()
+  at = today.month - month("2027-01")
+  so_far = today.date.with_day(1).through(today.date).sum(date => open_time(date))
+  for position, each in plan.taken_down {
+    if each.piece == id and not comes_next(plan.taken_down[..position], each) {
+      lit[at] += @lux(each.case, at) * so_far
+    }
+  }
+
+  for each in plan.bookings {
+    if each.piece == id and each.span.has(today.month) and comes_next(plan.taken_down, each) {
+      lit[at] -= @lux(each.case, at) * so_far
     }
   }
 
@@ -301,7 +314,9 @@ test "resting pieces by the keys, on any day, leaves the model's lanes, light an
     (user.app.lane, user.app.month) =
       (Int(tired.case) - 1, min(tired.span.first + distance, tired.span.last))
     from = world.due(plan, tired) else max(user.app.month, today.month)
-    offers = world.offers(plan, Booking { ..tired, span: Span { ..tired.span, first: from } })
+    var emptied = copy plan
+    emptied.rest(tired, from, none, today)
+    offers = world.offers(emptied, Booking { ..tired, span: Span { ..tired.span, first: from } })
 
     _ = user.press("s")
     _ = user.press(if choice < offers.size { down.repeat(choice) + "\r" } else { "e" })

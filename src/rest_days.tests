@@ -1,10 +1,10 @@
 // Which days count for whom, in a month when a piece is rested.
-import ./catalog { Piece, PieceId }
-import ./driver { Driver, clear, down, start_sample, up }
+import ./catalog { CaseId, PieceId }
+import ./driver { Driver, down, escape, start, start_sample }
 import ./exposure
-import ./fixtures { month, on }
+import ./fixtures { case, day, month, on, small_museum }
 import ./light { LuxHours }
-import ./opening { Hours }
+import ./opening { Hours, Schedule, SpecialDays, Week }
 
 // The hours and the lux-hours of each of a piece's stays in January.
 fn Driver.january(self, id: Int) -> List<(Hours, LuxHours)> {
@@ -39,4 +39,123 @@ test "a piece that's rested and queued elsewhere isn't in both cases at once" {
   _ = user.press("{down}{down}se{down}se\rchain\r")
   expect user.january(12) == [(64, 5120), (152, 4560)]
   expect user.total(12, "2027-01") == 26_960
+}
+
+// The museum is only open on the last 12 days of January, each twice as long as the one before. So
+// a stay's hours, written in binary, say exactly which days it was given.
+const first_open_day = 20
+
+fn bit(number: Int) -> Int { 1 << (number - first_open_day) }
+
+fn days(first: Int, last: Int) -> Int {
+  var bits = 0
+  for number in first..=last { bits += bit(number) }
+  bits
+}
+
+fn start_with_telltale_hours() -> Driver {
+  var museum = small_museum(), open_days = List<SpecialDays>()
+  for number in first_open_day..=31 {
+    date = day("2027-01-{number}")
+    open_days.push(SpecialDays {
+      first: date,
+      last: date,
+      hours: Hours.units(bit(number)),
+      reason: "",
+    })
+  }
+
+  museum.schedule = Schedule.new([Week { from: day("2027-01-01"), hours: [0; 7] }], open_days)
+  museum.put_case(case(3))
+  var user = start(museum)
+  user.app.set_today(on("2027-01-{first_open_day}"))
+  user
+}
+
+data Stay { piece: PieceId, case: CaseId, days: Int }
+
+// What the light records say of January, leaving out the stays that have no days.
+fn Driver.recorded(self) -> List<Stay> {
+  var stays = List<Stay>()
+  for id, piece in @app.museum.pieces {
+    for dose in exposure.doses(@app.museum, piece).filter(dose => dose.hours > 0) {
+      number = dose.place.cut(',').0.trim_prefix("Case ").to_int() else panic("it's in a case")
+      stays.push(Stay { piece: id, case: CaseId(number), days: dose.hours.units })
+    }
+  }
+
+  in_order(stays)
+}
+
+fn in_order(stays: [Stay]) -> List<Stay> {
+  stays.filter(stay => stay.days != 0).sorted_by(stay => (stay.piece, stay.case, stay.days))
+}
+
+fn through(stays: [Stay], last: Int) -> List<Stay> {
+  in_order(stays.map(stay => Stay { ..stay, days: stay.days & days(first_open_day, last) }))
+}
+
+type Wait = Int where 0 <= it <= 2
+type Lane = Int where 0 <= it < 3
+type Pick = Int where 1 <= it <= 4
+
+// After so many days, the case's piece is rested, or if it has none, one is queued there.
+data Turn { wait: Wait, lane: Lane, pick: Pick, wants_stand_in: Bool }
+
+fn Driver.go_to(edit self, turn: Turn) {
+  @app.set_today(on("2027-01-{min(@app.today.date.day + turn.wait, 31)}"))
+  (@app.lane, @app.month) = (turn.lane, @app.today.month)
+}
+
+fn Driver.rest(edit self, turn: Turn) {
+  _ = @press(if turn.wants_stand_in { "s\r" } else { "s" })
+  if not @app.dialogs.is_empty() { _ = @press("e") }
+}
+
+// A piece that's on show elsewhere is refused.
+fn Driver.queue(edit self, turn: Turn) {
+  _ = @press("\rhuipil {turn.pick}\r")
+  if not @app.dialogs.is_empty() { _ = @press(escape) }
+}
+
+test "each day is counted once for a piece and once for a case, and a rest changes none so far" (
+  turns: [Turn; 14],
+) {
+  var user = start_with_telltale_hours(), expected = List<Stay>()
+  var piece_is_free = [first_open_day; 5], case_is_free = [first_open_day; 4]
+  for turn in turns {
+    user.go_to(turn)
+    today = user.app.today.date.day
+    if user.app.selected_booking() is some(tired) {
+      before = user.recorded()
+      user.rest(turn)
+      expect through(user.recorded(), today) == through(before, today)
+
+      for edit stay in expected {
+        if stay.case == tired.case { stay.days &= days(first_open_day, today) }
+      }
+
+      piece_is_free[Int(tired.piece)] = today + 1
+      case_is_free[Int(tired.case)] = today + 1
+    } else {
+      user.queue(turn)
+    }
+
+    expect user.app.pending is none
+    if user.app.selected_booking() is some(fresh) {
+      first = max(piece_is_free[Int(fresh.piece)], case_is_free[Int(fresh.case)])
+      expected.push(Stay { piece: fresh.piece, case: fresh.case, days: days(first, 31) })
+    }
+
+    stays = user.recorded()
+    for at, one in stays {
+      for other in stays[..at] {
+        if one.piece == other.piece or one.case == other.case {
+          expect (one.days & other.days) == 0
+        }
+      }
+    }
+
+    expect stays == in_order(expected)
+  }
 }
