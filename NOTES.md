@@ -2,7 +2,6 @@
 
 ## Open questions
 - **Is a month fine enough for a rolling period?** The plan goes month by month, so a period is taken to be any run of whole calendar months: for 5 years, any 60 in a row. A period that begins in the middle of a month isn't totaled, and can be over by up to a month's light with no mark. For example, a piece that may have 8,000 lux-hours a year gets 8,000 in late March and 7,500 early in the next March. The alternative is to count one more month in each period, which is safe but rests pieces sooner.
-- **Should a piece that goes up partway through a month be charged only from that day?** It's charged the whole month, which errs on the safe side, and the calendar puts a queued piece up at the month's start. So a piece that's rested on the 9th and queued in another case that day is recorded in both for nine days. The alternatives are to give a booking a first day, or to refuse such a booking until next month.
 - **Should the screens show each piece's number?** Only the list of pieces and the saved reports do. Two pieces with one name look alike in the lanes, the calendar, the queue and the stand-ins. Numbers would take room from the names.
 - **What makes a piece "rested"?** The spec gives no length of rest. Here a stand-in has to have spent at least the month before in the dark, besides having allowance to spare.
 - **May a plan go over an allowance?** The spec says to mark when a piece must come down, so such a booking is accepted and marked, and not refused.
@@ -15,6 +14,7 @@
 5. Light that a piece has already received never leaves its record unless the curator says so.
 6. The curator's work is never lost or half saved, and a file that can't be read is never overwritten.
 7. Brightnesses for different months give the same totals, in whatever order they're entered.
+8. No day's light is counted for one piece in two cases, or for two pieces in one case.
 
 ## Other rules
 - Each piece has its own allowance and its own period, in whole years. Using exactly the allowance is within it.
@@ -29,7 +29,10 @@
 - A piece isn't offered if any period that ends in or after the stand-in's first month would be over, even one that its own later bookings fill by themselves.
 - If a stand-in can't cover the whole gap, the resting piece keeps the remaining months, and is marked again if they're too much.
 - A piece with a mark rests from its mark, and one with none rests from the cursor, but never from before this month.
-- A piece that's rested in the current month keeps the days so far, including today, on its record. They follow any correction to the case's brightness or the hours, and `x` in the record removes them. Its stand-in is charged the whole month.
+- A piece that's rested in the current month keeps the days so far, including today, on its record. They follow any correction to the case's brightness or the hours, and `x` in the record removes them.
+- The day of a rest belongs to the piece that comes down. Whatever comes next in that month, for that piece or in that case, counts from the following day, and the record says so. With several such rests on record before it, the latest counts, and with none, it counts from the 1st. That holds for saved museums too, but never changes past light.
+- A piece that goes up after one rest and is rested that same day gets no light. Its record has a line of 0 hours, "up and down on" that day.
+- One rest is before another if it was recorded first, even if the clock has since been set back. Once `x` removes a rest's days, what came next no longer waits for it.
 - The calendar dates a changeover to the start of its month, except that a piece that's rested in the current month comes down on that day.
 - Queuing or lengthening pushes back the bookings behind, as far as needed. If that would put a piece in two cases, nothing changes. Shortening or removing leaves a gap.
 - A case's brightness changes from a month, and the usual hours from a day, so neither rewrites earlier light. Special days replace the usual hours, and where they overlap, the one added later counts.

@@ -1,8 +1,15 @@
 // Adds a piece's past light to its bookings, and finds when it must come down.
+import time { Date }
 import ./catalog { PastLight, Piece, PieceId }
 import ./light { Dose, exact_total, exceeds, in_period }
-import ./months { Month }
-import ./museum { Booking, Museum, PartMonth }
+import ./months { Day, Month }
+import ./museum { Booking, Museum, last_rest }
+import ./opening { MonthHours }
+
+// The open hours of one of a booking's months, less the days through any rest that comes before it.
+pub spec fn booked_hours(museum: Museum, booking: Booking, month: Month) -> MonthHours {
+  museum.schedule.hours_in(month, museum.rest_before(booking, month))
+}
 
 // The light from one booking in the period of so many years that ends with the month `last`. Like
 // the five functions below, it's in hundredths of a lux-hour.
@@ -10,7 +17,7 @@ pub spec fn booked_light(museum: Museum, booking: Booking, years: Int, last: Int
   case = museum.cases.get(booking.case) else return 0
   range_list(booking.span.first, booking.span.last + 1).sum(month => {
     if in_period(month, years, last) and 0 <= month < months.count {
-      case.lux_in(month) * museum.schedule.hours_in(month).units
+      case.lux_in(month) * booked_hours(museum, booking, month).units
     } else {
       0
     }
@@ -37,29 +44,30 @@ pub spec fn light_from(
   })
 }
 
-pub spec fn part_light(museum: Museum, part: PartMonth) -> Int {
+pub spec fn part_light(museum: Museum, at: Int) -> Int {
+  part = museum.part_months.get(at) else return 0
   case = museum.cases.get(part.case) else return 0
-  case.lux_in(part.month()) * museum.schedule.hours_through(part.until).units
+  case.lux_in(part.month())
+    * museum.schedule.hours_through(part.until, museum.rest_before_part(at)).units
 }
 
-spec fn light_from_parts(
-  museum: Museum,
-  parts: [PartMonth],
-  piece: PieceId,
-  years: Int,
-  last: Int,
-) -> Int {
-  parts.sum(part => if part.piece == piece and in_period(part.month(), years, last) {
-    part_light(museum, part)
-  } else {
-    0
+// The light from the first `count` part months.
+spec fn light_from_parts(museum: Museum, count: Int, piece: PieceId, years: Int, last: Int) -> Int {
+  range_list(0, count).sum(at => {
+    if museum.part_months.get(at) is some(part)
+        and part.piece == piece
+        and in_period(part.month(), years, last) {
+      part_light(museum, at)
+    } else {
+      0
+    }
   })
 }
 
 pub spec fn all_light(museum: Museum, piece: Piece, years: Int, last: Int) -> Int {
   piece.past.sum(past => past_light(past, years, last))
     + light_from(museum, museum.bookings, piece.id, years, last)
-    + light_from_parts(museum, museum.part_months, piece.id, years, last)
+    + light_from_parts(museum, museum.part_months.size, piece.id, years, last)
 }
 
 pub fn booked_doses(museum: Museum, booking: Booking) -> List<Dose> {
@@ -75,14 +83,25 @@ pub fn booked_doses(museum: Museum, booking: Booking) -> List<Dose> {
   claim museum.cases.get(booking.case) is some(shown_in) and every at, dose in result {
     dose.month == booking.span.first + at
       and dose.lux == shown_in.lux_in(dose.month)
-      and dose.hours == museum.schedule.hours_in(dose.month)
+      and dose.hours == booked_hours(museum, booking, dose.month)
   }
 
   case = museum.case(booking.case)
+
+  // A long booking mustn't search all the part months for each of its own.
+  rests = museum.part_months.filter(part => {
+    (part.piece == booking.piece or part.case == booking.case) and booking.span.has(part.month())
+  })
+
   var doses = List<Dose>()
   for month in booking.span.first..booking.span.last + 1 {
-    hours = museum.schedule.hours_in(month)
-    doses.push(Dose { month, lux: case.lux_in(month), hours, place: case.name })
+    after = last_rest(rests, booking.piece, booking.case, month)
+    doses.push(Dose {
+      month,
+      lux: case.lux_in(month),
+      hours: museum.schedule.hours_in(month, after),
+      place: if after is some(day) { "{case.name}, from {day_after(day)}" } else { case.name },
+    })
   }
 
   doses
@@ -107,18 +126,27 @@ pub fn past_doses(past: PastLight) -> List<Dose> {
   doses
 }
 
-pub fn part_dose(museum: Museum, part: PartMonth) -> Dose {
-  claim result.month == part.month()
-  claim result.lux * result.hours.units == part_light(museum, part)
+pub fn part_dose(museum: Museum, at: Size) -> Dose {
+  claim result.month == museum.part_months[at].month()
+  claim result.lux * result.hours.units == part_light(museum, at)
 
+  part = museum.part_months[at]
   case = museum.case(part.case)
+  after = museum.rest_before_part(at)
   Dose {
     month: part.month(),
     lux: case.lux_in(part.month()),
-    hours: museum.schedule.hours_through(part.until),
-    place: "{case.name}, until {part.until}",
+    hours: museum.schedule.hours_through(part.until, after),
+    place: "{case.name}, {days_name(after, part.until)}",
   }
 }
+
+fn days_name(after: Day?, until: Day) -> Text {
+  rest = after else return "until {until}"
+  if rest < until { "from {day_after(rest)} until {until}" } else { "up and down on {until}" }
+}
+
+fn day_after(day: Day) -> Date { day.plus_days(1) else panic("a Day is before 2200") }
 
 spec fn past_lights(past: PastLight, month: Month) -> Bool {
   past.span.has(month) and past.lux > 0 and past.hours > 0
@@ -128,11 +156,14 @@ spec fn booking_lights(museum: Museum, booking: Booking, month: Month) -> Bool {
   booking.span.has(month)
     and museum.cases.get(booking.case) is some(case)
     and case.lux_in(month) > 0
-    and museum.schedule.hours_in(month) > 0
+    and booked_hours(museum, booking, month) > 0
 }
 
-spec fn part_lights(museum: Museum, part: PartMonth, month: Month) -> Bool {
-  part.month() == month and part_light(museum, part) > 0
+// Whether any of the first `count` part months does.
+spec fn parts_light(museum: Museum, count: Int, piece: PieceId, month: Month) -> Bool {
+  any at, part in museum.part_months {
+    at < count and part.piece == piece and part.month() == month and part_light(museum, at) > 0
+  }
 }
 
 // Whether any light at all falls on the piece in this month. None does in a case that's at 0 lux,
@@ -140,7 +171,7 @@ spec fn part_lights(museum: Museum, part: PartMonth, month: Month) -> Bool {
 pub spec fn is_lit(museum: Museum, piece: Piece, month: Month) -> Bool {
   piece.past.any(past => past_lights(past, month))
     or museum.bookings.any(each => each.piece == piece.id and booking_lights(museum, each, month))
-    or museum.part_months.any(each => each.piece == piece.id and part_lights(museum, each, month))
+    or parts_light(museum, museum.part_months.size, piece.id, month)
 }
 
 spec fn has_light(doses: [Dose], month: Month) -> Bool {
@@ -172,19 +203,15 @@ pub fn doses(museum: Museum, piece: Piece) -> List<Dose> {
   for at, part in museum.part_months {
     invariant every years: Int, last: Int {
       exact_total(found, years, last)
-        == exact_total(from_past, years, last)
-          + light_from_parts(museum, museum.part_months[..at], piece.id, years, last)
+        == exact_total(from_past, years, last) + light_from_parts(museum, at, piece.id, years, last)
     }
 
     invariant every month: Month {
       has_light(found, month)
-        == (has_light(from_past, month)
-          or museum.part_months[..at].any(
-            each => each.piece == piece.id and part_lights(museum, each, month)
-          ))
+        == (has_light(from_past, month) or parts_light(museum, at, piece.id, month))
     }
 
-    if part.piece == piece.id { found.push(part_dose(museum, part)) }
+    if part.piece == piece.id { found.push(part_dose(museum, at)) }
   }
 
   spec unbooked = found

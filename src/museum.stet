@@ -12,10 +12,35 @@ pub fn Booking.through(self, last: Month) -> Booking {
 }
 
 // The days of one month that a piece spent in a case before it came down, since a booking can only
-// have whole months. They run from the first of the month through `until`.
+// have whole months. They run through `until`, and begin as `last_rest` says.
 pub data PartMonth { piece: PieceId, case: CaseId, until: Day }
 
 pub fn PartMonth.month(self) -> Month { months.of_day(@until) }
+
+// Whether the piece can't be in the case in this month until the part month is over.
+pub spec fn holds_up(part: PartMonth, piece: PieceId, case: CaseId, month: Int) -> Bool {
+  part.month() == month and (part.piece == piece or part.case == case)
+}
+
+// A piece that goes into a case after these part months counts from the day after the one that's
+// returned, or if there's none, from the first of the month.
+pub fn last_rest(earlier: [PartMonth], piece: PieceId, case: CaseId, month: Int) -> Day? {
+  claim match result {
+    some(day) => earlier.any(part => holds_up(part, piece, case, month) and part.until == day)
+      and earlier.all(part => not holds_up(part, piece, case, month) or part.until <= day)
+    none => not earlier.any(part => holds_up(part, piece, case, month))
+  }
+
+  var latest: Day? = none
+  for part in earlier {
+    if (part.piece == piece or part.case == case) and part.month() == month {
+      if latest is some(day) and day > part.until { continue }
+      latest = part.until
+    }
+  }
+
+  latest
+}
 
 pub type Museum {
   pub schedule: Schedule,
@@ -187,6 +212,18 @@ pub fn Museum.add_part_month(edit self, part: PartMonth) {
 }
 
 pub fn Museum.remove_part_month(edit self, at: Size) { @part_months.remove(at) }
+
+// A booking comes after all the part months.
+pub fn Museum.rest_before(self, booking: Booking, month: Int) -> Day? {
+  last_rest(@part_months, booking.piece, booking.case, month)
+}
+
+// A part month comes after those that were put on record before it, whatever their dates. So a new
+// one never takes days from an old one, even if the clock has been set back.
+pub fn Museum.rest_before_part(self, at: Size) -> Day? {
+  part = @part_months[at]
+  last_rest(@part_months[..at], part.piece, part.case, part.month())
+}
 
 // A case's bookings, in order.
 pub fn Museum.lane(self, case: CaseId) -> List<Booking> {

@@ -29,7 +29,7 @@ pub type Schedule {
   claim is_in_order(@weeks)
   claim every month, hours in @by_month {
     month >= months.count
-      or hours.units == open_time(@weeks, @special_days, months.to_calendar(month).last_day())
+      or hours.units == open_time(@weeks, @special_days, none, months.to_calendar(month).last_day())
   }
 
 spec fn is_in_order(weeks: [Week]) -> Bool {
@@ -49,10 +49,22 @@ pub spec fn open_time_on(weeks: [Week], special_days: [SpecialDays], day: Date) 
   week.hours[day.weekday() - 1].units
 }
 
-// The same, for all the days from the first of this day's month through this day.
-pub spec fn open_time(weeks: [Week], special_days: [SpecialDays], through: Date) -> Int {
+// Whether this day comes after that one. Every day comes after none.
+pub spec fn is_after(day: Date, after: Date?) -> Bool {
+  if after is some(last) { day > last } else { true }
+}
+
+// The open time of the days of one month that come after `after`, through the day `through`.
+pub spec fn open_time(
+  weeks: [Week],
+  special_days: [SpecialDays],
+  after: Date?,
+  through: Date,
+) -> Int {
   opaque
-  through.with_day(1).through(through).sum(day => open_time_on(weeks, special_days, day))
+  through.with_day(1).through(through).sum(day => {
+    if is_after(day, after) { open_time_on(weeks, special_days, day) } else { 0 }
+  })
 }
 
 pub fn Schedule.new(weeks: Weeks, special_days: [SpecialDays]) -> Schedule {
@@ -60,7 +72,7 @@ pub fn Schedule.new(weeks: Weeks, special_days: [SpecialDays]) -> Schedule {
 
   in_order: Weeks = weeks.sorted_by(week => week.from)
   by_month = List.filled_by(months.count, month => {
-    hours_so_far(in_order, special_days, months.to_calendar(month).last_day())
+    hours_so_far(in_order, special_days, none, months.to_calendar(month).last_day())
   })
 
   Schedule { weeks: in_order, special_days: copy special_days, by_month }
@@ -72,22 +84,30 @@ pub fn Schedule.usual() -> Schedule {
   Schedule.new([Week { from, hours: [0, 8, 8, 8, 8, 8, 8] }], [])
 }
 
-pub fn Schedule.hours_in(self, month: Month) -> MonthHours {
-  claim result.units == open_time(@weeks, @special_days, months.to_calendar(month).last_day())
+// The month's open hours, or given `after`, those of its days after that one.
+pub fn Schedule.hours_in(self, month: Month, after: Date? = none) -> MonthHours {
+  claim result.units
+    == open_time(@weeks, @special_days, after, months.to_calendar(month).last_day())
 
-  @by_month[month]
+  if after is none { return @by_month[month] }
+  @hours_through(months.to_calendar(month).last_day(), after)
 }
 
-// The open hours from the first of this day's month through this day.
-pub fn Schedule.hours_through(self, day: Date) -> MonthHours {
-  claim result.units == open_time(@weeks, @special_days, day)
+// The open hours through this day, from the first of its month or from the day after `after`.
+pub fn Schedule.hours_through(self, day: Date, after: Date? = none) -> MonthHours {
+  claim result.units == open_time(@weeks, @special_days, after, day)
 
-  hours_so_far(@weeks, @special_days, day)
+  hours_so_far(@weeks, @special_days, after, day)
 }
 
-fn hours_so_far(weeks: Weeks, special_days: [SpecialDays], through: Date) -> MonthHours {
+fn hours_so_far(
+  weeks: Weeks,
+  special_days: [SpecialDays],
+  after: Date?,
+  through: Date,
+) -> MonthHours {
   proved require is_in_order(weeks)
-  claim result.units == open_time(weeks, special_days, through)
+  claim result.units == open_time(weeks, special_days, after, through)
 
   first = through.with_day(1)
   nearby = special_days.filter(days => days.first <= through and first <= days.last)
@@ -97,7 +117,9 @@ fn hours_so_far(weeks: Weeks, special_days: [SpecialDays], through: Date) -> Mon
     only_nearby_days_count(special_days, first, through, day)
   }
 
-  first.through(through).sum(day => hours_on(weeks, nearby, day))
+  first.through(through).sum(day => {
+    if after is some(last) and day <= last { 0 } else { hours_on(weeks, nearby, day) }
+  })
 }
 
 proof fn only_nearby_days_count(special_days: [SpecialDays], first: Date, last: Date, day: Date) {

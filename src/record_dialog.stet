@@ -50,7 +50,12 @@ pub fn show(edit app: App, edit reading: Reading) -> Outcome {
       app.dialogs.push(:form(past_form(piece.id)))
     }
 
-    if lines.get(reading.selected) is some(line) { removal_key(edit app, piece, line.dose) }
+    if lines.get(reading.selected) is some(line) {
+      // The column is often too narrow for the days that follow the case's name.
+      ui.text(line.dose.place, style: Style { dim: true })
+      removal_key(edit app, piece, line.dose)
+    }
+
     if ui.is_pressed(:escape, help: "close") { outcome = :closed }
     ui.key_help()
   })
@@ -87,9 +92,11 @@ fn removal_key(edit app: App, piece: Piece, dose: Dose) {
 }
 
 fn find_part_month(museum: Museum, id: PieceId, dose: Dose) -> Size? {
-  museum.part_months.find_where(
-    part => part.piece == id and exposure.part_dose(museum, part) == dose
-  )
+  for at, part in museum.part_months {
+    if part.piece == id and exposure.part_dose(museum, at) == dose { return at }
+  }
+
+  none
 }
 
 fn remove_part_month(edit app: App, at: Size) {

@@ -50,7 +50,7 @@ test "the days before a rest come first in their month, and x removes only the c
   // Both pieces come down, and then the first goes up again in the other case.
   _ = user.press("se" + down + "se" + up + "\r\r")
   expect squeezed(user.press("r"))
-    .contains("50 80 4,000 19,500 this month │ │ Jan 2027 Case 1 50 310")
+    .contains("50 80 4,000 15,500 this month │ │ Jan 2027 Case 1, from 2027-01-09 50 230")
   _ = user.press(home + "xy")
   expect user.app.museum.part_months.map(part => part.piece) == [2]
 }

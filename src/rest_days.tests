@@ -2,9 +2,11 @@
 import ./catalog { CaseId, PieceId }
 import ./driver { Driver, down, escape, start, start_sample }
 import ./exposure
-import ./fixtures { case, day, month, on, small_museum }
+import ./fixtures { booking, case, day, month, on, small_museum }
 import ./light { LuxHours }
 import ./opening { Hours, Schedule, SpecialDays, Week }
+import ./reports
+import ./saved
 
 // The hours and the lux-hours of each of a piece's stays in January.
 fn Driver.january(self, id: Int) -> List<(Hours, LuxHours)> {
@@ -39,6 +41,38 @@ test "a piece that's rested and queued elsewhere isn't in both cases at once" {
   _ = user.press("{down}{down}se{down}se\rchain\r")
   expect user.january(12) == [(64, 5120), (152, 4560)]
   expect user.total(12, "2027-01") == 26_960
+}
+
+fn Driver.report(self, id: Int) -> Text {
+  reports.light_record(@app.museum, @app.museum.piece(PieceId(id)), @app.today)
+}
+
+test "the record says from which day the piece counts, on the screen and in the file" {
+  var user = after_a_stand_in()
+  expect user.press("r").contains("Dim gallery, from 2027-01-10")
+  expect user.report(3).contains(`2027-01,this month,"Dim gallery, from 2027-01-10",30,152.00,`)
+  expect user.report(3).contains("2027-02,planned,Dim gallery,30,192.00,")
+
+  (date, place) = each(
+    ("2027-01-20", "Dim gallery, from 2027-01-10 until 2027-01-20"),
+    ("2027-01-09", "Dim gallery, up and down on 2027-01-09"),
+  )
+  user.app.set_today(on(date))
+  expect user.press(escape + "se2/everyday\rr").contains(place) and user.report(3).contains(place)
+}
+
+test "a saved museum counts from the latest rest, wherever that falls in a booking" {
+  parts = [(1, 2, "2027-01-20"), (2, 1, "2027-01-05"), (3, 2, "2027-01-12")].map(
+    ((piece, case, until)) => `{"piece": ` + "{piece}, \"case\": {case}, \"until\": \"{until}\"}"
+  )
+  file = saved.encode(small_museum([booking(1, 1, "2026-12", "2027-02")]))
+    .replace(`"part_months": []`, "\"part_months\": [{parts.join(", ")}]")
+  user = start(saved.decode(file))
+  expect user.january(1) == [(200, 10_000), (110, 5500)] and user.january(2) == [(50, 2500)]
+
+  // The clock had been set back for the last rest, whose days were taken already.
+  expect user.january(3) == [(0, 0)]
+  expect user.total(1, "2027-02") == 15_500 + 15_500 + 14_000
 }
 
 // The museum is only open on the last 12 days of January, each twice as long as the one before. So

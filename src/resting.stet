@@ -245,9 +245,9 @@ spec fn given_in(museum: Museum, booking: Booking, month: Month, today: Today) -
   case = museum.cases.get(booking.case) else return 0
   if not booking.span.has(month) or month > today.month { return 0 }
   hours = if month < today.month {
-    museum.schedule.hours_in(month)
+    exposure.booked_hours(museum, booking, month)
   } else {
-    museum.schedule.hours_through(today.date)
+    museum.schedule.hours_through(today.date, museum.rest_before(booking, month))
   }
 
   case.lux_in(month) * hours.units
@@ -267,11 +267,14 @@ spec fn booked_in(
   })
 }
 
-spec fn parts_in(museum: Museum, parts: [PartMonth], id: PieceId, month: Month) -> Int {
-  parts.sum(part => if part.piece == id and part.month() == month {
-    exposure.part_light(museum, part)
-  } else {
-    0
+// The light from the first `count` part months.
+spec fn parts_in(museum: Museum, count: Int, id: PieceId, month: Month) -> Int {
+  range_list(0, count).sum(at => {
+    if museum.part_months.get(at) is some(part) and part.piece == id and part.month() == month {
+      exposure.part_light(museum, at)
+    } else {
+      0
+    }
   })
 }
 
@@ -282,7 +285,7 @@ spec fn recorded_in(museum: Museum, id: PieceId, month: Month) -> Int {
 pub spec fn received_in(museum: Museum, id: PieceId, month: Month, today: Today) -> Int {
   recorded_in(museum, id, month)
     + booked_in(museum, museum.bookings, id, month, today)
-    + parts_in(museum, museum.part_months, id, month)
+    + parts_in(museum, museum.part_months.size, id, month)
 }
 
 // No piece has lost any of the light that it has received in any month.
@@ -321,7 +324,6 @@ fn received(museum: Museum, today: Today) -> Map<(PieceId, Month), LuxHours> {
     }
   }
 
-  hours_so_far = museum.schedule.hours_through(today.date)
   for at, booking in museum.bookings {
     invariant every id: PieceId, month: Month {
       total_in(totals, id, month)
@@ -342,7 +344,12 @@ fn received(museum: Museum, today: Today) -> Map<(PieceId, Month), LuxHours> {
       }
 
       if dose.month > today.month { break }
-      hours = if dose.month == today.month { hours_so_far } else { dose.hours }
+      hours = if dose.month == today.month {
+        museum.schedule.hours_through(today.date, museum.rest_before(booking, today.month))
+      } else {
+        dose.hours
+      }
+
       totals.get_or_insert((booking.piece, dose.month), 0) += Dose { ..dose, hours }.lux_hours()
     }
   }
@@ -351,10 +358,10 @@ fn received(museum: Museum, today: Today) -> Map<(PieceId, Month), LuxHours> {
   for at, part in museum.part_months {
     invariant every id: PieceId, month: Month {
       total_in(totals, id, month)
-        == total_in(whole_months, id, month) + parts_in(museum, museum.part_months[..at], id, month)
+        == total_in(whole_months, id, month) + parts_in(museum, at, id, month)
     }
 
-    dose = exposure.part_dose(museum, part)
+    dose = exposure.part_dose(museum, at)
     totals.get_or_insert((part.piece, dose.month), 0) += dose.lux_hours()
   }
 

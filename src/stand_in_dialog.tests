@@ -6,7 +6,9 @@ import ./museum { Museum }
 import ./opening { MonthHours }
 
 fn hours_of_part_months(museum: Museum) -> List<(PieceId, MonthHours)> {
-  museum.part_months.map(part => (part.piece, exposure.part_dose(museum, part).hours))
+  List.filled_by(museum.part_months.size, at => {
+    (museum.part_months[at].piece, exposure.part_dose(museum, at).hours)
+  })
 }
 
 test "stand-ins follow one another until the whole booking is safe" {
