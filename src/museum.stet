@@ -211,6 +211,19 @@ pub fn Museum.add_part_month(edit self, part: PartMonth) {
   @part_months.push(part)
 }
 
+// The same museum, with the booking's days through this one on record. The booking is left with the
+// days that follow.
+pub fn Museum.with_part_month(self, booking: Booking, until: Day) -> Museum {
+  require @bookings.has(booking)
+  claim has_same_setting(self, result) and result.bookings == @bookings
+  claim result.part_months
+    == @part_months + [PartMonth { piece: booking.piece, case: booking.case, until }]
+
+  var changed = self
+  changed.part_months.push(PartMonth { piece: booking.piece, case: booking.case, until })
+  changed
+}
+
 pub fn Museum.remove_part_month(edit self, at: Size) { @part_months.remove(at) }
 
 // A booking comes after all the part months.

@@ -1,6 +1,6 @@
 // Which days count for whom, in a month when a piece is rested.
 import ./catalog { CaseId, PieceId }
-import ./driver { Driver, down, escape, start, start_sample }
+import ./driver { Driver, clear, down, escape, start, start_sample }
 import ./exposure
 import ./fixtures { booking, case, day, month, on, small_museum }
 import ./light { LuxHours }
@@ -41,6 +41,24 @@ test "a piece that's rested and queued elsewhere isn't in both cases at once" {
   _ = user.press("{down}{down}se{down}se\rchain\r")
   expect user.january(12) == [(64, 5120), (152, 4560)]
   expect user.total(12, "2027-01") == 26_960
+}
+
+test "a stand-in is offered for as long as its own days allow" {
+  var user = start_sample()
+  (allowance, stay) = each((101_040, "5 of 5 months"), (101_039, "4 of 5 months"))
+  _ = user.press("2/everyday\re\t\t\t\t\t{clear}{allowance}\r")
+  expect user.press("1" + down.repeat(3) + "s").contains(stay)
+  _ = user.press("\r")
+  expect user.app.marks.all(mark => mark.booking.piece != 3)
+}
+
+test "the queue says how long a piece is safe for, from the day after the rest" {
+  var user = start_sample()
+  (allowance, stay) = each((101_040, "5 months"), (101_039, "4 months"))
+  _ = user.press("2/everyday\re\t\t\t\t\t{clear}{allowance}\r")
+  expect user.press("1" + down.repeat(3) + "se\reveryday")
+    .lines()
+    .any(line => line.contains("Everyday huipil") and line.contains(stay))
 }
 
 fn Driver.report(self, id: Int) -> Text {

@@ -6,7 +6,7 @@ import ./lanes
 import ./light { Dose, LuxHours }
 import ./months { Day, Month, Span }
 import ./museum { Booking, Museum, PartMonth, has_same_setting }
-import ./stand_ins
+import ./stand_ins { StandIn }
 
 pub data Today { date: Day, month: Month } where month == months.of_day(date)
 
@@ -158,6 +158,35 @@ spec fn is_left_over(part: Booking, booking: Booking, gap: Span, stand_in: Booki
   part.piece == booking.piece and part.case == booking.case and (is_before or is_after)
 }
 
+// The museum as a stand-in finds it. If the gap has begun, the days so far are the resting piece's.
+fn as_gap_begins(museum: Museum, booking: Booking, gap: Span, today: Today) -> Museum {
+  require museum.bookings.has(booking)
+
+  if gap.first == today.month { museum.with_part_month(booking, today.date) } else { museum }
+}
+
+spec fn is_suggestible(
+  museum: Museum,
+  booking: Booking,
+  gap: Span,
+  relief: Booking,
+  today: Today,
+) -> Bool {
+  museum.bookings.has(booking)
+    and stand_ins.is_good(
+      as_gap_begins(museum, booking, gap, today),
+      Booking { ..booking, span: gap },
+      relief,
+    )
+}
+
+// The stand-ins for `gap`, which is the end of the booking, if its piece is rested today.
+pub fn offers(museum: Museum, booking: Booking, gap: Span, today: Today) -> List<StandIn> {
+  claim every offer in result { is_suggestible(museum, booking, gap, offer.booking, today) }
+
+  stand_ins.suggest(as_gap_begins(museum, booking, gap, today), Booking { ..booking, span: gap })
+}
+
 // Takes the piece down for the months of `gap`, which is the end of its booking. If a stand-in
 // can't stay for all of them, the piece keeps the rest, so that the plan isn't left with a hole.
 pub fn rest(
@@ -176,9 +205,8 @@ pub fn rest(
   }
 
   // It's never refused, so long as any stand-in is one that could be suggested.
-  spec is_suggestible =
-    stand_in is some(relief) and stand_ins.is_good(museum, Booking { ..booking, span: gap }, relief)
-  claim if stand_in is none or is_suggestible { succeeds }
+  spec is_offered = stand_in is some(relief) and is_suggestible(museum, booking, gap, relief, today)
+  claim if stand_in is none or is_offered { succeeds }
 
   // The piece keeps the months around its rest, and every other booking is as it was.
   claim if succeeds {
@@ -203,7 +231,7 @@ pub fn rest(
   }
 
   // A stand-in that was safe to suggest is within its allowance once it's up, from then on.
-  claim if succeeds and is_suggestible and stand_in is some(relief) {
+  claim if succeeds and is_offered and stand_in is some(relief) {
     result.pieces.get(relief.piece) is some(piece)
       and every last: Int { last < gap.first or not is_overexposed(result, piece, last) }
   }
@@ -223,16 +251,7 @@ pub fn rest(
     if part_from(booking, relief.span.last + 1) is some(remainder) { added.push(remainder) }
   }
 
-  var changed = lanes.exchange(museum, [booking], added)
-  if gap.first == today.month {
-    changed.add_part_month(PartMonth {
-      piece: booking.piece,
-      case: booking.case,
-      until: today.date,
-    })
-  }
-
-  changed
+  lanes.exchange(as_gap_begins(museum, booking, gap, today), [booking], added)
 }
 
 // A piece's past light in one month. Like the amounts below, it's in hundredths of a lux-hour.

@@ -15,7 +15,8 @@ pub type Choice { booking: Booking, gap: Booking, offers: List<StandIn>, selecte
 pub fn open(edit app: App, booking: Booking) {
   gap = resting.part_from(booking, app.due(booking) else max(app.month, app.today.month))
     else return app.warn("That booking has already ended.")
-  app.dialogs.push(:stand_ins(Choice { booking, gap, offers: stand_ins.suggest(app.museum, gap) }))
+  offers = resting.offers(app.museum, booking, gap.span, app.today)
+  app.dialogs.push(:stand_ins(Choice { booking, gap, offers }))
 }
 
 const columns = [
