@@ -33,7 +33,7 @@
 - The day of a rest belongs to the piece that comes down. Whatever comes next in that month, for that piece or in that case, counts from the following day, and the record says so. With several such rests on record before it, the latest counts, and with none, it counts from the 1st. That holds for saved museums too, but never changes past light.
 - A piece that goes up after one rest and is rested that same day gets no light. Its record has a line of 0 hours, "up and down on" that day.
 - One rest is before another if it was recorded first, even if the clock has since been set back. Once `x` removes a rest's days, what came next no longer waits for it.
-- The calendar dates a changeover to the start of its month, except that a piece that's rested in the current month comes down on that day.
+- The calendar dates a changeover to the start of its month, except that a piece that's rested in the current month comes down on that day, and a piece that counts from the day after a rest goes up on the day of that rest.
 - Queuing or lengthening pushes back the bookings behind, as far as needed. If that would put a piece in two cases, nothing changes. Shortening or removing leaves a gap.
 - A case's brightness changes from a month, and the usual hours from a day, so neither rewrites earlier light. Special days replace the usual hours, and where they overlap, the one added later counts.
 - Every brightness that's entered with a month is kept and shown in the case's history, even one that changes nothing. A second entry for the same month replaces the first.

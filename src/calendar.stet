@@ -1,8 +1,8 @@
 // The calendar of changeovers: what comes down and what goes up as each month begins, or on
-// the day when a piece is rested.
+// the day of a rest.
 import time { Date, YearMonth }
 import ./catalog { CaseId, PieceId }
-import ./museum { Booking, Museum, PartMonth }
+import ./museum { Booking, Museum, PartMonth, last_rest }
 import ./resting { Mark }
 import ./months
 
@@ -16,6 +16,17 @@ pub data Changeover {
   up: PieceId? = none,
   // The plan doesn't have this changeover, but the piece's allowance calls for it.
   is_needed: Bool = false,
+}
+
+// What a case holds gives way to what it holds next, within one month. The case is empty in between
+// if the next piece has yet to come down from another. A day is none at the start of the month.
+data Swap {
+  month: YearMonth,
+  case: CaseId,
+  down: PieceId?,
+  down_day: Date?,
+  up: PieceId?,
+  up_day: Date?,
 }
 
 // Counts months as a Month does, but without its limits.
@@ -32,80 +43,75 @@ spec fn holds(bookings: [Booking], case: CaseId, month: Int, piece: PieceId?) ->
   }
 }
 
-// Whether this is the next piece to be in the case in this month, while those of `parts` have yet
-// to come down.
-spec fn is_next(
-  museum: Museum,
-  parts: [PartMonth],
-  case: CaseId,
-  month: Int,
-  piece: PieceId?,
-) -> Bool {
-  match parts.first_where(part => part.case == case and part.month() == month) {
-    some(part) => piece == part.piece
-    none => holds(museum.bookings, case, month, piece)
+// Whether the swap puts up the case's next piece in its month, once the first `done` part months
+// are over, and does so on the day of the rest after which that piece's light is counted.
+spec fn puts_up_next(museum: Museum, done: Size, swap: Swap) -> Bool {
+  month = number(swap.month)
+  match next_part(museum, done, swap.case, month) {
+    some(at) => museum.part_months.get(at) is some(part)
+      and swap.up == part.piece
+      and swap.up_day == museum.rest_before_part(at)
+    none => holds(museum.bookings, swap.case, month, swap.up)
+      and swap.up_day
+        == if swap.up is some(piece) {
+          last_rest(museum.part_months, piece, swap.case, month)
+        } else {
+          none
+        }
   }
 }
 
 // It takes down what the case held as the last month ended, and puts up what it holds next.
-spec fn begins_month(museum: Museum, changeover: Changeover) -> Bool {
-  month = number(changeover.month)
-  not changeover.is_needed
-    and changeover.day is none
-    and holds(museum.bookings, changeover.case, month - 1, changeover.down)
-    and is_next(museum, museum.part_months, changeover.case, month, changeover.up)
+spec fn begins_month(museum: Museum, swap: Swap) -> Bool {
+  swap.down_day is none
+    and holds(museum.bookings, swap.case, number(swap.month) - 1, swap.down)
+    and puts_up_next(museum, 0, swap)
 }
 
 // It takes down the piece of the part month at this position, and puts up what the case holds next.
-spec fn ends_part(museum: Museum, at: Int, changeover: Changeover) -> Bool {
+spec fn ends_part(museum: Museum, at: Int, swap: Swap) -> Bool {
   part = museum.part_months.get(at) else return false
-  not changeover.is_needed
-    and number(changeover.month) == part.month()
-    and changeover.day == part.until
-    and changeover.case == part.case
-    and changeover.down == part.piece
-    and is_next(museum, museum.part_months[at + 1..], part.case, part.month(), changeover.up)
+  number(swap.month) == part.month()
+    and swap.down_day == part.until
+    and swap.case == part.case
+    and swap.down == part.piece
+    and puts_up_next(museum, at + 1, swap)
 }
 
-spec fn is_true_to(museum: Museum, changeover: Changeover) -> Bool {
-  changeover.down != changeover.up
-    and (begins_month(museum, changeover)
-      or any at in 0..museum.part_months.size { ends_part(museum, at, changeover) })
+spec fn has_swap(found: [Swap], case: CaseId, month: Int) -> Bool {
+  found.any(each => each.down_day is none and each.case == case and number(each.month) == month)
 }
 
-spec fn has_line(found: [Changeover], case: CaseId, month: Int) -> Bool {
-  found.any(
-    each => not each.is_needed
-      and each.day is none
-      and each.case == case
-      and number(each.month) == month
-  )
-}
-
-// As this month begins, either the case has a changeover or what's in it stays the same.
-spec fn accounts_for(found: [Changeover], museum: Museum, case: CaseId, month: Int) -> Bool {
-  has_line(found, case, month) or any piece: PieceId? {
-    holds(museum.bookings, case, month - 1, piece)
-      and is_next(museum, museum.part_months, case, month, piece)
-  }
-}
-
-// The rested piece is taken down on its day, unless it goes straight back up.
-spec fn accounts_for_part(found: [Changeover], museum: Museum, at: Int) -> Bool {
-  part = museum.part_months.get(at) else return false
-  found.any(each => ends_part(museum, at, each))
-    or is_next(museum, museum.part_months[at + 1..], part.case, part.month(), part.piece)
-}
-
-// Each stay in a case is accounted for where it begins, and where it ends.
-spec fn is_complete(found: [Changeover], museum: Museum) -> Bool {
+// The case has a swap at the start of each month in which a stay there begins or has just ended.
+// That includes a month when its booked piece is away in another case at first.
+spec fn covers_lane(found: [Swap], museum: Museum, case: CaseId) -> Bool {
   (every booking in museum.bookings {
-    accounts_for(found, museum, booking.case, booking.span.first)
-      and accounts_for(found, museum, booking.case, booking.span.last + 1)
-  })
-    and every at, part in museum.part_months {
-      accounts_for(found, museum, part.case, part.month()) and accounts_for_part(found, museum, at)
+    if booking.case == case {
+      has_swap(found, case, booking.span.first) and has_swap(found, case, booking.span.last + 1)
     }
+  })
+    and every part in museum.part_months {
+      if part.case == case or holds(museum.bookings, case, part.month(), part.piece) {
+        has_swap(found, case, part.month())
+      }
+    }
+}
+
+// The line has just what the swap does on the line's day, and that changes something.
+spec fn tells(line: Changeover, swap: Swap) -> Bool {
+  not line.is_needed
+    and line.month == swap.month
+    and line.case == swap.case
+    and line.down == (if line.day == swap.down_day { swap.down } else { none })
+    and line.up == (if line.day == swap.up_day { swap.up } else { none })
+    and line.down != line.up
+}
+
+// Each piece has a line on its day, unless it just stays where it is.
+spec fn is_told(found: [Changeover], swap: Swap) -> Bool {
+  (swap.down == swap.up and swap.down_day == swap.up_day)
+    or ((swap.down is none or found.any(line => tells(line, swap) and line.day == swap.down_day))
+      and (swap.up is none or found.any(line => tells(line, swap) and line.day == swap.up_day)))
 }
 
 spec fn is_for(changeover: Changeover, mark: Mark) -> Bool {
@@ -117,13 +123,13 @@ spec fn is_for(changeover: Changeover, mark: Mark) -> Bool {
 }
 
 pub fn changeovers(museum: Museum, marks: [Mark]) -> List<Changeover> {
-  // Every line comes from the lanes, a part month or a mark,
+  // Every line comes from a swap or a mark,
   claim every each in result {
-    is_true_to(museum, each) or marks.any(mark => is_for(each, mark))
+    swaps(museum).any(swap => tells(each, swap)) or marks.any(mark => is_for(each, mark))
   }
 
   // and none is missing.
-  claim is_complete(result, museum)
+  claim every swap in swaps(museum) { is_told(result, swap) }
   claim every mark in marks { result.any(each => is_for(each, mark)) }
   claim every i in 1..result.size { number(result[i - 1].month) <= number(result[i].month) }
 
@@ -135,87 +141,67 @@ pub fn changeovers(museum: Museum, marks: [Mark]) -> List<Changeover> {
   })
 
   // The sort is stable, so a case's lines for one month stay in the order in which they happen.
-  var all = planned(museum)
-  spec few = all
+  var all = swaps(museum).flat_map(swap => lines(swap))
   all += needed
   all.sort_by(each => (each.month.year, each.month.month, each.case))
-  proof more_lines_leave_it_complete(museum, few, all)
   all
 }
 
-proof fn more_lines_leave_it_complete(museum: Museum, few: [Changeover], more: [Changeover]) {
-  require is_complete(few, museum), few.all(each => more.has(each))
-  claim is_complete(more, museum)
-}
+fn lines(swap: Swap) -> List<Changeover> {
+  claim result.all(line => tells(line, swap)) and is_told(result, swap)
 
-fn planned(museum: Museum) -> List<Changeover> {
-  claim every each in result { is_true_to(museum, each) }
-  claim is_complete(result, museum)
-
-  as_months_begin(museum) + after_parts(museum)
-}
-
-fn as_months_begin(museum: Museum) -> List<Changeover> {
-  claim every each in result { begins_month(museum, each) and each.down != each.up }
-  claim every booking in museum.bookings {
-    accounts_for(result, museum, booking.case, booking.span.first)
-      and accounts_for(result, museum, booking.case, booking.span.last + 1)
+  whole = Changeover {
+    month: swap.month,
+    day: swap.down_day,
+    case: swap.case,
+    down: swap.down,
+    up: swap.up,
   }
 
-  claim every part in museum.part_months { accounts_for(result, museum, part.case, part.month()) }
-
-  var all = List<Changeover>()
-  for id, _ in museum.cases {
-    invariant every each in all { begins_month(museum, each) }
-    invariant every booking in museum.bookings {
-      _rest.has(booking.case)
-        or (has_line(all, booking.case, booking.span.first)
-          and has_line(all, booking.case, booking.span.last + 1))
-    }
-
-    invariant every part in museum.part_months {
-      _rest.has(part.case) or has_line(all, part.case, part.month())
-    }
-
-    all += in_lane(museum, id)
+  steps: List<Changeover> = if swap.up_day == swap.down_day {
+    [whole]
+  } else {
+    [Changeover { ..whole, up: none }, Changeover { ..whole, day: swap.up_day, down: none }]
   }
 
   // A piece that's booked twice in a row just stays where it is.
-  all.filter(each => each.down != each.up)
+  steps.filter(line => line.down != line.up)
 }
 
-fn after_parts(museum: Museum) -> List<Changeover> {
-  claim every each in result { is_true_to(museum, each) }
-  claim every at in 0..museum.part_months.size { accounts_for_part(result, museum, at) }
-
-  var found = List<Changeover>()
-  for at in 0..museum.part_months.size {
-    changeover = after_part(museum, at)
-    if changeover.down != changeover.up { found.push(changeover) }
+// A case's swaps for one month are in the order in which they happen.
+fn swaps(museum: Museum) -> List<Swap> {
+  claim every swap in result {
+    begins_month(museum, swap)
+      or any at in 0..museum.part_months.size { ends_part(museum, at, swap) }
   }
 
-  found
+  claim every id, _ in museum.cases { covers_lane(result, museum, id) }
+  claim every at in 0..museum.part_months.size { result.any(swap => ends_part(museum, at, swap)) }
+
+  museum.cases.keys().flat_map(id => in_lane(museum, id))
+    + List.filled_by(museum.part_months.size, at => after_part(museum, at))
 }
 
-// Has a line for each month in which the case's piece may change.
-fn in_lane(museum: Museum, case: CaseId) -> List<Changeover> {
-  claim every each in result { begins_month(museum, each) }
-  claim every booking in museum.bookings {
-    if booking.case == case {
-      has_line(result, case, booking.span.first) and has_line(result, case, booking.span.last + 1)
-    }
-  }
-
-  claim every part in museum.part_months {
-    part.case != case or has_line(result, case, part.month())
-  }
+// Has a swap for each month in which the case's piece may change.
+fn in_lane(museum: Museum, case: CaseId) -> List<Swap> {
+  claim every swap in result { begins_month(museum, swap) }
+  claim covers_lane(result, museum, case)
 
   lane = museum.lane(case)
-  edges(lane, museum.part_months.filter(part => part.case == case)).map(month => Changeover {
-    month: to_calendar(month),
-    case,
-    down: booked_piece(lane, month - 1),
-    up: first_piece(museum.part_months, case, month) else booked_piece(lane, month),
+  parts = museum.part_months.filter(part => {
+    part.case == case or lane.any(each => each.piece == part.piece and each.span.has(part.month()))
+  })
+
+  edges(lane, parts).map(month => {
+    (up, up_day) = next_up(museum, 0, case, month, booked_piece(lane, month))
+    Swap {
+      month: to_calendar(month),
+      case,
+      down: booked_piece(lane, month - 1),
+      down_day: none,
+      up,
+      up_day,
+    }
   })
 }
 
@@ -236,26 +222,61 @@ fn edges(lane: [Booking], parts: [PartMonth]) -> List<Edge> {
   found.keys()
 }
 
-fn after_part(museum: Museum, at: Size) -> Changeover {
+fn after_part(museum: Museum, at: Size) -> Swap {
   claim ends_part(museum, at, result)
 
   part = museum.part_months[at]
-  Changeover {
+  booked = museum.booking_at(part.case, part.month())?.piece
+  (up, up_day) = next_up(museum, at + 1, part.case, part.month(), booked)
+  Swap {
     month: part.until.year_month(),
-    day: part.until,
     case: part.case,
     down: part.piece,
-    up: first_piece(museum.part_months[at + 1..], part.case, part.month())
-      else museum.booking_at(part.case, part.month())?.piece,
+    down_day: part.until,
+    up,
+    up_day,
   }
+}
+
+// The case's next piece in this month once the first `done` part months are over, and its day.
+fn next_up(
+  museum: Museum,
+  done: Size,
+  case: CaseId,
+  month: Int,
+  booked: PieceId?,
+) -> (PieceId?, Date?) {
+  if next_part(museum, done, case, month) is some(at) {
+    return (museum.part_months[at].piece, museum.rest_before_part(at))
+  }
+
+  piece = booked else return (none, none)
+  (piece, last_rest(museum.part_months, piece, case, month))
 }
 
 fn booked_piece(lane: [Booking], month: Int) -> PieceId? {
   lane.first_where(booking => booking.span.has(month))?.piece
 }
 
-fn first_piece(parts: [PartMonth], case: CaseId, month: Int) -> PieceId? {
-  parts.first_where(part => part.case == case and part.month() == month)?.piece
+// The position of the case's first part month in this month, after the first `done` of them all.
+fn next_part(museum: Museum, done: Size, case: CaseId, month: Int) -> Size? {
+  spec end = museum.part_months.size
+  claim if result is some(at) {
+    done <= at < end
+      and museum.part_months[at].case == case
+      and museum.part_months[at].month() == month
+  }
+
+  claim every at in done..(result else end) {
+    museum.part_months[at].case != case or museum.part_months[at].month() != month
+  }
+
+  for at in done..museum.part_months.size {
+    part = museum.part_months[at]
+    if part.case == case and part.month() == month { return at }
+  }
+
+  none
 }
 
 // A month of the calendar, or the one after its end.

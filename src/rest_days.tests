@@ -1,6 +1,7 @@
 // Which days count for whom, in a month when a piece is rested.
+import ./calendar
 import ./catalog { CaseId, PieceId }
-import ./driver { Driver, clear, down, escape, start, start_sample }
+import ./driver { Driver, clear, down, escape, left, start, start_sample, up }
 import ./exposure
 import ./fixtures { booking, case, day, month, on, small_museum }
 import ./light { LuxHours }
@@ -77,6 +78,37 @@ test "the record says from which day the piece counts, on the screen and in the 
   )
   user.app.set_today(on(date))
   expect user.press(escape + "se2/everyday\rr").contains(place) and user.report(3).contains(place)
+}
+
+test "the calendar puts a piece up on the day of its rest elsewhere, and any other on the 1st" {
+  var user = start_sample()
+  _ = user.press("3aNew\t100\t100\t10\r1{down}{down}se{down}{down}")
+  (query, id, name, lux_hours, when, note) = each(
+    ("chain", 12, "Chain-stitch huipil", 1520, "on 9 Jan", `"Later in the month, on 2027-01-09"`),
+    ("pansy", 13, "Pansy blouse", 2160, "Jan 2027", ""),
+  )
+  _ = user.press("\r{query}\r")
+  expect user.january(id).last()?.1 == LuxHours.units(lux_hours * 100)
+  expect user.press("5").lines().any(line => line.words().list().join(" ") == "{when} New — {name}")
+  expect reports.changeovers(user.app.museum, user.app.today)
+      .lines()
+      .filter(line => line.starts_with("2027-01,New,"))
+    == ["2027-01,New,,{name} (no. {id}),{note}"]
+}
+
+test "a booking that's lengthened into the month of its piece's rest is interrupted" {
+  var user =
+    start(small_museum([booking(1, 1, "2026-12", "2026-12"), booking(1, 2, "2027-01", "2027-01")]))
+  _ = user.press("{down}se{up}{left}++")
+  expect user.january(1) == [(80, 4000), (230, 11_500)]
+  expect reports.changeovers(user.app.museum, user.app.today).lines()[1..] == [
+    "2026-12,Case 1,,Huipil 1 (no. 1),",
+    "2027-01,Case 1,Huipil 1 (no. 1),,",
+    `2027-01,Case 1,,Huipil 1 (no. 1),"Later in the month, on 2027-01-08"`,
+    "2027-01,Case 2,,Huipil 1 (no. 1),",
+    `2027-01,Case 2,Huipil 1 (no. 1),,"Later in the month, on 2027-01-08"`,
+    "2027-03,Case 1,Huipil 1 (no. 1),,",
+  ]
 }
 
 test "a saved museum counts from the latest rest, wherever that falls in a booking" {
@@ -210,4 +242,37 @@ test "each day is counted once for a piece and once for a case, and a rest chang
 
     expect stays == in_order(expected)
   }
+}
+
+// The days that each piece spends in each case.
+fn joined(stays: [Stay]) -> Map<(PieceId, CaseId), Int> {
+  var sums = Map<(PieceId, CaseId), Int>()
+  for stay in in_order(stays) { sums.get_or_insert((stay.piece, stay.case), 0) += stay.days }
+  sums
+}
+
+test "staff who follow the calendar hang each piece for just the days in its record" (
+  turns: [Turn; 14],
+) {
+  var user = start_with_telltale_hours()
+  for turn in turns {
+    user.go_to(turn)
+    if user.app.selected_booking() is none { user.queue(turn) } else { user.rest(turn) }
+  }
+
+  var hung = List<Stay>()
+  january = calendar.changeovers(user.app.museum, []).filter(line => line.month.month == 1)
+  for id in user.app.museum.cases.keys() {
+    var held: PieceId? = none, first = first_open_day
+    for line in january.filter(each => each.case == id) {
+      last = line.day?.day else first_open_day - 1
+      expect line.down == held and line.up != held and last >= first - 1
+      if held is some(piece) { hung.push(Stay { piece, case: id, days: days(first, last) }) }
+      (held, first) = (line.up, last + 1)
+    }
+
+    if held is some(piece) { hung.push(Stay { piece, case: id, days: days(first, 31) }) }
+  }
+
+  expect joined(hung) == joined(user.recorded())
 }
