@@ -178,8 +178,15 @@ fn swaps(museum: Museum) -> List<Swap> {
   claim every id, _ in museum.cases { covers_lane(result, museum, id) }
   claim every at in 0..museum.part_months.size { result.any(swap => ends_part(museum, at, swap)) }
 
-  museum.cases.keys().flat_map(id => in_lane(museum, id))
-    + List.filled_by(museum.part_months.size, at => after_part(museum, at))
+  var all = List<Swap>()
+  for id, _ in museum.cases {
+    invariant every swap in all { begins_month(museum, swap) }
+    invariant every other, _ in museum.cases { _rest.has(other) or covers_lane(all, museum, other) }
+
+    all += in_lane(museum, id)
+  }
+
+  all + List.filled_by(museum.part_months.size, at => after_part(museum, at))
 }
 
 // Has a swap for each month in which the case's piece may change.

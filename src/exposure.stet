@@ -1,14 +1,15 @@
 // Adds a piece's past light to its bookings, and finds when it must come down.
 import time { Date }
-import ./catalog { PastLight, Piece, PieceId }
+import ./catalog { CaseId, PastLight, Piece, PieceId }
 import ./light { Dose, exact_total, exceeds, in_period }
 import ./months { Day, Month }
-import ./museum { Booking, Museum, last_rest }
+import ./museum { Booking, Museum, PartMonth, holds_up, last_rest }
 import ./opening { MonthHours }
 
-// The open hours of one of a booking's months, less the days through any rest that comes before it.
-pub spec fn booked_hours(museum: Museum, booking: Booking, month: Month) -> MonthHours {
-  museum.schedule.hours_in(month, museum.rest_before(booking, month))
+// The hours of a piece that's booked for the case in this month: those after any rest on record.
+pub spec fn booked_hours(museum: Museum, piece: PieceId, case: CaseId, month: Month) -> MonthHours {
+  opaque
+  museum.schedule.hours_in(month, last_rest(museum.part_months, piece, case, month))
 }
 
 // The light from one booking in the period of so many years that ends with the month `last`. Like
@@ -17,7 +18,7 @@ pub spec fn booked_light(museum: Museum, booking: Booking, years: Int, last: Int
   case = museum.cases.get(booking.case) else return 0
   range_list(booking.span.first, booking.span.last + 1).sum(month => {
     if in_period(month, years, last) and 0 <= month < months.count {
-      case.lux_in(month) * booked_hours(museum, booking, month).units
+      case.lux_in(month) * booked_hours(museum, booking.piece, booking.case, month).units
     } else {
       0
     }
@@ -45,6 +46,10 @@ pub spec fn light_from(
 }
 
 pub spec fn part_light(museum: Museum, at: Int) -> Int {
+  opaque
+
+  claim result >= 0
+
   part = museum.part_months.get(at) else return 0
   case = museum.cases.get(part.case) else return 0
   case.lux_in(part.month())
@@ -83,7 +88,7 @@ pub fn booked_doses(museum: Museum, booking: Booking) -> List<Dose> {
   claim museum.cases.get(booking.case) is some(shown_in) and every at, dose in result {
     dose.month == booking.span.first + at
       and dose.lux == shown_in.lux_in(dose.month)
-      and dose.hours == booked_hours(museum, booking, dose.month)
+      and dose.hours == booked_hours(museum, booking.piece, booking.case, dose.month)
   }
 
   case = museum.case(booking.case)
@@ -95,16 +100,41 @@ pub fn booked_doses(museum: Museum, booking: Booking) -> List<Dose> {
 
   var doses = List<Dose>()
   for month in booking.span.first..booking.span.last + 1 {
+    invariant doses.size == month - booking.span.first
+    invariant every at, dose in doses {
+      dose.month == booking.span.first + at
+        and dose.lux == case.lux_in(dose.month)
+        and dose.hours == booked_hours(museum, booking.piece, booking.case, dose.month)
+    }
+
     after = last_rest(rests, booking.piece, booking.case, month)
+    prove after == museum.rest_before(booking, month) by {
+      other_part_months_dont_count(museum.part_months, rests, booking.piece, booking.case, month)
+    }
+
+    hours = museum.schedule.hours_in(month, after)
+    prove hours == booked_hours(museum, booking.piece, booking.case, month)
     doses.push(Dose {
       month,
       lux: case.lux_in(month),
-      hours: museum.schedule.hours_in(month, after),
+      hours,
       place: if after is some(day) { "{case.name}, from {day_after(day)}" } else { case.name },
     })
   }
 
   doses
+}
+
+pub proof fn other_part_months_dont_count(
+  all: [PartMonth],
+  some_of: [PartMonth],
+  piece: PieceId,
+  case: CaseId,
+  month: Month,
+) {
+  require every part in some_of { all.has(part) }
+  require every part in all { not holds_up(part, piece, case, month) or some_of.has(part) }
+  claim last_rest(some_of, piece, case, month) == last_rest(all, piece, case, month)
 }
 
 pub fn past_doses(past: PastLight) -> List<Dose> {
@@ -156,7 +186,7 @@ spec fn booking_lights(museum: Museum, booking: Booking, month: Month) -> Bool {
   booking.span.has(month)
     and museum.cases.get(booking.case) is some(case)
     and case.lux_in(month) > 0
-    and booked_hours(museum, booking, month) > 0
+    and booked_hours(museum, booking.piece, booking.case, month) > 0
 }
 
 // Whether any of the first `count` part months does.

@@ -1,11 +1,13 @@
 // Taking a piece down to rest, without losing the light that it has already had.
+part proofs/resting
+
 import time { Date }
 import ./catalog { PastLight, Piece, PieceId }
 import ./exposure { is_overexposed }
 import ./lanes
 import ./light { Dose, LuxHours }
 import ./months { Day, Month, Span }
-import ./museum { Booking, Museum, PartMonth, has_same_setting }
+import ./museum { Booking, Museum, PartMonth, clashes, has_same_setting, holds_up }
 import ./stand_ins { StandIn }
 
 pub data Today { date: Day, month: Month } where month == months.of_day(date)
@@ -183,6 +185,15 @@ spec fn is_suggestible(
 // The stand-ins for `gap`, which is the end of the booking, if its piece is rested today.
 pub fn offers(museum: Museum, booking: Booking, gap: Span, today: Today) -> List<StandIn> {
   claim every offer in result { is_suggestible(museum, booking, gap, offer.booking, today) }
+  claim every id, piece in museum.pieces {
+    if stand_ins.is_eligible(
+      as_gap_begins(museum, booking, gap, today),
+      Booking { ..booking, span: gap },
+      piece,
+    ) {
+      result.any(offer => offer.booking.piece == id)
+    }
+  }
 
   stand_ins.suggest(as_gap_begins(museum, booking, gap, today), Booking { ..booking, span: gap })
 }
@@ -236,11 +247,10 @@ pub fn rest(
       and every last: Int { last < gap.first or not is_overexposed(result, piece, last) }
   }
 
-  // The resting piece has had exactly as much light as before, even if it comes down today.
+  // Every piece has had exactly as much light as before, even if this one comes down today.
   claim if succeeds and gap.first >= today.month {
-    every month: Month {
-      received_in(result, booking.piece, month, today)
-        == received_in(museum, booking.piece, month, today)
+    every id: PieceId, month: Month {
+      received_in(result, id, month, today) == received_in(museum, id, month, today)
     }
   }
 
@@ -251,7 +261,23 @@ pub fn rest(
     if part_from(booking, relief.span.last + 1) is some(remainder) { added.push(remainder) }
   }
 
-  lanes.exchange(as_gap_begins(museum, booking, gap, today), [booking], added)
+  ready = as_gap_begins(museum, booking, gap, today)
+  changed = lanes.exchange(ready, [booking], added)
+  prove lanes.is_exchanged(ready, changed, [booking], added)
+  prove every id: PieceId, month: Month {
+    if gap.first >= today.month {
+      received_in(changed, id, month, today) == received_in(museum, id, month, today)
+    }
+  } by {
+    if gap.first == today.month {
+      recording_days_changes_no_light(museum, ready, booking, today, id, month)
+    }
+
+    the_gap_has_given_nothing(ready, booking, gap, added, today, id, month)
+    exchanging_equal_light(ready, changed, [booking], added, today, id, month)
+  }
+
+  changed
 }
 
 // A piece's past light in one month. Like the amounts below, it's in hundredths of a lux-hour.
@@ -264,7 +290,7 @@ spec fn given_in(museum: Museum, booking: Booking, month: Month, today: Today) -
   case = museum.cases.get(booking.case) else return 0
   if not booking.span.has(month) or month > today.month { return 0 }
   hours = if month < today.month {
-    exposure.booked_hours(museum, booking, month)
+    exposure.booked_hours(museum, booking.piece, booking.case, month)
   } else {
     museum.schedule.hours_through(today.date, museum.rest_before(booking, month))
   }
@@ -369,6 +395,7 @@ fn received(museum: Museum, today: Today) -> Map<(PieceId, Month), LuxHours> {
         dose.hours
       }
 
+      prove dose.lux * hours.units == given_in(museum, booking, dose.month, today)
       totals.get_or_insert((booking.piece, dose.month), 0) += Dose { ..dose, hours }.lux_hours()
     }
   }

@@ -138,7 +138,7 @@ pub spec fn is_good(museum: Museum, gap: Booking, booking: Booking) -> Bool {
 }
 
 // It could stand in for at least the first month of the gap.
-spec fn is_eligible(museum: Museum, gap: Booking, piece: Piece) -> Bool {
+pub spec fn is_eligible(museum: Museum, gap: Booking, piece: Piece) -> Bool {
   is_rested(museum, piece, gap.span.first)
     and is_kin(museum, piece, gap.piece)
     and is_safe(museum, piece, Booking { ..gap, piece: piece.id }.through(gap.span.first))
