@@ -4,7 +4,7 @@ import ./catalog { CaseId, PastLight, Piece, PieceId }
 import ./light { Dose, exact_total, exceeds, in_period }
 import ./months { Day, Month }
 import ./museum { Booking, Museum, PartMonth, holds_up, last_rest }
-import ./opening { MonthHours }
+import ./opening { MonthHours, is_after }
 
 // The hours of a piece that's booked for the case in this month: those after any rest on record.
 pub spec fn booked_hours(museum: Museum, piece: PieceId, case: CaseId, month: Month) -> MonthHours {
@@ -73,6 +73,47 @@ pub spec fn all_light(museum: Museum, piece: Piece, years: Int, last: Int) -> In
   piece.past.sum(past => past_light(past, years, last))
     + light_from(museum, museum.bookings, piece.id, years, last)
     + light_from_parts(museum, museum.part_months.size, piece.id, years, last)
+}
+
+// Whether this day's hours are among those that `booked_light` adds up.
+spec fn booking_counts(museum: Museum, booking: Booking, day: Day) -> Bool {
+  month = months.of_day(day)
+  booking.span.has(month) and is_after(day, museum.rest_before(booking, month))
+}
+
+// The same, for `part_light`.
+spec fn part_counts(museum: Museum, at: Int, day: Day) -> Bool {
+  part = museum.part_months.get(at) else return false
+  part.month() == months.of_day(day)
+    and day <= part.until
+    and is_after(day, museum.rest_before_part(at))
+}
+
+// Two stays that count the same day are of different pieces in different cases, in any museum.
+pub proof fn no_day_is_counted_twice(museum: Museum, day: Day) {
+  claim every i, one in museum.bookings {
+    every j, other in museum.bookings {
+      if i != j and booking_counts(museum, one, day) and booking_counts(museum, other, day) {
+        one.piece != other.piece and one.case != other.case
+      }
+    }
+  }
+
+  claim every i, one in museum.part_months {
+    every other in museum.bookings {
+      if part_counts(museum, i, day) and booking_counts(museum, other, day) {
+        one.piece != other.piece and one.case != other.case
+      }
+    }
+  }
+
+  claim every i, one in museum.part_months {
+    every j, other in museum.part_months {
+      if i < j and part_counts(museum, i, day) and part_counts(museum, j, day) {
+        one.piece != other.piece and one.case != other.case
+      }
+    }
+  }
 }
 
 pub fn booked_doses(museum: Museum, booking: Booking) -> List<Dose> {
