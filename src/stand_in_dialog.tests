@@ -54,12 +54,13 @@ test "a choice that's left open until the gap has begun keeps the light since th
   expect hours_of_part_months(user.app.museum) == [(1, 30)]
 }
 
-test "a choice that's left open beyond the gap's first month asks before it erases that" {
+test "a choice that's left open beyond the gap's first month can't erase that month" {
   var user = start(small_museum([booking(1, 1, "2027-01", "2027-08")]))
   _ = user.press("s")
   user.app.set_today(on("2027-05-01"))
-  expect user.press("\r").contains("Huipil 1 had light in Apr 2027")
+  _ = user.press(each("\r", "e") + "y")
   expect year_in(user.app.museum, 1) == "11111111...."
+  expect user.press("s").contains("Rest Huipil 1, May 2027 to Aug 2027")
 }
 
 test "a corrected brightness counts for the days before a piece came down" {
