@@ -208,6 +208,7 @@ pub fn rest(
   today: Today,
 ) -> Museum {
   require museum.bookings.has(booking), booking.span.has(gap.first), gap.last == booking.span.last
+  proved require gap.first >= today.month
   require if stand_in is some(relief) {
     relief.piece != booking.piece
       and relief.case == booking.case
@@ -248,7 +249,7 @@ pub fn rest(
   }
 
   // Every piece has had exactly as much light as before, even if this one comes down today.
-  claim if succeeds and gap.first >= today.month {
+  claim if succeeds {
     every id: PieceId, month: Month {
       received_in(result, id, month, today) == received_in(museum, id, month, today)
     }
@@ -265,9 +266,7 @@ pub fn rest(
   changed = lanes.exchange(ready, [booking], added)
   prove lanes.is_exchanged(ready, changed, [booking], added)
   prove every id: PieceId, month: Month {
-    if gap.first >= today.month {
-      received_in(changed, id, month, today) == received_in(museum, id, month, today)
-    }
+    received_in(changed, id, month, today) == received_in(museum, id, month, today)
   } by {
     if gap.first == today.month {
       recording_days_changes_no_light(museum, ready, booking, today, id, month)
