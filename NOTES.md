@@ -15,6 +15,7 @@
 6. The curator's work is never lost or half saved, and a file that can't be read is never overwritten.
 7. Brightnesses for different months give the same totals, in whatever order they're entered.
 8. No day's light is counted for one piece in two cases, or for two pieces in one case.
+9. Resting a piece never changes the light that any piece has had up to today.
 
 ## Other rules
 - Each piece has its own allowance and its own period, in whole years. Using exactly the allowance is within it.
@@ -28,7 +29,7 @@
 - Stand-ins are listed by how long they can stay, then by community before technique, then by the longest rest.
 - A piece isn't offered if any period that ends in or after the stand-in's first month would be over, even one that its own later bookings fill by themselves.
 - If a stand-in can't cover the whole gap, the resting piece keeps the remaining months, and is marked again if they're too much.
-- A piece with a mark rests from its mark, and one with none rests from the cursor, but never from before this month.
+- A piece with a mark rests from its mark, and one with none rests from the cursor, but never from before this month. If the list of stand-ins is left open until that month is over, or the clock is set back to an earlier day, choosing from it changes nothing and says why.
 - A piece that's rested in the current month keeps the days so far, including today, on its record. They follow any correction to the case's brightness or the hours, and `x` in the record removes them.
 - The day of a rest belongs to the piece that comes down. Whatever comes next in that month, for that piece or in that case, counts from the following day, and the record says so. With several such rests on record before it, the latest counts, and with none, it counts from the 1st. That holds for saved museums too, but never changes past light.
 - A piece that goes up after one rest and is rested that same day gets no light. Its record has a line of 0 hours, "up and down on" that day.

@@ -1,4 +1,5 @@
 // Rests the piece under the cursor, with or without a stand-in.
+import time { Date }
 import extra/term_ui as ui
 import extra/tui { Style }
 import ./app { App, Change }
@@ -9,14 +10,20 @@ import ./resting
 import ./stand_ins { StandIn }
 
 // `gap` is the end of `booking`, during which its piece will rest.
-pub type Choice { booking: Booking, gap: Booking, offers: List<StandIn>, selected: Size = 0 }
+pub type Choice {
+  booking: Booking,
+  gap: Booking,
+  offers: List<StandIn>,
+  offered_on: Date,
+  selected: Size = 0,
+}
 
 // A piece rests from its mark, or if it has none, from the cursor.
 pub fn open(edit app: App, booking: Booking) {
   gap = resting.part_from(booking, app.due(booking) else max(app.month, app.today.month))
     else return app.warn("That booking has already ended.")
   offers = resting.offers(app.museum, booking, gap.span, app.today)
-  app.dialogs.push(:stand_ins(Choice { booking, gap, offers }))
+  app.dialogs.push(:stand_ins(Choice { booking, gap, offers, offered_on: app.today.date }))
 }
 
 const columns = [
@@ -86,6 +93,13 @@ table kinship(shares_community: Bool, shares_technique: Bool) -> Text {
 
 fn rest(edit app: App, choice: Choice, stand_in: Booking?) {
   (gap, today) = (choice.gap, app.today)
+
+  // The list may have been left open until the gap's first month was over. Or the clock may have
+  // been set back, which would give a stand-in more days than it was offered for.
+  if gap.span.first < today.month or today.date < choice.offered_on {
+    return app.warn("The date has changed, so nothing was rested. Press s to choose again.")
+  }
+
   name = app.museum.piece(gap.piece).name
   var done = "{name} rests from {months.name(gap.span.first)}.", month = gap.span.first
   if stand_in is some(relief) {

@@ -63,6 +63,13 @@ test "a choice that's left open beyond the gap's first month can't erase that mo
   expect user.press("s").contains("Rest Huipil 1, May 2027 to Aug 2027")
 }
 
+test "a choice isn't taken after the clock is set back, when the stand-in would have more days" {
+  var user = start(small_museum([booking(1, 1, "2026-01", "2027-08")]))
+  _ = user.press("s")
+  user.app.set_today(on("2027-01-07"))
+  expect user.press("\r").contains("The date has changed") and user.app.revision == 0
+}
+
 test "a corrected brightness counts for the days before a piece came down" {
   var user =
     start(small_museum([booking(1, 1, "2027-01", "2027-01"), booking(1, 2, "2027-03", "2027-04")]))
