@@ -1,5 +1,7 @@
 // Pieces that share a name are told apart by their numbers.
-import ./driver { Driver, clear, escape, start_sample }
+import ./catalog { PastLight, Piece }
+import ./driver { Driver, clear, down, escape, left, right, start, start_sample, up }
+import ./fixtures { booking, piece, small_museum, span }
 import ./reports
 
 fn Driver.rename(edit self, query: Str, name: Str) -> Text {
@@ -18,4 +20,68 @@ test "pieces show their numbers for as long as they share a name" {
   _ = user.press("{escape}2{escape}/huipil usila brocade\r\x1b[Be{clear}Red huipil\r")
   expect user.press("1").contains("▏Huipil") and user.press("s").contains("│ Red huipil ")
   expect not user.press("").contains("#") and not user.press(escape + "5").contains("#")
+}
+
+// Each row is one name, in a spelling for each of four pieces.
+const spellings: List<List<Text>> = [
+  ["Zut é", "zut e", "ZUT  É", "Zút e"],
+  ["Xicó", "xico", "XICO", "Xíco"],
+  ["Qué", "qúe", "QUE", "Qüe"],
+]
+
+type Row = Int where 0 <= it < 3
+
+// These reach every screen but the list of pieces.
+const strokes: List<Text> = [
+  up,
+  down,
+  left,
+  right,
+  escape,
+  "\r",
+  "1",
+  "3",
+  "5",
+  "n",
+  "s",
+  "s\r",
+  "se",
+  "r",
+  "+",
+  "-",
+  "<",
+  ">",
+  "x",
+  "y",
+  "u",
+]
+
+// Undoes the wrapping of lines.
+fn squeezed(text: Str) -> Text { text.words().filter(word => word != "│").join(" ") }
+
+test "wherever keys lead, a piece has its number exactly if another has its name" (
+  rows: [Row; 4],
+  choices: [u8; 40],
+) {
+  var museum = small_museum([
+    booking(1, 1, "2027-01", "2027-06"),
+    booking(2, 2, "2027-01", "2027-02"),
+    booking(1, 2, "2027-07", "2027-08"),
+  ])
+  loan = PastLight { span: span("2029-01", "2029-01"), lux: 500, hours: 200, place: "Loan" }
+  for at, row in rows {
+    past: List<PastLight> = if at == 3 { [loan] } else { [] }
+    museum.put_piece(Piece { ..piece(at + 1), name: spellings[row][at], past })
+  }
+
+  // At this width, no dialog leaves half a name showing beside it.
+  var user = start(museum, (64, 24))
+  for choice in choices {
+    screen = squeezed(user.press(strokes[choice % strokes.size]))
+    for at, row in rows {
+      name = squeezed(spellings[row][at])
+      is_shared = rows.count(other => other == row) > 1
+      expect screen.count("#{at + 1} {name}") == if is_shared { screen.count(name) } else { 0 }
+    }
+  }
 }
