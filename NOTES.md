@@ -2,7 +2,6 @@
 
 ## Open questions
 - **Is a month fine enough for a rolling period?** The plan goes month by month, so a period is taken to be any run of whole calendar months: for 5 years, any 60 in a row. A period that begins in the middle of a month isn't totaled, and can be over by up to a month's light with no mark. For example, a piece that may have 8,000 lux-hours a year gets 8,000 in late March and 7,500 early in the next March. The alternative is to count one more month in each period, which is safe but rests pieces sooner.
-- **Should the screens show each piece's number?** Only the list of pieces and the saved reports do. Two pieces with one name look alike in the lanes, the calendar, the queue and the stand-ins. Numbers would take room from the names.
 - **What makes a piece "rested"?** The spec gives no length of rest. Here a stand-in has to have spent at least the month before in the dark, besides having allowance to spare.
 - **May a plan go over an allowance?** The spec says to mark when a piece must come down, so such a booking is accepted and marked, and not refused.
 
@@ -23,6 +22,7 @@
 - A mark is the first month, from this one on, that ends a period over the allowance. Earlier months that were over are shown in red, but aren't marked.
 - From a mark, `n` goes to the one after it. From anywhere else, it goes to the soonest.
 - A new piece or case gets the number after the highest, so it may get that of one that was removed.
+- Where pieces share a name, matched as communities are, every lane, list, title and message puts the number first, as in "#2 Huipil". The list of pieces and the saved reports, which have the numbers already, don't.
 - A piece fits if it's no wider and no taller than the case. It's never turned, and depth isn't recorded.
 - A month on show at 0 lux, or with the museum closed throughout, counts as a month in the dark.
 - Communities and techniques match whatever their case and accents, and however many spaces are between their words. Punctuation counts. A blank matches nothing, but a placeholder such as "unknown" matches itself.

@@ -109,7 +109,7 @@ fn piece_table(museum: Museum, edit picker: Picker) {
     (row, column) => {
       piece = museum.piece(picker.found[row])
       match column {
-        0 => ui.label(piece.name)
+        0 => ui.label(museum.label(piece.id))
         1 => ui.label(piece.community)
         else => safety_label(museum, picker, piece.id)
       }
@@ -136,7 +136,7 @@ fn book(edit app: App, edit picker: Picker, piece: PieceId) -> Outcome {
   booking = picker.booking(piece, picker.length)
   is_accepted = app.attempt(museum => Change {
     museum: lanes.queue(museum, booking),
-    done: "{museum.piece(piece).name} is booked for {booking.span.name()}.",
+    done: "{museum.label(piece)} is booked for {booking.span.name()}.",
     month: booking.span.first,
   })
 

@@ -50,4 +50,4 @@ fn when(changeover: Changeover) -> Text {
   }
 }
 
-fn name(museum: Museum, piece: PieceId?) -> Text { museum.piece(piece else return "—").name }
+fn name(museum: Museum, piece: PieceId?) -> Text { museum.label(piece else return "—") }

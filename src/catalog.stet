@@ -28,10 +28,6 @@ pub data Piece {
   past: List<PastLight> = [],
 }
 
-pub fn Piece.description(self) -> Text {
-  [@name, @community, @technique, @size.name()].filter(part => not part.is_empty()).join(" · ")
-}
-
 pub data LuxChange { from: Month, lux: Lux }
 
 pub data WrittenLuxChange is Json { from: time.YearMonth, lux: Lux }

@@ -52,7 +52,8 @@ pub fn save_piece(museum: Museum, id: PieceId, fields: Fields) -> Change {
     past: museum.pieces.get(id)?.past else [],
   })
 
-  Change { museum: changed, done: "Saved {fields.text("Name")}." }
+  done = "Saved {changed.label(id)}."
+  Change { museum: changed, done }
 }
 
 // With no case, it's the form for a new one.

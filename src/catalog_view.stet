@@ -84,7 +84,7 @@ pub fn show_pieces(edit app: App, edit list: PieceList) {
     _ = app.attempt(museum => {
       var changed = museum
       changed.remove_piece(piece.id)
-      Change { museum: changed, done: "Removed {piece.name}." }
+      Change { museum: changed, done: "Removed {museum.label(piece.id)}." }
     })
   }
 }

@@ -42,7 +42,7 @@ pub fn show(edit app: App) {
 
 // A pair of keys shares one entry in the line of help, so that it fits in 80 columns.
 fn booking_keys(edit app: App, booking: Booking) {
-  name = copy app.museum.piece(booking.piece).name
+  name = app.museum.label(booking.piece)
   length = booking.span.length()
   if ui.is_pressed(:char('s'), help: "stand-in") { stand_in_dialog.open(edit app, booking) }
   if ui.is_pressed(:char('r'), help: "record") { record_dialog.open(edit app, booking.piece) }
@@ -76,8 +76,7 @@ fn move(edit app: App, booking: Booking, direction: lanes.Direction) {
   month = app.month
   _ = app.attempt(museum => {
     (moved, distance) = lanes.move(museum, booking, direction)
-    done =
-      "{museum.piece(booking.piece).name} goes up in {months.name(booking.span.first + distance)}."
+    done = "{museum.label(booking.piece)} goes up in {months.name(booking.span.first + distance)}."
     Change { museum: moved, done, month: month + distance }
   })
 }
@@ -100,7 +99,7 @@ fn details(app: App) {
 fn booking_details(app: App, booking: Booking) {
   piece = app.museum.piece(booking.piece)
   total = light.total(exposure.doses(app.museum, piece), piece.allowance.years, app.month)
-  ui.label(piece.description(), style: Style { bold: true })
+  ui.label(app.museum.description(piece.id), style: Style { bold: true })
   ui.label("{light.amount_name(total)} of {piece.allowance.name()}, by the end of this month")
 
   booked = "Booked {booking.span.name()}."

@@ -1,6 +1,6 @@
 // The collection and its bookings. Every change goes through here, so nothing can break the rules
 // about where a piece may be.
-import ./catalog { Case, CaseId, Piece, PieceId, fits }
+import ./catalog { Case, CaseId, Piece, PieceId, fits, plain_spelling }
 import ./months { Day, Month, Span }
 import ./opening { Schedule }
 
@@ -49,6 +49,9 @@ pub type Museum {
   pub readonly bookings: List<Booking> = [],
   // In the order in which the pieces came down.
   pub readonly part_months: List<PartMonth> = [],
+  // How many pieces have each name, by its plain spelling, since there are too many to compare at
+  // each key. It's frozen because most changes copy the museum and leave the names alone.
+  name_counts: Frozen<Map<Text, Int>> = Frozen.of(Map()),
 }
   // No piece is in two cases at once, and no case holds two pieces at once.
   claim every i in 0..@bookings.size {
@@ -59,6 +62,13 @@ pub type Museum {
   claim every part in @part_months { @pieces.has(part.piece) and @cases.has(part.case) }
   claim every id, piece in @pieces { piece.id == id }
   claim every id, case in @cases { case.id == id }
+  claim every spelling: Text {
+    (@name_counts.get(spelling) else 0) == count_named(@pieces, spelling)
+  }
+
+spec fn count_named(pieces: Map<PieceId, Piece>, spelling: Text) -> Int {
+  pieces.values().count(piece => plain_spelling(piece.name) == spelling)
+}
 
 pub spec fn clashes(one: Booking, other: Booking) -> Bool {
   (one.piece == other.piece or one.case == other.case)
@@ -106,6 +116,36 @@ pub fn Museum.case(self, id: CaseId) -> read Case {
   @cases.get(id) else panic("a case's id comes from this museum")
 }
 
+// What the screens call a piece. Its number comes first if another piece has its name.
+pub fn Museum.label(self, id: PieceId) -> Text {
+  claim @pieces.get(id) is some(piece)
+    and result
+      == if count_named(@pieces, plain_spelling(piece.name)) > 1 {
+        "#{id} {piece.name}"
+      } else {
+        piece.name
+      }
+
+  name = @piece(id).name
+  if (@name_counts.get(plain_spelling(name)) else 0) > 1 { "#{id} {name}" } else { name }
+}
+
+pub fn Museum.description(self, id: PieceId) -> Text {
+  piece = @piece(id)
+  parts = [@label(id), piece.community, piece.technique, piece.size.name()]
+  parts.filter(part => not part.is_empty()).join(" · ")
+}
+
+fn count_name(edit counts: Frozen<Map<Text, Int>>, name: Str, change: Int) {
+  spelling = plain_spelling(name)
+  count = (counts.get(spelling) else 0) + change
+  counts.edit_value(map => if count == 0 {
+    _ = map.swap_remove(spelling)
+  } else {
+    map[spelling] = count
+  })
+}
+
 pub fn Museum.next_piece_id(self) -> PieceId {
   claim not @pieces.has(result)
 
@@ -137,6 +177,8 @@ pub fn Museum.put_piece(edit self, take piece: Piece) {
     }
   }
 
+  if @pieces.get(piece.id) is some(before) { count_name(edit @name_counts, before.name, -1) }
+  count_name(edit @name_counts, piece.name, 1)
   @pieces[piece.id] = piece
 }
 
@@ -162,6 +204,7 @@ pub fn Museum.remove_piece(edit self, id: PieceId) {
     fail Refusal.was_on_show(part)
   }
 
+  if @pieces.get(id) is some(piece) { count_name(edit @name_counts, piece.name, -1) }
   @pieces.retain((other, _) => other != id)
 }
 
@@ -259,12 +302,12 @@ pub fn Museum.explain(self, refusal: Refusal) -> Text {
     :unknown_piece(id) => "There's no piece {id}."
     :outside_calendar => "The calendar runs from {months.first_year} to {months.last_year}."
     :unknown_case(id) => "There's no case {id}."
-    :does_not_fit(booking) => "{@piece(booking.piece).name} wouldn't fit in {@case(booking.case).name} ({booking.span.name()})."
+    :does_not_fit(booking) =>
+      "{@label(booking.piece)} wouldn't fit in {@case(booking.case).name} ({booking.span.name()})."
     :piece_is_booked(booking) =>
-      "{@piece(booking.piece).name} is in {@case(booking.case).name}, {booking.span.name()}."
+      "{@label(booking.piece)} is in {@case(booking.case).name}, {booking.span.name()}."
     :case_is_booked(booking) =>
-      "{@case(booking.case).name} holds {@piece(booking.piece).name}, {booking.span.name()}."
-    :was_on_show(part) =>
-      "{@piece(part.piece).name} was in {@case(part.case).name} until {part.until}."
+      "{@case(booking.case).name} holds {@label(booking.piece)}, {booking.span.name()}."
+    :was_on_show(part) => "{@label(part.piece)} was in {@case(part.case).name} until {part.until}."
   }
 }

@@ -3,6 +3,7 @@ import ./catalog { PastLight, Piece }
 import ./driver { Driver, clear, down, escape, left, right, start, start_sample, up }
 import ./fixtures { booking, piece, small_museum, span }
 import ./reports
+import ./saved
 
 fn Driver.rename(edit self, query: Str, name: Str) -> Text {
   @press("2{escape}/{query}\re{clear}{name}\r")
@@ -20,6 +21,27 @@ test "pieces show their numbers for as long as they share a name" {
   _ = user.press("{escape}2{escape}/huipil usila brocade\r\x1b[Be{clear}Red huipil\r")
   expect user.press("1").contains("▏Huipil") and user.press("s").contains("│ Red huipil ")
   expect not user.press("").contains("#") and not user.press(escape + "5").contains("#")
+}
+
+test "messages follow a name as it's shared and unshared, but the list of pieces has no need to" {
+  var user = start(small_museum())
+  screen = user.rename("huipil 4", "HUIPIL  3")
+  expect screen.contains("Saved #4 HUIPIL  3.") and screen.count("#") == 1
+  expect user.press(escape + down.repeat(2) + "x").contains("Removed #3 Huipil 3.")
+  expect user.press("r").contains("Light record of HUIPIL  3")
+  expect user.press(escape + "ur").contains("Light record of #")
+}
+
+test "a file's mistake says which of the look-alike pieces it's about" {
+  file = saved.encode(small_museum([
+    booking(1, 1, "2027-01", "2027-03"),
+    booking(2, 1, "2027-04", "2027-04"),
+  ]))
+  expect saved.decode(
+    file.replace("Huipil 2", "Huipil 1").replace("2027-04", "2027-03")
+  ) fails saved.Invalid {
+    reason: "a booking isn't possible. Case 1 holds #1 Huipil 1, Jan 2027 to Mar 2027.",
+  }
 }
 
 // Each row is one name, in a spelling for each of four pieces.

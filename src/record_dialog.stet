@@ -35,7 +35,8 @@ pub fn show(edit app: App, edit reading: Reading) -> Outcome {
   var outcome = Outcome.stays_open
   piece = copy app.museum.piece(reading.piece)
   lines = record.lines(app.museum, piece, app.today.month)
-  ui.dialog("record", "Light record of {piece.name}", width: :fill, height: :percent(84), () => {
+  title = "Light record of {app.museum.label(piece.id)}"
+  ui.dialog("record", title, width: :fill, height: :percent(84), () => {
     ui.label("It may receive {piece.allowance.name()}.")
     if lines.is_empty() { ui.label("It has had no light, and has no bookings.") }
     reading.selected = ui.table_list(

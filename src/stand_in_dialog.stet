@@ -35,7 +35,7 @@ const columns = [
 
 pub fn show(edit app: App, edit choice: Choice) -> Outcome {
   var outcome = Outcome.stays_open
-  title = "Rest {app.museum.piece(choice.gap.piece).name}, {choice.gap.span.name()}"
+  title = "Rest {app.museum.label(choice.gap.piece)}, {choice.gap.span.name()}"
   ui.dialog("stand-ins", title, width: :fill, gap: 1, () => {
     if choice.offers.is_empty() {
       ui.text(
@@ -73,7 +73,7 @@ fn offer_table(app: App, edit choice: Choice) {
     (row, column) => {
       offer = choice.offers[row]
       ui.label(match column {
-        0 => app.museum.piece(offer.booking.piece).name
+        0 => app.museum.label(offer.booking.piece)
         1 => kinship(offer.shares_community, offer.shares_technique)
         2 => "{offer.booking.span.length()} of {months.length_name(choice.gap.span.length())}"
         else => if offer.last_lit is some(month) { months.name(month) } else { "never" }
@@ -81,8 +81,8 @@ fn offer_table(app: App, edit choice: Choice) {
     },
   )
 
-  piece = app.museum.piece(choice.offers[choice.selected].booking.piece)
-  ui.label(piece.description(), style: Style { dim: true })
+  piece = choice.offers[choice.selected].booking.piece
+  ui.label(app.museum.description(piece), style: Style { dim: true })
 }
 
 table kinship(shares_community: Bool, shares_technique: Bool) -> Text {
@@ -100,10 +100,10 @@ fn rest(edit app: App, choice: Choice, stand_in: Booking?) {
     return app.warn("The date has changed, so nothing was rested. Press s to choose again.")
   }
 
-  name = app.museum.piece(gap.piece).name
+  name = app.museum.label(gap.piece)
   var done = "{name} rests from {months.name(gap.span.first)}.", month = gap.span.first
   if stand_in is some(relief) {
-    done = "{app.museum.piece(relief.piece).name} stands in, {relief.span.name()}."
+    done = "{app.museum.label(relief.piece)} stands in, {relief.span.name()}."
     if relief.span.last < gap.span.last {
       month = relief.span.last + 1
       done.add(" {name} is still booked after that.")

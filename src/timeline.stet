@@ -98,7 +98,7 @@ fn draw_bar(edit frame: Frame, app: App, booking: Booking, visible: Span, column
   piece = app.museum.piece(booking.piece)
   width = visible.length() * month_width
   edge = if booking.span.first < visible.first { "‹" } else { "▏" }
-  bar = unicode.fit("{edge}{piece.name}", width)
+  bar = unicode.fit("{edge}{app.museum.label(piece.id)}", width)
   due = app.due(booking)
   frame.put(column, row, bar, Style {
     color: if due is none { dye(piece) } else { :red },

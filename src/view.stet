@@ -52,7 +52,7 @@ fn header(edit app: App) {
 }
 
 fn confirmation(edit app: App, pending: Pending) {
-  name = copy app.museum.piece(pending.piece).name
+  name = app.museum.label(pending.piece)
   ui.dialog("confirm", "Erase light that's on record?", width: :fixed(64), gap: 1, () => {
     ui.text(
       "The record says that {name} had light in {months.name(pending.month)}, and this change takes "
@@ -75,7 +75,7 @@ fn status_line(app: App) {
   unmarked = resting.over_without_booking(app.museum, app.today)
   if unmarked is some((piece, month)) {
     ui.text(
-      "▼ {app.museum.piece(piece).name} goes over in {months.name(month)}, by past light that's dated ahead.",
+      "▼ {app.museum.label(piece)} goes over in {months.name(month)}, by past light that's dated ahead.",
       style: Style { color: :red },
     )
   }
@@ -94,7 +94,7 @@ fn status_line(app: App) {
     return
   }
 
-  name = app.museum.piece(soonest.booking.piece).name
+  name = app.museum.label(soonest.booking.piece)
   count = app.marks.size.with_noun("booking", "bookings")
   ui.label(
     "▼ {count} over the allowance. First: {name}, {months.name(soonest.due)}.",
