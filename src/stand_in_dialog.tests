@@ -1,5 +1,5 @@
 import ./catalog { PieceId }
-import ./driver { clear, down, escape, left, right, start }
+import ./driver { clear, down, escape, left, right, start, start_sample }
 import ./exposure
 import ./fixtures { booking, month, on, small_museum, year_in }
 import ./museum { Museum }
@@ -80,4 +80,17 @@ test "a corrected brightness counts for the days before a piece came down" {
   _ = user.press("3e\t\t\t{clear}250\r")
   expect user.press("2r").contains("20,000")
   expect user.app.marks.map(mark => mark.due) == [month("2027-04")]
+}
+
+test "a community is the same with a straight apostrophe or a curly one" {
+  var user = start_sample()
+  _ = user.press("2/gala\re\t{clear}Me'phaa\r{escape}/everyday\re\t{clear}Me’phaa\r")
+  expect user.press("1s").lines().any(line => {
+    line.contains("Everyday huipil")
+      and line.contains("community")
+      and line.contains("3 of 3 months")
+  })
+
+  found = user.press("{escape}2{escape}/me'phaa\r")
+  expect found.lines()[3].contains("Everyday huipil") and found.lines()[4].contains("Gala huipil")
 }
