@@ -1,9 +1,10 @@
-// Pieces that share a name are told apart by their numbers.
-import ./catalog { PastLight, Piece }
+// When two spellings are one name, and how pieces that share a name are told apart.
+import ./catalog { PastLight, Piece, PieceId, is_same_tradition }
 import ./driver { Driver, clear, down, escape, left, right, start, start_sample, up }
 import ./fixtures { booking, piece, small_museum, span }
 import ./reports
 import ./saved
+import ./search
 
 fn Driver.rename(edit self, query: Str, name: Str) -> Text {
   @press("2{escape}/{query}\re{clear}{name}\r")
@@ -106,4 +107,22 @@ test "wherever keys lead, a piece has its number exactly if another has its name
       expect screen.count("#{at + 1} {name}") == if is_shared { screen.count(name) } else { 0 }
     }
   }
+}
+
+// The last is the saltillo's capital.
+const apostrophes: List<Text> = ["'", "’", "‘", "ʼ", "ꞌ", "Ꞌ"]
+
+test "every apostrophe is the same wherever spellings are compared, but isn't nothing" {
+  (one, other) = (each(apostrophes), each(apostrophes))
+  word = each("Me_phaa", "_Ñuu Savi_", "Ch_ol_é")
+  (first, second) = (word.replace("_", one), word.replace("_", other))
+  expect is_same_tradition(first, second) and not is_same_tradition(first, word.replace("_", ""))
+
+  var museum = small_museum()
+  museum.put_piece(Piece { ..piece(1), name: first })
+  museum.put_piece(Piece { ..piece(2), name: second })
+  museum.put_piece(Piece { ..piece(3), community: first })
+  museum.put_piece(Piece { ..piece(4), technique: first })
+  expect search.pieces(museum, second).sorted() == [1, 2, 3, 4]
+  expect museum.label(PieceId(1)) == "#1 {first}"
 }
