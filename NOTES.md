@@ -25,7 +25,7 @@
 - Where pieces share a name, matched as communities are, every lane, list, title and message puts the number first, as in "#2 Huipil". The list of pieces and the saved reports, which have the numbers already, don't.
 - A piece fits if it's no wider and no taller than the case. It's never turned, and depth isn't recorded.
 - A month on show at 0 lux, or with the museum closed throughout, counts as a month in the dark.
-- Communities and techniques match whatever their case and accents, and however many spaces are between their words. Punctuation counts. A blank matches nothing, but a placeholder such as "unknown" matches itself.
+- Communities and techniques match whatever their case and accents, and however many spaces are between their words. Punctuation counts, but ' ’ ‘ ʼ and the saltillo ꞌ are one character, in searches too. A blank matches nothing, but a placeholder such as "unknown" matches itself.
 - Stand-ins are listed by how long they can stay, then by community before technique, then by the longest rest.
 - A piece isn't offered if any period that ends in or after the stand-in's first month would be over, even one that its own later bookings fill by themselves.
 - If a stand-in can't cover the whole gap, the resting piece keeps the remaining months, and is marked again if they're too much.

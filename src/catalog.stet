@@ -131,10 +131,15 @@ pub fn Case.months_of_changes(self) -> List<Month> {
 }
 
 // Ignores case, accents and spacing, so that Teotitlán and "teotitlan " are one community.
+// Keyboards also differ in how they type the apostrophe, or saltillo, of a name such as Me'phaa.
 pub fn plain_spelling(name: Str) -> Text {
   var plain = ""
   for char in unicode.nfd(unicode.name_key(name)).chars {
-    if char is not '\u{300}'..='\u{36f}' { plain.push_char(char) }
+    match char {
+      '\u{300}'..='\u{36f}' => {}
+      '’' | '‘' | 'ʼ' | 'ꞌ' => plain.add("'")
+      else => plain.push_char(char)
+    }
   }
 
   unicode.words(plain).join(" ")
