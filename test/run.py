@@ -68,18 +68,19 @@ def code(month):
     return f"{month // 12}-{month % 12 + 1:02}"
 
 
-def open_hours(month):
+def open_hours(month, after=0, until=31):
     """The museum keeps WEEK, and closes for the first two days of November from 2000 to 2049."""
     year, number = month // 12, month % 12 + 1
     first = 3 if number == 11 and 2000 <= year < 2050 else 1
     days = range(first, calendar.monthrange(year, number)[1] + 1)
-    return sum(Decimal(WEEK[calendar.weekday(year, number, day)]) for day in days)
+    return sum(Decimal(WEEK[calendar.weekday(year, number, day)]) for day in days if after < day <= until)
 
 
 def large_museum():
     """10,000 related pieces, and 40 cases that are booked from 30 years ago to 10 years ahead.
 
-    The first piece has the first case for the whole calendar.
+    The first piece has the first case for the whole calendar. Half of the pieces share one name,
+    and about 1,000 of the bookings that have begun followed a rest partway through a month.
     """
     rng, size = random.Random(1), {"width": 100, "height": 100}
     now = datetime.date.today().year * 12
@@ -90,6 +91,11 @@ def large_museum():
             length = rng.randint(2, 8)
             bookings.append((rng.randrange(case, 10_000, 40), case, month, month + length - 1))
             month += length
+    rests = [
+        (rng.randrange(case, 10_000, 40), case, first, rng.randint(1, 28))
+        for _, case, first, _ in bookings[1:]
+        if first < now and rng.random() < 0.35
+    ]
     museum = {
         "weeks": [{"from": "1900-01-01", "hours": WEEK}],
         "special_days": [
@@ -103,7 +109,7 @@ def large_museum():
         "pieces": [
             {
                 "id": id,
-                "name": f"Huipil {id}",
+                "name": "Huipil" if id % 2 else f"Huipil {id}",
                 "community": f"Yalálag {id % 50}",
                 "technique": "Brocade",
                 "size": size,
@@ -115,28 +121,36 @@ def large_museum():
             {"piece": piece, "case": case, "span": {"first": code(first), "last": code(last)}}
             for piece, case, first, last in bookings
         ],
+        "part_months": [
+            {"piece": piece, "case": case, "until": f"{code(month)}-{day:02}"}
+            for piece, case, month, day in rests
+        ],
     }
-    return museum, bookings
+    return museum, bookings, rests
 
 
-def check_records(bookings):
+def check_records(bookings, rests):
     """Works out every total again with Python's calendar and decimals."""
-    doses = defaultdict(dict)
+    doses, taken = defaultdict(lambda: defaultdict(list)), defaultdict(int)
+    for piece, case, month, day in rests:
+        doses[piece][month].append((30 + case) * open_hours(month, until=day))
+        taken[case, month] = day  # A piece keeps to one case, which has one rest a month at most.
     for piece, case, first, last in bookings:
         for month in range(first, last + 1):
-            doses[piece][month] = (30 + case) * open_hours(month)
+            doses[piece][month].append((30 + case) * open_hours(month, after=taken[case, month]))
     for piece in range(1, 10_001):
         expected = []
-        for month, dose in sorted(doses[piece].items()):
-            total = sum(doses[piece].get(month - back, 0) for back in range(60))
-            expected.append((code(month), dose, total, "yes" if total > 60_000 else "no"))
+        for month, stays in sorted(doses[piece].items()):
+            total = sum(sum(doses[piece].get(month - back, [])) for back in range(60))
+            for dose in stays:
+                expected.append((code(month), dose, total, "yes" if total > 60_000 else "no"))
         with open(f"large/light-records/piece-{piece}.csv", encoding="utf-8-sig") as file:
             rows = list(csv.reader(file))[5:]
         assert [(row[0], Decimal(row[5]), Decimal(row[6]), row[7]) for row in rows] == expected
 
 
 def try_a_large_museum():
-    museum, bookings = large_museum()
+    museum, bookings, rests = large_museum()
     os.mkdir("large")
     with open("large/museum.json", "w", encoding="utf-8") as file:
         json.dump(museum, file)
@@ -156,7 +170,7 @@ def try_a_large_museum():
     ]:
         print(f"{expected}: {program.press(keys, expected):.3f} s")
     program.quit()
-    check_records(bookings)
+    check_records(bookings, rests)
 
 
 try_the_sample()
