@@ -195,8 +195,9 @@ fn in_lane(museum: Museum, case: CaseId) -> List<Swap> {
   claim covers_lane(result, museum, case)
 
   lane = museum.lane(case)
+  pieces = Set.of(lane.map(booking => booking.piece))
   parts = museum.part_months.filter(part => {
-    part.case == case or lane.any(each => each.piece == part.piece and each.span.has(part.month()))
+    part.case == case or (pieces.has(part.piece) and booked_piece(lane, part.month()) == part.piece)
   })
 
   edges(lane, parts).map(month => {

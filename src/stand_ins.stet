@@ -3,7 +3,7 @@ import ./catalog { CaseId, Piece, PieceId, fits, is_same_tradition }
 import ./exposure { all_light, booked_light, is_lit }
 import ./months { Month, Span }
 import ./museum { Booking, Museum, is_fitting }
-import ./light
+import ./light { Dose }
 
 // With this booking added, the piece fits the case and isn't anywhere else, and no period from then
 // on has too much light, counting its past and all its other bookings.
@@ -26,7 +26,12 @@ spec fn has_room(museum: Museum, piece: Piece, booking: Booking, last: Int) -> B
     <= piece.allowance.lux_hours.units
 }
 
-pub fn can_hang(museum: Museum, booking: Booking) -> Bool {
+// `had` is the light that the piece has without this booking.
+fn can_hang(museum: Museum, booking: Booking, had: [Dose]) -> Bool {
+  proved require museum.pieces.get(booking.piece) is some(hung) and every years: Int, last: Int {
+    light.exact_total(had, years, last) == all_light(museum, hung, years, last)
+  }
+
   claim museum.pieces.get(booking.piece) is some(piece)
     and result == is_safe(museum, piece, booking)
 
@@ -36,7 +41,7 @@ pub fn can_hang(museum: Museum, booking: Booking) -> Bool {
     return false
   }
 
-  doses = exposure.doses(museum, piece) + exposure.booked_doses(museum, booking)
+  doses = had + exposure.booked_doses(museum, booking)
   light.stays_within(doses, piece.allowance, booking.span.first)
 }
 
@@ -52,14 +57,15 @@ pub fn longest_safe(museum: Museum, wanted: Booking) -> Booking? {
   }
 
   var best = wanted.through(wanted.span.first), limit: Month = wanted.span.last
-  if not can_hang(museum, best) { return none }
-  spec piece = museum.piece(wanted.piece)
+  piece = museum.piece(wanted.piece)
+  had = exposure.doses(museum, piece)
+  if not can_hang(museum, best, had) { return none }
   while best.span.last < limit {
     invariant limit == wanted.span.last
       or (limit < wanted.span.last and not is_safe(museum, piece, wanted.through(limit + 1)))
 
     longer = wanted.through((best.span.last + limit + 1) / 2)
-    if can_hang(museum, longer) { best = longer } else { limit = longer.span.last - 1 }
+    if can_hang(museum, longer, had) { best = longer } else { limit = longer.span.last - 1 }
   }
 
   prove every last in best.span.last + 1..=wanted.span.last {
