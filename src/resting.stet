@@ -102,6 +102,12 @@ pub fn over_without_booking(museum: Museum, today: Today) -> (PieceId, Month)? {
     }
   }
 
+  // The search for the proof is long without this.
+  prove every part in museum.part_months {
+    part.month() <= today.month
+      or not is_overexposed(museum, museum.piece(part.piece), part.month())
+  }
+
   none
 }
 

@@ -20,11 +20,6 @@ proof fn exchanging_equal_light(
 
   prove booked_in(after, after.bookings, id, month, today)
     == booked_in(before, after.bookings, id, month, today)
-  prove booked_in(before, after.bookings + removed, id, month, today)
-    == booked_in(before, before.bookings + added, id, month, today)
-  prove every at in 0..before.part_months.size {
-    exposure.part_light(after, at) == exposure.part_light(before, at)
-  }
 
   prove parts_in(after, before.part_months.size, id, month)
     == parts_in(before, before.part_months.size, id, month)
@@ -46,7 +41,6 @@ proof fn nothing_is_given_after_a_rest(
   claim given_in(museum, next, today.month, today) == 0
 
   spec after = museum.rest_before(next, today.month)
-  prove after is some(day) and day >= today.date
   prove museum.schedule.hours_through(today.date, after) == 0
 }
 
