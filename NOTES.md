@@ -1,12 +1,10 @@
 # Notes
 
 ## Open questions
-- **Is a month fine enough for a rolling period?** The plan goes month by month, so a period is taken to be any run of whole calendar months: for 5 years, any 60 in a row. A period that begins in the middle of a month isn't totaled, and can be over by up to a month's light with no mark. For example, a piece that may have 8,000 lux-hours a year gets 8,000 in late March and 7,500 early in the next March. The alternative is to count one more month in each period, which is safe but rests pieces sooner.
-- **What makes a piece "rested"?** The spec gives no length of rest. Here a stand-in has to have spent at least the month before in the dark, besides having allowance to spare.
-- **May a plan go over an allowance?** The spec says to mark when a piece must come down, so such a booking is accepted and marked, and not refused.
+None.
 
 ## Rules that must always hold
-1. A piece's light is brightness times open hours, past and planned together, and it's totaled exactly over every rolling period.
+1. A piece's light is brightness times open hours, past and planned together, and it's totaled exactly over every rolling period. A period is a run of whole calendar months.
 2. No piece goes over its allowance without a mark at the month when it must come down.
 3. No piece is in two cases at once, no case holds two pieces at once, and no piece is booked for a case that it doesn't fit.
 4. A suggested stand-in is rested, is free, shares the community or the technique, fits the case, and stays within its own allowance, including its later bookings.
@@ -18,6 +16,9 @@
 
 ## Other rules
 - Each piece has its own allowance and its own period, in whole years. Using exactly the allowance is within it.
+- A period of 5 years is any 60 calendar months in a row. One that begins in the middle of a month isn't totaled, and can be over by up to a month's light with no mark.
+- A piece is rested if it spent the month before in the dark. A stand-in also has to have had no light in the month when it goes up.
+- A booking that takes its piece over the allowance is accepted and marked.
 - The plan is taken to be what happened. A booked month that has passed is the piece's past, with nothing to confirm.
 - A mark is the first month, from this one on, that ends a period over the allowance. Earlier months that were over are shown in red, but aren't marked.
 - From a mark, `n` goes to the one after it. From anywhere else, it goes to the soonest.
