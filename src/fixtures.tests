@@ -1,10 +1,11 @@
 // Short ways for tests to write values.
 import time { Date }
+import ./away { Absence, Lighting }
 import ./catalog { Case, CaseId, Dimensions, Piece, PieceId }
 import ./light { Allowance, Amount, Lux }
 import ./months { Month, Span }
 import ./museum { Booking, Museum }
-import ./opening { Schedule, Week }
+import ./opening { MonthHours, Schedule, Week }
 import ./resting { Today }
 
 pub fn day(text: Str) -> Date { Date.parse(text) else panic("{text} isn't a date") }
@@ -19,6 +20,27 @@ pub fn span(first: Str, last: Str) -> Span { Span { first: month(first), last: m
 
 pub fn booking(piece: Int, case: Int, first: Str, last: Str) -> Booking {
   Booking { piece: PieceId(piece), case: CaseId(case), span: span(first, last) }
+}
+
+pub fn loan(piece: Int, first: Str, last: Str, lux: Lux = 50, hours: MonthHours = 240) -> Absence {
+  Absence {
+    piece: PieceId(piece),
+    place: "Puebla",
+    first: month(first),
+    last: month(last),
+    lighting: Lighting { lux, hours },
+  }
+}
+
+// A blank last month means until further notice.
+pub fn in_the_dark(piece: Int, first: Str, last: Str) -> Absence {
+  Absence {
+    piece: PieceId(piece),
+    place: "Conservation",
+    first: month(first),
+    last: if last.is_empty() { none } else { month(last) },
+    lighting: none,
+  }
 }
 
 // By default, a piece can spend any three months of a year in a case, and no four.

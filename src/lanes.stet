@@ -2,7 +2,7 @@
 // refused partway leaves nothing half done.
 import ./catalog { CaseId }
 import ./months { Month }
-import ./museum { Booking, Museum, Refusal, clashes, differs_only_in_bookings, is_fitting }
+import ./museum { Booking, Museum, Refusal, clashes, differs_only_in_bookings, is_fitting, is_home }
 
 // The bookings of `removed` are gone, those of `added` are there, and nothing else has changed.
 pub spec fn is_exchanged(
@@ -145,10 +145,11 @@ fn shifted(booking: Booking, distance: Int) -> Booking {
   Booking { ..booking, span: booking.span.shifted(distance) else fail Refusal.outside_calendar }
 }
 
-// Each new booking fits, and clashes with no other, whether that's new or staying.
+// Each new booking fits, and clashes with no absence and no other booking, new or staying.
 spec fn has_room_for(museum: Museum, removed: [Booking], added: [Booking]) -> Bool {
   every at, booking in added {
     is_fitting(booking, museum.pieces, museum.cases)
+      and is_home(museum.absences, booking.piece, booking.span)
       and added[..at].all(other => not clashes(booking, other))
       and museum.bookings.all(other => removed.has(other) or not clashes(booking, other))
   }

@@ -1,5 +1,5 @@
 import ./catalog { PieceId }
-import ./fixtures { booking, month, small_museum, year_in }
+import ./fixtures { booking, in_the_dark, month, small_museum, year_in }
 import ./months { Span }
 
 fn first() -> Booking { booking(1, 1, "2027-02", "2027-04") }
@@ -39,6 +39,15 @@ test "a piece isn't pushed into a month when it's in another case" {
   var museum = sample()
   museum.book(booking(2, 2, "2027-07", "2027-07"))
   expect lengthen(museum, first()) fails :piece_is_booked(_)
+}
+
+test "no change to a lane books a piece while it's away, even by pushing it back" {
+  var museum = sample()
+  museum.add_absence(in_the_dark(2, "2027-07", "2027-07"))
+  museum.add_absence(in_the_dark(2, "2027-02", "2027-02"))
+  expect lengthen(museum, each(first(), second())) fails :piece_is_away(_)
+  expect queue(museum, booking(each(2, 4), 1, "2027-01", "2027-02")) fails :piece_is_away(_)
+  expect move(museum, second(), each(Direction.all)) fails :piece_is_away(_)
 }
 
 test "nothing is pushed off the calendar" {

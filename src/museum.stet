@@ -1,5 +1,6 @@
-// The collection and its bookings. Every change goes through here, so nothing can break the rules
-// about where a piece may be.
+// The collection, its bookings and its absences. Every change goes through here, so nothing can
+// break the rules about where a piece may be.
+import ./away { Absence }
 import ./catalog { Case, CaseId, Piece, PieceId, fits, plain_spelling }
 import ./months { Day, Month, Span }
 import ./opening { Schedule }
@@ -49,6 +50,7 @@ pub type Museum {
   pub readonly bookings: List<Booking> = [],
   // In the order in which the pieces came down.
   pub readonly part_months: List<PartMonth> = [],
+  pub readonly absences: List<Absence> = [],
   // How many pieces have each name, by its plain spelling, since there are too many to compare at
   // each key. It's frozen because most changes copy the museum and leave the names alone.
   name_counts: Frozen<Map<Text, Int>> = Frozen.of(Map()),
@@ -60,6 +62,17 @@ pub type Museum {
   // Every booking is of a real piece, in a real case that it fits.
   claim every booking in @bookings { is_fitting(booking, @pieces, @cases) }
   claim every part in @part_months { @pieces.has(part.piece) and @cases.has(part.case) }
+  // No piece is on show while it's away, or is away in two places at once.
+  claim every booking in @bookings { is_home(@absences, booking.piece, booking.span) }
+  claim every part in @part_months {
+    every absence in @absences { not contradicts(absence, part) }
+  }
+  claim every i in 0..@absences.size {
+    every j in 0..@absences.size {
+      i == j or not takes_away(@absences[i], @absences[j].piece, @absences[j].span())
+    }
+  }
+  claim every absence in @absences { @pieces.has(absence.piece) }
   claim every id, piece in @pieces { piece.id == id }
   claim every id, case in @cases { case.id == id }
   claim every spelling: Text {
@@ -73,6 +86,30 @@ spec fn count_named(pieces: Map<PieceId, Piece>, spelling: Text) -> Int {
 pub spec fn clashes(one: Booking, other: Booking) -> Bool {
   (one.piece == other.piece or one.case == other.case)
     and max(one.span.first, other.span.first) <= min(one.span.last, other.span.last)
+}
+
+// Whether the absence has this piece away in any of these months.
+pub spec fn takes_away(absence: Absence, piece: PieceId, span: Span) -> Bool {
+  absence.piece == piece
+    and max(absence.first, span.first) <= min(absence.last else span.last, span.last)
+}
+
+pub spec fn is_home(absences: [Absence], piece: PieceId, span: Span) -> Bool {
+  every absence in absences { not takes_away(absence, piece, span) }
+}
+
+// A piece may leave in the month of its rest, in the dark. Any other absence in that month would
+// cover the days that it spent on show.
+spec fn contradicts(absence: Absence, part: PartMonth) -> Bool {
+  takes_away(absence, part.piece, Span { first: part.month(), last: part.month() })
+    and not (absence.is_dark() and absence.first == part.month())
+}
+
+fn can_follow(absence: Absence, part: PartMonth) -> Bool {
+  claim result == not contradicts(absence, part)
+
+  if absence.piece != part.piece or not absence.span().has(part.month()) { return true }
+  absence.is_dark() and absence.first == part.month()
 }
 
 pub spec fn is_fitting(
@@ -90,13 +127,14 @@ pub spec fn has_same_setting(one: Museum, other: Museum) -> Bool {
   identical(one.pieces, other.pieces)
     and identical(one.cases, other.cases)
     and identical(one.schedule, other.schedule)
+    and identical(one.absences, other.absences)
 }
 
 pub spec fn differs_only_in_bookings(one: Museum, other: Museum) -> Bool {
   has_same_setting(one, other) and one.part_months == other.part_months
 }
 
-// Why a change was refused. Each booking or part of a month is the one that's in the way.
+// Why a change was refused. Each booking, absence or part of a month is the one that's in the way.
 pub type Refusal =
   | unknown_piece(PieceId)
   | unknown_case(CaseId)
@@ -104,6 +142,7 @@ pub type Refusal =
   | piece_is_booked(Booking)
   | case_is_booked(Booking)
   | was_on_show(PartMonth)
+  | piece_is_away(Absence)
   | outside_calendar
 
 pub fn Museum.new(take schedule: Schedule) -> Museum { Museum { schedule } }
@@ -204,6 +243,10 @@ pub fn Museum.remove_piece(edit self, id: PieceId) {
     fail Refusal.was_on_show(part)
   }
 
+  if @absences.first_where(absence => absence.piece == id) is some(absence) {
+    fail Refusal.piece_is_away(absence)
+  }
+
   if @pieces.get(id) is some(piece) { count_name(edit @name_counts, piece.name, -1) }
   @pieces.retain((other, _) => other != id)
 }
@@ -224,6 +267,7 @@ pub fn Museum.book(edit self, booking: Booking) {
   // Nothing is refused without cause.
   claim succeeds
     == (is_fitting(booking, @pieces, @cases)
+      and is_home(@absences, booking.piece, booking.span)
       and every other in old @bookings { not clashes(booking, other) })
   claim @bookings == if succeeds { old @bookings + [booking] } else { old @bookings }
 
@@ -234,6 +278,10 @@ pub fn Museum.book(edit self, booking: Booking) {
     if not other.span.overlaps(booking.span) { continue }
     if other.piece == booking.piece { fail Refusal.piece_is_booked(other) }
     if other.case == booking.case { fail Refusal.case_is_booked(other) }
+  }
+
+  if @absence_during(booking.piece, booking.span) is some(absence) {
+    fail Refusal.piece_is_away(absence)
   }
 
   @bookings.push(booking)
@@ -251,13 +299,17 @@ pub fn Museum.unbook(edit self, booking: Booking) {
 pub fn Museum.add_part_month(edit self, part: PartMonth) {
   if not @pieces.has(part.piece) { fail Refusal.unknown_piece(part.piece) }
   if not @cases.has(part.case) { fail Refusal.unknown_case(part.case) }
+  if @absences.first_where(absence => not can_follow(absence, part)) is some(absence) {
+    fail Refusal.piece_is_away(absence)
+  }
+
   @part_months.push(part)
 }
 
 // The same museum, with the booking's days through this one on record. The booking is left with the
 // days that follow.
 pub fn Museum.with_part_month(self, booking: Booking, until: Day) -> Museum {
-  require @bookings.has(booking)
+  require @bookings.has(booking), booking.span.has(months.of_day(until))
   claim has_same_setting(self, result) and result.bookings == @bookings
   claim result.part_months
     == @part_months + [PartMonth { piece: booking.piece, case: booking.case, until }]
@@ -268,6 +320,44 @@ pub fn Museum.with_part_month(self, booking: Booking, until: Day) -> Museum {
 }
 
 pub fn Museum.remove_part_month(edit self, at: Size) { @part_months.remove(at) }
+
+pub fn Museum.add_absence(edit self, absence: Absence) {
+  // Nothing is refused without cause.
+  claim succeeds
+    == (@pieces.has(absence.piece)
+      and is_home(old @absences, absence.piece, absence.span())
+      and @bookings.all(booking => not takes_away(absence, booking.piece, booking.span))
+      and @part_months.all(part => not contradicts(absence, part)))
+  claim @absences == if succeeds { old @absences + [absence] } else { old @absences }
+
+  if not @pieces.has(absence.piece) { fail Refusal.unknown_piece(absence.piece) }
+  span = absence.span()
+  for booking in @bookings {
+    if booking.piece == absence.piece and booking.span.overlaps(span) {
+      fail Refusal.piece_is_booked(booking)
+    }
+  }
+
+  if @absence_during(absence.piece, span) is some(other) { fail Refusal.piece_is_away(other) }
+  if @part_months.first_where(part => not can_follow(absence, part)) is some(part) {
+    fail Refusal.was_on_show(part)
+  }
+
+  @absences.push(absence)
+}
+
+pub fn Museum.remove_absence(edit self, absence: Absence) {
+  claim is_permutation(@absences + [absence], old @absences)
+
+  @absences.remove(@absences.find(absence) else panic("an absence comes from this museum"))
+}
+
+// An absence of the piece in any of these months.
+pub fn Museum.absence_during(self, piece: PieceId, span: Span) -> read Absence? {
+  claim (result is none) == is_home(@absences, piece, span)
+
+  @absences.first_where(absence => absence.piece == piece and absence.span().overlaps(span))
+}
 
 // A booking comes after all the part months.
 pub fn Museum.rest_before(self, booking: Booking, month: Int) -> Day? {
@@ -309,5 +399,7 @@ pub fn Museum.explain(self, refusal: Refusal) -> Text {
     :case_is_booked(booking) =>
       "{@case(booking.case).name} holds {@label(booking.piece)}, {booking.span.name()}."
     :was_on_show(part) => "{@label(part.piece)} was in {@case(part.case).name} until {part.until}."
+    :piece_is_away(absence) =>
+      "{@label(absence.piece)} is away at {absence.place}, {absence.months_name()}."
   }
 }

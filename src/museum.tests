@@ -1,5 +1,5 @@
 import ./catalog { Dimensions }
-import ./fixtures { booking, case, month, piece, small_museum }
+import ./fixtures { booking, case, day, in_the_dark, loan, month, piece, small_museum }
 
 test "a piece can go straight to another case, but can't share a month with it" {
   first = booking(1, 1, "2027-01", "2027-03")
@@ -49,4 +49,52 @@ test "there's always a number that nothing has, however the others are numbered"
 
   expect not museum.pieces.has(museum.next_piece_id())
   expect not museum.cases.has(museum.next_case_id())
+}
+
+test "a piece can leave straight from a case or another place, but can't share a month with it" {
+  var museum = small_museum([booking(1, 1, "2027-01", "2027-03")])
+  expect museum.add_absence(loan(1, "2027-03", "2027-05")) fails :piece_is_booked(_)
+  expect museum.add_absence(in_the_dark(1, "2020-01", "")) fails :piece_is_booked(_)
+  expect museum.add_absence(loan(9, "2027-04", "2027-05")) fails :unknown_piece(_)
+  museum.add_absence(loan(1, "2027-04", "2027-05"))
+  museum.add_absence(loan(2, "2027-01", "2027-05"))
+  expect museum.add_absence(in_the_dark(1, "2027-05", "")) fails :piece_is_away(_)
+  museum.add_absence(in_the_dark(1, "2027-06", ""))
+  expect museum.absences.map(absence => museum.explain(:piece_is_away(absence))) == [
+    "Huipil 1 is away at Puebla, Apr 2027 to May 2027.",
+    "Huipil 2 is away at Puebla, Jan 2027 to May 2027.",
+    "Huipil 1 is away at Conservation, from Jun 2027 until further notice.",
+  ]
+}
+
+test "a piece can't be booked while it's away, or removed while it has an absence" {
+  var museum = small_museum()
+  museum.add_absence(in_the_dark(1, "2027-06", ""))
+  last = each("2027-06", "2199-12")
+  expect museum.book(booking(1, 1, last, last)) fails :piece_is_away(_)
+  expect museum.remove_piece(PieceId(1)) fails :piece_is_away(_)
+
+  museum.remove_absence(in_the_dark(1, "2027-06", ""))
+  museum.remove_piece(PieceId(1))
+}
+
+test "in the month of a rest, a piece can only leave in the dark, whichever is entered first" {
+  (absence, is_possible) = each(
+    (in_the_dark(1, "2027-01", ""), true),
+    (loan(1, "2027-01", "2027-02", lux: 0), true),
+    (loan(1, "2027-01", "2027-02", hours: 0), true),
+    (loan(1, "2027-02", "2027-02"), true),
+    (loan(1, "2026-12", "2026-12"), true),
+    (loan(2, "2027-01", "2027-02"), true),
+    (loan(1, "2027-01", "2027-02"), false),
+    (loan(1, "2026-12", "2027-01"), false),
+    (in_the_dark(1, "2026-12", "2027-01"), false),
+  )
+  part = PartMonth { piece: 1, case: 1, until: day("2027-01-08") }
+  var rested = small_museum(), sent = small_museum()
+  rested.add_part_month(part)
+  sent.add_absence(absence)
+  rested.add_absence(absence) catch :was_on_show(_) {}
+  sent.add_part_month(part) catch :piece_is_away(_) {}
+  expect rested.absences.is_empty() != is_possible and sent.part_months.is_empty() != is_possible
 }

@@ -1,5 +1,6 @@
 // The museum as JSON, which a person can read and edit.
 import json { Json }
+import ./away { Absence }
 import ./catalog { Case, Piece }
 import ./museum { Booking, Museum, PartMonth, Refusal }
 import ./opening { Schedule, SpecialDays, Weeks }
@@ -11,6 +12,7 @@ data Saved {
   pieces: List<Piece>,
   bookings: List<Booking>,
   part_months: List<PartMonth> = [],
+  absences: List<Absence> = [],
 }
 
 Saved is Json { is_saved = true }
@@ -25,6 +27,7 @@ pub fn encode(museum: Museum) -> Text {
     pieces: museum.pieces.values(),
     bookings: museum.bookings,
     part_months: museum.part_months,
+    absences: museum.absences,
   }
 
   json.pretty(json.encode(saved)) + "\n"
@@ -56,6 +59,12 @@ fn enter(edit museum: Museum, saved: Saved) {
   for part in saved.part_months {
     museum.add_part_month(part) catch refusal {
       fail Invalid { reason: "a part month isn't possible. {museum.explain(refusal)}" }
+    }
+  }
+
+  for absence in saved.absences {
+    museum.add_absence(absence) catch refusal {
+      fail Invalid { reason: "an absence isn't possible. {museum.explain(refusal)}" }
     }
   }
 }

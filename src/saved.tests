@@ -1,3 +1,4 @@
+import ./catalog { PieceId }
 import ./fixtures { booking, day, small_museum }
 
 // The days from 1900 to 2199.
@@ -9,6 +10,7 @@ test "a museum is the same after it's saved and read back" (
   weeks: Weeks,
   special_days: List<SpecialDays>,
   days: List<DayNumber>,
+  absences: List<Absence>,
 ) {
   var museum = small_museum([booking(1, 1, "2027-01", "2027-03")])
   museum.schedule = Schedule.new(weeks, special_days)
@@ -23,6 +25,13 @@ test "a museum is the same after it's saved and read back" (
 
   for case in cases {
     museum.put_case(case) catch :does_not_fit(_) {}
+  }
+
+  for at, absence in absences {
+    piece = PieceId(at % 4 + 1)
+    museum.add_absence(Absence { ..absence, piece }) catch :piece_is_booked(_)
+      | :piece_is_away(_)
+      | :was_on_show(_) {}
   }
 
   expect decode(encode(museum)) == museum
@@ -57,4 +66,24 @@ test "part_months may be left out, but has to name a real piece, case and day" {
   )
   expect reason_after_editing(`"part_months": []`, entry).contains(expected)
   expect reason_after_editing(",\n  \"part_months\": []", "") == "it was accepted"
+}
+
+test "absences may be left out, but each has to be whole, and clash with nothing" {
+  lent = `{"piece": 1, "place": "Puebla", "first": "2027-06", "last": "2027-07", "lux": 50, "hours": 240}`
+  retired = `{"piece": 1, "place": "Store", "first": "2027-08"}`
+  (entries, expected) = each(
+    ("{lent}, {retired}", "it was accepted"),
+    (lent.replace("2027-06", "2027-05"), "an absence isn't possible. Huipil 1 is in Case 2, Apr"),
+    ("{lent}, {retired.replace("08", "07")}", "Huipil 1 is away at Puebla, Jun 2027 to Jul 2027."),
+    (lent.replace(`"piece": 1`, `"piece": 9`), "There's no piece 9."),
+    (lent.replace("Puebla", ""), "can't be blank"),
+    (lent.replace("2027-06", "2027-08"), "must run forward"),
+    (lent.replace("2027-07", "2200-01"), "within the years 1900 to 2199"),
+    (lent.replace(`, "hours": 240`, ""), "both lux and hours"),
+    (lent.replace(`, "lux": 50`, ""), "both lux and hours"),
+    (lent.replace(`, "last": "2027-07"`, ""), "a last month unless it's dark"),
+    (lent.replace(`"last"`, `"until"`), "isn't known"),
+  )
+  expect reason_after_editing(`"absences": []`, `"absences": [` + entries + "]").contains(expected)
+  expect reason_after_editing(",\n  \"absences\": []", "") == "it was accepted"
 }
