@@ -1,4 +1,5 @@
 // The state of the interface. There are no ports here, so the caller says what day it is.
+import ./away { Absence }
 import ./catalog { CaseId, PieceId }
 import ./catalog_view { PieceList }
 import ./dialogs { Dialog }
@@ -8,8 +9,9 @@ import ./resting { Mark, Today }
 
 pub data Notice { text: Text = "", is_warning: Bool = false }
 
-// A changed museum, what to tell the curator about it, and where the cursor goes.
-pub data Change { museum: Museum, done: Text, month: Month? = none }
+// A changed museum, what to tell the curator about it, and where the cursor goes: to a month in
+// the lanes, or to an absence in their list.
+pub data Change { museum: Museum, done: Text, month: Month? = none, absence: Absence? = none }
 
 // A change that waits for a yes, because it would erase light that this piece had in this month.
 pub data Pending { change: Frozen<Change>, piece: PieceId, month: Month }
@@ -20,6 +22,7 @@ pub table Screen | key: Char | title: Str {
   cases          | '3'       | "Cases"
   hours          | '4'       | "Hours"
   calendar       | '5'       | "Calendar"
+  away           | '6'       | "Away"
 }
 
 // Each step holds a whole museum, so the oldest are let go.
@@ -44,6 +47,7 @@ pub type App {
   pub piece_list: PieceList = PieceList.new(),
   pub hours_row: Size = 0,
   pub calendar_row: Size = 0,
+  pub away_row: Size = 0,
   pub dialogs: List<Dialog> = [],
   pub notice: Notice = Notice {},
 }
@@ -89,6 +93,11 @@ fn App.apply(edit self, take change: Change) {
   @set_museum(Frozen.of(take change.museum))
   @tell(change.done)
   if change.month is some(month) { @month = month }
+  if change.absence is some(absence) {
+    order = away.list_order(@museum.absences, @today.month)
+    @away_row = order.find_where(at => @museum.absences[at] == absence)
+      else panic("a change's absence is in its museum")
+  }
 }
 
 pub fn App.undo(edit self) {

@@ -26,6 +26,15 @@ pub fn Absence.span(self) -> Span { Span { first: @first, last: @last else (mont
 
 pub fn Absence.is_dark(self) -> Bool { is_dark(@lighting) }
 
+pub fn Absence.has_ended(self, this_month: Month) -> Bool { @span().last < this_month }
+
+// The positions of the absences, in the order in which they're listed.
+pub fn list_order(absences: [Absence], this_month: Month) -> List<Int> {
+  List.filled_by(absences.size, at => at).sorted_by(at => {
+    (absences[at].has_ended(this_month), absences[at].first, absences[at].piece)
+  })
+}
+
 pub fn Absence.months_name(self) -> Text {
   if @last is none { "from {months.name(@first)} until further notice" } else { @span().name() }
 }

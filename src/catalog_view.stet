@@ -2,6 +2,7 @@
 import extra/term_ui as ui
 import extra/tui { Style }
 import ./app { App, Change }
+import ./away_form { absence_form }
 import ./brightness_dialog
 import ./catalog { Case, Piece, PieceId }
 import ./catalog_forms { case_form, piece_form }
@@ -78,6 +79,10 @@ pub fn show_pieces(edit app: App, edit list: PieceList) {
   if ui.is_pressed(:char('r'), help: "light record") { record_dialog.open(edit app, piece.id) }
   if ui.is_pressed(:char('e'), help: "edit") {
     app.dialogs.push(:form(piece_form(app.museum, piece)))
+  }
+
+  if ui.is_pressed(:char('s'), help: "send away") {
+    app.dialogs.push(:form(absence_form(app.museum, piece.id, none)))
   }
 
   if ui.is_pressed(:char('x'), help: "remove") {

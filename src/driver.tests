@@ -44,6 +44,17 @@ pub fn Driver.enter_brightness(edit self, lux: Int, from: Str) -> Text {
   @press("3e\t\t\t{clear}{lux}\t{clear}{from}\r")
 }
 
+// `typed` fills the form's fields: the place, the first and last month, the lux and the hours.
+pub fn Driver.send_away(edit self, query: Str, typed: Str) -> Text {
+  @press("2{escape}/{query}\rs{typed}\r")
+}
+
+// The rows of the Away screen's list, with single spaces.
+pub fn Driver.absence_rows(edit self) -> List<Text> {
+  rows = @press("6").lines()[2..].split_where(row => row.is_blank() or row.starts_with("─"))
+  rows[0].map(row => row.words().list().join(" "))
+}
+
 // A piece's light in the period that ends with this month.
 pub fn Driver.total(self, id: Int, last: Str) -> LuxHours {
   piece = @app.museum.piece(PieceId(id))

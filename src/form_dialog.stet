@@ -2,6 +2,8 @@
 import extra/term_ui as ui
 import extra/tui { Style }
 import ./app { App, Change }
+import ./away { Absence }
+import ./away_form
 import ./catalog { CaseId, PieceId }
 import ./catalog_forms
 import ./dialogs { Outcome }
@@ -15,6 +17,7 @@ import ./record_dialog
 pub type Subject =
   | piece(PieceId)
   | past_light(PieceId)
+  | absence(PieceId, Absence?)
   | case(CaseId)
   | week(Size?)
   | special_days(Size?)
@@ -65,6 +68,7 @@ fn change(museum: Museum, form: Form, this_month: Month) -> Change {
   match form.subject {
     :piece(id) => catalog_forms.save_piece(museum, id, form.fields)
     :past_light(id) => record_dialog.save_past(museum, id, form.fields, this_month)
+    :absence(id, before) => away_form.save(museum, id, before, form.fields)
     :case(id) => catalog_forms.save_case(museum, id, form.fields)
     :week(position) => hours_view.save_week(museum, position, form.fields)
     :special_days(position) => hours_view.save_days(museum, position, form.fields)

@@ -13,7 +13,9 @@ const keys: List<(Text, Text)> = [
   ("< >", "move it by a month, or trade places with its neighbor"),
   ("x", "remove it"),
   ("r", "see the piece's light record, and add past light"),
-  ("1 to 5", "change screens"),
+  ("1 to 6", "change screens"),
+  ("2, s", "send the piece away: on loan, to conservation or to retire"),
+  ("6, e x", "edit or remove the absence"),
   ("w", "write the calendar and the light records, as quitting also does"),
   ("u", "undo"),
 ]

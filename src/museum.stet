@@ -386,6 +386,10 @@ pub fn Museum.booking_at(self, case: CaseId, month: Int) -> Booking? {
   @bookings.first_where(booking => booking.case == case and booking.span.has(month))
 }
 
+pub fn Museum.whereabouts(self, absence: Absence) -> Text {
+  "{@label(absence.piece)} is away at {absence.place}, {absence.months_name()}."
+}
+
 // The refusal has to have come from a change to this museum.
 pub fn Museum.explain(self, refusal: Refusal) -> Text {
   match refusal {
@@ -399,7 +403,6 @@ pub fn Museum.explain(self, refusal: Refusal) -> Text {
     :case_is_booked(booking) =>
       "{@case(booking.case).name} holds {@label(booking.piece)}, {booking.span.name()}."
     :was_on_show(part) => "{@label(part.piece)} was in {@case(part.case).name} until {part.until}."
-    :piece_is_away(absence) =>
-      "{@label(absence.piece)} is away at {absence.place}, {absence.months_name()}."
+    :piece_is_away(absence) => @whereabouts(absence)
   }
 }

@@ -2,6 +2,7 @@
 import extra/term_ui as ui
 import extra/tui { Style }
 import ./app { App, Notice, Pending, Screen }
+import ./away_view
 import ./calendar_view
 import ./catalog_view
 import ./dialogs
@@ -28,6 +29,7 @@ pub fn show(edit app: App) {
     :cases => catalog_view.show_cases(edit app)
     :hours => hours_view.show(edit app)
     :calendar => calendar_view.show(edit app)
+    :away => away_view.show(edit app)
   }
 
   status_line(app)

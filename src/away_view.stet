@@ -1,0 +1,77 @@
+// The list of absences, and the keys that change them.
+import extra/term_ui as ui
+import extra/tui { Style }
+import ./app { App, Change }
+import ./away { Absence }
+import ./away_form { absence_form }
+import ./months
+import ./opening
+
+const columns = [
+  ui.TableColumn { title: "Piece", width: :weighted(3) },
+  ui.TableColumn { title: "Place", width: :weighted(2) },
+  ui.TableColumn { title: "First", width: :fixed(8) },
+  ui.TableColumn { title: "Last", width: :fixed(8) },
+  ui.TableColumn { title: "Lux", width: :fixed(6), align: :right },
+]
+
+pub fn show(edit app: App) {
+  order = away.list_order(app.museum.absences, app.today.month)
+  if order.is_empty() {
+    ui.column(height: :fill, padding: (2, 1), () => {
+      ui.text("There are no absences. Press 2, choose a piece, and press s to send it away.")
+    })
+
+    return
+  }
+
+  app.away_row = ui.table_list(
+    "absences",
+    columns,
+    order.size,
+    app.away_row,
+    (row, column) => cell(app, app.museum.absences[order[row]], column),
+  )
+
+  absence = copy app.museum.absences[order[app.away_row]]
+  ui.separator()
+  details(app, absence)
+  if ui.is_pressed(:char('e'), help: "edit") {
+    app.dialogs.push(:form(absence_form(app.museum, absence.piece, absence)))
+  }
+
+  if ui.is_pressed(:char('x'), help: "remove") {
+    _ = app.attempt(museum => {
+      var changed = museum
+      changed.remove_absence(absence)
+      Change { museum: changed, done: "Removed the absence of {museum.label(absence.piece)}." }
+    })
+  }
+}
+
+fn cell(app: App, absence: Absence, column: Size) {
+  style = Style { dim: absence.has_ended(app.today.month) }
+  match column {
+    0 => ui.label(app.museum.label(absence.piece), style: style)
+    1 => ui.label(absence.place, style: style)
+    2 => ui.label(months.name(absence.first), style: style)
+    3 => ui.label(absence.last.map(month => months.name(month)) else "—", style: style)
+    else => ui.label(
+      absence.lighting.map(known => "{known.lux}") else "dark",
+      style: style,
+      align: :right,
+    )
+  }
+}
+
+// The columns are often too narrow for the names.
+fn details(app: App, absence: Absence) {
+  ui.text(app.museum.whereabouts(absence), style: Style { bold: true })
+  ui.label(lighting_name(absence))
+}
+
+fn lighting_name(absence: Absence) -> Text {
+  known = absence.lighting else return "In the dark"
+  setting = "{known.lux} lux × {opening.hours_name(known.hours)} hours a month"
+  if absence.is_dark() { "In the dark, at {setting}" } else { setting }
+}
