@@ -1,7 +1,7 @@
 // The months that a piece spends away: on loan, with the conservator or in retirement.
 import json { Json }
 import time { YearMonth }
-import ./catalog { Name, PieceId }
+import ./catalog { Name, PastLight, PieceId }
 import ./light { Lux }
 import ./months { Month, Span }
 import ./opening { MonthHours }
@@ -25,6 +25,13 @@ fn can_last(first: Month, last: Month?, lighting: Lighting?) -> Bool {
 pub fn Absence.span(self) -> Span { Span { first: @first, last: @last else (months.count - 1) } }
 
 pub fn Absence.is_dark(self) -> Bool { is_dark(@lighting) }
+
+// It counts just as past light does, whatever the museum's own hours. A dark absence has none.
+pub fn Absence.light(self) -> PastLight? {
+  if @is_dark() { return none }
+  lighting = try @lighting
+  PastLight { span: @span(), lux: lighting.lux, hours: lighting.hours, place: @place }
+}
 
 pub fn Absence.has_ended(self, this_month: Month) -> Bool { @span().last < this_month }
 

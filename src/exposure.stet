@@ -1,5 +1,6 @@
-// Adds a piece's past light to its bookings, and finds when it must come down.
+// Adds a piece's past light to its bookings and its loans, and finds when it must come down.
 import time { Date }
+import ./away { Absence }
 import ./catalog { CaseId, PastLight, Piece, PieceId }
 import ./light { Dose, exact_total, exceeds, in_period }
 import ./months { Day, Month }
@@ -13,7 +14,7 @@ pub spec fn booked_hours(museum: Museum, piece: PieceId, case: CaseId, month: Mo
 }
 
 // The light from one booking in the period of so many years that ends with the month `last`. Like
-// the five functions below, it's in hundredths of a lux-hour.
+// the seven functions below, it's in hundredths of a lux-hour.
 pub spec fn booked_light(museum: Museum, booking: Booking, years: Int, last: Int) -> Int {
   case = museum.cases.get(booking.case) else return 0
   range_list(booking.span.first, booking.span.last + 1).sum(month => {
@@ -29,6 +30,23 @@ pub spec fn past_light(past: PastLight, years: Int, last: Int) -> Int {
   range_list(past.span.first, past.span.last + 1).sum(month => {
     if in_period(month, years, last) { past.lux * past.hours.units } else { 0 }
   })
+}
+
+// What each month of the absence adds.
+pub spec fn monthly_light(absence: Absence) -> Int {
+  claim result >= 0
+
+  if absence.lighting is some(lighting) { lighting.lux * lighting.hours.units } else { 0 }
+}
+
+pub spec fn away_light(absence: Absence, years: Int, last: Int) -> Int {
+  range_list(absence.span().first, absence.span().last + 1).sum(month => {
+    if in_period(month, years, last) { monthly_light(absence) } else { 0 }
+  })
+}
+
+pub spec fn light_away(absences: [Absence], piece: PieceId, years: Int, last: Int) -> Int {
+  absences.sum(absence => if absence.piece == piece { away_light(absence, years, last) } else { 0 })
 }
 
 pub spec fn light_from(
@@ -73,6 +91,7 @@ pub spec fn all_light(museum: Museum, piece: Piece, years: Int, last: Int) -> In
   piece.past.sum(past => past_light(past, years, last))
     + light_from(museum, museum.bookings, piece.id, years, last)
     + light_from_parts(museum, museum.part_months.size, piece.id, years, last)
+    + light_away(museum.absences, piece.id, years, last)
 }
 
 // Whether this day's hours are among those that `booked_light` adds up.
@@ -197,6 +216,17 @@ pub fn past_doses(past: PastLight) -> List<Dose> {
   doses
 }
 
+// A dark absence has none.
+fn away_doses(absence: Absence) -> List<Dose> {
+  claim every years: Int, last: Int {
+    exact_total(result, years, last) == away_light(absence, years, last)
+  }
+
+  claim every month: Month { has_light(result, month) == absence_lights(absence, month) }
+
+  past_doses(absence.light() else return [])
+}
+
 pub fn part_dose(museum: Museum, at: Size) -> Dose {
   claim result.month == museum.part_months[at].month()
   claim result.lux * result.hours.units == part_light(museum, at)
@@ -223,6 +253,13 @@ spec fn past_lights(past: PastLight, month: Month) -> Bool {
   past.span.has(month) and past.lux > 0 and past.hours > 0
 }
 
+pub spec fn absence_lights(absence: Absence, month: Int) -> Bool {
+  absence.span().has(month)
+    and absence.lighting is some(lighting)
+    and lighting.lux > 0
+    and lighting.hours > 0
+}
+
 spec fn booking_lights(museum: Museum, booking: Booking, month: Month) -> Bool {
   booking.span.has(month)
     and museum.cases.get(booking.case) is some(case)
@@ -238,18 +275,19 @@ spec fn parts_light(museum: Museum, count: Int, piece: PieceId, month: Month) ->
 }
 
 // Whether any light at all falls on the piece in this month. None does in a case that's at 0 lux,
-// or while the museum is closed.
+// while the museum is closed, or during a dark absence.
 pub spec fn is_lit(museum: Museum, piece: Piece, month: Month) -> Bool {
   piece.past.any(past => past_lights(past, month))
     or museum.bookings.any(each => each.piece == piece.id and booking_lights(museum, each, month))
     or parts_light(museum, museum.part_months.size, piece.id, month)
+    or museum.absences.any(each => each.piece == piece.id and absence_lights(each, month))
 }
 
 spec fn has_light(doses: [Dose], month: Month) -> Bool {
   doses.any(dose => dose.month == month and dose.lux > 0 and dose.hours > 0)
 }
 
-// Every month of light that the piece has had or is booked for.
+// Every month of light that the piece has had, or is booked or promised for.
 pub fn doses(museum: Museum, piece: Piece) -> List<Dose> {
   claim every years: Int, last: Int {
     exact_total(result, years, last) == all_light(museum, piece, years, last)
@@ -304,6 +342,25 @@ pub fn doses(museum: Museum, piece: Piece) -> List<Dose> {
     if booking.piece == piece.id { found.append(booked_doses(museum, booking)) }
   }
 
+  spec at_home = found
+  for at, absence in museum.absences {
+    invariant every years: Int, last: Int {
+      exact_total(found, years, last)
+        == exact_total(at_home, years, last)
+          + light_away(museum.absences[..at], piece.id, years, last)
+    }
+
+    invariant every month: Month {
+      has_light(found, month)
+        == (has_light(at_home, month)
+          or museum.absences[..at].any(
+            each => each.piece == piece.id and absence_lights(each, month)
+          ))
+    }
+
+    if absence.piece == piece.id { found.append(away_doses(absence)) }
+  }
+
   found
 }
 
@@ -318,6 +375,9 @@ pub proof fn totals_only_fall_in_the_store(museum: Museum, piece: Piece, month: 
   }
 
   require every part in museum.part_months { part.piece != piece.id or part.month() != month }
+  require every absence in museum.absences {
+    absence.piece != piece.id or not absence_lights(absence, month)
+  }
 
   spec years = piece.allowance.years
   claim all_light(museum, piece, years, month) <= all_light(museum, piece, years, month - 1)
@@ -330,6 +390,11 @@ pub proof fn totals_only_fall_in_the_store(museum: Museum, piece: Piece, month: 
     booking.piece != piece.id
       or booked_light(museum, booking, years, month)
         <= booked_light(museum, booking, years, month - 1)
+  }
+
+  prove every absence in museum.absences {
+    absence.piece != piece.id
+      or away_light(absence, years, month) <= away_light(absence, years, month - 1)
   }
 }
 

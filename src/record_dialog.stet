@@ -81,7 +81,7 @@ fn cell(line: Line, column: Size) {
   }
 }
 
-// A booked month is removed in the lanes, and any other light is removed here.
+// A booked month is removed in the lanes, a month away with its absence, and any other light here.
 fn removal_key(edit app: App, piece: Piece, dose: Dose) {
   if piece.past.find_where(past => accounts_for(past, dose)) is some(at) {
     if ui.is_pressed(:char('x'), help: "remove this past light") {

@@ -2,6 +2,7 @@
 part proofs/resting
 
 import time { Date }
+import ./away { Absence }
 import ./catalog { PastLight, Piece, PieceId }
 import ./exposure { is_overexposed }
 import ./lanes
@@ -332,10 +333,22 @@ spec fn recorded_in(museum: Museum, id: PieceId, month: Month) -> Int {
   if museum.pieces.get(id) is some(piece) { past_in(piece.past, month) } else { 0 }
 }
 
+// A month away counts in full once it has begun.
+spec fn away_in(absences: [Absence], id: PieceId, month: Month, today: Today) -> Int {
+  absences.sum(absence => {
+    if absence.piece == id and absence.span().has(month) and month <= today.month {
+      exposure.monthly_light(absence)
+    } else {
+      0
+    }
+  })
+}
+
 pub spec fn received_in(museum: Museum, id: PieceId, month: Month, today: Today) -> Int {
   recorded_in(museum, id, month)
     + booked_in(museum, museum.bookings, id, month, today)
     + parts_in(museum, museum.part_months.size, id, month)
+    + away_in(museum.absences, id, month, today)
 }
 
 // No piece has lost any of the light that it has received in any month.
@@ -416,6 +429,18 @@ fn received(museum: Museum, today: Today) -> Map<(PieceId, Month), LuxHours> {
     totals.get_or_insert((part.piece, dose.month), 0) += dose.lux_hours()
   }
 
+  spec at_home = totals
+  for at, absence in museum.absences {
+    invariant every id: PieceId, month: Month {
+      total_in(totals, id, month)
+        == total_in(at_home, id, month) + away_in(museum.absences[..at], id, month, today)
+    }
+
+    begun = months.span(absence.first, min(absence.span().last, today.month)) else continue
+    lit = absence.light() else continue
+    add_past(edit totals, absence.piece, PastLight { ..lit, span: begun })
+  }
+
   totals
 }
 
@@ -437,7 +462,7 @@ fn add_past(edit totals: Map<(PieceId, Month), LuxHours>, piece: PieceId, past: 
 }
 
 // Finds a piece and a month whose record would lose light that has already been received. Comparing
-// the two museums catches every cause, whether it's a booking, a brightness or the hours.
+// the two museums catches every cause, whether it's a booking, a loan, a brightness or the hours.
 pub fn erased_light(before: Museum, after: Museum, today: Today) -> (PieceId, Month)? {
   claim match result {
     some((id, month)) =>
