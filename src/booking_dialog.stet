@@ -122,6 +122,10 @@ fn safety_label(museum: Museum, picker: Picker, piece: PieceId) {
     return ui.label("on show", style: Style { dim: true })
   }
 
+  if museum.absence_during(piece, picker.booking(piece, 1).span) is not none {
+    return ui.label("away", style: Style { dim: true })
+  }
+
   limit = min(max(months_ahead, picker.length), months.count - picker.first)
   safe = stand_ins.longest_safe(museum, picker.booking(piece, limit))
     else return ui.label("must rest", style: Style { color: :red })

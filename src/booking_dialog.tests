@@ -1,6 +1,6 @@
 import ./catalog { Dimensions, Piece }
-import ./driver { down, escape, left, right, start }
-import ./fixtures { booking, piece, small_museum, year_in }
+import ./driver { down, escape, left, page_down, right, start, start_sample }
+import ./fixtures { booking, in_the_dark, loan, piece, small_museum, year_in }
 
 test "a piece joins the queue behind the booking under the cursor" {
   var user =
@@ -30,4 +30,29 @@ test "a piece that's in another case is refused, and the list stays open" {
   expect user.press("\r\r").contains("Not possible: Huipil 1 is in Case 2, Mar 2027.")
   _ = user.press(left + "\r")
   expect year_in(user.app.museum, 1) == "11.........."
+}
+
+test "a piece is safe only until it leaves, and only with the light that its loans leave it" {
+  (absence, expected) = each(
+    (in_the_dark(4, "2027-03", ""), "2 months"),
+    (in_the_dark(4, "2026-06", "2027-01"), "away"),
+    (loan(4, "2027-01", "2027-01"), "away"),
+    (in_the_dark(4, "2026-06", "2026-12"), "3 months"),
+    (loan(4, "2027-11", "2027-12"), "1 month "),
+    (loan(4, "2027-10", "2027-12"), "must rest"),
+  )
+  var museum = small_museum()
+  museum.add_absence(absence)
+  var user = start(museum)
+  expect user.press("\r").lines().any(line => line.contains("Huipil 4") and line.contains(expected))
+}
+
+test "a piece that's away until further notice can't be queued years later" {
+  var user = start_sample()
+  _ = user.send_away("everyday", "Conservation\t2027-02")
+  screen = user.press("1{page_down.repeat(3)}\reveryday\r")
+  expect screen.contains("Queue in Entrance case from Jan 2030")
+  expect screen.lines().any(line => line.contains("San Felipe Usila") and line.contains(" away "))
+  expect screen.contains("Not possible: Everyday huipil is away at Conservation, from Feb 2027")
+  expect user.app.revision == 1
 }

@@ -55,6 +55,13 @@ pub fn Driver.absence_rows(edit self) -> List<Text> {
   rows[0].map(row => row.words().list().join(" "))
 }
 
+// The rows of the list of stand-ins for the booking under the cursor, with single spaces.
+pub fn Driver.offer_rows(edit self) -> List<Text> {
+  rows = @press("1s").lines().map(row => row.words().filter(word => word != "│").join(" "))
+  _ = @press(escape)
+  rows.filter(row => row.words().has("of") and row.words().has("months"))
+}
+
 // A piece's light in the period that ends with this month.
 pub fn Driver.total(self, id: Int, last: Str) -> LuxHours {
   piece = @app.museum.piece(PieceId(id))

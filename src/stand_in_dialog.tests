@@ -94,3 +94,29 @@ test "a community is the same with a straight apostrophe or a curly one" {
   found = user.press("{escape}2{escape}/me'phaa\r")
   expect found.lines()[3].contains("Everyday huipil") and found.lines()[4].contains("Gala huipil")
 }
+
+test "a stand-in is offered only the light that its loan leaves" {
+  var user = start_sample()
+  expect user.offer_rows()[0] == "Red wedding huipil both 3 of 3 months never"
+  _ = user.send_away("red wedding", "Puebla\t2027-09\t2028-05\t50\t240")
+  expect user.total(2, "2028-05") == 108_000
+  offers = user.offer_rows()
+  expect offers.size == 5 and offers[4] == "Red wedding huipil both 1 of 3 months never"
+}
+
+test "a stand-in is offered until it leaves, and is rested by dark months but not by a loan" {
+  (typed, expected) = each(
+    ("2027-01\t2027-03", "3 of 3 months Oct 2025"),
+    ("2027-03\t2027-03\t0\t240", "3 of 3 months Oct 2025"),
+    ("2027-06\t2027-06", "2 of 3 months Oct 2025"),
+    ("2027-02\t2027-02\t1\t1", "3 of 3 months Feb 2027"),
+    ("2027-03\t2027-03\t1\t1", ""),
+    ("2027-04\t2027-04", ""),
+    ("2027-02", ""),
+  )
+  var user = start_sample()
+  _ = user.send_away("everyday", "Puebla\t{typed}")
+  expect user.app.museum.absences.size == 1
+  offer = user.offer_rows().filter(row => row.starts_with("Everyday")).join("")
+  expect offer.trim_prefix("Everyday huipil community ") == expected
+}

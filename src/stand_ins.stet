@@ -2,14 +2,15 @@
 import ./catalog { CaseId, Piece, PieceId, fits, is_same_tradition }
 import ./exposure { all_light, booked_light, is_lit }
 import ./months { Month, Span }
-import ./museum { Booking, Museum, is_fitting }
+import ./museum { Booking, Museum, is_fitting, is_home }
 import ./light { Dose }
 
 // With this booking added, the piece fits the case and isn't anywhere else, and no period from then
-// on has too much light, counting its past and all its other bookings.
+// on has too much light, counting its past, all its other bookings and its loans.
 spec fn is_safe(museum: Museum, piece: Piece, booking: Booking) -> Bool {
   booking.piece == piece.id
     and is_fitting(booking, museum.pieces, museum.cases)
+    and is_home(museum.absences, piece.id, booking.span)
     and (every other in museum.bookings {
       other.piece != piece.id
         or other.span.last < booking.span.first
@@ -40,6 +41,8 @@ fn can_hang(museum: Museum, booking: Booking, had: [Dose]) -> Bool {
   if museum.bookings.any(other => other.piece == piece.id and other.span.overlaps(booking.span)) {
     return false
   }
+
+  if museum.absence_during(piece.id, booking.span) is not none { return false }
 
   doses = had + exposure.booked_doses(museum, booking)
   light.stays_within(doses, piece.allowance, booking.span.first)
