@@ -3,6 +3,7 @@ import ./away { Absence }
 import ./catalog { CaseId, PieceId }
 import ./catalog_view { PieceList }
 import ./dialogs { Dialog }
+import ./loans { LoanMark }
 import ./months { Month }
 import ./museum { Booking, Museum, Refusal }
 import ./resting { Mark, Today }
@@ -32,8 +33,9 @@ pub type App {
   // It's frozen because the state is copied for every key.
   pub readonly museum: Frozen<Museum>,
   pub readonly today: Today,
-  // The soonest comes first.
+  // In both, the soonest comes first.
   pub readonly marks: List<Mark>,
+  pub readonly loan_marks: List<LoanMark>,
   // Counts the changes to the museum.
   pub readonly revision: Int = 0,
   // Why the last change isn't on the disk.
@@ -53,6 +55,7 @@ pub type App {
 }
   // The marks are never out of date.
   claim resting.are_all_marks(@museum, @marks, @today)
+  claim loans.are_all_marks(@museum, @loan_marks, @today)
   // Received light is only erased by a yes or an undo. The two helpers count as part of their
   // callers.
   claim every method except [answer_pending, undo, apply, set_museum] {
@@ -61,7 +64,8 @@ pub type App {
 
 pub fn App.new(take museum: Museum, today: Today) -> App {
   marks = resting.marks(museum, today)
-  App { museum: Frozen.of(museum), today, marks, month: today.month }
+  loan_marks = loans.marks(museum, today)
+  App { museum: Frozen.of(museum), today, marks, loan_marks, month: today.month }
 }
 
 // Every change to the museum comes through here. Returns false if it's refused.
@@ -109,6 +113,7 @@ fn App.set_museum(edit self, take museum: Frozen<Museum>) {
   @museum = museum
   @revision += 1
   @marks = resting.marks(@museum, @today)
+  @loan_marks = loans.marks(@museum, @today)
   @move_cursor(0, 0)  // Its case may be gone.
 }
 
@@ -117,12 +122,19 @@ pub fn App.set_today(edit self, today: Today) {
   if today == @today { return }
   @today = today
   @marks = resting.marks(@museum, @today)
+  @loan_marks = loans.marks(@museum, @today)
 }
 
 pub fn App.due(self, booking: Booking) -> Month? {
   claim if @museum.bookings.has(booking) { resting.is_due(@museum, booking, result, @today) }
 
   @marks.first_where(mark => mark.booking == booking)?.due
+}
+
+pub fn App.loan_due(self, absence: Absence) -> Month? {
+  claim if @museum.absences.has(absence) { loans.is_due(@museum, absence, result, @today) }
+
+  @loan_marks.first_where(mark => mark.absence == absence)?.due
 }
 
 pub fn App.selected_case(self) -> CaseId? { @museum.cases.keys().get(@lane) }

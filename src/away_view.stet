@@ -4,6 +4,8 @@ import extra/tui { Style }
 import ./app { App, Change }
 import ./away { Absence }
 import ./away_form { absence_form }
+import ./exposure
+import ./light
 import ./months
 import ./opening
 
@@ -13,7 +15,10 @@ const columns = [
   ui.TableColumn { title: "First", width: :fixed(8) },
   ui.TableColumn { title: "Last", width: :fixed(8) },
   ui.TableColumn { title: "Lux", width: :fixed(6), align: :right },
+  ui.TableColumn { title: "Over in", width: :fixed(10) },
 ]
+
+const alarm = Style { color: :red, bold: true }
 
 pub fn show(edit app: App) {
   order = away.list_order(app.museum.absences, app.today.month)
@@ -56,11 +61,12 @@ fn cell(app: App, absence: Absence, column: Size) {
     1 => ui.label(absence.place, style: style)
     2 => ui.label(months.name(absence.first), style: style)
     3 => ui.label(absence.last.map(month => months.name(month)) else "—", style: style)
-    else => ui.label(
+    4 => ui.label(
       absence.lighting.map(known => "{known.lux}") else "dark",
       style: style,
       align: :right,
     )
+    else => ui.label(app.loan_due(absence).map(due => "▼ {months.name(due)}") else "", style: alarm)
   }
 }
 
@@ -68,6 +74,15 @@ fn cell(app: App, absence: Absence, column: Size) {
 fn details(app: App, absence: Absence) {
   ui.text(app.museum.whereabouts(absence), style: Style { bold: true })
   ui.label(lighting_name(absence))
+
+  piece = app.museum.piece(absence.piece)
+  due = app.loan_due(absence)
+  month = due else absence.last else max(absence.first, app.today.month)
+  total = light.total(exposure.doses(app.museum, piece), piece.allowance.years, month)
+  ui.label(
+    "{light.amount_name(total)} of {piece.allowance.name()}, by the end of {months.name(month)}",
+    style: if total > piece.allowance.lux_hours { alarm } else { Style {} },
+  )
 }
 
 fn lighting_name(absence: Absence) -> Text {

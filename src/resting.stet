@@ -6,6 +6,7 @@ import ./away { Absence }
 import ./catalog { PastLight, Piece, PieceId }
 import ./exposure { is_overexposed }
 import ./lanes
+import ./loans
 import ./light { Dose, LuxHours }
 import ./months { Day, Month, Span }
 import ./museum { Booking, Museum, PartMonth, clashes, has_same_setting, holds_up }
@@ -68,7 +69,7 @@ pub fn marks(museum: Museum, today: Today) -> List<Mark> {
   found.sorted_by(each => (each.due, each.booking.case))
 }
 
-// Whether the piece has light on record for this month, other than from a booking.
+// Whether the piece has light on record for this month, other than from a booking or a loan.
 spec fn has_unbooked_light(museum: Museum, piece: Piece, month: Int) -> Bool {
   piece.past.any(past => past.span.has(month))
     or museum.part_months.any(part => part.piece == piece.id and part.month() == month)
@@ -131,16 +132,16 @@ fn over_by_past_light(museum: Museum, piece: Piece, today: Today) -> Month? {
   none
 }
 
-// Marks only fall on booked months, and this says that they and the warning above are enough. With
-// neither on the screen, a piece that's within its allowance now never goes over, on show or in
-// the store.
+// Marks only fall on months that are booked or lent, and this says that they and the warning above
+// are enough. With neither on the screen, a piece that's within its allowance now never goes over,
+// on show, away or in the store.
 pub proof fn unmarked_pieces_come_to_no_harm(
   museum: Museum,
   piece: Piece,
   today: Today,
   last: Int,
 ) {
-  require are_all_marks(museum, [], today)
+  require are_all_marks(museum, [], today), loans.are_all_marks(museum, [], today)
   require museum.pieces.get(piece.id) == piece, today.month <= last
   require is_harmless_ahead(museum, piece, today)
   require not is_overexposed(museum, piece, today.month)
@@ -150,8 +151,9 @@ pub proof fn unmarked_pieces_come_to_no_harm(
   if last > today.month {
     unmarked_pieces_come_to_no_harm(museum, piece, today, last - 1)
     if not has_unbooked_light(museum, piece, last)
-        and not museum.bookings.any(
-          booking => booking.piece == piece.id and booking.span.has(last)
+        and not museum.bookings.any(booking => booking.piece == piece.id and booking.span.has(last))
+        and not museum.absences.any(
+          absence => absence.piece == piece.id and exposure.absence_lights(absence, last)
         ) {
       exposure.totals_only_fall_in_the_store(museum, piece, last)
     }
@@ -253,6 +255,15 @@ pub fn rest(
   claim if succeeds and is_offered and stand_in is some(relief) {
     result.pieces.get(relief.piece) is some(piece)
       and every last: Int { last < gap.first or not is_overexposed(result, piece, last) }
+  }
+
+  // So it spends none of the light that's promised to a later loan, which is left with no mark.
+  claim if succeeds and is_offered and stand_in is some(relief) {
+    every absence in result.absences {
+      if absence.piece == relief.piece and absence.span().last >= gap.first {
+        loans.is_due(result, absence, none, today)
+      }
+    }
   }
 
   // Every piece has had exactly as much light as before, even if this one comes down today.

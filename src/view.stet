@@ -4,11 +4,12 @@ import extra/tui { Style }
 import ./app { App, Notice, Pending, Screen }
 import ./away_view
 import ./calendar_view
+import ./catalog { PieceId }
 import ./catalog_view
 import ./dialogs
 import ./hours_view
 import ./lanes_view
-import ./months
+import ./months { Month }
 import ./resting
 
 pub fn show(edit app: App) {
@@ -82,6 +83,11 @@ fn status_line(app: App) {
     )
   }
 
+  if app.loan_marks.first() is some(mark) {
+    count = app.loan_marks.size.with_noun("absence", "absences")
+    ui.text(marks_warning(app, count, mark.absence.piece, mark.due), style: Style { color: :red })
+  }
+
   if not app.notice.text.is_empty() {
     return ui.text(app.notice.text, style: Style {
       color: if app.notice.is_warning { :red } else { :green },
@@ -89,17 +95,19 @@ fn status_line(app: App) {
   }
 
   soonest = app.marks.first() else {
-    if unmarked is none {
+    if unmarked is none and app.loan_marks.is_empty() {
       ui.label("Nothing has to come down early.", style: Style { dim: true })
     }
 
     return
   }
 
-  name = app.museum.label(soonest.booking.piece)
   count = app.marks.size.with_noun("booking", "bookings")
-  ui.label(
-    "▼ {count} over the allowance. First: {name}, {months.name(soonest.due)}.",
-    style: Style { color: :yellow },
-  )
+  ui.label(marks_warning(app, count, soonest.booking.piece, soonest.due), style: Style {
+    color: :yellow,
+  })
+}
+
+fn marks_warning(app: App, count: Str, piece: PieceId, due: Month) -> Text {
+  "▼ {count} over the allowance. First: {app.museum.label(piece)}, {months.name(due)}."
 }
