@@ -26,6 +26,8 @@ pub fn Absence.span(self) -> Span { Span { first: @first, last: @last else (mont
 
 pub fn Absence.is_dark(self) -> Bool { is_dark(@lighting) }
 
+pub fn Absence.has_hours(self) -> Bool { @lighting is some(known) and known.hours > 0 }
+
 // It counts just as past light does, whatever the museum's own hours. A dark absence has none.
 pub fn Absence.light(self) -> PastLight? {
   if @is_dark() { return none }

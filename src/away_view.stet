@@ -6,15 +6,18 @@ import ./away { Absence }
 import ./away_form { absence_form }
 import ./exposure
 import ./light
+import ./loans
 import ./months
+import ./museum { Museum }
 import ./opening
 
 const columns = [
-  ui.TableColumn { title: "Piece", width: :weighted(3) },
-  ui.TableColumn { title: "Place", width: :weighted(2) },
+  ui.TableColumn { title: "Piece", width: :weighted(5) },
+  ui.TableColumn { title: "Place", width: :weighted(3) },
   ui.TableColumn { title: "First", width: :fixed(8) },
   ui.TableColumn { title: "Last", width: :fixed(8) },
   ui.TableColumn { title: "Lux", width: :fixed(6), align: :right },
+  ui.TableColumn { title: "Most lux", width: :fixed(8), align: :right },
   ui.TableColumn { title: "Over in", width: :fixed(10) },
 ]
 
@@ -66,8 +69,14 @@ fn cell(app: App, absence: Absence, column: Size) {
       style: style,
       align: :right,
     )
+    5 => ui.label(most_lux_name(app.museum, absence), style: style, align: :right)
     else => ui.label(app.loan_due(absence).map(due => "▼ {months.name(due)}") else "", style: alarm)
   }
+}
+
+fn most_lux_name(museum: Museum, absence: Absence) -> Text {
+  if not absence.has_hours() { return "" }
+  loans.most_lux(museum, absence).map(lux => "{lux}") else "none"
 }
 
 // The columns are often too narrow for the names.

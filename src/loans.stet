@@ -1,8 +1,9 @@
-// Whether a loan, which is any absence with light, keeps its piece within its allowance.
+// Whether a loan, which is any absence with light, keeps its piece within its allowance, and how
+// bright it could be.
 import ./away { Absence }
-import ./exposure { absence_lights, is_overexposed }
-import ./light
-import ./months { Month }
+import ./exposure { absence_lights, all_light, away_light, is_overexposed }
+import ./light { Lux, in_period }
+import ./months { Month, Span }
 import ./museum { Museum }
 import ./resting { Today }
 
@@ -54,4 +55,49 @@ pub fn marks(museum: Museum, today: Today) -> List<LoanMark> {
   })
 
   found.sorted_by(each => (each.due, each.absence.piece))
+}
+
+// How many months of the span are in the period of so many years that ends with the month `last`.
+spec fn months_in(span: Span, years: Int, last: Int) -> Int {
+  range_list(span.first, span.last + 1).count(month => in_period(month, years, last))
+}
+
+// Whether the period that ends with the month `last` includes any of the absence's months, and
+// would be over the allowance if the absence had this brightness in place of its own.
+spec fn is_over_at(museum: Museum, absence: Absence, lux: Int, last: Int) -> Bool {
+  piece = museum.pieces.get(absence.piece) else return false
+  lighting = absence.lighting else return false
+  years = piece.allowance.years
+  other_light = all_light(museum, piece, years, last) - away_light(absence, years, last)
+  count = months_in(absence.span(), years, last)
+  count > 0 and other_light + lux * lighting.hours.units * count > piece.allowance.lux_hours.units
+}
+
+spec fn is_too_bright(museum: Museum, absence: Absence, lux: Int) -> Bool {
+  any last in 0..months.count { is_over_at(museum, absence, lux, last) }
+}
+
+// The highest brightness that a loan agreement could state. Returns none if even 0 is too much.
+pub fn most_lux(museum: Museum, absence: Absence) -> Lux? {
+  require museum.absences.has(absence), absence.has_hours()
+  claim match result {
+    some(lux) => not is_too_bright(museum, absence, lux)
+      and (lux == 200_000 or is_too_bright(museum, absence, lux + 1))
+    none => is_too_bright(museum, absence, 0)
+  }
+
+  lighting = absence.lighting else panic("it has hours")
+  (piece, span) = (museum.piece(absence.piece), absence.span())
+  (doses, years) = (exposure.doses(museum, piece), piece.allowance.years)
+  var most: Lux = 200_000
+  for last in span.first..min(span.last + 12 * years, months.count) {
+    count = min(span.last, last) - max(span.first, last - 12 * years + 1) + 1
+    hours = lighting.hours.units * count
+    other_light = light.total(doses, years, last).units - lighting.lux * hours
+    spare = piece.allowance.lux_hours.units - other_light
+    if spare < 0 { return none }
+    most = min(most, spare / hours)
+  }
+
+  most
 }

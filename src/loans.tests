@@ -1,5 +1,5 @@
 import ./driver { Driver, clear, down, escape, start, start_sample }
-import ./fixtures { in_the_dark, loan, month, on, small_museum }
+import ./fixtures { booking, in_the_dark, loan, month, on, piece, small_museum }
 
 // The Red wedding huipil is promised to Puebla, and stands in for the Gala huipil in April.
 fn with_stand_in() -> Driver {
@@ -14,12 +14,12 @@ const warning = "▼ 1 absence over the allowance. First: Red wedding huipil, Ma
 
 test "a booking that's made later can mark a loan, until it's undone" {
   var user = with_stand_in()
-  expect user.app.loan_marks.is_empty()
+  expect user.absence_rows() == ["Red wedding huipil Puebla Sep 2027 May 2028 50 50"]
 
-  screen = user.press("+")
+  screen = user.press("1+")
   expect screen.contains("Red wedding huipil stays for 2 months.") and screen.contains(warning)
   expect user.app.marks.all(each => each.booking.piece != 2)
-  expect user.absence_rows()[0].ends_with("▼ May 2028")
+  expect user.absence_rows() == ["Red wedding huipil Puebla Sep 2027 May 2028 50 45 ▼ May 2028"]
   expect user.press("").contains("128,800 of 120,000 lux-hours in 5 years, by the end of May 2028")
 
   undone = user.press("u")
@@ -43,6 +43,7 @@ test "a loan can mark a later booking, and not itself" {
   silk = user.app.museum.bookings[7]
   expect user.app.loan_marks.is_empty() and user.app.due(silk) == month("2028-02")
   expect user.total(4, "2028-02") == 61_440
+  expect user.absence_rows() == ["Silk-flowered huipil Puebla Mar 2027 Apr 2027 50 47"]
 
   _ = user.press("6e\t\t\t{clear}47\r")
   expect user.total(4, "2028-02") == 60_000 and user.app.due(silk) is none
@@ -65,4 +66,39 @@ test "the warning has the count and the soonest, and follows the date" {
   expect user.press("").contains("First: Huipil 1, May 2027.")
   user.app.set_today(on("2027-07-01"))
   expect user.press("").contains("Nothing has to come down early.")
+}
+
+test "the list has the most lux of each absence that has hours" {
+  (typed, expected) = each(
+    ("2028-05\t50\t240", "May 2028 50 55"),
+    ("2028-05\t0\t240", "May 2028 0 55"),
+    ("\t0\t240", "— 0 8"),
+    ("2027-09\t1\t0.01", "Sep 2027 1 200000"),
+    ("2028-05\t50\t0", "May 2028 50"),
+    ("2028-05", "May 2028 dark"),
+  )
+  var user = start_sample()
+  _ = user.send_away("red wedding", "Puebla\t2027-09\t{typed}")
+  expect user.absence_rows() == ["Red wedding huipil Puebla Sep 2027 {expected}"]
+}
+
+test "there's no most lux if other light is too much in any period that has one of its months" {
+  // Only the periods that end from April to December 2027 are over.
+  var museum = small_museum([booking(1, 1, "2027-01", "2027-04")])
+  (lent, expected) =
+    each(("2026-04", "8"), ("2026-05", "none"), ("2027-12", "none"), ("2028-01", "10"))
+  museum.add_absence(loan(1, lent, lent, lux: 0))
+  var user = start(museum)
+  expect user.absence_rows()[0].ends_with(" 0 {expected}")
+}
+
+test "a loan at either end of the calendar has a most lux, even with the largest allowance" {
+  var museum = small_museum()
+  museum.put_piece(piece(2, lux_hours: light.LuxHours.units(Int.max_value())))
+  edge = each("1900-01", "2199-12")
+  for id in 1..=2 {
+    museum.add_absence(loan(id, edge, edge, lux: 200_000, hours: 744))
+  }
+
+  expect museum.absences.map(absence => most_lux(museum, absence) else -1) == [63, 200_000]
 }
