@@ -1,7 +1,9 @@
 // The calendar of changeovers: what comes down and what goes up as each month begins, or on
-// the day of a rest.
+// the day of a rest. It also says when pieces leave and come back.
 import time { Date, YearMonth }
+import ./away { Absence }
 import ./catalog { CaseId, PieceId }
+import ./loans { LoanMark }
 import ./museum { Booking, Museum, PartMonth, last_rest }
 import ./resting { Mark }
 import ./months
@@ -285,6 +287,83 @@ fn next_part(museum: Museum, done: Size, case: CaseId, month: Int) -> Size? {
   }
 
   none
+}
+
+// Within a month, they're listed in this order.
+pub type Event = is_back | leaves | goes_over
+
+// What happens to an absence's piece as a month starts.
+pub data AwayLine { month: YearMonth, absence: Absence, event: Event }
+
+spec fn is_called_for(line: AwayLine, museum: Museum, marks: [LoanMark]) -> Bool {
+  month = number(line.month)
+  match line.event {
+    :leaves => museum.absences.has(line.absence) and month == line.absence.first
+    :is_back =>
+      museum.absences.has(line.absence) and line.absence.last is some(last) and month == last + 1
+    :goes_over => marks.any(mark => mark.absence == line.absence and mark.due == month)
+  }
+}
+
+spec fn has_line(lines: [AwayLine], absence: Absence, event: Event, month: Int) -> Bool {
+  lines.any(line => line.absence == absence and line.event == event and number(line.month) == month)
+}
+
+fn away_lines(museum: Museum, marks: [LoanMark]) -> List<AwayLine> {
+  claim every line in result { is_called_for(line, museum, marks) }
+  claim every absence in museum.absences {
+    has_line(result, absence, :leaves, absence.first)
+      and if absence.last is some(last) {
+        has_line(result, absence, :is_back, last + 1)
+      } else {
+        true
+      }
+  }
+
+  claim every mark in marks { has_line(result, mark.absence, :goes_over, mark.due) }
+
+  var all = marks.map(mark => AwayLine {
+    month: to_calendar(mark.due),
+    absence: mark.absence,
+    event: :goes_over,
+  })
+
+  for absence in museum.absences {
+    all.push(AwayLine { month: to_calendar(absence.first), absence, event: :leaves })
+    if absence.last is some(last) {
+      all.push(AwayLine { month: to_calendar(last + 1), absence, event: :is_back })
+    }
+  }
+
+  all.sort_by(line => (Int(line.event), line.absence.piece))
+  all
+}
+
+pub type Entry = changeover(Changeover) | away(AwayLine)
+
+pub fn Entry.month(self) -> YearMonth {
+  match self {
+    :changeover(each) => each.month
+    :away(line) => line.month
+  }
+}
+
+// The whole calendar, in which each month's changeovers come before its absences.
+pub fn entries(museum: Museum, marks: [Mark], loan_marks: [LoanMark]) -> List<Entry> {
+  claim every entry: Entry {
+    result.has(entry) == match entry {
+      :changeover(each) => changeovers(museum, marks).has(each)
+      :away(line) => away_lines(museum, loan_marks).has(line)
+    }
+  }
+
+  claim every i in 1..result.size { number(result[i - 1].month()) <= number(result[i].month()) }
+
+  // The sort is stable.
+  var all = changeovers(museum, marks).map(each => Entry.changeover(each))
+  all += away_lines(museum, loan_marks).map(line => Entry.away(line))
+  all.sort_by(entry => (entry.month().year, entry.month().month))
+  all
 }
 
 // A month of the calendar, or the one after its end.

@@ -1,6 +1,6 @@
-import ./driver { start }
+import ./driver { start, start_sample }
 import ./exposure
-import ./fixtures { booking, month, on, small_museum }
+import ./fixtures { booking, in_the_dark, loan, month, on, small_museum }
 import ./months { Span }
 import ./reports
 
@@ -147,4 +147,57 @@ test "staff who follow the calendar hang exactly what the light records say was 
   }
 
   expect hung == recorded
+}
+
+test "a loan leaves after its month's changeovers, and is back after its last month" {
+  var user = start_sample()
+  _ = user.send_away("red wedding", "Puebla\t2027-09\t2028-05\t50\t240")
+  _ = user.send_away("everyday", "Conservation\t2027-02")
+  rows = user.press("5").lines().map(row => row.words().list().join(" "))
+  at = rows.find("Sep 2027 Puebla Red wedding huipil leaves") else panic("it doesn't leave")
+  expect rows[at - 1] == "Sep 2027 Dim gallery — Silk-flowered huipil"
+  expect rows.has("Jun 2028 Puebla Red wedding huipil is back")
+  expect rows.filter(row => row.contains("Everyday"))
+    == ["Feb 2027 Conservation Everyday huipil leaves"]
+}
+
+test "the saved calendar has each absence and its mark, in the same columns" {
+  var museum = small_museum([booking(1, 2, "2027-01", "2027-01")])
+  for absence in [
+    in_the_dark(1, "2027-05", ""),
+    loan(1, "2027-02", "2027-04"),
+    loan(2, "2027-02", "2027-02", lux: 500),
+    loan(3, "2199-12", "2199-12"),
+  ] {
+    museum.add_absence(absence)
+  }
+
+  expect reports.changeovers(museum, on("2027-01-08")).lines()[1..] == [
+    "2027-01,Case 2,,Huipil 1 (no. 1),",
+    "2027-02,Case 2,Huipil 1 (no. 1),,",
+    "2027-02,Puebla,Huipil 1 (no. 1),,Leaves for Puebla",
+    "2027-02,Puebla,Huipil 2 (no. 2),,Leaves for Puebla",
+    "2027-02,Puebla,Huipil 2 (no. 2),,Goes over its allowance in this month at Puebla",
+    "2027-03,Puebla,Huipil 2 (no. 2),,Is back from Puebla",
+    "2027-04,Puebla,Huipil 1 (no. 1),,Goes over its allowance in this month at Puebla",
+    "2027-05,Puebla,Huipil 1 (no. 1),,Is back from Puebla",
+    "2027-05,Conservation,Huipil 1 (no. 1),,Leaves for Conservation",
+    "2199-12,Puebla,Huipil 3 (no. 3),,Leaves for Puebla",
+    "2200-01,Puebla,Huipil 3 (no. 3),,Is back from Puebla",
+  ]
+
+  var user = start(museum)
+  expect user.press("5").lines().any(row => {
+    row.words().list().join(" ") == "Apr 2027 Puebla Huipil 1 ▼ over the allowance"
+  })
+}
+
+test "a piece that leaves in the month of its rest does so after it comes down" {
+  var user = start(small_museum([booking(1, 1, "2026-12", "2027-02")]))
+  _ = user.press("se")
+  _ = user.send_away("huipil 1", "Conservation\t2027-01")
+  expect reports.changeovers(user.app.museum, user.app.today).lines()[2..] == [
+    `2027-01,Case 1,Huipil 1 (no. 1),,"Later in the month, on 2027-01-08"`,
+    "2027-01,Conservation,Huipil 1 (no. 1),,Leaves for Conservation",
+  ]
 }

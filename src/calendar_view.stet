@@ -1,9 +1,9 @@
-// Shows the changeovers from this month on.
-import time
+// Shows the changeovers and the absences from this month on.
+import time { Date, YearMonth }
 import extra/term_ui as ui
 import extra/tui { Style }
 import ./app { App }
-import ./calendar { Changeover }
+import ./calendar { AwayLine, Changeover }
 import ./catalog { PieceId }
 import ./museum { Museum }
 
@@ -16,38 +16,49 @@ const columns = [
 
 pub fn show(edit app: App) {
   this_month = app.today.date.year_month()
-  coming = calendar.changeovers(app.museum, app.marks)
-    .filter(each => this_month.months_until(each.month) >= 0)
+  coming = calendar.entries(app.museum, app.marks, app.loan_marks)
+    .filter(entry => this_month.months_until(entry.month()) >= 0)
   app.calendar_row = ui.table_list(
     "calendar",
     columns,
     coming.size,
     app.calendar_row,
     (row, column) => {
-      each = coming[row]
-      ui.label(cell(app.museum, each, column), style: Style {
-        color: if each.is_needed { :red } else { :usual },
-      })
+      (text, is_mark) = match coming[row] {
+        :changeover(each) => (cell(app.museum, each, column), each.is_needed)
+        :away(line) => (away_cell(app.museum, line, column), line.event is :goes_over)
+      }
+
+      ui.label(text, style: Style { color: if is_mark { :red } else { :usual } })
     },
   )
 }
 
 fn cell(museum: Museum, changeover: Changeover, column: Size) -> Text {
   match column {
-    0 => when(changeover)
+    0 => when(changeover.month, changeover.day)
     1 => museum.case(changeover.case).name
     2 => name(museum, changeover.down)
     else => if changeover.is_needed { "▼ must rest" } else { name(museum, changeover.up) }
   }
 }
 
-fn when(changeover: Changeover) -> Text {
-  month = time.month_names[changeover.month.month - 1].first_bytes(3)
-  if changeover.day is some(date) {
-    "on {date.day} {month}"
-  } else {
-    "{month} {changeover.month.year}"
+fn away_cell(museum: Museum, line: AwayLine, column: Size) -> Text {
+  match column {
+    0 => when(line.month, none)
+    1 => line.absence.place
+    2 => museum.label(line.absence.piece)
+    else => match line.event {
+      :leaves => "leaves"
+      :is_back => "is back"
+      :goes_over => "▼ over the allowance"
+    }
   }
+}
+
+fn when(month: YearMonth, day: Date?) -> Text {
+  month_name = time.month_names[month.month - 1].first_bytes(3)
+  if day is some(date) { "on {date.day} {month_name}" } else { "{month_name} {month.year}" }
 }
 
 fn name(museum: Museum, piece: PieceId?) -> Text { museum.label(piece else return "—") }

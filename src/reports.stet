@@ -1,7 +1,8 @@
 // The calendar and the light records as CSV, for a spreadsheet.
 import csv
-import ./calendar { Changeover }
+import ./calendar { AwayLine, Changeover }
 import ./catalog { Piece, PieceId }
+import ./loans
 import ./months
 import ./museum { Museum }
 import ./record
@@ -13,14 +14,23 @@ const byte_order_mark = "\u{feff}"
 pub fn changeovers(museum: Museum, today: Today) -> Text {
   var sheet = csv.Writer.for_people(',')
   sheet.write_row(["Start of month", "Case", "Take down", "Put up", "Note"])
-  for each in calendar.changeovers(museum, resting.marks(museum, today)) {
-    sheet.write_row([
-      "{each.month}",
-      museum.case(each.case).name,
-      numbered_name(museum, each.down),
-      numbered_name(museum, each.up),
-      note(each),
-    ])
+  for entry in calendar.entries(museum, resting.marks(museum, today), loans.marks(museum, today)) {
+    match entry {
+      :changeover(each) => sheet.write_row([
+        "{each.month}",
+        museum.case(each.case).name,
+        numbered_name(museum, each.down),
+        numbered_name(museum, each.up),
+        note(each),
+      ])
+      :away(line) => sheet.write_row([
+        "{line.month}",
+        line.absence.place,
+        numbered_name(museum, line.absence.piece),
+        "",
+        away_note(line),
+      ])
+    }
   }
 
   byte_order_mark + sheet.take_text()
@@ -29,6 +39,14 @@ pub fn changeovers(museum: Museum, today: Today) -> Text {
 fn note(changeover: Changeover) -> Text {
   if changeover.day is some(day) { return "Later in the month, on {day}" }
   if changeover.is_needed { "Must rest from this month, but is still booked" } else { "" }
+}
+
+fn away_note(line: AwayLine) -> Text {
+  match line.event {
+    :leaves => "Leaves for {line.absence.place}"
+    :is_back => "Is back from {line.absence.place}"
+    :goes_over => "Goes over its allowance in this month at {line.absence.place}"
+  }
 }
 
 // Pieces often share a name.
