@@ -1,5 +1,6 @@
 import ./driver { Driver, clear, down, escape, start, start_sample }
 import ./fixtures { booking, in_the_dark, loan, month, on, piece, small_museum }
+import ./saved
 
 // The Red wedding huipil is promised to Puebla, and stands in for the Gala huipil in April.
 fn with_stand_in() -> Driver {
@@ -11,6 +12,16 @@ fn with_stand_in() -> Driver {
 }
 
 const warning = "▼ 1 absence over the allowance. First: Red wedding huipil, May 2028."
+
+test "a museum that's read back has the same loan, stand-ins and calendar" {
+  var user = start_sample()
+  _ = user.send_away("red wedding", "Puebla\t2027-09\t2028-05\t50\t240")
+  var reopened = start(saved.decode(saved.encode(user.app.museum)))
+  reopened.app.set_today(user.app.today)
+  expect reopened.absence_rows() == ["Red wedding huipil Puebla Sep 2027 May 2028 50 55"]
+  expect reopened.total(2, "2028-05") == 108_000
+  expect reopened.offer_rows() == user.offer_rows() and reopened.press("5") == user.press("5")
+}
 
 test "a booking that's made later can mark a loan, until it's undone" {
   var user = with_stand_in()

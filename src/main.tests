@@ -4,6 +4,7 @@ import server/scenarios {
   HostProcess, becomes_true, move_clock, power_loss, read_file, run_command, set_disk_fault,
   start_command, write_file,
 }
+import ./fixtures
 
 fn screen(program: HostProcess) -> Text {
   var pane = tui.Pane.new(80, 24, 0)
@@ -52,6 +53,33 @@ test "a change is saved by the time it's shown, however the program ends" with s
 
     expect saved_length() == 9
     press(open_sample(), "+", "stays for 10 months")
+  })
+}
+
+test "a loan is the same after quitting and reopening" with scenarios {
+  scenarios.run(main, autostart: false, () => {
+    first = open_sample()
+    press(first, "2/red wedding\rsPuebla\t2127-09\t2128-05\t50\t240\r6", "108,000 of 120,000")
+    listed = screen(first)
+    first.type_text("q")
+    expect first.wait_for_exit(5s) == 0
+    calendar = read_file("plan/changeovers.csv") else panic("there's no calendar")
+    expect calendar.contains("2128-06,Puebla,Red wedding huipil (no. 2),,Is back from Puebla")
+
+    second = open_sample()
+    press(second, "6", "Most lux")
+    expect screen(second) == listed
+  })
+}
+
+test "a file that has a piece booked while it's away is left alone" with scenarios {
+  scenarios.run(main, autostart: false, () => {
+    before = saved.encode(fixtures.small_museum([fixtures.booking(1, 1, "2027-01", "2027-03")]))
+      .replace(`"absences": []`, `"absences": [{"piece": 1, "place": "Store", "first": "2027-03"}]`)
+    write_file("plan/museum.json", before)
+    result = run_command("plan")
+    expect result.exit_code == 1 and result.stderr.contains("Huipil 1 is in Case 1, Jan 2027 to")
+    expect read_file("plan/museum.json") == before
   })
 }
 

@@ -1,11 +1,14 @@
-// Compares the marks and the suggestions with a slow model, which adds up the light day by day and
-// tries every period. It's written from the spec, and calls none of the program's arithmetic.
+// Compares the marks, the suggestions and the most lux with a slow model, which adds up the light
+// day by day and tries every period. It's written from the spec, and calls none of the program's
+// arithmetic.
 import time { Date }
+import ./away { Absence, Lighting }
 import ./catalog { CaseId, Dimensions, LuxChange, PastLight, Piece, PieceId, Case }
 import ./driver { down, home, start }
 import ./exposure
 import ./fixtures { case, day, month, on, piece }
 import ./light { Allowance }
+import ./loans
 import ./months { Span }
 import ./museum { Booking, Museum }
 import ./opening { Schedule, SpecialDays, Week }
@@ -33,9 +36,34 @@ data PieceDraft {
 
 data BookingDraft { piece: Length, is_bright: Bool, run: Run }
 
+// Only a dark one can be until further notice.
+data AbsenceDraft { piece: Length, run: Run, lighting: Length, is_open_ended: Bool }
+
+const lightings: List<Lighting?> = [
+  none,
+  Lighting { lux: 0, hours: 240 },
+  Lighting { lux: 50, hours: 0 },
+  Lighting { lux: 1, hours: 0.01 },
+  Lighting { lux: 20, hours: 200.5 },
+  Lighting { lux: 50, hours: 240 },
+  Lighting { lux: 50, hours: 300 },
+  Lighting { lux: 90, hours: 333.33 },
+]
+
+fn AbsenceDraft.absence(self) -> Absence {
+  Absence {
+    piece: PieceId(@piece % 4 + 1),
+    place: "Puebla",
+    first: @run.span().first,
+    last: if @is_open_ended and @lighting <= 3 { none } else { @run.span().last },
+    lighting: lightings[@lighting - 1],
+  }
+}
+
 data World {
   pieces: [PieceDraft; 4],
   bookings: [BookingDraft; 10],
+  absences: [AbsenceDraft; 6],
   dimmed_from: Offset,
   // The first case's lamps are off for this month.
   dark_month: Offset,
@@ -109,6 +137,10 @@ fn World.museum(self) -> Museum {
     }) catch _ {}
   }
 
+  for draft in @absences {
+    made.add_absence(draft.absence()) catch _ {}
+  }
+
   made
 }
 
@@ -136,7 +168,30 @@ fn monthly_open_time() -> List<Int> {
 const open_times: List<Int> = monthly_open_time()
 
 // `taken_down` has the bookings that were cut short today, partway through the month, in order.
-data Plan { bookings: List<Booking>, taken_down: List<Booking> = [] }
+data Plan { bookings: List<Booking>, absences: List<Absence>, taken_down: List<Booking> = [] }
+
+fn Plan.of(made: Museum) -> Plan { Plan { bookings: made.bookings, absences: made.absences } }
+
+fn is_away_in(absence: Absence, month: Int) -> Bool {
+  absence.first <= month and month <= (absence.last else month)
+}
+
+// Whether the piece is booked or away in this month.
+fn Plan.is_taken(self, id: PieceId, month: Int) -> Bool {
+  @bookings.any(each => each.piece == id and each.span.first <= month <= each.span.last)
+    or @absences.any(each => each.piece == id and is_away_in(each, month))
+}
+
+fn Plan.with_lux(self, absence: Absence, lux: Int) -> Plan {
+  lighting = absence.lighting else panic("it has hours")
+  relit = Absence {
+    ..absence,
+    last: absence.last else (month("2027-01") + horizon - 1),
+    lighting: Lighting { ..lighting, lux },
+  }
+
+  Plan { ..self, absences: @absences.filter(each => each != absence) + [relit] }
+}
 
 fn Plan.with_booking(self, added: Booking) -> Plan {
   Plan { ..self, bookings: @bookings + [added] }
@@ -165,6 +220,14 @@ fn World.monthly_light(self, plan: Plan, id: PieceId) -> List<Int> {
     for each in plan.bookings {
       if each.piece == id and each.span.first <= (2027 - 1900) * 12 + at <= each.span.last {
         sum += @lux(each.case, at) * open_times[at]
+      }
+    }
+
+    for each in plan.absences {
+      if each.piece == id
+          and is_away_in(each, (2027 - 1900) * 12 + at)
+          and each.lighting is some(there) {
+        sum += there.lux * there.hours.units
       }
     }
 
@@ -208,11 +271,7 @@ fn World.may_stand_in(self, plan: Plan, gap: Booking, tried: Booking) -> Bool {
   start = gap.span.first - (2027 - 1900) * 12
   is_kin = (fresh.community > 0 and fresh.community == tired.community)
     or (fresh.technique > 0 and fresh.technique == tired.technique)
-  is_elsewhere = plan.bookings.any(each => {
-    each.piece == tried.piece
-      and each.span.first <= tried.span.last
-      and tried.span.first <= each.span.last
-  })
+  is_elsewhere = any at in tried.span.first..=tried.span.last { plan.is_taken(tried.piece, at) }
 
   tried.piece != gap.piece
     and is_kin
@@ -225,6 +284,21 @@ fn World.may_stand_in(self, plan: Plan, gap: Booking, tried: Booking) -> Bool {
 fn World.due(self, plan: Plan, booked: Booking) -> Int? {
   from = max(booked.span.first, @today().month)
   @periods_over(plan, booked.piece).first_where(last => from <= last <= booked.span.last)
+}
+
+fn World.loan_due(self, plan: Plan, absence: Absence) -> Int? {
+  there = try absence.lighting
+  if there.lux == 0 or there.hours == 0 { return none }
+  @periods_over(plan, absence.piece)
+    .first_where(last => last >= @today().month and is_away_in(absence, last))
+}
+
+// Whether, at this brightness, a period that includes any of the absence's months is over.
+fn World.is_too_bright(self, plan: Plan, absence: Absence, lux: Int) -> Bool {
+  length = if @pieces[Int(absence.piece) - 1].is_biennial { 24 } else { 12 }
+  @periods_over(plan.with_lux(absence, lux), absence.piece).any(last => {
+    any back in 0..length { is_away_in(absence, last - back) }
+  })
 }
 
 // The longest stay of each piece that may stand in.
@@ -251,8 +325,39 @@ fn World.offers(self, plan: Plan, gap: Booking) -> List<Booking> {
 test "each booking is marked where the model first goes over" (world: World) {
   made = world.museum()
   for each in made.bookings {
-    expect resting.mark(made, each, world.today())
-      == world.due(Plan { bookings: made.bookings }, each)
+    expect resting.mark(made, each, world.today()) == world.due(Plan.of(made), each)
+  }
+}
+
+test "an absence is refused exactly if its piece is somewhere else in one of its months" (
+  world: World,
+  draft: AbsenceDraft,
+) {
+  var made = world.museum()
+  (plan, absence) = (Plan.of(made), draft.absence())
+  is_free = every at in absence.first..absence.first + horizon {
+    not (is_away_in(absence, at) and plan.is_taken(absence.piece, at))
+  }
+
+  made.add_absence(absence) catch _ {}
+  expect made.absences == if is_free { plan.absences + [absence] } else { plan.absences }
+}
+
+test "each loan is marked where the model first goes over" (world: World) {
+  var user = start(world.museum())
+  user.app.set_today(world.today())
+  plan = Plan.of(user.app.museum)
+  for each in plan.absences { expect user.app.loan_due(each) == world.loan_due(plan, each) }
+}
+
+test "the most lux is within the model's allowance, and one more isn't" (world: World) {
+  made = world.museum()
+  plan = Plan.of(made)
+  for each in plan.absences {
+    if (each.lighting?.hours else 0) == 0 { continue }
+    most = loans.most_lux(made, each) else -1
+    expect most == -1 or not world.is_too_bright(plan, each, most)
+    expect most == 200_000 or world.is_too_bright(plan, each, most + 1)
   }
 }
 
@@ -260,14 +365,14 @@ test "all who may stand in are offered, for as long as they may, and nobody else
   made = world.museum()
   for gap in made.bookings {
     expect stand_ins.suggest(made, gap).map(each => each.booking).sorted_by(each => each.piece)
-      == world.offers(Plan { bookings: made.bookings }, gap)
+      == world.offers(Plan.of(made), gap)
   }
 }
 
 test "a curator who follows every mark overexposes nothing" (world: World) {
   today = on("2026-12-31")
 
-  // Loans are left out here, since no change to the lanes can undo one.
+  // Past light is left out here, since no change to the plan can undo it.
   var planned = copy world
   for edit draft in planned.pieces { draft.loan = none }
 
@@ -279,9 +384,17 @@ test "a curator who follows every mark overexposes nothing" (world: World) {
     made = resting.rest(made, tired, gap.span, stand_ins.suggest(made, gap).first()?.booking, today)
   }
 
-  for id in made.pieces.keys() {
-    expect planned.periods_over(Plan { bookings: made.bookings }, id) == []
+  // A marked loan is dimmed to its most lux, or called off if it has none.
+  while loans.marks(made, today).first() is some(mark) {
+    most = loans.most_lux(made, mark.absence)
+    made.remove_absence(mark.absence)
+    if most is some(lux) and mark.absence.lighting is some(there) {
+      expect lux < there.lux
+      made.add_absence(Absence { ..mark.absence, lighting: Lighting { ..there, lux } })
+    }
   }
+
+  for id in made.pieces.keys() { expect planned.periods_over(Plan.of(made), id) == [] }
 }
 
 fn Plan.rest(edit self, tired: Booking, from: Int, relief: Booking?, today: Today) {
@@ -304,7 +417,7 @@ test "resting pieces by the keys, on any day, leaves the model's lanes, light an
   turns: [(u8, Small, Small); 5],
 ) {
   today = world.today()
-  var user = start(world.museum()), plan = Plan { bookings: user.app.museum.bookings }
+  var user = start(world.museum()), plan = Plan.of(user.app.museum)
   user.app.set_today(today)
   for (which, distance, choice) in turns {
     coming =
@@ -325,7 +438,10 @@ test "resting pieces by the keys, on any day, leaves the model's lanes, light an
     made = user.app.museum
     relief = made.booking_at(tired.case, from)
     expect if relief is some(chosen) { offers.has(chosen) } else { choice >= offers.size }
+    unmarked = plan.absences.filter(each => world.loan_due(plan, each) is none)
     plan.rest(tired, from, relief, today)
+    for each in unmarked { expect world.loan_due(plan, each) is none }
+    for each in plan.absences { expect user.app.loan_due(each) == world.loan_due(plan, each) }
     expect Set.of(made.bookings) == Set.of(plan.bookings)
     for each in plan.bookings { expect user.app.due(each) == world.due(plan, each) }
     for id, each in made.pieces {
@@ -344,7 +460,7 @@ test "the screen says that all's well only if no piece is about to go over" (wor
   today = world.today()
   user.app.set_today(today)
 
-  // The marks are followed, so that only the loans are left to do any harm.
+  // The marks are followed, so that only past light and loans are left to do any harm.
   while user.app.marks.first() is some(mark) {
     (user.app.lane, user.app.month) = (Int(mark.booking.case) - 1, mark.due)
     _ = user.press("se")
@@ -352,7 +468,7 @@ test "the screen says that all's well only if no piece is about to go over" (wor
 
   museum = user.app.museum
   plan = Plan {
-    bookings: museum.bookings,
+    ..Plan.of(museum),
     taken_down: museum.part_months.map(part => Booking {
       piece: part.piece,
       case: part.case,
@@ -366,5 +482,9 @@ test "the screen says that all's well only if no piece is about to go over" (wor
     expect not says_all_is_well
   }
 
-  if overs.all(over => over.all(last => last <= today.month)) { expect says_all_is_well }
+  if plan.absences.any(each => world.loan_due(plan, each) is not none) {
+    expect not says_all_is_well
+  } else if overs.all(over => over.all(last => last <= today.month)) {
+    expect says_all_is_well
+  }
 }

@@ -1,7 +1,7 @@
 // When two spellings are one name, and how pieces that share a name are told apart.
 import ./catalog { PastLight, Piece, PieceId, is_same_tradition }
 import ./driver { Driver, clear, down, escape, left, right, start, start_sample, up }
-import ./fixtures { booking, piece, small_museum, span }
+import ./fixtures { booking, loan, piece, small_museum, span }
 import ./reports
 import ./saved
 import ./search
@@ -65,6 +65,8 @@ const strokes: List<Text> = [
   "1",
   "3",
   "5",
+  "6",
+  "6e",
   "n",
   "s",
   "s\r",
@@ -91,11 +93,13 @@ test "wherever keys lead, a piece has its number exactly if another has its name
     booking(2, 2, "2027-01", "2027-02"),
     booking(1, 2, "2027-07", "2027-08"),
   ])
-  loan = PastLight { span: span("2029-01", "2029-01"), lux: 500, hours: 200, place: "Loan" }
+  ahead = PastLight { span: span("2029-01", "2029-01"), lux: 500, hours: 200, place: "Loan" }
   for at, row in rows {
-    past: List<PastLight> = if at == 3 { [loan] } else { [] }
+    past: List<PastLight> = if at == 3 { [ahead] } else { [] }
     museum.put_piece(Piece { ..piece(at + 1), name: spellings[row][at], past })
   }
+
+  museum.add_absence(loan(2, "2027-03", "2027-05"))
 
   // At this width, no dialog leaves half a name showing beside it.
   var user = start(museum, (64, 24))

@@ -1,5 +1,5 @@
 import ./driver { down, escape, home, left, page_down, page_up, right, start, up }
-import ./fixtures { booking, case, month, on, piece, small_museum, span }
+import ./fixtures { booking, case, in_the_dark, loan, month, on, piece, small_museum, span }
 import ./catalog { PastLight, Piece, PieceId }
 import ./exposure
 import ./museum { Museum }
@@ -19,8 +19,8 @@ test "the lanes show each booking, its share of the allowance and its mark" {
 
 test "a piece that would go over by past light that's dated ahead isn't passed as safe" {
   var museum = small_museum([booking(1, 1, "2027-01", "2027-03")])
-  loan = PastLight { span: span("2027-06", "2027-07"), lux: 50, hours: 240, place: "Loan" }
-  museum.put_piece(Piece { ..piece(1), past: [loan] })
+  ahead = PastLight { span: span("2027-06", "2027-07"), lux: 50, hours: 240, place: "Loan" }
+  museum.put_piece(Piece { ..piece(1), past: [ahead] })
   var user = start(museum)
   screen = user.press("")
   expect not screen.contains("Nothing has to come down early.")
@@ -50,6 +50,8 @@ test "the view follows the cursor to the edges of the plan" {
 test "a screen of any size can be drawn" (columns: u8, rows: u8) {
   var user = start(sample.museum(on("2027-01-08")), (Int(columns), Int(rows)))
   _ = user.press("nn")
+  _ = user.send_away("red wedding", "Puebla\t2027-09\t2028-05\t500\t240")
+  _ = user.press("6")
 }
 
 test "? lists the keys" {
@@ -77,6 +79,7 @@ const strokes: List<Text> = [
   "3",
   "4",
   "5",
+  "6",
   "n",
   "s",
   "s\r",
@@ -103,7 +106,9 @@ fn light_so_far(museum: Museum) -> List<Int> {
 }
 
 test "without y or u, no keys erase past light, and undo restores the start" (choices: [u8; 60]) {
-  before = sample.museum(on("2027-01-08"))
+  var before = sample.museum(on("2027-01-08"))
+  before.add_absence(loan(14, "2026-11", "2027-02"))
+  before.add_absence(in_the_dark(6, "2027-12", ""))
   var user = start(before)
   for choice in choices {
     had = light_so_far(user.app.museum)
