@@ -62,6 +62,8 @@ def try_the_sample():
 
 
 WEEK = [0, 8, 8, 8, 8, 9.25, 5.5]
+END = 2199 * 12 + 11
+HOURS_AWAY = 200.5
 
 
 def code(month):
@@ -76,15 +78,38 @@ def open_hours(month, after=0, until=31):
     return sum(Decimal(WEEK[calendar.weekday(year, number, day)]) for day in days if after < day <= until)
 
 
+def draw_absences(rng, now, bookings, rests):
+    """2,000 absences that clash with nothing. A quarter are dark, and some of those have no end.
+
+    The first is a loan for nearly the whole calendar.
+    """
+    taken = defaultdict(list)
+    for piece, _, first, last in bookings:
+        taken[piece].append((first, last))
+    for piece, _, month, _ in rests:
+        taken[piece].append((month, month))
+    absences = [(41, 1900 * 12, END - 1, 1)]
+    taken[41].append((1900 * 12, END))
+    while len(absences) < 2000:
+        piece, first = rng.randint(2, 10_000), now + rng.randint(-36, 120)
+        lux = rng.choice([0, 20, 50, 80])
+        last = END if lux == 0 and rng.random() < 0.5 else first + rng.randint(0, 23)
+        if all(last < start or end < first for start, end in taken[piece]):
+            taken[piece].append((first, last))
+            absences.append((piece, first, last, lux))
+    return absences
+
+
 def large_museum():
     """10,000 related pieces, and 40 cases that are booked from 30 years ago to 10 years ahead.
 
     The first piece has the first case for the whole calendar. Half of the pieces share one name,
     and about 1,000 of the bookings that have begun followed a rest partway through a month.
+    There are 2,000 absences.
     """
     rng, size = random.Random(1), {"width": 100, "height": 100}
     now = datetime.date.today().year * 12
-    bookings = [(1, 1, 1900 * 12, 2199 * 12 + 11)]
+    bookings = [(1, 1, 1900 * 12, END)]
     for case in range(2, 41):
         month = now - 360
         while month < now + 120:
@@ -96,6 +121,7 @@ def large_museum():
         for _, case, first, _ in bookings[1:]
         if first < now and rng.random() < 0.35
     ]
+    absences = draw_absences(rng, now, bookings, rests)
     museum = {
         "weeks": [{"from": "1900-01-01", "hours": WEEK}],
         "special_days": [
@@ -125,11 +151,22 @@ def large_museum():
             {"piece": piece, "case": case, "until": f"{code(month)}-{day:02}"}
             for piece, case, month, day in rests
         ],
+        "absences": [
+            {
+                "piece": piece,
+                "place": f"Museo {piece % 70}",
+                "first": code(first),
+                "last": None if last == END else code(last),
+                "lux": lux,
+                "hours": HOURS_AWAY,
+            }
+            for piece, first, last, lux in absences
+        ],
     }
-    return museum, bookings, rests
+    return museum, bookings, rests, absences
 
 
-def check_records(bookings, rests):
+def check_records(bookings, rests, absences):
     """Works out every total again with Python's calendar and decimals."""
     doses, taken = defaultdict(lambda: defaultdict(list)), defaultdict(int)
     for piece, case, month, day in rests:
@@ -138,6 +175,9 @@ def check_records(bookings, rests):
     for piece, case, first, last in bookings:
         for month in range(first, last + 1):
             doses[piece][month].append((30 + case) * open_hours(month, after=taken[case, month]))
+    for piece, first, last, lux in absences:
+        for month in range(first, last + 1) if lux else []:
+            doses[piece][month].append(lux * Decimal(HOURS_AWAY))
     for piece in range(1, 10_001):
         expected = []
         for month, stays in sorted(doses[piece].items()):
@@ -150,7 +190,7 @@ def check_records(bookings, rests):
 
 
 def try_a_large_museum():
-    museum, bookings, rests = large_museum()
+    museum, bookings, rests, absences = large_museum()
     os.mkdir("large")
     with open("large/museum.json", "w", encoding="utf-8") as file:
         json.dump(museum, file)
@@ -166,11 +206,17 @@ def try_a_large_museum():
         ("\r", "Safe for"),
         ("\x1b2", "Technique"),
         ("5", "Take down"),
+        # Only the cells that change are drawn, so Ctrl-L keeps each text in one piece.
+        ("2s\x0c", "First month"),
+        ("\x1b6\x0c", "Most lux"),
+        ("x\x0c", "Erase light"),
+        ("y", "Removed the absence"),
+        ("\x0cu", "Undone"),
         ("w", "Wrote"),
     ]:
         print(f"{expected}: {program.press(keys, expected):.3f} s")
     program.quit()
-    check_records(bookings, rests)
+    check_records(bookings, rests, absences)
 
 
 try_the_sample()
