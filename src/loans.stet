@@ -70,7 +70,7 @@ spec fn is_over_at(museum: Museum, absence: Absence, lux: Int, last: Int) -> Boo
   years = piece.allowance.years
   other_light = all_light(museum, piece, years, last) - away_light(absence, years, last)
   count = months_in(absence.span(), years, last)
-  count > 0 and other_light + lux * lighting.hours.units * count > piece.allowance.lux_hours.units
+  count > 0 and other_light + lux * (lighting.hours.units * count) > piece.allowance.lux_hours.units
 }
 
 spec fn is_too_bright(museum: Museum, absence: Absence, lux: Int) -> Bool {
@@ -91,13 +91,70 @@ pub fn most_lux(museum: Museum, absence: Absence) -> Lux? {
   (doses, years) = (exposure.doses(museum, piece), piece.allowance.years)
   var most: Lux = 200_000
   for last in span.first..min(span.last + 12 * years, months.count) {
+    invariant every earlier in span.first..last { not is_over_at(museum, absence, most, earlier) }
+    invariant most == 200_000 or is_too_bright(museum, absence, most + 1)
+
     count = min(span.last, last) - max(span.first, last - 12 * years + 1) + 1
     hours = lighting.hours.units * count
     other_light = light.total(doses, years, last).units - lighting.lux * hours
     spare = piece.allowance.lux_hours.units - other_light
+    proof count_of_months(span, years, last)
+    proof light_of_months(span, exposure.monthly_light(absence), years, last)
+    prove months_in(span, years, last) == count
+    prove exposure.monthly_light(absence) * count == lighting.lux * hours
+    prove away_light(absence, years, last) == lighting.lux * hours
+    prove all_light(museum, piece, years, last) - away_light(absence, years, last) == other_light
+    prove every lux: Int {
+      is_over_at(museum, absence, lux, last) == (lux * hours > spare)
+    }
+
+    prove spare >= 0 or is_over_at(museum, absence, 0, last)
     if spare < 0 { return none }
+    prove is_over_at(museum, absence, spare / hours + 1, last)
+    prove every earlier in span.first..last {
+      not is_over_at(museum, absence, min(most, spare / hours), earlier)
+    } by {
+      dimmer_is_no_worse(museum, absence, min(most, spare / hours), most, earlier)
+    }
+
     most = min(most, spare / hours)
   }
 
+  prove every last in 0..months.count { not is_over_at(museum, absence, most, last) } by {
+    count_of_months(span, years, last)
+  }
+
   most
+}
+
+proof fn count_of_months(span: Span, years: Int, last: Int) {
+  decreases span.last - span.first
+  claim months_in(span, years, last)
+    == max(min(span.last, last) - max(span.first, last - 12 * years + 1) + 1, 0)
+
+  if span.first < span.last {
+    count_of_months(Span { ..span, last: span.last - 1 }, years, last)
+  }
+}
+
+proof fn light_of_months(span: Span, monthly: Int, years: Int, last: Int) {
+  decreases span.last - span.first
+  claim range_list(span.first, span.last + 1)
+      .sum(month => if in_period(month, years, last) { monthly } else { 0 })
+    == monthly * months_in(span, years, last)
+
+  if span.first < span.last {
+    light_of_months(Span { ..span, last: span.last - 1 }, monthly, years, last)
+  }
+}
+
+proof fn dimmer_is_no_worse(
+  museum: Museum,
+  absence: Absence,
+  dimmer: Int,
+  brighter: Int,
+  last: Int,
+) {
+  require dimmer <= brighter, not is_over_at(museum, absence, brighter, last)
+  claim not is_over_at(museum, absence, dimmer, last)
 }
