@@ -1,6 +1,9 @@
 // Whether a loan, which is any absence with light, keeps its piece within its allowance, and how
 // bright it could be.
-import ./away { Absence }
+part proofs/loans
+
+import ./away { Absence, Lighting }
+import ./catalog { Piece }
 import ./exposure { absence_lights, all_light, away_light, is_overexposed }
 import ./light { Lux, in_period }
 import ./months { Month, Span }
@@ -98,16 +101,7 @@ pub fn most_lux(museum: Museum, absence: Absence) -> Lux? {
     hours = lighting.hours.units * count
     other_light = light.total(doses, years, last).units - lighting.lux * hours
     spare = piece.allowance.lux_hours.units - other_light
-    proof count_of_months(span, years, last)
-    proof light_of_months(span, exposure.monthly_light(absence), years, last)
-    prove months_in(span, years, last) == count
-    prove exposure.monthly_light(absence) * count == lighting.lux * hours
-    prove away_light(absence, years, last) == lighting.lux * hours
-    prove all_light(museum, piece, years, last) - away_light(absence, years, last) == other_light
-    prove every lux: Int {
-      is_over_at(museum, absence, lux, last) == (lux * hours > spare)
-    }
-
+    proof spare_light_decides(museum, absence, piece, lighting, last, hours, spare)
     prove spare >= 0 or is_over_at(museum, absence, 0, last)
     if spare < 0 { return none }
     prove is_over_at(museum, absence, spare / hours + 1, last)
@@ -125,36 +119,4 @@ pub fn most_lux(museum: Museum, absence: Absence) -> Lux? {
   }
 
   most
-}
-
-proof fn count_of_months(span: Span, years: Int, last: Int) {
-  decreases span.last - span.first
-  claim months_in(span, years, last)
-    == max(min(span.last, last) - max(span.first, last - 12 * years + 1) + 1, 0)
-
-  if span.first < span.last {
-    count_of_months(Span { ..span, last: span.last - 1 }, years, last)
-  }
-}
-
-proof fn light_of_months(span: Span, monthly: Int, years: Int, last: Int) {
-  decreases span.last - span.first
-  claim range_list(span.first, span.last + 1)
-      .sum(month => if in_period(month, years, last) { monthly } else { 0 })
-    == monthly * months_in(span, years, last)
-
-  if span.first < span.last {
-    light_of_months(Span { ..span, last: span.last - 1 }, monthly, years, last)
-  }
-}
-
-proof fn dimmer_is_no_worse(
-  museum: Museum,
-  absence: Absence,
-  dimmer: Int,
-  brighter: Int,
-  last: Int,
-) {
-  require dimmer <= brighter, not is_over_at(museum, absence, brighter, last)
-  claim not is_over_at(museum, absence, dimmer, last)
 }

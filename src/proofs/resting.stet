@@ -20,9 +20,6 @@ proof fn exchanging_equal_light(
 
   prove booked_in(after, after.bookings, id, month, today)
     == booked_in(before, after.bookings, id, month, today)
-
-  prove parts_in(after, before.part_months.size, id, month)
-    == parts_in(before, before.part_months.size, id, month)
 }
 
 proof fn nothing_is_given_after_a_rest(
@@ -87,8 +84,6 @@ proof fn recording_days_changes_no_light(
 
   prove every at in 0..count {
     exposure.part_light(after, at) == exposure.part_light(before, at)
-  } by {
-    prove after.part_months[..at] == before.part_months[..at]
   }
 
   prove parts_in(after, count, id, month) == parts_in(before, count, id, month)
@@ -113,6 +108,8 @@ proof fn recording_days_changes_no_light(
     each => if each.piece == id { given_in(after, each, month, today) } else { 0 },
     each => if each.piece == id { given_in(before, each, month, today) } else { 0 },
   )
+
+  // The bookings have lost just what the part months gained.
   prove booked_in(after, before.bookings, id, month, today)
     == booked_in(before, before.bookings, id, month, today) - moved
 }
