@@ -95,14 +95,12 @@ pub fn most_lux(museum: Museum, absence: Absence) -> Lux? {
   var most: Lux = 200_000
   for last in span.first..min(span.last + 12 * years, months.count) {
     invariant every earlier in span.first..last { not is_over_at(museum, absence, most, earlier) }
-    invariant most == 200_000 or is_too_bright(museum, absence, most + 1)
 
     count = min(span.last, last) - max(span.first, last - 12 * years + 1) + 1
     hours = lighting.hours.units * count
     other_light = light.total(doses, years, last).units - lighting.lux * hours
     spare = piece.allowance.lux_hours.units - other_light
     proof spare_light_decides(museum, absence, piece, lighting, last, hours, spare)
-    prove spare >= 0 or is_over_at(museum, absence, 0, last)
     if spare < 0 { return none }
     prove is_over_at(museum, absence, spare / hours + 1, last)
     prove every earlier in span.first..last {

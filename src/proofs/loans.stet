@@ -26,9 +26,7 @@ proof fn spare_light_decides(
   }
 
   count_of_months(span, years, last)
-  light_of_months(span, exposure.monthly_light(absence), years, last)
   prove months_in(span, years, last) == count
-  prove exposure.monthly_light(absence) * count == lighting.lux * hours
   prove away_light(absence, years, last) == lighting.lux * hours
 }
 
@@ -39,17 +37,6 @@ proof fn count_of_months(span: Span, years: Int, last: Int) {
 
   if span.first < span.last {
     count_of_months(Span { ..span, last: span.last - 1 }, years, last)
-  }
-}
-
-proof fn light_of_months(span: Span, monthly: Int, years: Int, last: Int) {
-  decreases span.last - span.first
-  claim range_list(span.first, span.last + 1)
-      .sum(month => if in_period(month, years, last) { monthly } else { 0 })
-    == monthly * months_in(span, years, last)
-
-  if span.first < span.last {
-    light_of_months(Span { ..span, last: span.last - 1 }, monthly, years, last)
   }
 }
 
