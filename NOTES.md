@@ -2,6 +2,7 @@
 
 ## Open questions
 - May a dark absence run into the month of a rest from an earlier month? The ticket lets a piece "go away in the dark that month". One that began earlier would have it away and on show on the same days, so it's refused.
+- Should a loan that has already ended be marked if it went over? The ticket marks only months from this one on, so it isn't. As with a booking, those months are red in the light record.
 
 ## Rules that must always hold
 1. A piece's light is brightness times open hours, past and planned together, and it's totaled exactly over every rolling period. A period is a run of whole calendar months.
@@ -14,7 +15,7 @@
 8. No day's light is counted for one piece in two cases, or for two pieces in one case.
 9. Resting a piece never changes the light that any piece has had up to today.
 10. No piece is booked while it's away, or is away in two places at once.
-11. No loan takes a piece over its allowance without a mark.
+11. No loan takes a piece over its allowance without a mark, in this month or any later one.
 
 ## Other rules
 - Each piece has its own allowance and its own period, in whole years. Using exactly the allowance is within it.
