@@ -1,8 +1,7 @@
 # Notes
 
 ## Open questions
-- May a dark absence run into the month of a rest from an earlier month? The ticket lets a piece "go away in the dark that month". One that began earlier would have it away and on show on the same days, so it's refused.
-- Should a loan that has already ended be marked if it went over? The ticket marks only months from this one on, so it isn't. As with a booking, those months are red in the light record.
+- What should a merge do if the two entries were in different places at the same time, or the kept piece doesn't fit a case that the duplicate is booked for? The ticket doesn't say. Accepting it would break rule 3, 8, 10 or 12, so it's refused, even if the clash is long past, and the curator corrects one entry first.
 
 ## Rules that must always hold
 1. A piece's light is brightness times open hours, past and planned together, and it's totaled exactly over every rolling period. A period is a run of whole calendar months.
@@ -16,6 +15,8 @@
 9. Resting a piece never changes the light that any piece has had up to today.
 10. No piece is booked while it's away, or is away in two places at once.
 11. No loan takes a piece over its allowance without a mark, in this month or any later one.
+12. After a merge, the kept piece's light in each month is exactly what the two entries had between them.
+13. A merge changes no other piece's light, bookings or absences.
 
 ## Other rules
 - Each piece has its own allowance and its own period, in whole years. Using exactly the allowance is within it.
@@ -48,19 +49,23 @@
 - A new museum is open 8 hours a day and closed on Mondays, until its hours are edited.
 - Past light that's typed in can't run beyond this month. It adds to any other light in the same month.
 - Past light that's dated after this month, by a hand-edited file or a wrong clock, counts in the totals. If a piece is over in such a month, every screen warns of it, one piece at a time.
-- Any change that would lower the light received up to today asks first. Undo doesn't ask, and goes back up to 100 changes of this run.
+- Any change that would lower the light received up to today asks first. A merge asks only its own question. Undo doesn't ask, and goes back up to 100 changes of this run.
 - A piece or a case that has bookings, even old ones, can't be removed, or resized so that they no longer fit. Nor can one be removed while it has the days before a rest on record. A piece that has absences, even ended ones, can't be removed.
 - Months run from 1900 to 2199, brightness is whole lux up to 200,000, and hours have up to two decimal places.
 - Only one copy of the program can have a folder open. `--sample` does nothing in a folder that has a museum.
 - If museum.json is missing but its reports are still there, the program won't start, since a new museum's reports would replace them.
 - A save that fails is shown and tried again. If it still fails on leaving, the museum is printed and the exit code is 1.
-- Writing the reports deletes light-records/piece-N.csv for a piece that has been removed, and no other file.
+- Writing the reports deletes light-records/piece-N.csv for a piece that has been removed or merged into another, and no other file.
 - An absence has a piece, a place and a first month, which may be past. Its brightness and hours a month have past light's limits, and are both given or both blank. Blank, or with either at 0, it's dark. Only a dark one may have no last month, which means until further notice. Editing it can't change its piece.
 - Each month away adds its brightness times its own hours, whatever the museum's hours, and has a line in the light record under the place's name. Dark months have no lines. A month away that has begun counts as received in full.
 - An absence that shares a month with its piece's booking or other absence is refused, naming that case or place and its months. So is a hand-edited file that has such a clash.
-- A piece that was rested partway through a month can leave in the dark that month, but for light only from the next. No other absence may include that month.
+- A piece that was rested partway through a month can leave in the dark that month, but for light only from the next. No other absence may include that month, not even a dark one that began earlier.
 - A stand-in is offered only for the months before it leaves. "Safe for" stops there too, and says "away" if the piece is gone in the first month.
-- An absence with light is accepted even if it's over the allowance, and is marked at its first month, from this one on, that ends a period over. A dark one is never marked. Every screen warns of marked absences, with their count and the soonest, beside any other message.
+- An absence with light is accepted even if it's over the allowance, and is marked at its first month, from this one on, that ends a period over. A dark one is never marked, and nor is one that has ended. Every screen warns of marked absences, with their count and the soonest, beside any other message.
 - An absence with hours above 0 has a most lux: the highest whole brightness, up to 200,000, at which no period that includes any of its months is over, counting all the piece's other light. Past periods count, and with no last month, so does every month through 2199. It's "none" if even 0 is too much.
 - The Away screen lists absences by first month and then piece number. Those whose last month is over come after the rest, in the same order.
 - The calendar has a piece leave as its absence's first month starts, even after a rest in that month, and be back as the month after the last starts. It also has any mark. These lines follow the month's changeovers: returns, then departures, then marks, each by piece number. The place is under Case, and the piece under Take down.
+- A merge gives the duplicate's past light, bookings, days before a rest and absences to the kept piece, with the same cases, places and dates, and removes the duplicate. Nothing else about the kept piece changes, the names needn't match, and neighboring bookings aren't joined. One that takes the piece over its allowance is accepted and marked.
+- A merge always asks once, with both pieces' numbers, as in "#15 Huipil". It's one change, for saving and for undo.
+- A merge is refused in its form, before the question, for a blank, a number that no piece has or the duplicate's own. So is one that would leave the kept piece with a booking or an absence that would be refused by itself. A clash names both entries' places and dates.
+- In the month of one entry's rest, a merge is refused unless the other's later stays in that month already count from after that day, as its stand-in's does. That holds even if the days in question had no light.
