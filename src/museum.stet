@@ -18,6 +18,10 @@ pub data PartMonth { piece: PieceId, case: CaseId, until: Day }
 
 pub fn PartMonth.month(self) -> Month { months.of_day(@until) }
 
+fn PartMonth.ends_after(self, rest: Day?) -> Bool {
+  if rest is some(day) { @until > day } else { true }
+}
+
 // Whether the piece can't be in the case in this month until the part month is over.
 pub spec fn holds_up(part: PartMonth, piece: PieceId, case: CaseId, month: Int) -> Bool {
   part.month() == month and (part.piece == piece or part.case == case)
@@ -143,6 +147,8 @@ pub type Refusal =
   | case_is_booked(Booking)
   | was_on_show(PartMonth)
   | piece_is_away(Absence)
+  // Where each of two entries is, at a time when they can't both be one piece.
+  | two_places(Refusal, Refusal)
   | outside_calendar
 
 pub fn Museum.new(take schedule: Schedule) -> Museum { Museum { schedule } }
@@ -249,6 +255,87 @@ pub fn Museum.remove_piece(edit self, id: PieceId) {
 
   if @pieces.get(id) is some(piece) { count_name(edit @name_counts, piece.name, -1) }
   @pieces.retain((other, _) => other != id)
+}
+
+// The same museum, in which all that was the duplicate's is the kept piece's.
+pub fn Museum.merged(self, duplicate: PieceId, kept: PieceId) -> Museum {
+  require duplicate != kept
+
+  gone = @pieces.get(duplicate) else fail Refusal.unknown_piece(duplicate)
+  piece = @pieces.get(kept) else fail Refusal.unknown_piece(kept)
+  @check_apart(duplicate, kept)
+  @check_apart(kept, duplicate)
+  for booking in @bookings {
+    if booking.piece == duplicate and not fits(piece.size, @case(booking.case).size) {
+      fail Refusal.does_not_fit(Booking { ..booking, piece: kept })
+    }
+  }
+
+  var changed = Museum {
+    ..self,
+    bookings: @bookings.map(each => Booking { ..each, piece: heir(each.piece, duplicate, kept) }),
+    part_months: @part_months.map(each => PartMonth {
+      ..each,
+      piece: heir(each.piece, duplicate, kept),
+    }),
+    absences: @absences.map(each => Absence { ..each, piece: heir(each.piece, duplicate, kept) }),
+  }
+
+  changed.put_piece(Piece { ..piece, past: piece.past + gone.past })
+  changed.remove_piece(duplicate)
+  changed
+}
+
+fn heir(id: PieceId, duplicate: PieceId, kept: PieceId) -> PieceId {
+  if id == duplicate { kept } else { id }
+}
+
+// Fails if `other` is in the way of any of `one`'s bookings, part months or absences. A rest is in
+// the way of a later stay that counts that day, since the stay would lose its days until then.
+fn Museum.check_apart(self, one: PieceId, other: PieceId) {
+  for booking in @bookings {
+    if booking.piece != one { continue }
+    here = Refusal.piece_is_booked(booking)
+    for each in @bookings {
+      if each.piece == other and each.span.overlaps(booking.span) {
+        fail Refusal.two_places(here, :piece_is_booked(each))
+      }
+    }
+
+    if @absence_during(other, booking.span) is some(absence) {
+      fail Refusal.two_places(here, :piece_is_away(absence))
+    }
+
+    for part in @part_months {
+      if part.piece == other
+          and booking.span.has(part.month())
+          and part.ends_after(@rest_before(booking, part.month())) {
+        fail Refusal.two_places(here, :was_on_show(part))
+      }
+    }
+  }
+
+  for at, part in @part_months {
+    if part.piece != one { continue }
+    after = @rest_before_part(at)
+    for earlier in @part_months[..at] {
+      if earlier.piece == other and earlier.month() == part.month() and earlier.ends_after(after) {
+        fail Refusal.two_places(:was_on_show(part), :was_on_show(earlier))
+      }
+    }
+
+    for absence in @absences {
+      if not can_follow(absence, PartMonth { ..part, piece: other }) {
+        fail Refusal.two_places(:was_on_show(part), :piece_is_away(absence))
+      }
+    }
+  }
+
+  for absence in @absences {
+    if absence.piece == one and @absence_during(other, absence.span()) is some(each) {
+      fail Refusal.two_places(:piece_is_away(absence), :piece_is_away(each))
+    }
+  }
 }
 
 pub fn Museum.remove_case(edit self, id: CaseId) {
@@ -404,5 +491,7 @@ pub fn Museum.explain(self, refusal: Refusal) -> Text {
       "{@case(booking.case).name} holds {@label(booking.piece)}, {booking.span.name()}."
     :was_on_show(part) => "{@label(part.piece)} was in {@case(part.case).name} until {part.until}."
     :piece_is_away(absence) => @whereabouts(absence)
+    :two_places(one, other) =>
+      "{@explain(one)} {@explain(other)} One piece can't be in both places at once."
   }
 }
