@@ -11,11 +11,22 @@ import ./resting { Mark, Today }
 pub data Notice { text: Text = "", is_warning: Bool = false }
 
 // A changed museum, what to tell the curator about it, and where the cursor goes: to a month in
-// the lanes, or to an absence in their list.
-pub data Change { museum: Museum, done: Text, month: Month? = none, absence: Absence? = none }
+// the lanes, or to an absence in their list. If it has a question, no other is asked.
+pub data Change {
+  museum: Museum,
+  done: Text,
+  month: Month? = none,
+  absence: Absence? = none,
+  question: Question? = none,
+}
 
-// A change that waits for a yes, because it would erase light that this piece had in this month.
-pub data Pending { change: Frozen<Change>, piece: PieceId, month: Month }
+pub type Question =
+  // The change would erase light that this piece had in this month.
+  | erase(piece: PieceId, month: Month)
+  | merge(duplicate: PieceId, kept: PieceId)
+
+// A change that waits for a yes.
+pub data Pending { change: Frozen<Change>, question: Question }
 
 pub table Screen | key: Char | title: Str {
   lanes          | '1'       | "Lanes"
@@ -75,8 +86,10 @@ pub fn App.attempt<E>(edit self, make: fn(Museum) -> Change fails Refusal | E) -
     return false
   }
 
-  if resting.erased_light(@museum, change.museum, @today) is some((piece, month)) {
-    @pending = Pending { change: Frozen.of(change), piece, month }
+  if change.question is some(question) {
+    @pending = Pending { change: Frozen.of(change), question }
+  } else if resting.erased_light(@museum, change.museum, @today) is some((piece, month)) {
+    @pending = Pending { change: Frozen.of(change), question: :erase(piece, month) }
   } else {
     @apply(change)
   }

@@ -56,6 +56,24 @@ pub fn save_piece(museum: Museum, id: PieceId, fields: Fields) -> Change {
   Change { museum: changed, done }
 }
 
+pub fn merge_form(museum: Museum, duplicate: PieceId) -> Form {
+  Form.new("Merge {museum.label(duplicate)} into another piece", :duplicate(duplicate), [
+    Field { label: "Number", hint: "of the piece to keep" },
+  ])
+}
+
+pub fn merge(museum: Museum, duplicate: PieceId, fields: Fields) -> Change {
+  if fields.text("Number").is_empty() { fail form.mistake("Number", "can't be blank") }
+  kept = PieceId.of(fields.whole("Number")) else fail form.mistake("Number", "must be at least 1")
+  if kept == duplicate {
+    fail form.mistake("Number", "can't be this piece's own. Enter that of the piece to keep")
+  }
+
+  changed = museum.merged(duplicate, kept)
+  done = "Merged {museum.label(duplicate)} into {museum.label(kept)}."
+  Change { museum: changed, done, question: :merge(duplicate, kept) }
+}
+
 // With no case, it's the form for a new one.
 pub fn case_form(museum: Museum, case: Case?, this_month: Month) -> Form {
   var fields: List<Field> = [Field { label: "Name", text: case?.name else "" }]

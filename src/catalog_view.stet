@@ -5,7 +5,7 @@ import ./app { App, Change }
 import ./away_form { absence_form }
 import ./brightness_dialog
 import ./catalog { Case, Piece, PieceId }
-import ./catalog_forms { case_form, piece_form }
+import ./catalog_forms { case_form, merge_form, piece_form }
 import ./exposure
 import ./light
 import ./months
@@ -83,6 +83,10 @@ pub fn show_pieces(edit app: App, edit list: PieceList) {
 
   if ui.is_pressed(:char('s'), help: "send away") {
     app.dialogs.push(:form(absence_form(app.museum, piece.id, none)))
+  }
+
+  if ui.is_pressed(:char('m'), help: "merge") {
+    app.dialogs.push(:form(merge_form(app.museum, piece.id)))
   }
 
   if ui.is_pressed(:char('x'), help: "remove") {

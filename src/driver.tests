@@ -49,6 +49,11 @@ pub fn Driver.send_away(edit self, query: Str, typed: Str) -> Text {
   @press("2{escape}/{query}\rs{typed}\r")
 }
 
+// Asks to merge the piece that the query finds first, and leaves the question to be answered.
+pub fn Driver.ask_to_merge(edit self, query: Str, number: Str) -> Text {
+  @press("2{escape}/{query}\rm{number}\r")
+}
+
 // The rows of the Away screen's list, with single spaces.
 pub fn Driver.absence_rows(edit self) -> List<Text> {
   rows = @press("6").lines()[2..].split_where(row => row.is_blank() or row.starts_with("─"))

@@ -33,7 +33,7 @@ fn Fields.number(self, label: Str) -> Text {
   if bare.with_commas() == typed { bare } else { typed }
 }
 
-fn Fields.whole(self, label: Str) -> Int {
+pub fn Fields.whole(self, label: Str) -> Int {
   @number(label).to_int() else fail mistake(label, "must be a whole number")
 }
 

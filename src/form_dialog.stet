@@ -16,6 +16,7 @@ import ./record_dialog
 // What a form adds or edits.
 pub type Subject =
   | piece(PieceId)
+  | duplicate(PieceId)
   | past_light(PieceId)
   | absence(PieceId, Absence?)
   | case(CaseId)
@@ -67,6 +68,7 @@ fn submit(edit app: App, edit form: Form) -> Outcome {
 fn change(museum: Museum, form: Form, this_month: Month) -> Change {
   match form.subject {
     :piece(id) => catalog_forms.save_piece(museum, id, form.fields)
+    :duplicate(id) => catalog_forms.merge(museum, id, form.fields)
     :past_light(id) => record_dialog.save_past(museum, id, form.fields, this_month)
     :absence(id, before) => away_form.save(museum, id, before, form.fields)
     :case(id) => catalog_forms.save_case(museum, id, form.fields)

@@ -15,6 +15,7 @@ const keys: List<(Text, Text)> = [
   ("r", "see the piece's light record, and add past light"),
   ("1 to 6", "change screens"),
   ("2, s", "send the piece away: on loan, to conservation or to retire"),
+  ("2, m", "merge a piece that was entered twice into the one to keep"),
   ("6, e x", "edit or remove the absence"),
   ("w", "write the calendar and the light records, as quitting also does"),
   ("u", "undo"),

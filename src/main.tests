@@ -1,4 +1,5 @@
 // These tests run the real main on a simulated machine.
+import time
 import extra/tui
 import server/scenarios {
   HostProcess, becomes_true, move_clock, power_loss, read_file, run_command, set_disk_fault,
@@ -69,6 +70,28 @@ test "a loan is the same after quitting and reopening" with scenarios {
     second = open_sample()
     press(second, "6", "Most lux")
     expect screen(second) == listed
+  })
+}
+
+test "a merge is saved, and the duplicate's light record goes" with scenarios {
+  scenarios.run(main, autostart: false, () => {
+    move_clock((time.parse("2027-01-09T12:00:00Z") else panic("it's a time")) - Clock.now())
+    first = open_sample()
+    press(first, "2aRed wedding huipil\t\t\t90\t112\t300,000\t5\r", "Saved #15")
+    press(first, "raPuebla\t2026-01\t2026-09\t50\t240\r", "Sep 2026")
+    press(first, "\x1bw", "Wrote changeovers.csv")
+    expect read_file("plan/light-records/piece-15.csv") is not none
+    press(first, "m2\ry", "Merged #15")
+    first.type_text("q")
+    expect first.wait_for_exit(5s) == 0
+    expect read_file("plan/light-records/piece-15.csv") is none
+    kept = read_file("plan/light-records/piece-2.csv") else panic("there's no record")
+    expect kept.count("past,Puebla,50,240.00,") == 9
+
+    second = open_sample()
+    press(second, "2", "Technique")
+    numbers = screen(second).lines()[3..].filter_map(row => (try row.words().first()).to_int())
+    expect numbers.sorted() == List.filled_by(14, at => at + 1)
   })
 }
 

@@ -1,7 +1,7 @@
 // The frame around every screen, and the keys that work on all of them.
 import extra/term_ui as ui
 import extra/tui { Style }
-import ./app { App, Notice, Pending, Screen }
+import ./app { App, Notice, Question, Screen }
 import ./away_view
 import ./calendar_view
 import ./catalog { PieceId }
@@ -39,7 +39,7 @@ pub fn show(edit app: App) {
   if ui.is_pressed(:char('q')) { ui.quit() }
   if ui.is_pressed(:char('?')) { app.dialogs.push(:help) }
   dialogs.show(edit app)
-  if app.pending is some(pending) { confirmation(edit app, pending) }
+  if app.pending is some(pending) { confirmation(edit app, pending.question) }
 }
 
 fn header(edit app: App) {
@@ -54,14 +54,28 @@ fn header(edit app: App) {
   })
 }
 
-fn confirmation(edit app: App, pending: Pending) {
-  name = app.museum.label(pending.piece)
-  ui.dialog("confirm", "Erase light that's on record?", width: :fixed(64), gap: 1, () => {
-    ui.text(
-      "The record says that {name} had light in {months.name(pending.month)}, and this change takes "
-        + "some of that away, perhaps from other pieces too. Go ahead only if the record is wrong."
+fn confirmation(edit app: App, question: Question) {
+  (title, explanation, yes) = match question {
+    :erase(piece, month) => (
+      "Erase light that's on record?",
+      "The record says that {app.museum.label(piece)} had light in {months.name(month)}, and this "
+        + "change takes some of that away, perhaps from other pieces too. Go ahead only if the "
+        + "record is wrong.",
+      "correct the record",
     )
-    if ui.is_pressed(:char('y'), help: "correct the record") { app.answer_pending(true) }
+    :merge(duplicate, kept) => (
+      "Merge these two pieces?",
+      "Duplicate: #{duplicate} {app.museum.piece(duplicate).name}\n"
+        + "Keep:      #{kept} {app.museum.piece(kept).name}\n\n"
+        + "The duplicate will be removed, and its light, bookings and absences will go to the "
+        + "piece that's kept.",
+      "merge them",
+    )
+  }
+
+  ui.dialog("confirm", title, width: :fixed(64), gap: 1, () => {
+    ui.text(explanation)
+    if ui.is_pressed(:char('y'), help: yes) { app.answer_pending(true) }
     if ui.is_pressed(:char('n'), help: "leave it") or ui.is_pressed(:escape) {
       app.answer_pending(false)
     }

@@ -92,6 +92,8 @@ const strokes: List<Text> = [
   "a",
   "b",
   "e",
+  "m",
+  "m3\r",
   "/",
   "?",
 ]
