@@ -69,3 +69,4 @@
 - A merge always asks once, with both pieces' numbers, as in "#15 Huipil". It's one change, for saving and for undo.
 - A merge is refused in its form, before the question, for a blank, a number that no piece has or the duplicate's own. So is one that would leave the kept piece with a booking or an absence that would be refused by itself. A clash names both entries' places and dates.
 - In the month of one entry's rest, a merge is refused unless the other's later stays in that month already count from after that day, as its stand-in's does. That holds even if the days in question had no light.
+- Where a month has lines of past light that look alike, `x` in the record removes all the months of the chosen line's own entry. A duplicate's lines follow the kept piece's.

@@ -54,7 +54,8 @@ pub fn show(edit app: App, edit reading: Reading) -> Outcome {
     if lines.get(reading.selected) is some(line) {
       // The column is often too narrow for the days that follow the case's name.
       ui.text(line.dose.place, style: Style { dim: true })
-      removal_key(edit app, piece, line.dose)
+      alike_above = lines[..reading.selected].count(each => each.dose == line.dose)
+      removal_key(edit app, piece, line.dose, alike_above)
     }
 
     if ui.is_pressed(:escape, help: "close") { outcome = :closed }
@@ -82,8 +83,11 @@ fn cell(line: Line, column: Size) {
 }
 
 // A booked month is removed in the lanes, a month away with its absence, and any other light here.
-fn removal_key(edit app: App, piece: Piece, dose: Dose) {
-  if piece.past.find_where(past => accounts_for(past, dose)) is some(at) {
+// Lines that look alike are in the order of their entries, which may cover different months.
+fn removal_key(edit app: App, piece: Piece, dose: Dose, alike_above: Size) {
+  entries =
+    List.filled_by(piece.past.size, at => at).filter(at => accounts_for(piece.past[at], dose))
+  if (entries.get(alike_above) else entries.first()) is some(at) {
     if ui.is_pressed(:char('x'), help: "remove this past light") {
       remove_past(edit app, piece.id, at)
     }

@@ -54,3 +54,15 @@ test "the days before a rest come first in their month, and x removes only the c
   _ = user.press(home + "xy")
   expect user.app.museum.part_months.map(part => part.piece) == [2]
 }
+
+test "of two lines that look alike after a merge, x removes the chosen one's past light" {
+  var user = start(small_museum())
+  _ = user.press("2raPuebla\t2026-01\t2026-09\t50\t240\r{escape}")
+  _ = user.press("{down}raPuebla\t2026-02\t2026-03\t50\t240\r{escape}m1\ry{home}r")
+  expect user.total(1, "2026-12") == 11 * 12_000
+
+  // February's lines are the second and the third.
+  (row, months_left) = each((1, 2), (2, 9))
+  _ = user.press(home + down.repeat(row) + "xy")
+  expect user.total(1, "2026-12").units == months_left * 1_200_000
+}
