@@ -255,8 +255,11 @@ fn World.monthly_light(self, plan: Plan, id: PieceId) -> List<Int> {
 
 // The last month of each period that has too much light.
 fn World.periods_over(self, plan: Plan, id: PieceId) -> List<Int> {
+  @periods_over_with(@monthly_light(plan, id), id)
+}
+
+fn World.periods_over_with(self, lit: [Int], id: PieceId) -> List<Int> {
   draft = @pieces[Int(id) - 1]
-  lit = @monthly_light(plan, id)
   var over = List<Int>()
   for end in 1..=horizon {
     start = max(end - if draft.is_biennial { 24 } else { 12 }, 0)
@@ -411,6 +414,16 @@ fn Plan.rest(edit self, tired: Booking, from: Int, relief: Booking?, today: Toda
   }
 }
 
+// What the program has on record, to compare with `monthly_light`.
+fn by_month(made: Museum, recorded: Piece) -> List<Int> {
+  var lit = List.filled(horizon, 0)
+  for dose in exposure.doses(made, recorded) {
+    lit[dose.month - month("2027-01")] += dose.lux_hours().units
+  }
+
+  lit
+}
+
 // Each turn is the booking to rest, how far into it the cursor is, and which stand-in to choose.
 test "resting pieces by the keys, on any day, leaves the model's lanes, light and marks" (
   world: World,
@@ -444,14 +457,7 @@ test "resting pieces by the keys, on any day, leaves the model's lanes, light an
     for each in plan.absences { expect user.app.loan_due(each) == world.loan_due(plan, each) }
     expect Set.of(made.bookings) == Set.of(plan.bookings)
     for each in plan.bookings { expect user.app.due(each) == world.due(plan, each) }
-    for id, each in made.pieces {
-      var lit = List.filled(horizon, 0)
-      for dose in exposure.doses(made, each) {
-        lit[dose.month - month("2027-01")] += dose.lux_hours().units
-      }
-
-      expect lit == world.monthly_light(plan, id)
-    }
+    for id, each in made.pieces { expect by_month(made, each) == world.monthly_light(plan, id) }
   }
 }
 
@@ -487,4 +493,77 @@ test "the screen says that all's well only if no piece is about to go over" (wor
   } else if overs.all(over => over.all(last => last <= today.month)) {
     expect says_all_is_well
   }
+}
+
+fn Plan.merged(self, duplicate: PieceId, kept: PieceId) -> Plan {
+  var plan = self
+  for edit each in plan.bookings {
+    if each.piece == duplicate { each.piece = kept }
+  }
+
+  for edit each in plan.absences {
+    if each.piece == duplicate { each.piece = kept }
+  }
+
+  plan
+}
+
+test "a merge by the keys is refused only for cause, and leaves the model's light and marks" (
+  world: World,
+  duplicate_at: u8,
+  step: Small,
+  is_kept: [Bool; 16],
+) {
+  (duplicate, kept) =
+    (PieceId(duplicate_at % 4 + 1), PieceId((duplicate_at % 4 + step + 1) % 4 + 1))
+
+  // Most pairs would clash in a museum as busy as this, so some of its stays are left out.
+  var before = world.museum()
+  for at, each in copy before.bookings {
+    if not is_kept[at] { before.unbook(each) }
+  }
+
+  for at, each in copy before.absences {
+    if not is_kept[10 + at] { before.remove_absence(each) }
+  }
+
+  var user = start(before)
+  user.app.set_today(world.today())
+  plan = Plan.of(before)
+  clashes = any at in month("2027-01")..month("2027-01") + horizon {
+    plan.is_taken(duplicate, at) and plan.is_taken(kept, at)
+  }
+
+  is_too_wide = world.pieces[Int(kept) - 1].is_wide
+    and plan.bookings.any(each => each.piece == duplicate and each.case == 1)
+  if clashes or is_too_wide {
+    expect user.ask_to_merge("huipil {duplicate}", "{kept}").contains("Not possible")
+    expect user.app.pending is none and user.app.museum.value == before
+    return
+  }
+
+  _ = user.ask_to_merge("huipil {duplicate}", "{kept}")
+  _ = user.press("y")
+  made = user.app.museum
+  expect Plan.of(made) == plan.merged(duplicate, kept)
+  expect made.pieces.keys() == before.pieces.keys().filter(id => id != duplicate)
+  for id, each in made.pieces {
+    var expected = world.monthly_light(plan, id)
+    if id == kept {
+      for at, amount in world.monthly_light(plan, duplicate) { expected[at] += amount }
+    }
+
+    expect by_month(made, each) == expected
+    over = world.periods_over_with(expected, id).filter(last => last >= world.today().month)
+    for booked in made.bookings.filter(stay => stay.piece == id) {
+      expect user.app.due(booked) == over.first_where(last => booked.span.has(last))
+    }
+
+    for lent in made.absences.filter(stay => stay.piece == id and not stay.is_dark()) {
+      expect user.app.loan_due(lent) == over.first_where(last => is_away_in(lent, last))
+    }
+  }
+
+  _ = user.press("u")
+  expect user.app.museum.value == before
 }

@@ -276,3 +276,37 @@ test "staff who follow the calendar hang each piece for just the days in its rec
 
   expect joined(hung) == joined(user.recorded())
 }
+
+test "a merge in a month of rests keeps every stay's days, and is refused if two would share one" (
+  turns: [Turn; 8],
+) {
+  var user = start_with_telltale_hours()
+  for turn in turns {
+    user.go_to(turn)
+    if user.app.selected_booking() is none { user.queue(turn) } else { user.rest(turn) }
+  }
+
+  (before, stays) = (copy user.app.museum.value, user.recorded())
+  for duplicate in before.pieces.keys() {
+    for kept in before.pieces.keys().filter(id => id != duplicate) {
+      pair = stays.filter(stay => stay.piece == duplicate or stay.piece == kept)
+      share_a_day = any at, one in pair { pair[..at].any(other => (one.days & other.days) != 0) }
+      after = before.merged(duplicate, kept) catch _ {
+        // A piece that's up for none of a day's light is still in its case that day.
+        has_empty_stay = [duplicate, kept].any(id => {
+          exposure.doses(before, before.piece(id)).any(dose => dose.hours == 0)
+        })
+
+        expect share_a_day or has_empty_stay
+        continue
+      }
+
+      expect not share_a_day
+      expect start(after).recorded() == in_order(stays.map(stay => if stay.piece == duplicate {
+        Stay { ..stay, piece: kept }
+      } else {
+        stay
+      }))
+    }
+  }
+}
