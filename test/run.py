@@ -166,8 +166,8 @@ def large_museum():
     return museum, bookings, rests, absences
 
 
-def check_records(bookings, rests, absences):
-    """Works out every total again with Python's calendar and decimals."""
+def check_records(bookings, rests, absences, duplicate, kept):
+    """Works out every total again with Python's calendar and decimals, after one merge."""
     doses, taken = defaultdict(lambda: defaultdict(list)), defaultdict(int)
     for piece, case, month, day in rests:
         doses[piece][month].append((30 + case) * open_hours(month, until=day))
@@ -178,7 +178,10 @@ def check_records(bookings, rests, absences):
     for piece, first, last, lux in absences:
         for month in range(first, last + 1) if lux else []:
             doses[piece][month].append(lux * Decimal(HOURS_AWAY))
-    for piece in range(1, 10_001):
+    for month, stays in doses.pop(duplicate).items():
+        doses[kept][month] += stays
+    assert not os.path.exists(f"large/light-records/piece-{duplicate}.csv")
+    for piece in set(range(1, 10_001)) - {duplicate}:
         expected = []
         for month, stays in sorted(doses[piece].items()):
             total = sum(sum(doses[piece].get(month - back, [])) for back in range(60))
@@ -189,8 +192,24 @@ def check_records(bookings, rests, absences):
         assert [(row[0], Decimal(row[5]), Decimal(row[6]), row[7]) for row in rows] == expected
 
 
+def choose_a_pair(bookings, rests, absences):
+    """The two busiest pieces that can be merged, of those that a search for their number finds."""
+    taken = defaultdict(set)
+    for piece, _, first, last in bookings:
+        taken[piece].update(range(first, last + 1))
+    for piece, _, month, _ in rests:
+        taken[piece].add(month)
+    for piece, first, last, _ in absences:
+        taken[piece].update(range(first, last + 1))
+    rested, lent = {each[0] for each in rests}, {each[0] for each in absences if each[3]}
+    busy = [id for id in range(1002, 10_000, 2) if id in rested and id in lent]
+    pairs = [(one, other) for one in busy for other in busy if not taken[one] & taken[other]]
+    return max(pairs, key=lambda pair: len(taken[pair[0]] | taken[pair[1]]))
+
+
 def try_a_large_museum():
     museum, bookings, rests, absences = large_museum()
+    duplicate, kept = choose_a_pair(bookings, rests, absences)
     os.mkdir("large")
     with open("large/museum.json", "w", encoding="utf-8") as file:
         json.dump(museum, file)
@@ -213,10 +232,14 @@ def try_a_large_museum():
         ("y", "Removed the absence"),
         ("\x0cu", "Undone"),
         ("w", "Wrote"),
+        (f"2/{duplicate}\rm\x0c", "piece to keep"),
+        ("1\r\x0c", "Not possible"),
+        (f"\x15{kept}\r\x0c", "Merge these two"),
+        ("y", "Merged"),
     ]:
         print(f"{expected}: {program.press(keys, expected):.3f} s")
     program.quit()
-    check_records(bookings, rests, absences)
+    check_records(bookings, rests, absences, duplicate, kept)
 
 
 try_the_sample()
