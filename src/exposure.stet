@@ -75,7 +75,13 @@ pub spec fn part_light(museum: Museum, at: Int) -> Int {
 }
 
 // The light from the first `count` part months.
-spec fn light_from_parts(museum: Museum, count: Int, piece: PieceId, years: Int, last: Int) -> Int {
+pub spec fn light_from_parts(
+  museum: Museum,
+  count: Int,
+  piece: PieceId,
+  years: Int,
+  last: Int,
+) -> Int {
   range_list(0, count).sum(at => {
     if museum.part_months.get(at) is some(part)
         and part.piece == piece

@@ -3,7 +3,7 @@
 import ./away { Absence }
 import ./catalog { Case, CaseId, Piece, PieceId, fits, plain_spelling }
 import ./months { Day, Month, Span }
-import ./opening { Schedule }
+import ./opening { Schedule, is_after }
 
 pub data Booking { piece: PieceId, case: CaseId, span: Span }
 
@@ -138,6 +138,68 @@ pub spec fn differs_only_in_bookings(one: Museum, other: Museum) -> Bool {
   has_same_setting(one, other) and one.part_months == other.part_months
 }
 
+// `other` is nowhere else while `one` is on show or away, and none of its rests would take days
+// from a stay of `one`'s.
+pub spec fn is_apart(museum: Museum, one: PieceId, other: PieceId) -> Bool {
+  (every booking in museum.bookings {
+    if booking.piece == one {
+      museum.bookings.all(
+        each => each.piece != other or not clashes(each, Booking { ..booking, piece: other })
+      )
+        and is_home(museum.absences, other, booking.span)
+        and every part in museum.part_months {
+          if part.piece == other and booking.span.has(part.month()) {
+            not is_after(part.until, museum.rest_before(booking, part.month()))
+          }
+        }
+    }
+  })
+    and (every at, part in museum.part_months {
+      if part.piece == one {
+        museum.absences.all(each => not contradicts(each, PartMonth { ..part, piece: other }))
+          and every earlier in museum.part_months[..at] {
+            if earlier.piece == other and earlier.month() == part.month() {
+              not is_after(earlier.until, museum.rest_before_part(at))
+            }
+          }
+      }
+    })
+    and every absence in museum.absences {
+      absence.piece != one or is_home(museum.absences, other, absence.span())
+    }
+}
+
+pub spec fn owner_after(id: PieceId, duplicate: PieceId, kept: PieceId) -> PieceId {
+  if id == duplicate { kept } else { id }
+}
+
+// The duplicate is gone, all that was its is the kept piece's, and nothing else has changed.
+pub spec fn is_merged(before: Museum, after: Museum, duplicate: PieceId, kept: PieceId) -> Bool {
+  before.pieces.get(duplicate) is some(gone)
+    and before.pieces.get(kept) is some(piece)
+    and after.pieces.get(kept) is some(joined)
+    and joined.past == piece.past + gone.past
+    and joined == Piece { ..piece, past: joined.past }
+    and not after.pieces.has(duplicate)
+    and (every id: PieceId {
+      id == duplicate or id == kept or after.pieces.get(id) == before.pieces.get(id)
+    })
+    and identical(after.cases, before.cases)
+    and identical(after.schedule, before.schedule)
+    and after.bookings == before.bookings.map(each => Booking {
+      ..each,
+      piece: owner_after(each.piece, duplicate, kept),
+    })
+    and after.part_months == before.part_months.map(each => PartMonth {
+      ..each,
+      piece: owner_after(each.piece, duplicate, kept),
+    })
+    and after.absences == before.absences.map(each => Absence {
+      ..each,
+      piece: owner_after(each.piece, duplicate, kept),
+    })
+}
+
 // Why a change was refused. Each booking, absence or part of a month is the one that's in the way.
 pub type Refusal =
   | unknown_piece(PieceId)
@@ -241,6 +303,14 @@ pub fn Museum.put_case(edit self, take case: Case) {
 }
 
 pub fn Museum.remove_piece(edit self, id: PieceId) {
+  claim succeeds
+    == (@bookings.all(each => each.piece != id)
+      and @part_months.all(each => each.piece != id)
+      and @absences.all(each => each.piece != id))
+  claim every other: PieceId {
+    @pieces.get(other) == if succeeds and other == id { none } else { (old @pieces).get(other) }
+  }
+
   if @bookings.first_where(booking => booking.piece == id) is some(booking) {
     fail Refusal.piece_is_booked(booking)
   }
@@ -260,6 +330,19 @@ pub fn Museum.remove_piece(edit self, id: PieceId) {
 // The same museum, in which all that was the duplicate's is the kept piece's.
 pub fn Museum.merged(self, duplicate: PieceId, kept: PieceId) -> Museum {
   require duplicate != kept
+
+  // Nothing is refused without cause.
+  claim succeeds
+    == (@pieces.has(duplicate)
+      and @pieces.has(kept)
+      and is_apart(self, duplicate, kept)
+      and is_apart(self, kept, duplicate)
+      and every booking in @bookings {
+        booking.piece != duplicate
+          or is_fitting(Booking { ..booking, piece: kept }, @pieces, @cases)
+      })
+
+  claim if succeeds { is_merged(self, result, duplicate, kept) }
 
   gone = @pieces.get(duplicate) else fail Refusal.unknown_piece(duplicate)
   piece = @pieces.get(kept) else fail Refusal.unknown_piece(kept)
@@ -293,6 +376,8 @@ fn heir(id: PieceId, duplicate: PieceId, kept: PieceId) -> PieceId {
 // Fails if `other` is in the way of any of `one`'s bookings, part months or absences. A rest is in
 // the way of a later stay that counts that day, since the stay would lose its days until then.
 fn Museum.check_apart(self, one: PieceId, other: PieceId) {
+  claim succeeds == is_apart(self, one, other)
+
   for booking in @bookings {
     if booking.piece != one { continue }
     here = Refusal.piece_is_booked(booking)
