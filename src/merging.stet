@@ -39,7 +39,7 @@ pub proof fn no_light_is_lost_or_gained(merge: Merge, id: PieceId, month: Month)
 
   if merge.after.pieces.has(id) {
     totals_add_up(merge, id, 300, month)
-    totals_add_up(merge, id, 300, month - 1)
+    totals_add_up(merge, id, 300, month - 1)  // The month is the difference of these two.
   }
 }
 
