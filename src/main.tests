@@ -2,9 +2,10 @@
 import time
 import extra/tui
 import server/scenarios {
-  HostProcess, becomes_true, move_clock, power_loss, read_file, run_command, set_disk_fault,
-  start_command, write_file,
+  HostProcess, becomes_true, move_clock, power_loss, read_file, remove_file, run_command,
+  set_disk_fault, start_command, write_file,
 }
+import ./catalog { PastLight, Piece, PieceId }
 import ./fixtures
 
 fn screen(program: HostProcess) -> Text {
@@ -25,10 +26,14 @@ fn open_sample() -> HostProcess {
   program
 }
 
+fn saved_museum() -> Museum {
+  text = read_file("plan/museum.json") else panic("nothing is saved")
+  saved.decode(text) catch invalid { panic("{invalid.reason}") }
+}
+
 // The length of the sample's first booking, which begins as 8 months.
 fn saved_length() -> Int {
-  text = read_file("plan/museum.json") else panic("nothing is saved")
-  museum = saved.decode(text) catch invalid { panic("{invalid.reason}") }
+  museum = saved_museum()
   museum.lane(museum.cases.keys()[0])[0].span.length()
 }
 
@@ -230,5 +235,40 @@ test "opening and leaving changes no file, whichever of the others have been los
     exit_code = second.wait_for_exit(5s)
     for name, contents in survivors { expect read_file("damaged/{name}") == contents }
     expect exit_code == if survivors.is_empty() or survivors.has("museum.json") { 0 } else { 1 }
+  })
+}
+
+fn with_past_light(take museum: Museum) -> Text {
+  span = fixtures.span("2026-01", "2026-09")
+  past = PastLight { span, lux: 50, hours: 240, place: "Puebla" }
+  museum.put_piece(Piece { ..museum.piece(PieceId(2)), past: [past] })
+  saved.encode(museum)
+}
+
+const why_not_saved = "museum.json was changed outside this window"
+
+test "a museum.json that's edited while a window is open is left alone" with scenarios {
+  scenarios.run(main, autostart: false, () => {
+    program = open_sample()
+    edited = with_past_light(saved_museum())
+    write_file("plan/museum.json", edited)
+    keys = each("+w", "+", "w", "")
+    if not keys.is_empty() { press(program, keys, why_not_saved) }
+    program.type_text("q")
+    expect program.wait_for_exit(5s) == 1
+    expect program.terminal_output().contains(`"name": "Heron servilleta"`)
+    expect program.terminal_output().contains("it's printed above: {why_not_saved}")
+    expect read_file("plan/museum.json") == edited and read_file("plan/changeovers.csv") is none
+  })
+}
+
+test "a museum.json that's only missing is saved again on leaving" with scenarios {
+  scenarios.run(main, autostart: false, () => {
+    program = open_sample()
+    before = read_file("plan/museum.json")
+    remove_file("plan/museum.json")
+    program.type_text("q")
+    expect program.wait_for_exit(5s) == 0 and read_file("plan/museum.json") == before
+    _ = open_sample()
   })
 }

@@ -9,11 +9,13 @@ import os
 import pty
 import random
 import select
+import shutil
 import struct
 import termios
 import time
 from collections import defaultdict
 from decimal import Decimal
+from pathlib import Path
 
 
 class Program:
@@ -40,11 +42,12 @@ class Program:
             output += more
         return time.monotonic() - began
 
-    def quit(self):
+    def quit(self, exit_code=0):
+        """Returns what the program prints as it leaves."""
         os.write(self.terminal, b"q")
-        while self.read():
-            pass
-        assert os.waitpid(self.pid, 0)[1] == 0
+        output = b"".join(iter(self.read, b""))
+        assert os.waitstatus_to_exitcode(os.waitpid(self.pid, 0)[1]) == exit_code
+        return output.decode(errors="replace")
 
 
 def load(folder):
@@ -59,6 +62,32 @@ def try_the_sample():
     program.press("+", "stays for 9 months")
     program.quit()
     assert load("plan")["bookings"] != before["bookings"]
+
+
+def files_in(folder):
+    return {path: path.read_bytes() for path in Path(folder).rglob("*") if path.is_file()}
+
+
+def try_a_restored_folder():
+    """The lock stays with the folder that's moved away, so a second window can open the copy."""
+    first = Program("restored", "--sample")
+    first.press("", "Gala huipil")
+    shutil.copytree("restored", "backup")
+    os.rename("restored", "moved")
+    shutil.copytree("backup", "restored")
+
+    second = Program("restored")
+    second.press("", "Gala huipil")
+    second.press("2/red wedding\rraPuebla\t2026-01\t2026-09\t50\t240\r\x0c", "Sep 2026")
+    second.press("\x1bw\x0c", "Wrote")
+    second.quit()
+    assert Path("restored/light-records/piece-2.csv").read_bytes().count(b"Puebla") == 9
+    before = files_in("restored")
+
+    first.press("+\x0c", "stays for 9 months")
+    first.press("w\x0c", "the reports: museum.json was changed outside this window")
+    assert '"name": "Heron servilleta"' in first.quit(exit_code=1)
+    assert files_in("restored") == before
 
 
 WEEK = [0, 8, 8, 8, 8, 9.25, 5.5]
@@ -243,4 +272,5 @@ def try_a_large_museum():
 
 
 try_the_sample()
+try_a_restored_folder()
 try_a_large_museum()
