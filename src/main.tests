@@ -3,7 +3,7 @@ import time
 import extra/tui
 import server/scenarios {
   HostProcess, becomes_true, move_clock, power_loss, read_file, remove_file, run_command,
-  set_disk_fault, start_command, write_file,
+  set_disk_fault, start_command, wait, write_file,
 }
 import ./catalog { PastLight, Piece, PieceId }
 import ./fixtures
@@ -270,5 +270,64 @@ test "a museum.json that's only missing is saved again on leaving" with scenario
     program.type_text("q")
     expect program.wait_for_exit(5s) == 0 and read_file("plan/museum.json") == before
     _ = open_sample()
+  })
+}
+
+// What the curator does in the window, and what happens to its file meanwhile.
+type Event = lengthen | write_reports | edit_file | delete_file | put_file_back
+
+fn reports_on_disk() -> List<Text?> { kept_files[1..].map(name => read_file("plan/{name}")) }
+
+test "whatever happens to the file, a window only replaces what it has read or saved" (
+  events: [Event; 6],
+) with scenarios {
+  scenarios.run(main, autostart: false, () => {
+    program = open_sample()
+    var own = saved.encode(saved_museum()), length = 8
+
+    // What somebody else has left in the file, and the reports as they were then.
+    var theirs: (Text, List<Text?>)? = none
+    for at, event in events {
+      match event {
+        :lengthen => {
+          length += 1
+          press(program, "+", "stays for {length} months")
+        }
+        :write_reports => program.type_text("w")
+        :edit_file => {
+          // It's the same size, and may have the same time, as the window's own.
+          edited = own.replace("Pansy blouse", "Pansy no. 1{at}")
+          write_file("plan/museum.json", edited)
+          theirs = (edited, reports_on_disk())
+        }
+        :delete_file => {
+          if read_file("plan/museum.json") is not none { remove_file("plan/museum.json") }
+          theirs = none
+        }
+        :put_file_back => {
+          write_file("plan/museum.json", own)
+          theirs = none
+        }
+      }
+
+      wait(3s)  // A save that has failed is tried again in this time.
+      if theirs is some((edited, reports)) {
+        expect read_file("plan/museum.json") == edited and reports_on_disk() == reports
+        if event is :lengthen | :write_reports { expect screen(program).contains(why_not_saved) }
+      } else {
+        expect not screen(program).contains("NOT SAVED")
+        own = read_file("plan/museum.json") else own
+      }
+    }
+
+    program.type_text("q")
+    exit_code = program.wait_for_exit(5s)
+    if theirs is some((edited, reports)) {
+      expect read_file("plan/museum.json") == edited and reports_on_disk() == reports
+      expect exit_code == 1 and program.terminal_output().contains(`"name": "Pansy blouse"`)
+    } else {
+      expect exit_code == 0 and saved_length() == length
+      expect reports_on_disk().all(report => report is not none)
+    }
   })
 }
