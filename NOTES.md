@@ -1,7 +1,7 @@
 # Notes
 
 ## Open questions
-- What should a merge do if the two entries were in different places at the same time, or the kept piece doesn't fit a case that the duplicate is booked for? The ticket doesn't say. Accepting it would break rule 3, 8, 10 or 12, so it's refused, even if the clash is long past, and the curator corrects one entry first.
+None.
 
 ## Rules that must always hold
 1. A piece's light is brightness times open hours, past and planned together, and it's totaled exactly over every rolling period. A period is a run of whole calendar months.
@@ -17,6 +17,7 @@
 11. No loan takes a piece over its allowance without a mark, in this month or any later one.
 12. After a merge, the kept piece's light in each month is exactly what the two entries had between them.
 13. A merge changes no other piece's light, bookings or absences.
+14. No window saves over a museum that it hasn't read.
 
 ## Other rules
 - Each piece has its own allowance and its own period, in whole years. Using exactly the allowance is within it.
@@ -55,6 +56,7 @@
 - Only one copy of the program can have a folder open. `--sample` does nothing in a folder that has a museum.
 - If museum.json is missing but its reports are still there, the program won't start, since a new museum's reports would replace them.
 - A save that fails is shown and tried again. If it still fails on leaving, the museum is printed and the exit code is 1.
+- A window compares museum.json with what it last read or saved at each change, at `w` and on leaving, but not while it's idle. If it differs, that's a failed save, even with nothing new to save, and no report is written. Once the file is put back or removed, the window saves again.
 - Writing the reports deletes light-records/piece-N.csv for a piece that has been removed or merged into another, and no other file.
 - An absence has a piece, a place and a first month, which may be past. Its brightness and hours a month have past light's limits, and are both given or both blank. Blank, or with either at 0, it's dark. Only a dark one may have no last month, which means until further notice. Editing it can't change its piece.
 - Each month away adds its brightness times its own hours, whatever the museum's hours, and has a line in the light record under the place's name. Dark months have no lines. A month away that has begun counts as received in full.

@@ -1,4 +1,5 @@
 import system { FakeDisk }
+import tasks
 import ./catalog { Piece }
 import ./fixtures { booking, on, piece, small_museum }
 
@@ -12,6 +13,7 @@ test "the reports have the changeovers and every piece's record" {
   io.make_folders("plan")
   write_reports(
     "plan",
+    Seen.new(),
     small_museum([booking(1, 1, "2026-12", "2027-03"), booking(2, 1, "2027-04", "2027-04")]),
     on("2027-01-08"),
   )
@@ -43,10 +45,10 @@ test "the records follow the collection, and other people's files are left alone
   }
 
   var museum = small_museum()
-  write_reports("plan", museum, on("2027-01-08"))
+  write_reports("plan", Seen.new(), museum, on("2027-01-08"))
   museum.remove_piece(PieceId(4))
   museum.put_piece(Piece { ..piece(1), name: "=1+1" })
-  write_reports("plan", museum, on("2027-01-08"))
+  write_reports("plan", Seen.new(), museum, on("2027-01-08"))
 
   expect io.list_names("plan/light-records")
     == ["4", "piece-04.csv", "piece-1.csv", "piece-2.csv", "piece-3.csv", "piece-4 copy.csv"]
@@ -56,19 +58,51 @@ test "the records follow the collection, and other people's files are left alone
 test "a power cut during a save leaves the old museum or the new one" {
   (before, after) = (small_museum(), small_museum([booking(1, 1, "2027-01", "2027-03")]))
   io.make_folders("plan")
-  save("plan", before)
+  var seen = Seen.new()
+  save("plan", edit seen, before)
   Disk.power_loss_after = each(0..10)
   var is_saved = true
-  save("plan", after) catch _ { is_saved = false }
+  save("plan", edit seen, after) catch _ { is_saved = false }
   Disk.restart(each(0..5))
-  found = load("plan")
+  found = load("plan", edit seen)
   expect found == after or (found == before and not is_saved)
 }
 
 test "a file that can't be opened isn't taken for a missing one" {
   io.make_folders("plan")
-  expect load("plan") is none
-  save("plan", small_museum())
+  var seen = Seen.new()
+  expect load("plan", edit seen) is none
+  save("plan", edit seen, small_museum())
   Fs.denied = ["plan/museum.json"]
-  expect load("plan") fails io.Error { reason: :denied, .. }
+  expect load("plan", edit seen) fails io.Error { reason: :denied, .. }
+}
+
+fn booked_until(last: Str) -> Museum { small_museum([booking(1, 1, "2027-01", last)]) }
+
+test "what a failed save leaves in the file isn't taken for somebody else's work" {
+  io.make_folders("plan")
+  var seen = Seen.new()
+  save("plan", edit seen, small_museum())
+  for last in ["2027-01", "2027-02"] {
+    Fs.failing_changes = [each(0..10)]
+    save("plan", edit seen, booked_until(last)) catch io.Error(_) {}
+  }
+
+  Fs.failing_changes = []
+  save("plan", edit seen, booked_until("2027-03"))
+  expect is_intact("plan", seen) and load("plan", edit seen) == booked_until("2027-03")
+}
+
+test "of the windows that save at once, only one does, and its work is kept" {
+  io.make_folders("plan")
+  var seen = Seen.new()
+  if each(true, false) { save("plan", edit seen, small_museum()) }
+  winners = simulate(() => tasks.map(["2027-01", "2027-02", "2027-03"], last => {
+    var own = copy seen
+    save("plan", edit own, booked_until(last)) catch _ { return none }
+    some(booked_until(last))
+  })).filter_map(winner => winner)
+
+  expect winners.size <= 1
+  for winner in winners { expect load("plan", edit seen) == winner }
 }

@@ -9,7 +9,7 @@ import terminal
 import zone { Zone }
 import extra/term_ui as ui
 import ./app { App }
-import ./folder
+import ./folder { Seen }
 import ./museum { Museum }
 import ./opening { Schedule }
 import ./resting { Today }
@@ -26,8 +26,8 @@ data Options {
 Options is cli.Cli { folder as "FOLDER" }
 
 // The folder is locked before it's read, and nothing is saved over a file that couldn't be read.
-claim before folder.load(_) { folder.claim_for_this_run returned _ }
-claim before folder.save(_, _) { folder.load returned _ }
+claim before folder.load(_, _) { folder.claim_for_this_run returned _ }
+claim before folder.save(_, _, _) { folder.load returned _ }
 
 claim never uses files except [
   files.read,
@@ -43,12 +43,12 @@ const retry_interval = 2s
 type Failure { message: LogLine }
 
 // `saved_revision` is the revision of the museum that the folder holds.
-type State { app: App, saved_revision: Int }
+type State { app: App, saved_revision: Int, seen: Seen }
 
 fn today_in(local: Zone) -> Today? { Today.of(local.to_local(Clock.now()).date) }
 
-fn load_or_create(path: Path, wants_sample: Bool, today: Today) -> Museum {
-  found = folder.load(path) catch e {
+fn load_or_create(path: Path, edit seen: Seen, wants_sample: Bool, today: Today) -> Museum {
+  found = folder.load(path, edit seen) catch e {
     reason: LogLine = match e {
       io.Error(problem) => "{problem}"
       saved.Invalid(invalid) => system.unquoted_line(invalid.reason)
@@ -78,7 +78,10 @@ fn load_or_create(path: Path, wants_sample: Bool, today: Today) -> Museum {
     Museum.new(Schedule.usual())
   }
 
-  folder.save(path, created) catch e { fail Failure { message: "can't save the museum: {e}" } }
+  folder.save(path, edit seen, created) catch e {
+    fail Failure { message: "can't save the museum: {e}" }
+  }
+
   created
 }
 
@@ -86,21 +89,29 @@ fn save_changes(path: Path, edit state: State) {
   // A change only counts as saved once a save has succeeded.
   claim state.saved_revision == (old state).saved_revision or folder.save returned _
 
-  if state.saved_revision == state.app.revision { return }
-  folder.save(path, state.app.museum)
-  state.saved_revision = state.app.revision
+  if state.saved_revision != state.app.revision or not folder.is_intact(path, state.seen) {
+    folder.save(path, edit state.seen, state.app.museum)
+    state.saved_revision = state.app.revision
+  }
+
   state.app.save_problem = none
+}
+
+fn save_or_warn(path: Path, edit state: State) {
+  save_changes(path, edit state) catch e { state.app.save_problem = "{e}" }
 }
 
 fn autosave(path: Path, edit state: State) {
   has_changed = ui.has_changed("revision", "{state.app.revision}")
   if has_changed or (state.app.save_problem is not none and ui.every("retry", retry_interval)) {
-    save_changes(path, edit state) catch e { state.app.save_problem = "{e}" }
+    save_or_warn(path, edit state)
   }
 }
 
-fn write_reports(path: Path, edit app: App) {
-  folder.write_reports(path, app.museum, app.today) catch e {
+fn write_reports(path: Path, edit state: State) {
+  save_or_warn(path, edit state)
+  edit app = state.app
+  folder.write_reports(path, state.seen, app.museum, app.today) catch e {
     return app.warn("Can't write the reports: {e}")
   }
 
@@ -117,7 +128,7 @@ fn run_on_screen(path: Path, edit state: State, local: Zone) -> ui.Ending {
       view.show(edit draft.app)
       autosave(path, edit draft)
       help = if draft.app.screen is :calendar { "write it, and the light records" } else { "" }
-      if ui.is_pressed(:char('w'), help: help) { write_reports(path, edit draft.app) }
+      if ui.is_pressed(:char('w'), help: help) { write_reports(path, edit draft) }
     })
   })
 
@@ -138,15 +149,16 @@ fn run(options: Options) -> ui.Ending {
     fail Failure { message: "can't use the folder: {e}" }
   }
 
-  app = App.new(load_or_create(path, options.sample, today), today)
-  var state = State { saved_revision: app.revision, app }
+  var seen = Seen.new()
+  app = App.new(load_or_create(path, edit seen, options.sample, today), today)
+  var state = State { saved_revision: app.revision, app, seen }
   ending = run_on_screen(path, edit state, local) catch e {
     save_before_leaving(path, edit state)
     fail Failure { message: "can't use the terminal: {e}" }
   }
 
   save_before_leaving(path, edit state)
-  folder.write_reports(path, state.app.museum, state.app.today) catch e {
+  folder.write_reports(path, state.seen, state.app.museum, state.app.today) catch e {
     fail Failure { message: "the museum is saved, but its reports can't be written: {e}" }
   }
 

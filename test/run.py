@@ -79,13 +79,12 @@ def try_a_restored_folder():
     second = Program("restored")
     second.press("", "Gala huipil")
     second.press("2/red wedding\rraPuebla\t2026-01\t2026-09\t50\t240\r\x0c", "Sep 2026")
-    second.press("\x1bw\x0c", "Wrote")
+    second.press("\x1bw", "Wrote")
     second.quit()
     assert Path("restored/light-records/piece-2.csv").read_bytes().count(b"Puebla") == 9
     before = files_in("restored")
 
-    first.press("+\x0c", "stays for 9 months")
-    first.press("w\x0c", "the reports: museum.json was changed outside this window")
+    first.press("+w\x0c", "museum.json was changed outside this window")
     assert '"name": "Heron servilleta"' in first.quit(exit_code=1)
     assert files_in("restored") == before
 
