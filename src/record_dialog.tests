@@ -1,4 +1,4 @@
-import ./driver { down, escape, home, start, up }
+import ./driver { down, escape, home, start, start_sample, up }
 import ./fixtures { booking, month, small_museum }
 
 fn squeezed(screen: Str) -> Text { screen.words().list().join(" ") }
@@ -65,4 +65,30 @@ test "of two lines that look alike after a merge, x removes the chosen one's pas
   (row, months_left) = each((1, 2), (2, 9))
   _ = user.press(home + down.repeat(row) + "xy")
   expect user.total(1, "2026-12").units == months_left * 1_200_000
+}
+
+test "x does nothing on a loan's line, and names the months of the past light that looks like it" {
+  var user = start_sample()
+  _ = user.send_away("red wedding", "Puebla\t2026-02\t2026-03\t50\t240")
+  expect user.press("raPuebla\t2026-01\t2026-09\t50\t240\r{escape}").contains("110%")
+
+  // February's lines are the second and the third.
+  expect not user.press("r" + home + down + down).contains("x remove")
+  _ = user.press("xy")
+  expect user.app.revision == 2
+
+  question = user.press(up + "x")
+  expect question.contains("Erase light") and question.contains("Jan 2026 to Sep 2026")
+  screen = squeezed(user.press("y"))
+  expect screen.count("Puebla 50 240") == 2 and user.total(2, "2026-12") == 24_000
+  expect screen.contains("Feb 2026 Puebla") and screen.contains("Mar 2026 Puebla")
+}
+
+test "x does nothing on a booking's line that looks like past light" {
+  var user = start_sample()
+  _ = user.press("raEntrance case\t2026-06\t2026-11\t50\t200\r")
+  expect user.press(home + down.repeat(5)).contains("x remove this past light")
+  expect not user.press(down).contains("x remove")
+  _ = user.press("xy")
+  expect user.app.revision == 1
 }
