@@ -1,5 +1,7 @@
 import ./driver { down, escape, home, start, start_sample, up }
-import ./fixtures { booking, month, small_museum }
+import ./away { Absence }
+import ./fixtures { booking, day, loan, month, small_museum, span }
+import ./museum { PartMonth }
 
 fn squeezed(screen: Str) -> Text { screen.words().list().join(" ") }
 
@@ -91,4 +93,69 @@ test "x does nothing on a booking's line that looks like past light" {
   expect not user.press(down).contains("x remove")
   _ = user.press("xy")
   expect user.app.revision == 1
+}
+
+// Each place and its hours are those of a line that a booking, a loan or a rest has below.
+const disguises: List<(Text, opening.MonthHours)> = [
+  ("Case 1", 310),
+  ("Case 2, until 2026-07-10", 100),
+  ("Case 2, up and down on 2026-07-10", 0),
+]
+
+type Small = Int where 0 <= it <= 2
+
+data PastDraft { start: Small, more: Small, disguise: Small }
+
+// An entry's months, and what x should leave of the museum on one of its lines.
+data Entry { span: months.Span, without: Museum }
+
+test "among any look-alikes, x removes the chosen line's own entry, or nothing" (
+  drafts: [PastDraft; 3],
+  rest_cases: [Bool; 4],
+) {
+  var museum = small_museum([booking(1, 1, "2026-08", "2026-10")])
+  museum.add_absence(Absence { ..loan(1, "2026-05", "2026-06", hours: 310), place: "Case 1" })
+  for is_first in rest_cases {
+    case = catalog.CaseId(if is_first { 1 } else { 2 })
+    museum.add_part_month(PartMonth { piece: 1, case, until: day("2026-07-10") })
+  }
+
+  past = drafts.map(draft => {
+    (first, (place, hours)) = (month("2026-05") + draft.start, disguises[draft.disguise])
+    PastLight { span: months.Span { first, last: first + draft.more }, lux: 50, hours, place }
+  })
+
+  piece = Piece { ..museum.piece(1), past }
+  museum.put_piece(piece)
+
+  // In each month, the lines are in this order.
+  var entries = List<Entry>()
+  for at, each in past {
+    var without = copy museum
+    without.put_piece(Piece { ..piece, past: past[..at] + past[at + 1..] })
+    entries.push(Entry { span: each.span, without })
+  }
+
+  for at in 0..rest_cases.size {
+    var without = copy museum
+    without.remove_part_month(at)
+    entries.push(Entry { span: span("2026-07", "2026-07"), without })
+  }
+
+  entries.push(Entry { span: span("2026-05", "2026-06"), without: museum })
+  entries.push(Entry { span: span("2026-08", "2026-10"), without: museum })
+
+  var user = start(museum)
+  _ = user.press("2r" + home)
+  for each in month("2026-05")..=month("2026-10") {
+    for entry in entries.filter(entry => entry.span.has(each)) {
+      var trial = copy user
+      expect trial.press("").contains("x remove") == (entry.without != museum)
+      asked = trial.press("x")
+      expect trial.app.pending is none or asked.contains(entry.span.name())
+      _ = trial.press("y")
+      expect trial.app.museum.value == entry.without
+      _ = user.press(down)
+    }
+  }
 }
