@@ -18,6 +18,7 @@ None.
 12. After a merge, the kept piece's light in each month is exactly what the two entries had between them.
 13. A merge changes no other piece's light, bookings or absences.
 14. No window saves over a museum that it hasn't read.
+15. `x` in a light record removes the chosen line's own entry, or nothing.
 
 ## Other rules
 - Each piece has its own allowance and its own period, in whole years. Using exactly the allowance is within it.
@@ -71,4 +72,5 @@ None.
 - A merge always asks once, with both pieces' numbers, as in "#15 Huipil". It's one change, for saving and for undo.
 - A merge is refused in its form, before the question, for a blank, a number that no piece has or the duplicate's own. So is one that would leave the kept piece with a booking or an absence that would be refused by itself. A clash names both entries' places and dates.
 - In the month of one entry's rest, a merge is refused unless the other's later stays in that month already count from after that day, as its stand-in's does. That holds even if the days in question had no light.
-- Where a month has lines of past light that look alike, `x` in the record removes all the months of the chosen line's own entry. A duplicate's lines follow the kept piece's.
+- `x` in the record removes all the months of the chosen line's past light, and its question names the first and the last. Past light at 0 lux or 0 hours goes with no question. A booking's or a loan's line has no `x`.
+- A month's lines are its past light, its days before a rest, and then its booking or loan. A duplicate's past light follows the kept piece's.

@@ -4,7 +4,7 @@ import ./catalog { CaseId, PieceId }
 import ./catalog_view { PieceList }
 import ./dialogs { Dialog }
 import ./loans { LoanMark }
-import ./months { Month }
+import ./months { Month, Span }
 import ./museum { Booking, Museum, Refusal }
 import ./resting { Mark, Today }
 
@@ -23,6 +23,7 @@ pub data Change {
 pub type Question =
   // The change would erase light that this piece had in this month.
   | erase(piece: PieceId, month: Month)
+  | remove_past(piece: PieceId, span: Span)
   | merge(duplicate: PieceId, kept: PieceId)
 
 // A change that waits for a yes.

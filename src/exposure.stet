@@ -2,7 +2,7 @@
 import time { Date }
 import ./away { Absence }
 import ./catalog { CaseId, PastLight, Piece, PieceId }
-import ./light { Dose, exact_total, exceeds, in_period }
+import ./light { Dose, Origin, exact_total, exceeds, in_period }
 import ./months { Day, Month }
 import ./museum { Booking, Museum, PartMonth, holds_up, last_rest }
 import ./opening { MonthHours, is_after }
@@ -203,7 +203,7 @@ pub proof fn other_part_months_dont_count(
   claim last_rest(some_of, piece, case, month) == last_rest(all, piece, case, month)
 }
 
-pub fn past_doses(past: PastLight) -> List<Dose> {
+pub fn past_doses(past: PastLight, origin: Origin? = none) -> List<Dose> {
   claim every years: Int, last: Int {
     exact_total(result, years, last) == past_light(past, years, last)
   }
@@ -216,7 +216,7 @@ pub fn past_doses(past: PastLight) -> List<Dose> {
 
   var doses = List<Dose>()
   for month in past.span.first..past.span.last + 1 {
-    doses.push(Dose { month, lux: past.lux, hours: past.hours, place: past.place })
+    doses.push(Dose { month, lux: past.lux, hours: past.hours, place: past.place, origin })
   }
 
   doses
@@ -245,6 +245,7 @@ pub fn part_dose(museum: Museum, at: Size) -> Dose {
     lux: case.lux_in(part.month()),
     hours: museum.schedule.hours_through(part.until, after),
     place: "{case.name}, {days_name(after, part.until)}",
+    origin: :part_month(at),
   }
 }
 
@@ -311,7 +312,7 @@ pub fn doses(museum: Museum, piece: Piece) -> List<Dose> {
       has_light(found, month) == piece.past[..at].any(each => past_lights(each, month))
     }
 
-    found.append(past_doses(past))
+    found.append(past_doses(past, :past_light(at)))
   }
 
   spec from_past = found

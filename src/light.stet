@@ -13,8 +13,12 @@ pub type Years = Int where 1 <= it <= months.count / 12
 // A piece may receive this much light in any run of months that's this many years long.
 pub data Allowance { lux_hours: Amount, years: Years }
 
-// One month of light in one place. A piece's light record is a list of these, in any order.
-pub data Dose { month: Month, lux: Lux, hours: MonthHours, place: Text }
+// A position in the piece's past light, or in the museum's part months.
+pub type Origin = past_light(Size) | part_month(Size)
+
+// One month of light in one place. A piece's light record is a list of these, in any order. Those
+// of bookings and absences have no origin.
+pub data Dose { month: Month, lux: Lux, hours: MonthHours, place: Text, origin: Origin? = none }
 
 pub fn Dose.lux_hours(self) -> LuxHours { LuxHours.units(@lux * @hours.units) }
 

@@ -2,12 +2,11 @@
 import extra/term_ui as ui
 import extra/tui { Style }
 import ./app { App, Change }
-import ./catalog { PastLight, Piece, PieceId }
+import ./catalog { PastLight, PieceId }
 import ./dialogs { Outcome }
-import ./exposure
 import ./form { Field, Fields }
 import ./form_dialog { Form }
-import ./light { Dose, amount_name }
+import ./light { Origin, amount_name }
 import ./months { Month }
 import ./museum { Museum }
 import ./opening
@@ -54,8 +53,7 @@ pub fn show(edit app: App, edit reading: Reading) -> Outcome {
     if lines.get(reading.selected) is some(line) {
       // The column is often too narrow for the days that follow the case's name.
       ui.text(line.dose.place, style: Style { dim: true })
-      alike_above = lines[..reading.selected].count(each => each.dose == line.dose)
-      removal_key(edit app, piece, line.dose, alike_above)
+      if line.dose.origin is some(origin) { removal_key(edit app, piece.id, origin) }
     }
 
     if ui.is_pressed(:escape, help: "close") { outcome = :closed }
@@ -83,25 +81,15 @@ fn cell(line: Line, column: Size) {
 }
 
 // A booked month is removed in the lanes, a month away with its absence, and any other light here.
-// Lines that look alike are in the order of their entries, which may cover different months.
-fn removal_key(edit app: App, piece: Piece, dose: Dose, alike_above: Size) {
-  entries =
-    List.filled_by(piece.past.size, at => at).filter(at => accounts_for(piece.past[at], dose))
-  if (entries.get(alike_above) else entries.first()) is some(at) {
-    if ui.is_pressed(:char('x'), help: "remove this past light") {
-      remove_past(edit app, piece.id, at)
+fn removal_key(edit app: App, id: PieceId, origin: Origin) {
+  match origin {
+    :past_light(at) => if ui.is_pressed(:char('x'), help: "remove this past light") {
+      remove_past(edit app, id, at)
     }
-  } else if find_part_month(app.museum, piece.id, dose) is some(at) {
-    if ui.is_pressed(:char('x'), help: "remove these days") { remove_part_month(edit app, at) }
+    :part_month(at) => if ui.is_pressed(:char('x'), help: "remove these days") {
+      remove_part_month(edit app, at)
+    }
   }
-}
-
-fn find_part_month(museum: Museum, id: PieceId, dose: Dose) -> Size? {
-  for at, part in museum.part_months {
-    if part.piece == id and exposure.part_dose(museum, at) == dose { return at }
-  }
-
-  none
 }
 
 fn remove_part_month(edit app: App, at: Size) {
@@ -112,17 +100,17 @@ fn remove_part_month(edit app: App, at: Size) {
   })
 }
 
-fn accounts_for(past: PastLight, dose: Dose) -> Bool {
-  past.span.has(dose.month)
-    and (past.lux, past.hours, past.place) == (dose.lux, dose.hours, dose.place)
-}
-
 fn remove_past(edit app: App, id: PieceId, at: Size) {
   _ = app.attempt(museum => {
     var piece = copy museum.piece(id), changed = museum
     removed = piece.past.remove(at)
     changed.put_piece(piece)
-    Change { museum: changed, done: "Removed the light of {removed.span.name()}." }
+    has_light = removed.lux > 0 and removed.hours > 0
+    Change {
+      museum: changed,
+      done: "Removed the light of {removed.span.name()}.",
+      question: if has_light { :remove_past(id, removed.span) } else { none },
+    }
   })
 }
 

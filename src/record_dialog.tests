@@ -125,14 +125,14 @@ test "among any look-alikes, x removes the chosen line's own entry, or nothing" 
     PastLight { span: months.Span { first, last: first + draft.more }, lux: 50, hours, place }
   })
 
-  piece = Piece { ..museum.piece(1), past }
+  piece = catalog.Piece { ..museum.piece(1), past }
   museum.put_piece(piece)
 
   // In each month, the lines are in this order.
   var entries = List<Entry>()
   for at, each in past {
     var without = copy museum
-    without.put_piece(Piece { ..piece, past: past[..at] + past[at + 1..] })
+    without.put_piece(catalog.Piece { ..piece, past: past[..at] + past[at + 1..] })
     entries.push(Entry { span: each.span, without })
   }
 

@@ -29,8 +29,15 @@ test "the piece keeps the months that its stand-in can't cover" {
 
 test "a piece that comes down in the middle of a month keeps the light of the days so far" {
   museum = rested(none, "2027-04-12")
-  expect doses_in_april(museum)
-    == [Dose { month: month("2027-04"), lux: 50, hours: 120, place: "Case 1, until 2027-04-12" }]
+  expect doses_in_april(museum) == [
+    Dose {
+      month: month("2027-04"),
+      lux: 50,
+      hours: 120,
+      place: "Case 1, until 2027-04-12",
+      origin: :part_month(0),
+    },
+  ]
   expect erased_light(small_museum([long()]), museum, on("2027-04-12")) is none
 }
 

@@ -63,6 +63,14 @@ fn confirmation(edit app: App, question: Question) {
         + "record is wrong.",
       "correct the record",
     )
+    :remove_past(piece, span) => (
+      "Erase light that's on record?",
+      "Piece:  {app.museum.label(piece)}\n"
+        + "Months: {span.name()}\n\n"
+        + "This past light will be removed from all those months. Go ahead only if the record is "
+        + "wrong.",
+      "correct the record",
+    )
     :merge(duplicate, kept) => (
       "Merge these two pieces?",
       "Duplicate: #{duplicate} {app.museum.piece(duplicate).name}\n"
