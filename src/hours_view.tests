@@ -1,5 +1,6 @@
-import ./driver { clear, down, start }
+import ./driver { Driver, clear, down, start, start_sample }
 import ./fixtures { booking, month, small_museum }
+import ./saved
 
 test "a closure takes its hours out of the month, and can lift a mark" {
   var user = start(small_museum([booking(1, 1, "2027-01", "2027-04")]))
@@ -32,4 +33,30 @@ test "hours that make no sense are refused" {
     ("s{clear}2027-02-03\r", "Last day can't be before the first."),
   )
   expect user.press("4" + keys).contains(message) and user.app.revision == 0
+}
+
+fn Driver.hours_in(self, codes: [Str]) -> List<Text> {
+  codes.map(code => hours_name(@app.museum.schedule.hours_in(month(code))))
+}
+
+test "the first hours, saved with a later From, are added from that day" {
+  var user = start_sample()
+  screen = user.press("4e{clear}2027-06-01\t{clear}8\r")
+  expect screen.contains("At first         Mon 0") and screen.contains("From 2027-06-01  Mon 8")
+  expect user.app.pending is none and user.hours_in(["2027-05", "2027-06"]) == ["208", "240"]
+  expect user.total(1, "2027-01") == 31_600 and user.app.marks[0].due == month("2027-04")
+}
+
+test "the first hours, saved with From left alone, are corrected" {
+  var user = start_sample()
+  _ = user.press("4e\t{clear}8\r")
+  expect user.app.museum.schedule.weeks.size == 1 and user.total(1, "2027-01") == 36_800
+}
+
+test "a saved museum's first hours count from 1900, whatever their date" {
+  text = saved.encode(start_sample().app.museum).replace("1900-01-01", "2027-06-01")
+  var user = start(saved.decode(text.replace("[\n        0.00,", "[8,")))
+  _ = user.press("4a{clear}2027-03-01\t{clear}0\r")
+  expect user.app.pending is none
+  expect user.hours_in(["2027-02", "2027-03", "2027-06"]) == ["224", "208", "208"]
 }
