@@ -1,5 +1,5 @@
-import ./driver { Driver, clear, down, start, start_sample }
-import ./fixtures { booking, month, small_museum }
+import ./driver { Driver, clear, down, escape, start, start_sample }
+import ./fixtures { booking, day, month, small_museum }
 import ./saved
 
 test "a closure takes its hours out of the month, and can lift a mark" {
@@ -59,4 +59,43 @@ test "a saved museum's first hours count from 1900, whatever their date" {
   _ = user.press("4a{clear}2027-03-01\t{clear}0\r")
   expect user.app.pending is none
   expect user.hours_in(["2027-02", "2027-03", "2027-06"]) == ["224", "208", "208"]
+}
+
+type January = Int where 1 <= it <= 31
+
+// The open hours of the last day of 2026, and of each day of January.
+fn daily_hours(schedule: Schedule) -> List<opening.Hours> {
+  day("2026-12-31")
+    .through(day("2027-01-31"))
+    .map(date => { schedule.hours_through(date, date.plus_days(-1)) })
+}
+
+test "hours that are added, by a or from the first, count from their day until the next entry" (
+  saved_days: [January; 2],
+  additions: [(Bool, January); 4],
+) {
+  var museum = small_museum()
+  weeks = List.filled_by(2, at => Week {
+    from: day("2027-01-{saved_days[at].zero_pad(2)}"),
+    hours: [opening.Hours.units(100 * at); 7],
+  })
+
+  museum.schedule = Schedule.new(Weeks.of(weeks) else panic("there are two"), [])
+  var user = start(museum), starts: List<Int> = [max(saved_days[0], saved_days[1])]
+  for at, (edits_first, from) in additions {
+    var expected = daily_hours(user.app.museum.schedule)
+    key = if edits_first { "e" } else { "a" }
+    hours = "\t{clear}{10 + at}".repeat(7)
+    screen = user.press("4{key}{clear}2027-01-{from.zero_pad(2)}{hours}\r")
+    if starts.has(from) {
+      expect screen.contains("From is the first day of other usual hours.")
+      _ = user.press(escape)
+    } else {
+      next = starts.filter(each => each > from).min() else 32
+      for edit each in expected[from..next] { each = opening.Hours.units(100 * (10 + at)) }
+      starts.push(from)
+    }
+
+    expect daily_hours(user.app.museum.schedule) == expected
+  }
 }

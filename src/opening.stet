@@ -9,6 +9,8 @@ pub type MonthHours = Hours where 0 <= it <= 744
 // As in 8 or 7.5.
 pub fn hours_name(hours: Hours) -> Text { hours.text().without_trailing_zeros() }
 
+const first_day = Date { year: months.first_year, month: 1, day: 1 }
+
 // The usual hours from Monday to Sunday, from this day until the next Week begins.
 pub data Week { from: Date, hours: [DayHours; 7] }
 
@@ -27,6 +29,8 @@ pub type Schedule {
   by_month: List<MonthHours>,
 } where by_month.size == months.count
   claim is_in_order(@weeks)
+  // So no week that's added can come first, and reach back before its own day.
+  claim @weeks[0].from == first_day
   claim every month, hours in @by_month {
     month >= months.count
       or hours.units == open_time(@weeks, @special_days, none, months.to_calendar(month).last_day())
