@@ -49,6 +49,7 @@ None.
 - Any brightness that has a month can be removed. A case's first brightness can only be corrected, by leaving From blank.
 - In a file that was edited by hand, brightness changes count by their months, in any order. Of two for the same month, the one listed later counts.
 - A new museum is open 8 hours a day and closed on Mondays, until its hours are edited.
+- The first usual hours always count as from 1900-01-01, whatever a saved file says, and so do the next if the first are removed. Saving them with a later From adds hours from that day, and with From left alone corrects them. Editing any other hours' From moves that entry.
 - Past light that's typed in can't run beyond this month. It adds to any other light in the same month.
 - Past light that's dated after this month, by a hand-edited file or a wrong clock, counts in the totals. If a piece is over in such a month, every screen warns of it, one piece at a time.
 - Any change that would lower the light received up to today asks first. A merge asks only its own question. Undo doesn't ask, and goes back up to 100 changes of this run.

@@ -105,8 +105,9 @@ pub fn save_week(museum: Museum, position: Size?, fields: Fields) -> Change {
   var week = Week { from: fields.date("From"), hours: [0; 7] }
   for day, label in weekdays { week.hours[day] = fields.day_hours(label) }
 
+  // The first hours can't be moved, so with a later day, they stay and the new ones are added.
   var weeks: List<Week> = museum.schedule.weeks
-  if position is some(at) { weeks.remove(at) }
+  if position is some(at) and (at > 0 or week.from == weeks[0].from) { weeks.remove(at) }
   if weeks.any(other => other.from == week.from) {
     fail form.mistake("From", "is the first day of other usual hours")
   }

@@ -71,10 +71,32 @@ pub spec fn open_time(
   })
 }
 
-pub fn Schedule.new(weeks: Weeks, special_days: [SpecialDays]) -> Schedule {
-  claim is_permutation(result.weeks, weeks) and result.special_days == special_days
+// Dates the first week, and any from before the calendar, to the calendar's first day.
+fn from_first_day(weeks: Weeks) -> Weeks {
+  proved require is_in_order(weeks)
+  claim is_in_order(result) and result[0].from == first_day
 
-  in_order: Weeks = weeks.sorted_by(week => week.from)
+  // No day's hours change.
+  claim every special_days: List<SpecialDays>, day: Date {
+    if day >= first_day {
+      open_time_on(result, special_days, day) == open_time_on(weeks, special_days, day)
+    }
+  }
+
+  List.filled_by(weeks.size, at => {
+    if at == 0 or weeks[at].from < first_day {
+      Week { ..weeks[at], from: first_day }
+    } else {
+      weeks[at]
+    }
+  })
+}
+
+pub fn Schedule.new(weeks: Weeks, special_days: [SpecialDays]) -> Schedule {
+  claim result.weeks == from_first_day(weeks.sorted_by(week => week.from))
+  claim result.special_days == special_days
+
+  in_order = from_first_day(weeks.sorted_by(week => week.from))
   by_month = List.filled_by(months.count, month => {
     hours_so_far(in_order, special_days, none, months.to_calendar(month).last_day())
   })
@@ -84,8 +106,7 @@ pub fn Schedule.new(weeks: Weeks, special_days: [SpecialDays]) -> Schedule {
 
 // What a new museum starts with: ten to six, and closed on Mondays.
 pub fn Schedule.usual() -> Schedule {
-  from = months.to_calendar(0).first_day()
-  Schedule.new([Week { from, hours: [0, 8, 8, 8, 8, 8, 8] }], [])
+  Schedule.new([Week { from: first_day, hours: [0, 8, 8, 8, 8, 8, 8] }], [])
 }
 
 // The month's open hours, or given `after`, those of its days after that one.
