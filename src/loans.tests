@@ -113,3 +113,18 @@ test "a loan at either end of the calendar has a most lux, even with the largest
 
   expect museum.absences.map(absence => most_lux(museum, absence) else -1) == [63, 200_000]
 }
+
+test "the most lux doesn't dim the months that have begun" {
+  (typed, expected) = each(
+    ("2026-11\t2027-06\t50", "20"),
+    ("2026-09\t2027-06\t50", "0"),
+    ("2026-08\t2027-06\t50", "none"),
+    ("2026-11\t2027-06\t10", "31"),
+    ("2027-02\t2027-09\t50", "31"),
+    ("2026-01\t2026-04\t50", "62"),
+    ("2026-01\t2026-06\t50", "none"),
+  )
+  var user = start_sample()
+  _ = user.send_away("heron", "Puebla\t{typed}\t240")
+  expect user.absence_rows()[0].words().get(8) == expected
+}
