@@ -8,7 +8,6 @@ import ./exposure
 import ./light
 import ./loans
 import ./months
-import ./museum { Museum }
 import ./opening
 
 const columns = [
@@ -69,14 +68,14 @@ fn cell(app: App, absence: Absence, column: Size) {
       style: style,
       align: :right,
     )
-    5 => ui.label(most_lux_name(app.museum, absence), style: style, align: :right)
+    5 => ui.label(most_lux_name(app, absence), style: style, align: :right)
     else => ui.label(app.loan_due(absence).map(due => "▼ {months.name(due)}") else "", style: alarm)
   }
 }
 
-fn most_lux_name(museum: Museum, absence: Absence) -> Text {
+fn most_lux_name(app: App, absence: Absence) -> Text {
   if not absence.has_hours() { return "" }
-  loans.most_lux(museum, absence).map(lux => "{lux}") else "none"
+  loans.most_lux(app.museum, absence, app.today).map(lux => "{lux}") else "none"
 }
 
 // The columns are often too narrow for the names.

@@ -80,9 +80,34 @@ spec fn is_too_bright(museum: Museum, absence: Absence, lux: Int) -> Bool {
   any last in 0..months.count { is_over_at(museum, absence, lux, last) }
 }
 
+// The piece's light in a period if the borrower changes to this brightness from next month on.
+spec fn light_if_dimmed(
+  museum: Museum,
+  absence: Absence,
+  lux: Int,
+  today: Today,
+  last: Int,
+) -> Int {
+  piece = museum.pieces.get(absence.piece) else return 0
+  lighting = absence.lighting else return 0
+  years = piece.allowance.years
+  coming = range_list(absence.span().first, absence.span().last + 1)
+    .count(month => month > today.month and in_period(month, years, last))
+  all_light(museum, piece, years, last) + (lux - lighting.lux) * (lighting.hours.units * coming)
+}
+
 // The highest brightness that a loan agreement could state. Returns none if even 0 is too much.
-pub fn most_lux(museum: Museum, absence: Absence) -> Lux? {
+pub fn most_lux(museum: Museum, absence: Absence, today: Today) -> Lux? {
   require museum.absences.has(absence), absence.has_hours()
+
+  // A borrower who keeps to it from next month on takes the piece over in no period of the loan's.
+  claim if result is some(lux) and museum.pieces.get(absence.piece) is some(lent) {
+    every last: Month {
+      months_in(absence.span(), lent.allowance.years, last) == 0
+        or light_if_dimmed(museum, absence, lux, today, last) <= lent.allowance.lux_hours.units
+    }
+  }
+
   claim match result {
     some(lux) => not is_too_bright(museum, absence, lux)
       and (lux == 200_000 or is_too_bright(museum, absence, lux + 1))

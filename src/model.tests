@@ -182,15 +182,20 @@ fn Plan.is_taken(self, id: PieceId, month: Int) -> Bool {
     or @absences.any(each => each.piece == id and is_away_in(each, month))
 }
 
-fn Plan.with_lux(self, absence: Absence, lux: Int) -> Plan {
+// A month that has begun counts at no less than the absence's own brightness.
+fn Plan.with_lux(self, absence: Absence, lux: Int, today: Today) -> Plan {
   lighting = absence.lighting else panic("it has hours")
-  relit = Absence {
-    ..absence,
-    last: absence.last else (month("2027-01") + horizon - 1),
-    lighting: Lighting { ..lighting, lux },
+  var absences = @absences.filter(each => each != absence)
+  for at in absence.first..=(absence.last else (month("2027-01") + horizon - 1)) {
+    relit = Lighting {
+      ..lighting,
+      lux: if at > today.month { lux } else { max(lux, lighting.lux) },
+    }
+
+    absences.push(Absence { ..absence, first: at, last: at, lighting: relit })
   }
 
-  Plan { ..self, absences: @absences.filter(each => each != absence) + [relit] }
+  Plan { ..self, absences }
 }
 
 fn Plan.with_booking(self, added: Booking) -> Plan {
@@ -299,7 +304,7 @@ fn World.loan_due(self, plan: Plan, absence: Absence) -> Int? {
 // Whether, at this brightness, a period that includes any of the absence's months is over.
 fn World.is_too_bright(self, plan: Plan, absence: Absence, lux: Int) -> Bool {
   length = if @pieces[Int(absence.piece) - 1].is_biennial { 24 } else { 12 }
-  @periods_over(plan.with_lux(absence, lux), absence.piece).any(last => {
+  @periods_over(plan.with_lux(absence, lux, @today()), absence.piece).any(last => {
     any back in 0..length { is_away_in(absence, last - back) }
   })
 }
@@ -358,7 +363,7 @@ test "the most lux is within the model's allowance, and one more isn't" (world: 
   plan = Plan.of(made)
   for each in plan.absences {
     if (each.lighting?.hours else 0) == 0 { continue }
-    most = loans.most_lux(made, each) else -1
+    most = loans.most_lux(made, each, world.today()) else -1
     expect most == -1 or not world.is_too_bright(plan, each, most)
     expect most == 200_000 or world.is_too_bright(plan, each, most + 1)
   }
@@ -389,7 +394,7 @@ test "a curator who follows every mark overexposes nothing" (world: World) {
 
   // A marked loan is dimmed to its most lux, or called off if it has none.
   while loans.marks(made, today).first() is some(mark) {
-    most = loans.most_lux(made, mark.absence)
+    most = loans.most_lux(made, mark.absence, today)
     made.remove_absence(mark.absence)
     if most is some(lux) and mark.absence.lighting is some(there) {
       expect lux < there.lux
