@@ -19,6 +19,7 @@ None.
 13. A merge changes no other piece's light, bookings or absences.
 14. No window saves over a museum that it hasn't read.
 15. `x` in a light record removes the chosen line's own entry, or nothing.
+16. A piece stays within its allowance through its loan if that's dimmed to its most lux from next month on.
 
 ## Other rules
 - Each piece has its own allowance and its own period, in whole years. Using exactly the allowance is within it.
@@ -66,7 +67,7 @@ None.
 - A piece that was rested partway through a month can leave in the dark that month, but for light only from the next. No other absence may include that month, not even a dark one that began earlier.
 - A stand-in is offered only for the months before it leaves. "Safe for" stops there too, and says "away" if the piece is gone in the first month.
 - An absence with light is accepted even if it's over the allowance, and is marked at its first month, from this one on, that ends a period over. A dark one is never marked, and nor is one that has ended. Every screen warns of marked absences, with their count and the soonest, beside any other message.
-- An absence with hours above 0 has a most lux: the highest whole brightness, up to 200,000, at which no period that includes any of its months is over, counting all the piece's other light. Past periods count, and with no last month, so does every month through 2199. It's "none" if even 0 is too much.
+- An absence with hours above 0 has a most lux: the highest whole brightness, up to 200,000, at which no period that includes any of its months is over, counting all the piece's other light. A month that has begun counts at no less than the absence's own brightness. Past periods count, and with no last month, so does every month through 2199. It's "none" if even 0 is too much.
 - The Away screen lists absences by first month and then piece number. Those whose last month is over come after the rest, in the same order.
 - The calendar has a piece leave as its absence's first month starts, even after a rest in that month, and be back as the month after the last starts. It also has any mark. These lines follow the month's changeovers: returns, then departures, then marks, each by piece number. The place is under Case, and the piece under Take down.
 - A merge gives the duplicate's past light, bookings, days before a rest and absences to the kept piece, with the same cases, places and dates, and removes the duplicate. Nothing else about the kept piece changes, the names needn't match, and neighboring bookings aren't joined. One that takes the piece over its allowance is accepted and marked.

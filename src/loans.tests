@@ -111,8 +111,9 @@ test "a loan at either end of the calendar has a most lux, even with the largest
     museum.add_absence(loan(id, edge, edge, lux: 200_000, hours: 744))
   }
 
-  expect museum.absences.map(absence => most_lux(museum, absence, on("1900-01-01")) else -1)
-    == [63, 200_000]
+  // The calendar's first month has always begun, so it can't be dimmed.
+  expect museum.absences.map(absence => most_lux(museum, absence, on("2027-01-08")) else -1)
+    == [if edge == "1900-01" { -1 } else { 63 }, 200_000]
 }
 
 test "the most lux doesn't dim the months that have begun" {

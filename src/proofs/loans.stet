@@ -1,4 +1,4 @@
-// Why a period's spare light, divided by the absence's hours in it, limits the brightness.
+// Why a period's spare light, and the absence's hours in it, limit the brightness.
 part of loans
 
 proof fn spare_light_decides(
@@ -6,47 +6,77 @@ proof fn spare_light_decides(
   absence: Absence,
   piece: Piece,
   lighting: Lighting,
+  today: Today,
   last: Int,
   hours: Int,
+  coming: Int,
   spare: Int,
 ) {
   require museum.pieces.get(absence.piece) == piece, absence.lighting == lighting
 
   spec years = piece.allowance.years
   spec span = absence.span()
-  spec count = min(span.last, last) - max(span.first, last - 12 * years + 1) + 1
+  spec from = max(span.first, last - 12 * years + 1)
+  spec through = min(span.last, last)
 
-  require count > 0, hours == lighting.hours.units * count
+  require from <= through, hours == lighting.hours.units * (through - from + 1)
+  require coming == lighting.hours.units * max(through - max(from, today.month + 1) + 1, 0)
   require spare
     == piece.allowance.lux_hours.units
       - (all_light(museum, piece, years, last) - lighting.lux * hours)
 
   claim every lux: Int {
-    is_over_at(museum, absence, lux, last) == (lux * hours > spare)
+    is_over_at(museum, absence, lux, today, last)
+      == (max(lux, lighting.lux) * (hours - coming) + lux * coming > spare)
   }
 
-  count_of_months(span, years, last)
-  prove months_in(span, years, last) == count
+  count_of_months(span, years, last, today)
+  prove months_in(span, years, last) == through - from + 1
   prove away_light(absence, years, last) == lighting.lux * hours
+  prove lighting.hours.units * months_to_come(span, years, last, today) == coming
+  prove lighting.hours.units
+      * (months_in(span, years, last) - months_to_come(span, years, last, today))
+    == hours - coming
 }
 
-proof fn count_of_months(span: Span, years: Int, last: Int) {
+proof fn count_of_months(span: Span, years: Int, last: Int, today: Today) {
   decreases span.last - span.first
-  claim months_in(span, years, last)
-    == max(min(span.last, last) - max(span.first, last - 12 * years + 1) + 1, 0)
+
+  spec from = max(span.first, last - 12 * years + 1)
+  spec through = min(span.last, last)
+  claim months_in(span, years, last) == max(through - from + 1, 0)
+  claim months_to_come(span, years, last, today) == max(through - max(from, today.month + 1) + 1, 0)
 
   if span.first < span.last {
-    count_of_months(Span { ..span, last: span.last - 1 }, years, last)
+    count_of_months(Span { ..span, last: span.last - 1 }, years, last, today)
   }
 }
 
-proof fn dimmer_is_no_worse(
+proof fn dimming_later_is_no_worse(
   museum: Museum,
   absence: Absence,
-  dimmer: Int,
-  brighter: Int,
+  piece: Piece,
+  lux: Int,
+  today: Today,
   last: Int,
 ) {
-  require dimmer <= brighter, not is_over_at(museum, absence, brighter, last)
-  claim not is_over_at(museum, absence, dimmer, last)
+  require museum.pieces.get(absence.piece) == piece, absence.lighting is not none
+  require not is_over_at(museum, absence, lux, today, last)
+
+  spec years = piece.allowance.years
+  claim months_in(absence.span(), years, last) == 0
+    or light_if_dimmed(museum, absence, lux, today, last) <= piece.allowance.lux_hours.units
+
+  count_of_months(absence.span(), years, last, today)
+  if absence.lighting is some(lighting) {
+    spec count = months_in(absence.span(), years, last)
+    spec to_come = months_to_come(absence.span(), years, last, today)
+    spec begun = lighting.hours.units * (count - to_come)
+    spec coming = lighting.hours.units * to_come
+    prove away_light(absence, years, last) == lighting.lux * (lighting.hours.units * count)
+    prove away_light(absence, years, last) == lighting.lux * begun + lighting.lux * coming
+    prove begun >= 0
+    prove lighting.lux * begun <= max(lux, lighting.lux) * begun
+    prove (lux - lighting.lux) * coming == lux * coming - lighting.lux * coming
+  }
 }
