@@ -1,6 +1,6 @@
 import ./catalog { Dimensions, Piece }
-import ./driver { down, escape, left, page_down, right, start, start_sample }
-import ./fixtures { booking, in_the_dark, loan, piece, small_museum, year_in }
+import ./driver { Driver, down, escape, left, page_down, right, start, start_sample }
+import ./fixtures { booking, in_the_dark, loan, month, piece, small_museum, year_in }
 
 test "a piece joins the queue behind the booking under the cursor" {
   var user =
@@ -55,4 +55,33 @@ test "a piece that's away until further notice can't be queued years later" {
   expect screen.lines().any(line => line.contains("San Felipe Usila") and line.contains(" away "))
   expect screen.contains("Not possible: Everyday huipil is away at Conservation, from Feb 2027")
   expect user.app.revision == 1
+}
+
+// June 2027 is empty in the Dim gallery, and three months from then would push the Silk-flowered
+// huipil's booking into the brighter April 2028.
+fn before_a_brighter_spring() -> Driver {
+  var user = start_sample()
+  _ = user.press("3" + down.repeat(3))
+  _ = user.enter_brightness(50, "2028-03")
+  expect user.press("1{right.repeat(6)}\rpansy{left}\r").contains("for Jul 2027 to Aug 2027")
+  expect user.press(left + "\r").contains("Queue in Dim gallery from Jun 2027")
+  user
+}
+
+test "a stay is only called safe if the piece's own bookings are, once they're pushed back" {
+  (query, expected) =
+    each(("silk", " 2 months"), ("red wedding", " 15 months"), ("pansy", " 1 month "))
+  var user = before_a_brighter_spring()
+  expect user.press(query).lines().any(line => line.contains("San ") and line.contains(expected))
+}
+
+test "the safe stay leaves no mark, and a longer one is accepted and marked" {
+  (keys, pushed, total, due) = each(
+    (left, booking(4, 4, "2027-10", "2028-03"), 54_720, -1),
+    ("", booking(4, 4, "2027-11", "2028-04"), 64_880, month("2028-04")),
+  )
+  var user = before_a_brighter_spring()
+  _ = user.press("silk{keys}\r")
+  expect user.app.museum.bookings.has(pushed) and (user.app.due(pushed) else -1) == due
+  expect user.total(4, "2028-04").units == total * 100
 }
