@@ -4,7 +4,7 @@
 import time { Date }
 import ./away { Absence, Lighting }
 import ./catalog { CaseId, Dimensions, LuxChange, PastLight, Piece, PieceId, Case }
-import ./driver { down, home, start }
+import ./driver { down, escape, home, start }
 import ./exposure
 import ./fixtures { case, day, month, on, piece }
 import ./light { Allowance }
@@ -374,6 +374,77 @@ test "all who may stand in are offered, for as long as they may, and nobody else
   for gap in made.bookings {
     expect stand_ins.suggest(made, gap).map(each => each.booking).sorted_by(each => each.piece)
       == world.offers(Plan.of(made), gap)
+  }
+}
+
+// Each booking behind the stay moves by as many of its months as the empty ones between can't take.
+fn Plan.with_queued(self, stay: Booking) -> Plan {
+  lane = @bookings.filter(each => each.case == stay.case)
+  var plan = self
+  for edit each in plan.bookings {
+    if each.case != stay.case or each.span.first < stay.span.first { continue }
+    var distance = stay.span.length()
+    for at in stay.span.first..each.span.first {
+      if distance > 0 and not lane.any(other => other.span.has(at)) { distance -= 1 }
+    }
+
+    each.span = Span { first: each.span.first + distance, last: each.span.last + distance }
+  }
+
+  plan.with_booking(stay)
+}
+
+// What the list of pieces to queue should say of this stay of one month.
+fn World.safe_for(self, plan: Plan, shortest: Booking) -> Text {
+  (id, first) = (shortest.piece, shortest.span.first)
+  if plan.absences.any(each => each.piece == id and is_away_in(each, first)) { return "away" }
+  if plan.is_taken(id, first) { return "on show" }
+  for length in 0..36 {
+    stay = Booking { ..shortest, span: Span { first, last: first + length } }
+    if plan.is_taken(id, stay.span.last)
+        or @periods_over(plan.with_booking(stay), id).any(last => last >= first)
+        or @periods_over(plan.with_queued(stay), id).any(last => last >= first) {
+      return if length == 0 { "must rest" } else { length.with_noun("month", "months") }
+    }
+  }
+
+  "36+ months"
+}
+
+// Most of the bookings are short ones, close together in the first case, so that queuing pushes
+// them past its dark month and the closure. A few stays elsewhere get in their way.
+fn World.crowded(self) -> World {
+  var world = self, next = @dimmed_from / 2
+  for edit draft in world.pieces { draft.is_wide = false }
+  for edit draft in world.bookings[..8] {
+    run = Run { start: min(next + draft.run.start % 3, 23), length: draft.run.length % 3 + 1 }
+    draft = BookingDraft { ..draft, is_bright: false, run }
+    next = run.start + run.length
+  }
+
+  for edit draft in world.absences[1..] { draft = @absences[0] }
+  world
+}
+
+test "a piece is safe for the longest that every shorter stay is, wherever it pushes its bookings" (
+  drawn: World,
+) {
+  var world = drawn.crowded()
+  for budget in 2..=7 {
+    for edit draft in world.pieces { draft.budget = budget }
+    var user = start(world.museum())
+    plan = Plan.of(user.app.museum)
+    for first in month("2027-01")..month("2029-01") {
+      if user.app.museum.booking_at(1, first) is not none { continue }
+      user.app.month = first
+      screen = user.press("\r").words().list().join(" ")
+      _ = user.press(escape)
+      for id, each in user.app.museum.pieces {
+        stay = Booking { piece: id, case: 1, span: Span { first, last: first } }
+        row = "{each.name} {each.community} {world.safe_for(plan, stay)} │"
+        expect screen.contains(row.words().list().join(" "))
+      }
+    }
   }
 }
 
