@@ -19,7 +19,7 @@ None.
 13. A merge changes no other piece's light, bookings or absences.
 14. No window saves over a museum that it hasn't read.
 15. `x` in a light record removes the chosen line's own entry, or nothing.
-16. A piece stays within its allowance through its loan if that's dimmed to its most lux from next month on.
+16. A piece stays within its allowance if it's queued for no longer than "Safe for", and through its loan if that's dimmed to its most lux from next month on.
 
 ## Other rules
 - Each piece has its own allowance and its own period, in whole years. Using exactly the allowance is within it.
@@ -44,6 +44,7 @@ None.
 - One rest is before another if it was recorded first, even if the clock has since been set back. Once `x` removes a rest's days, what came next no longer waits for it.
 - The calendar dates a changeover to the start of its month, except that a piece that's rested in the current month comes down on that day, and a piece that counts from the day after a rest goes up on the day of that rest.
 - Queuing or lengthening pushes back the bookings behind, as far as needed. If that would put a piece in two cases, or book it while it's away, nothing changes. Shortening or removing leaves a gap.
+- "Safe for" is the longest stay such that it and every shorter one keep the piece within its allowance from their first month on, both with its bookings where they are and where queuing would push them. It stops before the piece's next booking. It doesn't say whether queuing will be refused, or whether other pieces will be pushed over, which is accepted and marked.
 - A case's brightness changes from a month, and the usual hours from a day, so neither rewrites earlier light. Special days replace the usual hours, and where they overlap, the one added later counts.
 - Every brightness that's entered with a month is kept and shown in the case's history, even one that changes nothing. A second entry for the same month replaces the first.
 - The form for editing a case opens with Brightness blank. Left so, it changes no brightness, and From is ignored.

@@ -7,8 +7,8 @@ import ./dialogs { Outcome }
 import ./lanes
 import ./months { Month }
 import ./museum { Booking, Museum }
+import ./queuing
 import ./search
-import ./stand_ins
 
 pub type Picker {
   case: CaseId,
@@ -127,7 +127,7 @@ fn safety_label(museum: Museum, picker: Picker, piece: PieceId) {
   }
 
   limit = min(max(months_ahead, picker.length), months.count - picker.first)
-  safe = stand_ins.longest_safe(museum, picker.booking(piece, limit))
+  safe = queuing.longest_safe(museum, picker.booking(piece, limit))
     else return ui.label("must rest", style: Style { color: :red })
   length = safe.span.length()
   ui.label(

@@ -284,8 +284,12 @@ spec fn parts_light(museum: Museum, count: Int, piece: PieceId, month: Month) ->
 // Whether any light at all falls on the piece in this month. None does in a case that's at 0 lux,
 // while the museum is closed, or during a dark absence.
 pub spec fn is_lit(museum: Museum, piece: Piece, month: Month) -> Bool {
+  is_lit_with(museum, piece, museum.bookings, month)
+}
+
+spec fn is_lit_with(museum: Museum, piece: Piece, bookings: [Booking], month: Month) -> Bool {
   piece.past.any(past => past_lights(past, month))
-    or museum.bookings.any(each => each.piece == piece.id and booking_lights(museum, each, month))
+    or bookings.any(each => each.piece == piece.id and booking_lights(museum, each, month))
     or parts_light(museum, museum.part_months.size, piece.id, month)
     or museum.absences.any(each => each.piece == piece.id and absence_lights(each, month))
 }
@@ -301,6 +305,22 @@ pub fn doses(museum: Museum, piece: Piece) -> List<Dose> {
   }
 
   claim every month: Month { has_light(result, month) == is_lit(museum, piece, month) }
+
+  doses_if_booked(museum, piece, museum.bookings)
+}
+
+// The same, with these bookings in place of the museum's.
+pub fn doses_if_booked(museum: Museum, piece: Piece, bookings: [Booking]) -> List<Dose> {
+  claim every years: Int, last: Int {
+    exact_total(result, years, last)
+      == all_light(museum, piece, years, last)
+        - light_from(museum, museum.bookings, piece.id, years, last)
+        + light_from(museum, bookings, piece.id, years, last)
+  }
+
+  claim every month: Month {
+    has_light(result, month) == is_lit_with(museum, piece, bookings, month)
+  }
 
   var found = List<Dose>()
   for at, past in piece.past {
@@ -331,17 +351,17 @@ pub fn doses(museum: Museum, piece: Piece) -> List<Dose> {
   }
 
   spec unbooked = found
-  for at, booking in museum.bookings {
+  for at, booking in bookings {
     invariant every years: Int, last: Int {
       exact_total(found, years, last)
         == exact_total(unbooked, years, last)
-          + light_from(museum, museum.bookings[..at], piece.id, years, last)
+          + light_from(museum, bookings[..at], piece.id, years, last)
     }
 
     invariant every month: Month {
       has_light(found, month)
         == (has_light(unbooked, month)
-          or museum.bookings[..at].any(
+          or bookings[..at].any(
             each => each.piece == piece.id and booking_lights(museum, each, month)
           ))
     }

@@ -55,7 +55,41 @@ pub fn first_empty_month(museum: Museum, case: CaseId, from: Month) -> Month? {
   Month.of(month)
 }
 
-// Adds the booking, and moves those behind it back as far as they have to go.
+// The bookings that make way for a new one, as they were and as they'd be.
+pub data Push { before: List<Booking>, after: List<Booking> }
+
+// Those behind the booking move back as far as they have to go. Returns none if one would leave the
+// calendar.
+pub fn push_for(museum: Museum, booking: Booking) -> Push? {
+  // Only bookings behind the new one are taken out, and each goes back in with its own length.
+  claim if result is some(push) { moves_only_those_behind(museum, booking, push) }
+
+  var push = Push { before: [], after: [] }, end: Int = booking.span.last
+  for other in museum.lane(booking.case) {
+    invariant moves_only_those_behind(museum, booking, push)
+
+    if not booking.span.first <= other.span.first <= end { continue }
+    moved = Booking { ..other, span: try other.span.shifted(end + 1 - other.span.first) }
+    end = moved.span.last
+    push.before.push(other)
+    push.after.push(moved)
+  }
+
+  push
+}
+
+pub spec fn moves_only_those_behind(museum: Museum, booking: Booking, push: Push) -> Bool {
+  push.before.all(
+    each => museum.bookings.has(each)
+      and each.case == booking.case
+      and each.span.first >= booking.span.first
+  )
+    and every like: Booking {
+      count_alike(push.after, like) == count_alike(push.before, like)
+    }
+}
+
+// Adds the booking, and pushes back those behind it.
 pub fn queue(museum: Museum, booking: Booking) -> Museum {
   claim if succeeds {
     result.bookings.has(booking)
@@ -63,25 +97,8 @@ pub fn queue(museum: Museum, booking: Booking) -> Museum {
       and leaves_the_rest(museum, result, booking)
   }
 
-  var removed = List<Booking>(), added: List<Booking> = [booking], end: Int = booking.span.last
-  for other in museum.lane(booking.case) {
-    // Only bookings behind the new one are taken out, and each goes back in with its own length.
-    invariant added.has(booking)
-    invariant removed.all(
-      each => each.case == booking.case and each.span.first >= booking.span.first
-    )
-    invariant every like: Booking {
-      count_alike(added, like) == count_alike(removed, like) + count_alike([booking], like)
-    }
-
-    if not booking.span.first <= other.span.first <= end { continue }
-    moved = shifted(other, end + 1 - other.span.first)
-    end = moved.span.last
-    removed.push(other)
-    added.push(moved)
-  }
-
-  exchange(museum, removed, added)
+  push = push_for(museum, booking) else fail Refusal.outside_calendar
+  exchange(museum, push.before, [booking] + push.after)
 }
 
 pub fn remove(museum: Museum, booking: Booking) -> Museum {
