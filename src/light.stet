@@ -75,6 +75,30 @@ pub fn first_month_over(doses: [Dose], allowance: Allowance, span: Span) -> Mont
   none
 }
 
+// How the total changes from each month of the span to the next. With these, a long booking's
+// periods needn't each be added up.
+fn steps(doses: [Dose], years: Years, span: Span) -> List<LuxHours> {
+  claim result.size == span.last - span.first
+  claim every at, step in result { step.units == rise(doses, years, span.first + at) }
+
+  var found = List.filled(span.last - span.first, LuxHours.units(0))
+  for done, dose in doses {
+    invariant found.size == span.last - span.first
+    invariant every at, step in found { step.units == rise(doses[..done], years, span.first + at) }
+
+    enters = dose.month - span.first - 1
+    leaves = enters + 12 * years
+    if 0 <= enters < found.size { found[enters] += dose.lux_hours() }
+    if 0 <= leaves < found.size { found[leaves] -= dose.lux_hours() }
+  }
+
+  found
+}
+
+spec fn rise(doses: [Dose], years: Int, last: Int) -> Int {
+  exact_total(doses, years, last + 1) - exact_total(doses, years, last)
+}
+
 // Whether every period that ends in or after the month `from` is within the allowance.
 pub fn stays_within(doses: [Dose], allowance: Allowance, from: Month) -> Bool {
   claim if result {
@@ -85,10 +109,18 @@ pub fn stays_within(doses: [Dose], allowance: Allowance, from: Month) -> Bool {
 
   claim result or any last in from..months.count { exceeds(doses, allowance, last) }
 
-  // A total only rises in a month that has a dose, so the other months needn't be tried.
-  if is_over(doses, allowance, from) { return false }
-  for dose in doses {
-    if dose.month > from and is_over(doses, allowance, dose.month) { return false }
+  var sum = total(doses, allowance.years, from)
+  if sum > allowance.lux_hours { return false }
+
+  // A total only rises in a month that has a dose, so those after the last needn't be tried.
+  end = max(doses.map(dose => dose.month).max() else from, from)
+  for at, step in steps(doses, allowance.years, Span { first: from, last: end }) {
+    invariant sum.units == exact_total(doses, allowance.years, from + at)
+    invariant every last in from..=from + at { not exceeds(doses, allowance, last) }
+
+    sum += step
+    prove sum.units == exact_total(doses, allowance.years, from + at + 1)
+    if sum > allowance.lux_hours { return false }
   }
 
   prove every last: Int {
