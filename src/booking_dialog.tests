@@ -85,3 +85,19 @@ test "the safe stay leaves no mark, and a longer one is accepted and marked" {
   expect user.app.museum.bookings.has(pushed) and (user.app.due(pushed) else -1) == due
   expect user.total(4, "2028-04").units == total * 100
 }
+
+test "a push that would be refused doesn't shorten the figure" {
+  (behind, refusal) = each(
+    (booking(1, 2, "2199-12", "2199-12"), "Huipil 1 is in Case 2"),
+    (booking(2, 1, "2199-12", "2199-12"), "The calendar runs from"),
+  )
+  var museum =
+    small_museum([booking(4, 1, "2199-09", "2199-10"), booking(1, 1, "2199-11", "2199-11"), behind])
+  museum.put_piece(piece(4, lux_hours: 100_000))
+  museum.book(booking(3, 1, "2199-07", "2199-08"))
+  var user = start(museum)
+  user.app.month = month("2199-06")
+  screen = user.press("\rhuipil 4{left}\r")
+  expect screen.lines().any(line => line.contains("Usila") and line.contains(" 3 months"))
+  expect screen.contains("Not possible: {refusal}")
+}

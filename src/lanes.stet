@@ -84,13 +84,20 @@ pub spec fn moves_only_those_behind(museum: Museum, booking: Booking, push: Push
       and each.case == booking.case
       and each.span.first >= booking.span.first
   )
+    and push.after.all(moved => push.before.any(each => each.piece == moved.piece))
     and every like: Booking {
       count_alike(push.after, like) == count_alike(push.before, like)
     }
 }
 
+pub spec fn is_queued(before: Museum, after: Museum, booking: Booking) -> Bool {
+  push_for(before, booking) is some(push)
+    and is_exchanged(before, after, push.before, [booking] + push.after)
+}
+
 // Adds the booking, and pushes back those behind it.
 pub fn queue(museum: Museum, booking: Booking) -> Museum {
+  claim if succeeds { is_queued(museum, result, booking) }
   claim if succeeds {
     result.bookings.has(booking)
       and loses_nothing(museum, result, [], [booking])

@@ -7,7 +7,7 @@ import ./light { Dose }
 
 // With this booking added, the piece fits the case and isn't anywhere else, and no period from then
 // on has too much light, counting its past, all its other bookings and its loans.
-spec fn is_safe(museum: Museum, piece: Piece, booking: Booking) -> Bool {
+pub spec fn is_safe(museum: Museum, piece: Piece, booking: Booking) -> Bool {
   booking.piece == piece.id
     and is_fitting(booking, museum.pieces, museum.cases)
     and is_home(museum.absences, piece.id, booking.span)
@@ -86,7 +86,7 @@ spec fn is_longest(museum: Museum, piece: Piece, booking: Booking, limit: Month)
 }
 
 // This is why the search can halve the months that are left.
-proof fn a_shorter_stay_is_safe(museum: Museum, piece: Piece, booking: Booking, end: Month) {
+pub proof fn a_shorter_stay_is_safe(museum: Museum, piece: Piece, booking: Booking, end: Month) {
   require booking.span.has(end)
   claim if is_safe(museum, piece, booking) { is_safe(museum, piece, booking.through(end)) }
 }

@@ -238,6 +238,8 @@ def choose_a_pair(bookings, rests, absences):
 def try_a_large_museum():
     museum, bookings, rests, absences = large_museum()
     duplicate, kept = choose_a_pair(bookings, rests, absences)
+    # Queuing this piece in the second case would push its own booking back.
+    pushed = [piece for piece, case, _, _ in bookings if case == 2][-1]
     os.mkdir("large")
     with open("large/museum.json", "w", encoding="utf-8") as file:
         json.dump(museum, file)
@@ -251,7 +253,10 @@ def try_a_large_museum():
         ("u", "Undone"),
         ("\x1b[B", "Case 2 ·"),
         ("\r", "Safe for"),
-        ("\x1b2", "Technique"),
+        ("\x1b\x1b[6~x", "Removed the booking"),
+        (f"\r{pushed}\x0c", f"Huipil {pushed}"),
+        ("\x1bu", "Undone"),
+        ("2", "Technique"),
         ("5", "Take down"),
         # Only the cells that change are drawn, so Ctrl-L keeps each text in one piece.
         ("2s\x0c", "First month"),
