@@ -119,3 +119,15 @@ test "a piece and a case can be added after the highest number that there is" {
   expect user.app.museum.case(CaseId(3)).name == "North"
   expect user.app.museum.piece(PieceId(5)).name == "Rebozo"
 }
+
+test "an allowance with a point for its thousands is refused, and the form stays open" {
+  (typed, expected) = each(
+    ("45.000", "Allowance must be a number with at most two decimal places."),
+    ("100000000000000000000", "Allowance is too large."),
+    ("45,000", "may receive 45,000 lux-hours"),
+    ("45000.50", "may receive 45,000.5 lux-hours"),
+  )
+  var user = start(small_museum())
+  expect user.press("2e\t\t\t\t\t{clear}{typed}\r").contains(expected)
+  expect user.app.dialogs.is_empty() == expected.starts_with("may")
+}

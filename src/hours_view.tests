@@ -28,6 +28,7 @@ test "hours that make no sense are refused" {
   (keys, message) = each(
     ("x", "needs some usual hours"),
     ("a\t{clear}24.5\r", "Monday must be from 0 to 24."),
+    ("a\t{clear}8.000\r", "Monday must be a number with at most two decimal places."),
     ("a{clear}1900-01-01\r", "From is the first day of other usual hours."),
     ("s{clear}2027-02-30\r", "First day must be a date"),
     ("s{clear}2027-02-03\r", "Last day can't be before the first."),
