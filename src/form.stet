@@ -101,3 +101,41 @@ test "whatever is typed is read or refused" (text: Text) {
   _ = typed(text).years("It") catch _ {}
   _ = typed(text).date("It") catch _ {}
 }
+
+type Digit = Int where 0 <= it <= 9
+type Few = Int where 0 <= it <= 4
+
+fn refusal(read: fn() fails Mistake) -> Text {
+  read() catch wrong { return wrong.message }
+  ""
+}
+
+test "a number is read as written, or else refused for its size or its places" (
+  whole: Digit,
+  fraction: [Digit; 4],
+  places: Few,
+  has_commas: Bool,
+) {
+  digits = fraction[..places].map(digit => "{digit}").join("")
+  point = if places == 0 { "" } else { ".{digits}" }
+  fields = typed("{whole}{point}")
+  if places <= 2 {
+    units = 100 * whole + (digits.pad_end(2, '0').to_int() else panic("they're digits"))
+    expect fields.lux_hours("It").units == units
+    expect fields.day_hours("It").units == units and fields.month_hours("It").units == units
+  } else {
+    expected = "It must be a number with at most two decimal places."
+    expect refusal(() => _ = fields.lux_hours("It")) == expected
+    expect refusal(() => _ = fields.day_hours("It")) == expected
+    expect refusal(() => _ = fields.month_hours("It")) == expected
+  }
+
+  for zeros in [18, 400] {
+    large = "1{whole}{"0".repeat(zeros)}"
+    huge = typed((if has_commas { large.with_commas() } else { large }) + point)
+    expect refusal(() => _ = huge.lux_hours("It")) == "It is too large."
+    expect refusal(() => _ = huge.day_hours("It")) == "It is too large."
+    expect refusal(() => _ = huge.month_hours("It")) == "It is too large."
+    expect places > 0 or refusal(() => _ = huge.whole("It")) == "It is too large."
+  }
+}
