@@ -33,8 +33,12 @@ fn Fields.number(self, label: Str) -> Text {
   if bare.with_commas() == typed { bare } else { typed }
 }
 
+const too_large = "is too large"
+
 pub fn Fields.whole(self, label: Str) -> Int {
-  @number(label).to_int() else fail mistake(label, "must be a whole number")
+  @number(label).parse_int() catch e {
+    fail mistake(label, if e is :too_large { too_large } else { "must be a whole number" })
+  }
 }
 
 fn Fields.centimeters(self, label: Str) -> Centimeters {
@@ -55,21 +59,35 @@ pub fn Fields.years(self, label: Str) -> Years {
 
 const decimal_rule = "must be a number with at most two decimal places"
 
-pub fn Fields.lux_hours(self, label: Str) -> Amount {
-  Amount.of(LuxHours.read(@number(label)) else fail mistake(label, decimal_rule))
-    else fail mistake(label, "can't be negative")
+// Even zeros count as places, so that 45.000 is refused and not read as 45. `most` only chooses the
+// reason for a refusal, and the caller checks the range.
+fn Fields.decimal<D: Decimal>(self, label: Str, most: F64) -> D {
+  number = @number(label)
+  fraction = number.cut('.').1 else ""
+  has_third_place = fraction.size >= 3 and fraction.bytes[..3].all(byte => byte.is_digit())
+  if not has_third_place and D.read(number) is some(value) { return value }
+
+  size = number.parse_float() catch e {
+    fail mistake(label, if e is :too_large { too_large } else { decimal_rule })
+  }
+
+  if size < 0 { fail mistake(label, "can't be negative") }
+  fail mistake(label, if size > most { too_large } else { decimal_rule })
 }
 
-fn Fields.hours(self, label: Str) -> Hours {
-  Hours.read(@number(label)) else fail mistake(label, decimal_rule)
+// A little less than the most that LuxHours can hold.
+const most_lux_hours = 9e16
+
+pub fn Fields.lux_hours(self, label: Str) -> Amount {
+  Amount.of(@decimal<LuxHours>(label, most_lux_hours)) else fail mistake(label, "can't be negative")
 }
 
 pub fn Fields.day_hours(self, label: Str) -> DayHours {
-  DayHours.of(@hours(label)) else fail mistake(label, "must be from 0 to 24")
+  DayHours.of(@decimal<Hours>(label, 24)) else fail mistake(label, "must be from 0 to 24")
 }
 
 pub fn Fields.month_hours(self, label: Str) -> MonthHours {
-  MonthHours.of(@hours(label)) else fail mistake(label, "must be from 0 to 744")
+  MonthHours.of(@decimal<Hours>(label, 744)) else fail mistake(label, "must be from 0 to 744")
 }
 
 pub fn Fields.month(self, label: Str) -> Month {
@@ -138,4 +156,12 @@ test "a number is read as written, or else refused for its size or its places" (
     expect refusal(() => _ = huge.month_hours("It")) == "It is too large."
     expect places > 0 or refusal(() => _ = huge.whole("It")) == "It is too large."
   }
+}
+
+test "a number that has too many places is refused for its size first" {
+  expect refusal(() => _ = typed("25.000").day_hours("It")) == "It is too large."
+  expect refusal(() => _ = typed("24.000").day_hours("It")) == "It {decimal_rule}."
+  expect refusal(() => _ = typed("-1.000").lux_hours("It")) == "It can't be negative."
+  expect typed("92233720368547758.07").lux_hours("It").units == Int.max_value()
+  expect refusal(() => _ = typed("92233720368547758.08").lux_hours("It")) == "It is too large."
 }
