@@ -1,7 +1,7 @@
 // Which days count for whom, in a month when a piece is rested.
 import ./calendar
 import ./catalog { CaseId, PieceId }
-import ./driver { Driver, clear, down, escape, left, start, start_sample, up }
+import ./driver { Driver, clear, down, escape, left, right, start, start_sample, up }
 import ./exposure
 import ./fixtures { booking, case, day, month, on, small_museum }
 import ./light { LuxHours }
@@ -21,6 +21,12 @@ fn after_a_stand_in() -> Driver {
   var user = start_sample()
   expect user.press(down.repeat(3) + "s\r").contains("Everyday huipil stands in")
   user
+}
+
+test "the lanes' panel gives the hours that count for a stand-in" {
+  var user = after_a_stand_in()
+  expect user.press("").contains("Dim gallery · Jan 2027 · 30 lux × 152 hours")
+  expect user.press(right).contains("Dim gallery · Feb 2027 · 30 lux × 192 hours")
 }
 
 test "a stand-in counts from the day after the rest" {
