@@ -316,3 +316,24 @@ test "a merge in a month of rests keeps every stay's days, and is refused if two
     }
   }
 }
+
+test "after any rests, each lane's panel has its piece's hours on record, or if it's empty, all" (
+  turns: [Turn; 8],
+) {
+  var user = start_with_telltale_hours()
+  for turn in turns {
+    user.go_to(turn)
+    if user.app.selected_booking() is none { user.queue(turn) } else { user.rest(turn) }
+  }
+
+  for lane in 0..3 {
+    user.app.lane = lane
+    var hours = Hours.units(days(first_open_day, 31))
+    if user.app.selected_booking() is some(held) {
+      // A booking's line comes after its piece's days before any rest.
+      hours = (user.january(Int(held.piece)).last() else panic("it's booked")).0
+    }
+
+    expect user.press("").contains("Jan 2027 · 50 lux × {opening.hours_name(hours)} hours")
+  }
+}
