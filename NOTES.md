@@ -40,6 +40,7 @@ None.
 - A piece with a mark rests from its mark, and one with none rests from the cursor, but never from before this month. If the list of stand-ins is left open until that month is over, or the clock is set back to an earlier day, choosing from it changes nothing and says why.
 - A piece that's rested in the current month keeps the days so far, including today, on its record. They follow any correction to the case's brightness or the hours, and `x` in the record removes them.
 - The day of a rest belongs to the piece that comes down. Whatever comes next in that month, for that piece or in that case, counts from the following day, and the record says so. With several such rests on record before it, the latest counts, and with none, it counts from the 1st. That holds for saved museums too, but never changes past light.
+- The lanes' panel gives the hours that count for the booking under the cursor, or for an empty case, the whole month's.
 - A piece that goes up after one rest and is rested that same day gets no light. Its record has a line of 0 hours, "up and down on" that day.
 - One rest is before another if it was recorded first, even if the clock has since been set back. Once `x` removes a rest's days, what came next no longer waits for it.
 - The calendar dates a changeover to the start of its month, except that a piece that's rested in the current month comes down on that day, and a piece that counts from the day after a rest goes up on the day of that rest.

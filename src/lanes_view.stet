@@ -83,7 +83,13 @@ fn move(edit app: App, booking: Booking, direction: lanes.Direction) {
 
 fn details(app: App) {
   case = app.museum.case(app.selected_case() else return)
-  hours = opening.hours_name(app.museum.schedule.hours_in(app.month))
+  rest = if app.selected_booking() is some(held) {
+    app.museum.rest_before(held, app.month)
+  } else {
+    none
+  }
+
+  hours = opening.hours_name(app.museum.schedule.hours_in(app.month, rest))
   title = "{case.name} · {months.name(app.month)} · {case.lux_in(app.month)} lux × {hours} hours"
   ui.panel(title, height: :fixed(5), padding: (1, 0), () => {
     if app.selected_booking() is some(booking) {
