@@ -84,6 +84,8 @@ fn steps(doses: [Dose], years: Years, span: Span) -> List<LuxHours> {
   var found = List.filled(span.last - span.first, LuxHours.units(0))
   for done, dose in doses {
     invariant found.size == span.last - span.first
+
+    // A dose only changes the total as it enters the period, and as it leaves.
     invariant every at, step in found { step.units == rise(doses[..done], years, span.first + at) }
 
     enters = dose.month - span.first - 1
@@ -119,7 +121,6 @@ pub fn stays_within(doses: [Dose], allowance: Allowance, from: Month) -> Bool {
     invariant every last in from..=from + at { not exceeds(doses, allowance, last) }
 
     sum += step
-    prove sum.units == exact_total(doses, allowance.years, from + at + 1)
     if sum > allowance.lux_hours { return false }
   }
 

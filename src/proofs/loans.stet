@@ -33,7 +33,6 @@ proof fn spare_light_decides(
   count_of_months(span, years, last, today)
   prove months_in(span, years, last) == through - from + 1
   prove away_light(absence, years, last) == lighting.lux * hours
-  prove lighting.hours.units * months_to_come(span, years, last, today) == coming
   prove lighting.hours.units
       * (months_in(span, years, last) - months_to_come(span, years, last, today))
     == hours - coming
@@ -67,16 +66,11 @@ proof fn dimming_later_is_no_worse(
   claim months_in(absence.span(), years, last) == 0
     or light_if_dimmed(museum, absence, lux, today, last) <= piece.allowance.lux_hours.units
 
-  count_of_months(absence.span(), years, last, today)
   if absence.lighting is some(lighting) {
     spec count = months_in(absence.span(), years, last)
     spec to_come = months_to_come(absence.span(), years, last, today)
     spec begun = lighting.hours.units * (count - to_come)
-    spec coming = lighting.hours.units * to_come
     prove away_light(absence, years, last) == lighting.lux * (lighting.hours.units * count)
-    prove away_light(absence, years, last) == lighting.lux * begun + lighting.lux * coming
     prove begun >= 0
-    prove lighting.lux * begun <= max(lux, lighting.lux) * begun
-    prove (lux - lighting.lux) * coming == lux * coming - lighting.lux * coming
   }
 }

@@ -16,23 +16,6 @@ proof fn exchanging_light(
     == all_light(before, piece, years, last)
       - light_from(before, removed, piece.id, years, last)
       + light_from(before, added, piece.id, years, last)
-
-  prove every each: Booking {
-    exposure.booked_light(after, each, years, last)
-      == exposure.booked_light(before, each, years, last)
-  } by {
-    prove every month: Month {
-      exposure.booked_hours(after, each.piece, each.case, month)
-        == exposure.booked_hours(before, each.piece, each.case, month)
-    }
-  }
-
-  prove every at in 0..before.part_months.size {
-    exposure.part_light(after, at) == exposure.part_light(before, at)
-  }
-
-  prove light_from(after, after.bookings, piece.id, years, last)
-    == light_from(before, after.bookings, piece.id, years, last)
 }
 
 proof fn pushing_others_is_harmless(museum: Museum, piece: Piece, stay: Booking) {
