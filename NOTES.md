@@ -58,7 +58,7 @@ None.
 - Any change that would lower the light received up to today asks first. A merge asks only its own question. Undo doesn't ask, and goes back up to 100 changes of this run.
 - A piece or a case that has bookings, even old ones, can't be removed, or resized so that they no longer fit. Nor can one be removed while it has the days before a rest on record. A piece that has absences, even ended ones, can't be removed.
 - Months run from 1900 to 2199, brightness is whole lux up to 200,000, and hours and lux-hours have up to two decimal places. A form refuses more digits after the point, even zeros, as in 45.000. A number that's too large is refused for that, whatever its places.
-- Only one copy of the program can have a folder open. `--sample` does nothing in a folder that has a museum.
+- Only one copy of the program can have a folder open, but a folder that's put in its place counts as another. `--sample` does nothing in a folder that has a museum.
 - If museum.json is missing but its reports are still there, the program won't start, since a new museum's reports would replace them.
 - A save that fails is shown and tried again. If it still fails on leaving, the museum is printed and the exit code is 1.
 - A window compares museum.json with what it last read or saved at each change, at `w` and on leaving, but not while it's idle. If it differs, that's a failed save, even with nothing new to save, and no report is written. Once the file is put back or removed, the window saves again.

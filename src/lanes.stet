@@ -78,7 +78,7 @@ pub fn push_for(museum: Museum, booking: Booking) -> Push? {
   push
 }
 
-pub spec fn moves_only_those_behind(museum: Museum, booking: Booking, push: Push) -> Bool {
+spec fn moves_only_those_behind(museum: Museum, booking: Booking, push: Push) -> Bool {
   push.before.all(
     each => museum.bookings.has(each)
       and each.case == booking.case

@@ -73,6 +73,7 @@ pub fn longest_safe(museum: Museum, wanted: Booking) -> Booking? {
     stand_ins.a_shorter_stay_is_safe(museum, queued, unpushed, last)
   }
 
+  // Most pieces have no booking to push, and a list has many rows to fill.
   if not museum.bookings.any(
     each => each.piece == wanted.piece
       and each.case == wanted.case
