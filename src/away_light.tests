@@ -1,10 +1,8 @@
 // The light that pieces get while they're away.
 import ./catalog { PieceId }
-import ./driver { clear, escape, start_sample }
+import ./driver { clear, escape, rows_of, start_sample }
 import ./fixtures { loan, on }
 import ./reports
-
-fn squeezed(screen: Str) -> Text { screen.words().list().join(" ") }
 
 test "each month of a loan has a line in the record, whatever our own hours" {
   var user = start_sample()
@@ -13,11 +11,11 @@ test "each month of a loan has a line in the record, whatever our own hours" {
   _ = user.press("4s{clear}2027-02-01\t{clear}2027-02-28\r")
   expect user.app.museum.schedule.hours_in(user.app.today.month + 1) == 0
 
-  screen = squeezed(user.press("2r"))
-  expect screen.contains("Dec 2026 Puebla 50 200.5 10,025 10,025 past")
-  expect screen.contains("Jan 2027 Puebla 50 200.5 10,025 20,050 this month")
-  expect screen.contains("Feb 2027 Puebla 50 200.5 10,025 30,075 planned")
-  expect not screen.contains("Conservation")
+  rows = rows_of(user.press("2r"))
+  expect rows.has("Dec 2026 Puebla 50 200.5 10,025 10,025 past")
+  expect rows.has("Jan 2027 Puebla 50 200.5 10,025 20,050 this month")
+  expect rows.has("Feb 2027 Puebla 50 200.5 10,025 30,075 planned")
+  expect not rows.any(row => row.contains("Conservation"))
 
   museum = user.app.museum
   expect reports.light_record(museum, museum.piece(PieceId(14)), user.app.today).lines()[5..] == [

@@ -1,4 +1,4 @@
-import ./driver { start, start_sample }
+import ./driver { rows_of, start, start_sample }
 import ./exposure
 import ./fixtures { booking, in_the_dark, loan, month, on, small_museum }
 import ./months { Span }
@@ -153,7 +153,7 @@ test "a loan leaves after its month's changeovers, and is back after its last mo
   var user = start_sample()
   _ = user.send_away("red wedding", "Puebla\t2027-09\t2028-05\t50\t240")
   _ = user.send_away("everyday", "Conservation\t2027-02")
-  rows = user.press("5").lines().map(row => row.words().list().join(" "))
+  rows = rows_of(user.press("5"))
   at = rows.find("Sep 2027 Puebla Red wedding huipil leaves") else panic("it doesn't leave")
   expect rows[at - 1] == "Sep 2027 Dim gallery — Silk-flowered huipil"
   expect rows.has("Jun 2028 Puebla Red wedding huipil is back")
@@ -187,9 +187,7 @@ test "the saved calendar has each absence and its mark, in the same columns" {
   ]
 
   var user = start(museum)
-  expect user.press("5").lines().any(row => {
-    row.words().list().join(" ") == "Apr 2027 Puebla Huipil 1 ▼ over the allowance"
-  })
+  expect rows_of(user.press("5")).has("Apr 2027 Puebla Huipil 1 ▼ over the allowance")
 }
 
 test "a piece that leaves in the month of its rest does so after it comes down" {

@@ -33,6 +33,12 @@ pub fn start_sample() -> Driver {
   Driver { app: App.new(museum, today), session: ui.Session.new((80, 24)) }
 }
 
+// The words, with single spaces between them and without a dialog's side borders. Given a whole
+// screen, it also undoes the wrapping of lines.
+pub fn squeezed(text: Str) -> Text { text.words().filter(word => word != "│").join(" ") }
+
+pub fn rows_of(screen: Str) -> List<Text> { screen.lines().map(row => squeezed(row)) }
+
 // Returns the text on the screen after these keys.
 pub fn Driver.press(edit self, keys: Str) -> Text {
   @session.send_keys(keys, uses_alt: false)
@@ -54,15 +60,15 @@ pub fn Driver.ask_to_merge(edit self, query: Str, number: Str) -> Text {
   @press("2{escape}/{query}\rm{number}\r")
 }
 
-// The rows of the Away screen's list, with single spaces.
+// The rows of the Away screen's list.
 pub fn Driver.absence_rows(edit self) -> List<Text> {
-  rows = @press("6").lines()[2..].split_where(row => row.is_blank() or row.starts_with("─"))
-  rows[0].map(row => row.words().list().join(" "))
+  rows = rows_of(@press("6"))
+  rows[2..].split_where(row => row.is_empty() or row.starts_with("─"))[0]
 }
 
-// The rows of the list of stand-ins for the booking under the cursor, with single spaces.
+// The rows of the list of stand-ins for the booking under the cursor.
 pub fn Driver.offer_rows(edit self) -> List<Text> {
-  rows = @press("1s").lines().map(row => row.words().filter(word => word != "│").join(" "))
+  rows = rows_of(@press("1s"))
   _ = @press(escape)
   rows.filter(row => row.words().has("of") and row.words().has("months"))
 }

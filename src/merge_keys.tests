@@ -1,13 +1,9 @@
 // Merging from the Pieces screen, in the sample collection.
 import ./catalog { PieceId }
-import ./driver { Driver, clear, down, escape, start_sample }
+import ./driver { Driver, clear, down, escape, rows_of, squeezed, start_sample }
 import ./fixtures { booking, month }
 import ./record
 import ./reports
-
-fn rows(screen: Str) -> List<Text> {
-  screen.lines().map(row => row.words().filter(word => word != "│").join(" "))
-}
 
 fn Driver.merge(edit self, query: Str, number: Str) {
   expect @ask_to_merge(query, number).contains("Merge these two pieces?")
@@ -21,7 +17,7 @@ fn Driver.record(self, id: PieceId) -> List<record.Line> {
 
 // The share of its allowance that the list of pieces shows.
 fn Driver.used(edit self, id: Int) -> Text {
-  row = rows(@press("2{escape}")).first_where(each => each.starts_with("{id} ")) else return ""
+  row = rows_of(@press("2{escape}")).first_where(each => each.starts_with("{id} ")) else return ""
   row.cut_last(' ').1 else ""
 }
 
@@ -38,7 +34,7 @@ test "a piece that looked fresh shows all its light once its duplicate is merged
   _ = user.press("1n")
   expect user.offer_rows().has("#2 Red wedding huipil both 3 of 3 months never")
 
-  question = rows(user.ask_to_merge("red wedding", "2"))
+  question = rows_of(user.ask_to_merge("red wedding", "2"))
   expect question.has("Duplicate: #15 Red wedding huipil")
     and question.has("Keep: #2 Red wedding huipil")
   expect user.press("y").contains("Merged #15 Red wedding huipil into #2 Red wedding huipil.")
@@ -127,7 +123,7 @@ test "a refusal gives its reason and leaves the form open, and a no changes noth
     ("Pansy", "Number must be a whole number."),
   )
   expect user.ask_to_merge("heron", typed).contains(reason) and user.app.dialogs.size == 1
-  question = rows(user.press("{clear}13\r"))
+  question = rows_of(user.press("{clear}13\r"))
   expect question.has("Duplicate: #14 Heron servilleta") and question.has("Keep: #13 Pansy blouse")
   expect user.press(each("n", escape)).contains("Nothing was changed.")
   expect user.press("u").contains("There's nothing to undo.") and user.app.museum.pieces.size == 14
@@ -143,7 +139,7 @@ test "a clash is refused in the form, before any question" {
     ),
     ("gala", "8", "Indigo posahuanco wouldn't fit in Entrance case"),
   )
-  expect rows(user.ask_to_merge(query, number)).join(" ").contains(reason)
+  expect squeezed(user.ask_to_merge(query, number)).contains(reason)
   expect user.app.dialogs.size == 1 and user.app.pending is none and user.app.revision == 0
 }
 

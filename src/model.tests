@@ -4,7 +4,7 @@
 import time { Date }
 import ./away { Absence, Lighting }
 import ./catalog { CaseId, Dimensions, LuxChange, PastLight, Piece, PieceId, Case }
-import ./driver { down, escape, home, start }
+import ./driver { down, escape, home, rows_of, squeezed, start }
 import ./exposure
 import ./fixtures { case, day, month, on, piece }
 import ./light { Allowance }
@@ -437,12 +437,11 @@ test "a piece is safe for the longest that every shorter stay is, wherever it pu
     for first in month("2027-01")..month("2029-01") {
       if user.app.museum.booking_at(1, first) is not none { continue }
       user.app.month = first
-      screen = user.press("\r").words().list().join(" ")
+      rows = rows_of(user.press("\r"))
       _ = user.press(escape)
       for id, each in user.app.museum.pieces {
         stay = Booking { piece: id, case: 1, span: Span { first, last: first } }
-        row = "{each.name} {each.community} {world.safe_for(plan, stay)} │"
-        expect screen.contains(row.words().list().join(" "))
+        expect rows.has(squeezed("{each.name} {each.community} {world.safe_for(plan, stay)}"))
       }
     }
   }

@@ -1,6 +1,6 @@
 // When two spellings are one name, and how pieces that share a name are told apart.
 import ./catalog { PastLight, Piece, PieceId, is_same_tradition }
-import ./driver { Driver, clear, down, escape, left, right, start, start_sample, up }
+import ./driver { Driver, clear, down, escape, left, right, squeezed, start, start_sample, up }
 import ./fixtures { booking, loan, piece, small_museum, span }
 import ./reports
 import ./saved
@@ -80,9 +80,6 @@ const strokes: List<Text> = [
   "y",
   "u",
 ]
-
-// Undoes the wrapping of lines.
-fn squeezed(text: Str) -> Text { text.words().filter(word => word != "│").join(" ") }
 
 test "wherever keys lead, a piece has its number exactly if another has its name" (
   rows: [Row; 4],

@@ -1,16 +1,14 @@
-import ./driver { down, escape, home, start, start_sample, up }
+import ./driver { down, escape, home, rows_of, squeezed, start, start_sample, up }
 import ./away { Absence }
 import ./fixtures { booking, day, loan, month, small_museum, span }
 import ./museum { PartMonth }
 
-fn squeezed(screen: Str) -> Text { screen.words().list().join(" ") }
-
 test "past light joins the record, and brings the mark forward" {
   var user = start(small_museum([booking(1, 1, "2027-01", "2027-03")]))
-  screen = squeezed(user.press("raPuebla\t2026-05\t2026-06\t45\t200.5\r"))
-  expect screen.contains("Jun 2026 Puebla 45 200.5 9,022.5 18,045 past")
-  expect screen.contains("Jan 2027 Case 1 50 310 15,500 33,545 this month")
-  expect screen.contains("Feb 2027 Case 1 50 280 14,000 ▼ 47,545 planned")
+  rows = rows_of(user.press("raPuebla\t2026-05\t2026-06\t45\t200.5\r"))
+  expect rows.has("Jun 2026 Puebla 45 200.5 9,022.5 18,045 past")
+  expect rows.has("Jan 2027 Case 1 50 310 15,500 33,545 this month")
+  expect rows.has("Feb 2027 Case 1 50 280 14,000 ▼ 47,545 planned")
   expect user.app.marks.map(mark => mark.due) == [month("2027-02")]
 
   expect user.press(home + "x").contains("Erase light that's on record?")
@@ -51,8 +49,9 @@ test "the days before a rest come first in their month, and x removes only the c
 
   // Both pieces come down, and then the first goes up again in the other case.
   _ = user.press("se" + down + "se" + up + "\r\r")
-  expect squeezed(user.press("r"))
-    .contains("50 80 4,000 15,500 this month │ │ Jan 2027 Case 1, from 2027-01-09 50 230")
+  rows = rows_of(user.press("r"))
+  at = rows.find_where(row => row.ends_with("50 80 4,000 15,500 this month")) else panic("no days")
+  expect rows[at + 1].starts_with("Jan 2027 Case 1, from 2027-01-09 50 230")
   _ = user.press(home + "xy")
   expect user.app.museum.part_months.map(part => part.piece) == [2]
 }

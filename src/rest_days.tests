@@ -1,7 +1,7 @@
 // Which days count for whom, in a month when a piece is rested.
 import ./calendar
 import ./catalog { CaseId, PieceId }
-import ./driver { Driver, clear, down, escape, left, right, start, start_sample, up }
+import ./driver { Driver, clear, down, escape, left, right, rows_of, start, start_sample, up }
 import ./exposure
 import ./fixtures { booking, case, day, month, on, small_museum }
 import ./light { LuxHours }
@@ -95,7 +95,7 @@ test "the calendar puts a piece up on the day of its rest elsewhere, and any oth
   )
   _ = user.press("\r{query}\r")
   expect user.january(id).last()?.1 == LuxHours.units(lux_hours * 100)
-  expect user.press("5").lines().any(line => line.words().list().join(" ") == "{when} New — {name}")
+  expect rows_of(user.press("5")).has("{when} New — {name}")
   expect reports.changeovers(user.app.museum, user.app.today)
       .lines()
       .filter(line => line.starts_with("2027-01,New,"))
