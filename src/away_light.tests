@@ -1,11 +1,11 @@
 // The light that pieces get while they're away.
 import ./catalog { PieceId }
-import ./driver { clear, escape, rows_of, start_sample }
+import ./driver { clear, escape, rows_of, sample_on_jan_9 }
 import ./fixtures { loan, on }
 import ./reports
 
 test "each month of a loan has a line in the record, whatever our own hours" {
-  var user = start_sample()
+  var user = sample_on_jan_9()
   _ = user.send_away("heron", "Puebla\t2026-12\t2027-02\t50\t200.5")
   _ = user.send_away("heron", "Conservation\t2027-03\t2027-04\t" + each("\t", "0\t240", "50\t0"))
   _ = user.press("4s{clear}2027-02-01\t{clear}2027-02-28\r")
@@ -27,7 +27,7 @@ test "each month of a loan has a line in the record, whatever our own hours" {
 }
 
 test "a month away that has begun is received in full, so lowering it asks first" {
-  var user = start_sample()
+  var user = sample_on_jan_9()
   user.app.set_today(on(each("2027-01-01", "2027-01-09")))
   _ = user.send_away("heron", "Puebla\t2026-12\t2027-02\t50\t200.5")
   expect not user.press("6e\t\t{clear}2027-01\r").contains("Erase light")
@@ -50,7 +50,7 @@ test "a month away that has begun is received in full, so lowering it asks first
 }
 
 test "past light that's typed in adds to a month away" {
-  var user = start_sample()
+  var user = sample_on_jan_9()
   _ = user.send_away("heron", "Puebla\t2026-12\t2026-12\t50\t200")
   _ = user.press("raPhotography\t2026-12\t\t500\t2\r")
   expect user.total(14, "2026-12") == 11_000

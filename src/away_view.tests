@@ -1,4 +1,4 @@
-import ./driver { clear, down, escape, home, start, start_sample, up }
+import ./driver { clear, down, escape, home, sample_on_jan_9, start_on_jan_8, up }
 import ./fixtures { in_the_dark, loan, on, small_museum }
 
 test "absences are listed by first month and then piece, with the ended ones last" {
@@ -13,7 +13,7 @@ test "absences are listed by first month and then piece, with the ended ones las
     museum.add_absence(absence)
   }
 
-  var user = start(museum)
+  var user = start_on_jan_8(museum)
   expect user.absence_rows().map(row => row.words().list()[1..5].join(" ")) == [
     "3 Puebla Jun 2026",
     "2 Conservation May 2027",
@@ -27,7 +27,7 @@ test "absences are listed by first month and then piece, with the ended ones las
 }
 
 test "an absence is added, edited and removed, and each can be undone" {
-  var user = start(small_museum())
+  var user = start_on_jan_8(small_museum())
   expect user.press("6ex").contains("There are no absences.")
   expect user.send_away("huipil 2", "Puebla\t2027-05\t2027-06\t50\t240")
     .contains("Huipil 2 is away at Puebla, May 2027 to Jun 2027.")
@@ -53,20 +53,20 @@ test "an absence that's saved untouched is as it was" {
       in_the_dark(1, "2026-12", ""),
     )
   )
-  var user = start(museum)
+  var user = start_on_jan_8(museum)
   _ = user.press("6e\r")
   expect user.app.revision == 1 and user.app.museum.value == museum
 }
 
 test "an edit that's refused keeps the absence as it was" {
-  var user = start_sample()
+  var user = sample_on_jan_9()
   _ = user.send_away("gala", "Conservation\t2027-07\t2027-08")
   expect user.press("6e\t{clear}2027-06\r").contains("Not possible: Gala huipil is in Entrance")
   expect user.app.museum.absences == [in_the_dark(1, "2027-07", "2027-08")]
 }
 
 test "an absence that shares a month with a booking or another absence is refused" {
-  var user = start_sample()
+  var user = sample_on_jan_9()
   expect user.send_away("gala", "Conservation\t2027-06\t2027-08")
     .contains("Not possible: Gala huipil is in Entrance case, Nov 2026 to Jun 2027.")
   _ = user.press("{up}{clear}2027-07\r")
@@ -76,7 +76,7 @@ test "an absence that shares a month with a booking or another absence is refuse
 }
 
 test "a booking isn't lengthened if that would push another into its piece's absence" {
-  var user = start_sample()
+  var user = sample_on_jan_9()
   _ = user.send_away("triqui", "Conservation\t2027-12\t2027-12")
   before = copy user.app.museum.bookings
   expect user.press("1+")
@@ -85,7 +85,7 @@ test "a booking isn't lengthened if that would push another into its piece's abs
 }
 
 test "a piece that was rested this month can leave in the dark, and for light from the next" {
-  var user = start_sample()
+  var user = sample_on_jan_9()
   _ = user.press(down.repeat(3) + "se")
   expect user.send_away("white gauze", "Puebla\t2027-01\t2027-02\t50\t240")
     .contains("Not possible: White gauze huipil was in Dim gallery until 2027-01-09.")
@@ -107,20 +107,20 @@ test "a mistake is refused with its reason, and the form stays open" {
     ("Puebla\t2027-09\t2028-05\t200,001\t240", "Brightness must be from 0 to 200,000."),
     ("Puebla\t2027-09\t2028-05\t50\t744.01", "Hours must be from 0 to 744."),
   )
-  var user = start_sample()
+  var user = sample_on_jan_9()
   screen = user.send_away("red wedding", typed)
   expect screen.contains(reason) and screen.contains("Absence of Red wedding huipil")
   expect user.app.revision == 0
 }
 
 test "a brightness or hours of 0 are dark, and need no last month" {
-  var user = start_sample()
+  var user = sample_on_jan_9()
   _ = user.send_away("red wedding", "Store\t2027-09\t\t" + each("0\t240", "50\t0"))
   expect user.press("6").contains("In the dark, at ")
 }
 
 test "the keys are named on the screens and in the help, in 80 by 24" {
-  var user = start_sample()
+  var user = sample_on_jan_9()
   _ = user.send_away("red wedding", "Puebla\t2027-09")
   expect user.press(escape + home).contains("s send away")
   screen = user.press("6")

@@ -1,10 +1,12 @@
 import ./catalog { Dimensions, Piece }
-import ./driver { Driver, down, escape, left, page_down, right, start, start_sample }
+import ./driver { Driver, down, escape, left, page_down, right, sample_on_jan_9, start_on_jan_8 }
 import ./fixtures { booking, in_the_dark, loan, month, piece, small_museum, year_in }
 
 test "a piece joins the queue behind the booking under the cursor" {
-  var user =
-    start(small_museum([booking(1, 1, "2027-01", "2027-02"), booking(2, 1, "2027-04", "2027-04")]))
+  var user = start_on_jan_8(small_museum([
+    booking(1, 1, "2027-01", "2027-02"),
+    booking(2, 1, "2027-04", "2027-04"),
+  ]))
   expect user.press("\r").contains("Queue in Case 1 from Mar 2027")
   _ = user.press(down + down + right + left + left + "\r")
   expect year_in(user.app.museum, 1) == "11332......."
@@ -14,7 +16,7 @@ test "the list has the pieces that fit and match, and says how long each is safe
   var museum = small_museum([booking(1, 2, "2027-01", "2027-01")])
   museum.put_piece(Piece { ..piece(2, lux_hours: 10), community: "Yalálag" })
   museum.put_piece(Piece { ..piece(3), size: Dimensions { width: 200, height: 100 } })
-  var user = start(museum)
+  var user = start_on_jan_8(museum)
   all = user.press("\r")
   expect all.contains("on show") and all.contains("must rest") and not all.contains("Huipil 3")
   expect all.lines().any(line => line.contains("Huipil 4") and line.contains("3 months"))
@@ -26,7 +28,7 @@ test "the list has the pieces that fit and match, and says how long each is safe
 }
 
 test "a piece that's in another case is refused, and the list stays open" {
-  var user = start(small_museum([booking(1, 2, "2027-03", "2027-03")]))
+  var user = start_on_jan_8(small_museum([booking(1, 2, "2027-03", "2027-03")]))
   expect user.press("\r\r").contains("Not possible: Huipil 1 is in Case 2, Mar 2027.")
   _ = user.press(left + "\r")
   expect year_in(user.app.museum, 1) == "11.........."
@@ -43,12 +45,12 @@ test "a piece is safe only until it leaves, and only with the light that its loa
   )
   var museum = small_museum()
   museum.add_absence(absence)
-  var user = start(museum)
+  var user = start_on_jan_8(museum)
   expect user.press("\r").lines().any(line => line.contains("Huipil 4") and line.contains(expected))
 }
 
 test "a piece that's away until further notice can't be queued years later" {
-  var user = start_sample()
+  var user = sample_on_jan_9()
   _ = user.send_away("everyday", "Conservation\t2027-02")
   screen = user.press("1{page_down.repeat(3)}\reveryday\r")
   expect screen.contains("Queue in Entrance case from Jan 2030")
@@ -60,7 +62,7 @@ test "a piece that's away until further notice can't be queued years later" {
 // June 2027 is empty in the Dim gallery, and three months from then would push the Silk-flowered
 // huipil's booking into the brighter April 2028.
 fn before_a_brighter_spring() -> Driver {
-  var user = start_sample()
+  var user = sample_on_jan_9()
   _ = user.press("3" + down.repeat(3))
   _ = user.enter_brightness(50, "2028-03")
   expect user.press("1{right.repeat(6)}\rpansy{left}\r").contains("for Jul 2027 to Aug 2027")
@@ -95,7 +97,7 @@ test "a push that would be refused doesn't shorten the figure" {
     small_museum([booking(4, 1, "2199-09", "2199-10"), booking(1, 1, "2199-11", "2199-11"), behind])
   museum.put_piece(piece(4, lux_hours: 100_000))
   museum.book(booking(3, 1, "2199-07", "2199-08"))
-  var user = start(museum)
+  var user = start_on_jan_8(museum)
   user.app.month = month("2199-06")
   screen = user.press("\rhuipil 4{left}\r")
   expect screen.lines().any(line => line.contains("Usila") and line.contains(" 3 months"))

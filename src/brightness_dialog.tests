@@ -1,9 +1,9 @@
 import ./catalog { LuxChange }
-import ./driver { clear, down, escape, start, start_sample }
+import ./driver { clear, down, escape, sample_on_jan_9, start_on_jan_8 }
 import ./fixtures { case, month, small_museum }
 
 test "one brightness is removed without a question, and undo brings it back" {
-  var user = start_sample()
+  var user = sample_on_jan_9()
   _ = user.enter_brightness(50, "2027-05")
   expect user.enter_brightness(20, "2027-02").contains("b remove a brightness")
   removed = user.press("b{down}\r")
@@ -18,7 +18,7 @@ test "one brightness is removed without a question, and undo brings it back" {
 }
 
 test "removing a brightness asks first if it would lower light that's been received" {
-  var user = start_sample()
+  var user = sample_on_jan_9()
   _ = user.enter_brightness(60, "2026-12")
   expect user.press("b\r").contains("Erase light that's on record?")
   expect user.press("n").contains("50 lux, then 60 from Dec 2026")
@@ -26,7 +26,7 @@ test "removing a brightness asks first if it would lower light that's been recei
 }
 
 test "Esc removes nothing, and the first brightness can't be removed" {
-  var user = start_sample()
+  var user = sample_on_jan_9()
   expect user.press("3b").contains("Entrance case has only its first brightness.")
   _ = user.enter_brightness(20, "2027-02")
   expect user.press("b" + escape).contains("50 lux, then 20 from Feb 2027")
@@ -41,7 +41,7 @@ test "a month that was listed twice by hand is one entry, and goes whole" {
     changes: listed.map(((code, lux)) => LuxChange { from: month(code), lux }),
   })
 
-  var user = start(museum)
+  var user = start_on_jan_8(museum)
   screen = user.press("3b\r")
   expect screen.contains("Removed 65 lux from Mar 2027.")
   expect screen.contains("50 lux, then 30 from Jan 2028")

@@ -1,4 +1,4 @@
-import ./driver { rows_of, start, start_sample }
+import ./driver { rows_of, sample_on_jan_9, start_on_jan_8 }
 import ./exposure
 import ./fixtures { booking, in_the_dark, loan, month, on, small_museum }
 import ./months { Span }
@@ -37,7 +37,7 @@ test "a piece that's booked twice in a row stays up, until it has to rest" {
 }
 
 test "the screen leaves out the months that are over" {
-  var user = start(small_museum([booking(1, 1, "2026-11", "2027-03")]))
+  var user = start_on_jan_8(small_museum([booking(1, 1, "2026-11", "2027-03")]))
   screen = user.press("5")
   expect screen.lines().any(line => line.starts_with("Feb 2027") and line.contains("▼ must rest"))
   expect screen.contains("Apr 2027") and not screen.contains("Nov 2026")
@@ -95,8 +95,10 @@ test "the saved calendar has one row for each change in the lanes and each mark,
 }
 
 test "a piece that goes up and is rested in the same month is taken down" {
-  var user =
-    start(small_museum([booking(2, 1, "2026-12", "2026-12"), booking(1, 1, "2027-01", "2027-02")]))
+  var user = start_on_jan_8(small_museum([
+    booking(2, 1, "2026-12", "2026-12"),
+    booking(1, 1, "2027-01", "2027-02"),
+  ]))
   expect user.press("s\r").contains("Huipil 3 stands in")
   expect reports.changeovers(user.app.museum, user.app.today).lines()[1..] == [
     "2026-12,Case 1,,Huipil 2 (no. 2),",
@@ -114,7 +116,7 @@ test "staff who follow the calendar hang exactly what the light records say was 
   drafts: [Draft; 12],
   turns: [(Below12, Bool, Bool); 8],
 ) {
-  var user = start(drafted(drafts))
+  var user = start_on_jan_8(drafted(drafts))
   for (wait, is_second_case, wants_stand_in) in turns {
     user.app.set_today(on("{user.app.today.date.plus_days(wait) else panic("it's in 2027")}"))
     (user.app.lane, user.app.month) = (if is_second_case { 1 } else { 0 }, user.app.today.month)
@@ -150,7 +152,7 @@ test "staff who follow the calendar hang exactly what the light records say was 
 }
 
 test "a loan leaves after its month's changeovers, and is back after its last month" {
-  var user = start_sample()
+  var user = sample_on_jan_9()
   _ = user.send_away("red wedding", "Puebla\t2027-09\t2028-05\t50\t240")
   _ = user.send_away("everyday", "Conservation\t2027-02")
   rows = rows_of(user.press("5"))
@@ -186,12 +188,12 @@ test "the saved calendar has each absence and its mark, in the same columns" {
     "2200-01,Puebla,Huipil 3 (no. 3),,Is back from Puebla",
   ]
 
-  var user = start(museum)
+  var user = start_on_jan_8(museum)
   expect rows_of(user.press("5")).has("Apr 2027 Puebla Huipil 1 ▼ over the allowance")
 }
 
 test "a piece that leaves in the month of its rest does so after it comes down" {
-  var user = start(small_museum([booking(1, 1, "2026-12", "2027-02")]))
+  var user = start_on_jan_8(small_museum([booking(1, 1, "2026-12", "2027-02")]))
   _ = user.press("se")
   _ = user.send_away("huipil 1", "Conservation\t2027-01")
   expect reports.changeovers(user.app.museum, user.app.today).lines()[2..] == [

@@ -1,5 +1,5 @@
 import ./catalog { CaseId, Dimensions, LuxChange }
-import ./driver { clear, down, escape, start, start_sample }
+import ./driver { clear, down, escape, sample_on_jan_9, start_on_jan_8 }
 import ./fixtures { booking, case, month, on, piece, small_museum }
 import ./light { Lux }
 import ./opening { Schedule }
@@ -7,7 +7,7 @@ import ./sample
 import ./saved
 
 test "an empty museum is filled in and planned from the keyboard" {
-  var user = start(Museum.new(Schedule.usual()))
+  var user = start_on_jan_8(Museum.new(Schedule.usual()))
   expect user.press("").contains("There are no cases yet")
   _ = user.press("3aNorth\t100\t120\t50\r")
   expect user.press("1\r").contains("No piece fits this case.")
@@ -16,7 +16,7 @@ test "an empty museum is filled in and planned from the keyboard" {
 }
 
 test "a mistake keeps the form open, with the cursor in its field" {
-  var user = start(small_museum())
+  var user = start_on_jan_8(small_museum())
   expect user.press("2aRebozo\r").contains("Width must be a whole number.")
   expect user.press("70\t110\t9000\t0\r").contains("Period must be from 1 to 300.")
   _ = user.press(clear + "2\r")
@@ -26,13 +26,13 @@ test "a mistake keeps the form open, with the cursor in its field" {
 
 test "a form that's saved untouched changes nothing" {
   before = sample.museum(on("2027-01-08"))
-  var user = start(before)
+  var user = start_on_jan_8(before)
   expect user.press(each("2/everyday\re\r", "3e\r")).contains("Saved ")
   expect user.app.museum.value == before
 }
 
 test "a booked piece can't be removed or outgrow its case" {
-  var user = start(small_museum([booking(1, 1, "2027-05", "2027-05")]))
+  var user = start_on_jan_8(small_museum([booking(1, 1, "2027-05", "2027-05")]))
   expect user.press("2x").contains("Not possible: Huipil 1 is in Case 1, May 2027.")
   expect user.press("e\t\t\t0\r").contains("Huipil 1 wouldn't fit in Case 1")
   expect user.press(escape + down + "x").contains("Removed Huipil 2.")
@@ -41,7 +41,7 @@ test "a booked piece can't be removed or outgrow its case" {
 }
 
 test "a new brightness has a date, and backdating a dimmer one asks first" {
-  var user = start(small_museum([booking(1, 1, "2026-11", "2027-05")]))
+  var user = start_on_jan_8(small_museum([booking(1, 1, "2026-11", "2027-05")]))
   expect user.press("3e\t\t\t{clear}30\t{clear}2027-02\r").contains("50 lux, then 30 from Feb 2027")
   expect user.press("e\t\t\t{clear}40\t{clear}\r").contains("Erase light that's on record?")
   _ = user.press("n")
@@ -49,9 +49,12 @@ test "a new brightness has a date, and backdating a dimmer one asks first" {
 }
 
 test "a brightness that changes nothing yet is kept, even if the museum is closed and reopened" {
-  var user = start_sample()
+  var user = sample_on_jan_9()
   _ = user.enter_brightness(50, "2027-05")
-  if each(false, true) { user = start(saved.decode(saved.encode(user.app.museum))) }
+  if each(false, true) {
+    user = start_on_jan_8(saved.decode(saved.encode(user.app.museum)))
+  }
+
   expect user.enter_brightness(20, "2027-02")
     .contains("50 lux, then 20 from Feb 2027, then 50 from May 2027")
   expect user.total(1, "2027-06") == 64_560
@@ -59,7 +62,7 @@ test "a brightness that changes nothing yet is kept, even if the museum is close
 }
 
 test "renaming or resizing a case leaves its brightness alone, whatever From says" {
-  var user = start_sample()
+  var user = sample_on_jan_9()
   _ = user.enter_brightness(20, "2027-02")
   before = copy user.app.museum.case(CaseId(1))
   from = each("", clear, "{clear}2027-02", "{clear}soon")
@@ -69,12 +72,12 @@ test "renaming or resizing a case leaves its brightness alone, whatever From say
 }
 
 test "a new case needs a brightness" {
-  var user = start_sample()
+  var user = sample_on_jan_9()
   expect user.press("3aNorth\t100\t120\r").contains("Brightness must be a whole number.")
 }
 
 test "the search narrows the list, and Esc clears it" {
-  var user = start(small_museum())
+  var user = start_on_jan_8(small_museum())
   expect not user.press("2/pil 3\r").contains("Huipil 1")
   expect user.press(escape).contains("Huipil 1")
 }
@@ -87,7 +90,7 @@ test "changes of brightness that were listed by hand are shown as they count" {
     changes: listed.map(((code, lux)) => LuxChange { from: month(code), lux }),
   })
 
-  var user = start(museum)
+  var user = start_on_jan_8(museum)
   expect user.press("3").contains("50 lux, then 65 from Mar 2027, then 30 from Jan 2028")
 }
 
@@ -114,7 +117,7 @@ test "a piece and a case can be added after the highest number that there is" {
   var museum = small_museum()
   museum.put_piece(piece(Int.max_value()))
   museum.put_case(case(Int.max_value()))
-  var user = start(museum)
+  var user = start_on_jan_8(museum)
   _ = user.press("3aNorth\t100\t120\t50\r2aRebozo\tMitla\tIkat\t70\t110\t25,000\t3\r")
   expect user.app.museum.case(CaseId(3)).name == "North"
   expect user.app.museum.piece(PieceId(5)).name == "Rebozo"
@@ -127,7 +130,7 @@ test "an allowance with a point for its thousands is refused, and the form stays
     ("45,000", "may receive 45,000 lux-hours"),
     ("45000.50", "may receive 45,000.5 lux-hours"),
   )
-  var user = start(small_museum())
+  var user = start_on_jan_8(small_museum())
   expect user.press("2e\t\t\t\t\t{clear}{typed}\r").contains(expected)
   expect user.app.dialogs.is_empty() == expected.starts_with("may")
 }

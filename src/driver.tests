@@ -21,13 +21,13 @@ pub const escape = "\x1b"
 
 pub data Driver { app: App, session: ui.Session }
 
-// It's the 8th of January 2027.
-pub fn start(take museum: Museum, size: (Int, Int) = (80, 24)) -> Driver {
+// The year is 2027 in both of these.
+pub fn start_on_jan_8(take museum: Museum, size: (Int, Int) = (80, 24)) -> Driver {
   Driver { app: App.new(museum, on("2027-01-08")), session: ui.Session.new(size) }
 }
 
-// It's the 9th of January 2027, a month with 216 open hours, of which 64 have passed.
-pub fn start_sample() -> Driver {
+// The sample's January has 216 open hours, of which 64 have passed.
+pub fn sample_on_jan_9() -> Driver {
   today = on("2027-01-09")
   museum = sample.museum(today) catch _ { panic("the sample fits the calendar") }
   Driver { app: App.new(museum, today), session: ui.Session.new((80, 24)) }

@@ -1,9 +1,9 @@
-import ./driver { Driver, clear, down, escape, start, start_sample }
+import ./driver { Driver, clear, down, escape, sample_on_jan_9, start_on_jan_8 }
 import ./fixtures { booking, day, month, small_museum }
 import ./saved
 
 test "a closure takes its hours out of the month, and can lift a mark" {
-  var user = start(small_museum([booking(1, 1, "2027-01", "2027-04")]))
+  var user = start_on_jan_8(small_museum([booking(1, 1, "2027-01", "2027-04")]))
   expect user.app.marks.size == 1
   screen = user.press("4s{clear}2027-03-01\t{clear}2027-03-26\t\tRepairs\r")
   expect screen.contains("2027-03-01 to 2027-03-26  Closed  Repairs")
@@ -16,7 +16,7 @@ test "a closure takes its hours out of the month, and can lift a mark" {
 }
 
 test "new usual hours leave earlier months alone" {
-  var user = start(small_museum([booking(1, 1, "2026-12", "2027-02")]))
+  var user = start_on_jan_8(small_museum([booking(1, 1, "2026-12", "2027-02")]))
   expect user.press("4a{clear}2027-02-01\t{clear}0\r").contains("From 2027-02-01  Mon 0  Tue 10")
   expect user.app.museum.schedule.hours_in(month("2027-01")) == 310
   expect user.app.museum.schedule.hours_in(month("2027-02")) == 240
@@ -24,7 +24,7 @@ test "new usual hours leave earlier months alone" {
 }
 
 test "hours that make no sense are refused" {
-  var user = start(small_museum())
+  var user = start_on_jan_8(small_museum())
   (keys, message) = each(
     ("x", "needs some usual hours"),
     ("a\t{clear}24.5\r", "Monday must be from 0 to 24."),
@@ -41,7 +41,7 @@ fn Driver.hours_in(self, codes: [Str]) -> List<Text> {
 }
 
 test "the first hours, saved with a later From, are added from that day" {
-  var user = start_sample()
+  var user = sample_on_jan_9()
   screen = user.press("4e{clear}2027-06-01\t{clear}8\r")
   expect screen.contains("At first         Mon 0") and screen.contains("From 2027-06-01  Mon 8")
   expect user.app.pending is none and user.hours_in(["2027-05", "2027-06"]) == ["208", "240"]
@@ -49,14 +49,14 @@ test "the first hours, saved with a later From, are added from that day" {
 }
 
 test "the first hours, saved with From left alone, are corrected" {
-  var user = start_sample()
+  var user = sample_on_jan_9()
   _ = user.press("4e\t{clear}8\r")
   expect user.app.museum.schedule.weeks.size == 1 and user.total(1, "2027-01") == 36_800
 }
 
 test "a saved museum's first hours count from 1900, whatever their date" {
-  text = saved.encode(start_sample().app.museum).replace("1900-01-01", "2027-06-01")
-  var user = start(saved.decode(text.replace("[\n        0.00,", "[8,")))
+  text = saved.encode(sample_on_jan_9().app.museum).replace("1900-01-01", "2027-06-01")
+  var user = start_on_jan_8(saved.decode(text.replace("[\n        0.00,", "[8,")))
   _ = user.press("4a{clear}2027-03-01\t{clear}0\r")
   expect user.app.pending is none
   expect user.hours_in(["2027-02", "2027-03", "2027-06"]) == ["224", "208", "208"]
@@ -82,7 +82,7 @@ test "hours that are added, by a or from the first, count from their day until t
   })
 
   museum.schedule = Schedule.new(Weeks.of(weeks) else panic("there are two"), [])
-  var user = start(museum), starts: List<Int> = [max(saved_days[0], saved_days[1])]
+  var user = start_on_jan_8(museum), starts: List<Int> = [max(saved_days[0], saved_days[1])]
   for at, (edits_first, from) in additions {
     var expected = daily_hours(user.app.museum.schedule)
     key = if edits_first { "e" } else { "a" }

@@ -1,9 +1,9 @@
-import ./driver { Driver, escape, home, right, start }
+import ./driver { Driver, escape, home, right, start_on_jan_8 }
 import ./fixtures { booking, month, small_museum, year_in }
 
 // The cursor is in January, on a booking that has begun.
 fn user_with_queue() -> Driver {
-  start(small_museum([
+  start_on_jan_8(small_museum([
     booking(1, 1, "2027-01", "2027-02"),
     booking(2, 1, "2027-03", "2027-04"),
     booking(3, 1, "2027-05", "2027-07"),
@@ -34,7 +34,7 @@ test "a change that would put a piece in two cases is refused whole" {
 }
 
 test "the marks follow each change" {
-  var user = start(small_museum([booking(1, 1, "2027-01", "2027-03")]))
+  var user = start_on_jan_8(small_museum([booking(1, 1, "2027-01", "2027-03")]))
   expect user.press("+").contains("It must come down before Apr 2027.")
   expect not user.press("u").contains("must come down")
 }

@@ -1,10 +1,10 @@
-import ./driver { Driver, clear, down, escape, start, start_sample }
+import ./driver { Driver, clear, down, escape, sample_on_jan_9, start_on_jan_8 }
 import ./fixtures { booking, in_the_dark, loan, month, on, piece, small_museum }
 import ./saved
 
 // The Red wedding huipil is promised to Puebla, and stands in for the Gala huipil in April.
 fn with_stand_in() -> Driver {
-  var user = start_sample()
+  var user = sample_on_jan_9()
   _ = user.send_away("red wedding", "Puebla\t2027-09\t2028-05\t50\t240")
   expect user.press("1s{down.repeat(4)}\r").contains("Red wedding huipil stands in, Apr 2027.")
   user.app.month = month("2027-04")
@@ -14,9 +14,9 @@ fn with_stand_in() -> Driver {
 const warning = "▼ 1 absence over the allowance. First: Red wedding huipil, May 2028."
 
 test "a museum that's read back has the same loan, stand-ins and calendar" {
-  var user = start_sample()
+  var user = sample_on_jan_9()
   _ = user.send_away("red wedding", "Puebla\t2027-09\t2028-05\t50\t240")
-  var reopened = start(saved.decode(saved.encode(user.app.museum)))
+  var reopened = start_on_jan_8(saved.decode(saved.encode(user.app.museum)))
   reopened.app.set_today(user.app.today)
   expect reopened.absence_rows() == ["Red wedding huipil Puebla Sep 2027 May 2028 50 55"]
   expect reopened.total(2, "2028-05") == 108_000
@@ -49,7 +49,7 @@ test "every screen warns of a marked loan, beside the marked bookings, which are
 }
 
 test "a loan can mark a later booking, and not itself" {
-  var user = start_sample()
+  var user = sample_on_jan_9()
   _ = user.send_away("silk", "Puebla\t2027-03\t2027-04\t50\t240")
   silk = user.app.museum.bookings[7]
   expect user.app.loan_marks.is_empty() and user.app.due(silk) == month("2028-02")
@@ -65,7 +65,7 @@ test "the warning has the count and the soonest, and follows the date" {
   museum.add_absence(loan(1, "2027-01", "2027-06"))
   museum.add_absence(loan(2, "2026-01", "2027-01"))
   museum.add_absence(in_the_dark(2, "2027-02", ""))
-  var user = start(museum)
+  var user = start_on_jan_8(museum)
   screen = user.press(escape)
   expect screen.contains("▼ 2 absences over the allowance. First: Huipil 2, Jan 2027.")
   expect not screen.contains("Nothing has to come down early.")
@@ -88,7 +88,7 @@ test "the list has the most lux of each absence that has hours" {
     ("2028-05\t50\t0", "May 2028 50"),
     ("2028-05", "May 2028 dark"),
   )
-  var user = start_sample()
+  var user = sample_on_jan_9()
   _ = user.send_away("red wedding", "Puebla\t2027-09\t{typed}")
   expect user.absence_rows() == ["Red wedding huipil Puebla Sep 2027 {expected}"]
 }
@@ -99,7 +99,7 @@ test "there's no most lux if other light is too much in any period that has one 
   (lent, expected) =
     each(("2026-04", "8"), ("2026-05", "none"), ("2027-12", "none"), ("2028-01", "10"))
   museum.add_absence(loan(1, lent, lent, lux: 0))
-  var user = start(museum)
+  var user = start_on_jan_8(museum)
   expect user.absence_rows()[0].ends_with(" 0 {expected}")
 }
 
@@ -126,7 +126,7 @@ test "the most lux doesn't dim the months that have begun" {
     ("2026-01\t2026-04\t50", "62"),
     ("2026-01\t2026-06\t50", "none"),
   )
-  var user = start_sample()
+  var user = sample_on_jan_9()
   _ = user.send_away("heron", "Puebla\t{typed}\t240")
   expect user.absence_rows()[0].words().get(8) == expected
 }

@@ -1,6 +1,6 @@
 // Merging from the Pieces screen, in the sample collection.
 import ./catalog { PieceId }
-import ./driver { Driver, clear, down, escape, rows_of, squeezed, start_sample }
+import ./driver { Driver, clear, down, escape, rows_of, sample_on_jan_9, squeezed }
 import ./fixtures { booking, month }
 import ./record
 import ./reports
@@ -23,7 +23,7 @@ fn Driver.used(edit self, id: Int) -> Text {
 
 // The second Red wedding huipil is no. 15. With no community, it's listed before no. 2.
 fn with_a_duplicate() -> Driver {
-  var user = start_sample()
+  var user = sample_on_jan_9()
   _ = user.press("2aRed wedding huipil\t\t\t90\t112\t300,000\t5\r")
   _ = user.press("raPuebla\t2026-01\t2026-09\t50\t240\r{escape}")
   user
@@ -55,7 +55,7 @@ test "one undo brings both entries back" {
 }
 
 test "a piece that's on show is merged at one yes" {
-  var user = start_sample()
+  var user = sample_on_jan_9()
   user.merge("gala", "2")
   expect user.app.museum.lane(1)[0] == booking(2, 1, "2026-11", "2027-06")
   expect user.app.due(booking(2, 1, "2026-11", "2027-06")) is none
@@ -65,7 +65,7 @@ test "a piece that's on show is merged at one yes" {
 }
 
 test "neighboring bookings stay two, each with its mark, and the piece stays up between them" {
-  var user = start_sample()
+  var user = sample_on_jan_9()
   user.merge("triqui", "1")
   lane = user.app.museum.lane(1)
   expect lane == [booking(1, 1, "2026-11", "2027-06"), booking(1, 1, "2027-07", "2027-11")]
@@ -83,7 +83,7 @@ test "neighboring bookings stay two, each with its mark, and the piece stays up 
 }
 
 test "a loan's mark and most lux follow the kept piece's light and allowance" {
-  var user = start_sample()
+  var user = sample_on_jan_9()
   _ = user.send_away("diamond", "Puebla\t2027-09\t2028-05\t50\t240")
   expect user.absence_rows() == ["Diamond sarape Puebla Sep 2027 May 2028 50 138"]
   user.merge("diamond", "9")
@@ -92,7 +92,7 @@ test "a loan's mark and most lux follow the kept piece's light and allowance" {
 }
 
 test "the days before a rest go to the kept piece" {
-  var user = start_sample()
+  var user = sample_on_jan_9()
   _ = user.press(down.repeat(3) + "se")
   user.merge("white gauze", "3")
   last = user.record(3).last() else panic("it has had light")
@@ -101,7 +101,7 @@ test "the days before a rest go to the kept piece" {
 }
 
 test "past light that's in both entries counts twice" {
-  var user = start_sample()
+  var user = sample_on_jan_9()
   booked = booking(7, 2, "2027-04", "2027-11")
   expect user.app.due(booked) == month("2027-09")
   user.merge("everyday", "7")
@@ -114,7 +114,7 @@ test "past light that's in both entries counts twice" {
 }
 
 test "a refusal gives its reason and leaves the form open, and a no changes nothing" {
-  var user = start_sample()
+  var user = sample_on_jan_9()
   (typed, reason) = each(
     ("", "Number can't be blank."),
     ("99", "There's no piece 99."),
@@ -130,7 +130,7 @@ test "a refusal gives its reason and leaves the form open, and a no changes noth
 }
 
 test "a clash is refused in the form, before any question" {
-  var user = start_sample()
+  var user = sample_on_jan_9()
   (query, number, reason) = each(
     (
       "gala",
@@ -144,7 +144,7 @@ test "a clash is refused in the form, before any question" {
 }
 
 test "the key is named on the Pieces screen and in the help, within 80 by 24" {
-  var user = start_sample()
+  var user = sample_on_jan_9()
   expect user.press("2").contains("s send away  m merge  x remove")
   help = user.press("?")
   expect help.contains("merge a piece that was entered twice into the one to keep")

@@ -3,8 +3,8 @@
 // arithmetic.
 import time { Date }
 import ./away { Absence, Lighting }
-import ./catalog { CaseId, Dimensions, LuxChange, PastLight, Piece, PieceId, Case }
-import ./driver { down, escape, home, rows_of, squeezed, start }
+import ./catalog { Case, CaseId, Dimensions, LuxChange, PastLight, Piece, PieceId }
+import ./driver { down, escape, home, rows_of, squeezed, start_on_jan_8 }
 import ./exposure
 import ./fixtures { case, day, month, on, piece }
 import ./light { Allowance }
@@ -352,7 +352,7 @@ test "an absence is refused exactly if its piece is somewhere else in one of its
 }
 
 test "each loan is marked where the model first goes over" (world: World) {
-  var user = start(world.museum())
+  var user = start_on_jan_8(world.museum())
   user.app.set_today(world.today())
   plan = Plan.of(user.app.museum)
   for each in plan.absences { expect user.app.loan_due(each) == world.loan_due(plan, each) }
@@ -432,7 +432,7 @@ test "a piece is safe for the longest that every shorter stay is, wherever it pu
   var world = drawn.crowded()
   for budget in 2..=7 {
     for edit draft in world.pieces { draft.budget = budget }
-    var user = start(world.museum())
+    var user = start_on_jan_8(world.museum())
     plan = Plan.of(user.app.museum)
     for first in month("2027-01")..month("2029-01") {
       if user.app.museum.booking_at(1, first) is not none { continue }
@@ -505,7 +505,7 @@ test "resting pieces by the keys, on any day, leaves the model's lanes, light an
   turns: [(u8, Small, Small); 5],
 ) {
   today = world.today()
-  var user = start(world.museum()), plan = Plan.of(user.app.museum)
+  var user = start_on_jan_8(world.museum()), plan = Plan.of(user.app.museum)
   user.app.set_today(today)
   for (which, distance, choice) in turns {
     coming =
@@ -537,7 +537,7 @@ test "resting pieces by the keys, on any day, leaves the model's lanes, light an
 }
 
 test "the screen says that all's well only if no piece is about to go over" (world: World) {
-  var user = start(world.museum())
+  var user = start_on_jan_8(world.museum())
   today = world.today()
   user.app.set_today(today)
 
@@ -602,7 +602,7 @@ test "a merge by the keys is refused only for cause, and leaves the model's ligh
     if not is_kept[10 + at] { before.remove_absence(each) }
   }
 
-  var user = start(before)
+  var user = start_on_jan_8(before)
   user.app.set_today(world.today())
   plan = Plan.of(before)
   clashes = any at in month("2027-01")..month("2027-01") + horizon {

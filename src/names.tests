@@ -1,6 +1,8 @@
 // When two spellings are one name, and how pieces that share a name are told apart.
 import ./catalog { PastLight, Piece, PieceId, is_same_tradition }
-import ./driver { Driver, clear, down, escape, left, right, squeezed, start, start_sample, up }
+import ./driver {
+  Driver, clear, down, escape, left, right, sample_on_jan_9, squeezed, start_on_jan_8, up,
+}
 import ./fixtures { booking, loan, piece, small_museum, span }
 import ./reports
 import ./saved
@@ -11,7 +13,7 @@ fn Driver.rename(edit self, query: Str, name: Str) -> Text {
 }
 
 test "pieces show their numbers for as long as they share a name" {
-  var user = start_sample()
+  var user = sample_on_jan_9()
   _ = user.rename("gala", "Huipil")
   _ = user.rename("red wedding", "huipil")
   expect user.press("1").contains("▏#1 Huipil") and user.press("5").contains("#1 Huipil")
@@ -25,7 +27,7 @@ test "pieces show their numbers for as long as they share a name" {
 }
 
 test "messages follow a name as it's shared and unshared, but the list of pieces has no need to" {
-  var user = start(small_museum())
+  var user = start_on_jan_8(small_museum())
   screen = user.rename("huipil 4", "HUIPIL  3")
   expect screen.contains("Saved #4 HUIPIL  3.") and screen.count("#") == 1
   expect user.press(escape + down.repeat(2) + "x").contains("Removed #3 Huipil 3.")
@@ -99,7 +101,7 @@ test "wherever keys lead, a piece has its number exactly if another has its name
   museum.add_absence(loan(2, "2027-03", "2027-05"))
 
   // At this width, no dialog leaves half a name showing beside it.
-  var user = start(museum, (64, 24))
+  var user = start_on_jan_8(museum, (64, 24))
   for choice in choices {
     screen = squeezed(user.press(strokes[choice % strokes.size]))
     for at, row in rows {

@@ -1,10 +1,10 @@
-import ./driver { down, escape, home, rows_of, squeezed, start, start_sample, up }
 import ./away { Absence }
+import ./driver { down, escape, home, rows_of, sample_on_jan_9, squeezed, start_on_jan_8, up }
 import ./fixtures { booking, day, loan, month, small_museum, span }
 import ./museum { PartMonth }
 
 test "past light joins the record, and brings the mark forward" {
-  var user = start(small_museum([booking(1, 1, "2027-01", "2027-03")]))
+  var user = start_on_jan_8(small_museum([booking(1, 1, "2027-01", "2027-03")]))
   rows = rows_of(user.press("raPuebla\t2026-05\t2026-06\t45\t200.5\r"))
   expect rows.has("Jun 2026 Puebla 45 200.5 9,022.5 18,045 past")
   expect rows.has("Jan 2027 Case 1 50 310 15,500 33,545 this month")
@@ -16,13 +16,13 @@ test "past light joins the record, and brings the mark forward" {
 }
 
 test "a booked month isn't removed from the record" {
-  var user = start(small_museum([booking(1, 1, "2027-01", "2027-03")]))
+  var user = start_on_jan_8(small_museum([booking(1, 1, "2027-01", "2027-03")]))
   _ = user.press("rx" + escape)
   expect user.app.revision == 0 and user.app.dialogs.is_empty()
 }
 
 test "past light has to be in the past" {
-  var user = start(small_museum())
+  var user = start_on_jan_8(small_museum())
   (keys, message) = each(
     ("\t2027-02\r", "First month can't be in the future."),
     ("\t2026-02\t2026-01\r", "Last month can't be before the first."),
@@ -32,7 +32,7 @@ test "past light has to be in the past" {
 }
 
 test "the days before a piece came down keep it and its case, until they're removed after a y" {
-  var user = start(small_museum([booking(1, 1, "2027-01", "2027-03")]))
+  var user = start_on_jan_8(small_museum([booking(1, 1, "2027-01", "2027-03")]))
   _ = user.press("se")
   for keys in ["3x", "2x"] {
     expect user.press(keys).contains("Not possible: Huipil 1 was in Case 1 until 2027-01-08.")
@@ -44,8 +44,10 @@ test "the days before a piece came down keep it and its case, until they're remo
 }
 
 test "the days before a rest come first in their month, and x removes only the chosen ones" {
-  var user =
-    start(small_museum([booking(2, 1, "2027-01", "2027-01"), booking(1, 2, "2027-01", "2027-01")]))
+  var user = start_on_jan_8(small_museum([
+    booking(2, 1, "2027-01", "2027-01"),
+    booking(1, 2, "2027-01", "2027-01"),
+  ]))
 
   // Both pieces come down, and then the first goes up again in the other case.
   _ = user.press("se" + down + "se" + up + "\r\r")
@@ -57,7 +59,7 @@ test "the days before a rest come first in their month, and x removes only the c
 }
 
 test "of two lines that look alike after a merge, x removes the chosen one's past light" {
-  var user = start(small_museum())
+  var user = start_on_jan_8(small_museum())
   _ = user.press("2raPuebla\t2026-01\t2026-09\t50\t240\r{escape}")
   _ = user.press("{down}raPuebla\t2026-02\t2026-03\t50\t240\r{escape}m1\ry{home}r")
   expect user.total(1, "2026-12") == 11 * 12_000
@@ -69,7 +71,7 @@ test "of two lines that look alike after a merge, x removes the chosen one's pas
 }
 
 test "x does nothing on a loan's line, and names the months of the past light that looks like it" {
-  var user = start_sample()
+  var user = sample_on_jan_9()
   _ = user.send_away("red wedding", "Puebla\t2026-02\t2026-03\t50\t240")
   expect user.press("raPuebla\t2026-01\t2026-09\t50\t240\r{escape}").contains("110%")
 
@@ -86,7 +88,7 @@ test "x does nothing on a loan's line, and names the months of the past light th
 }
 
 test "x does nothing on a booking's line that looks like past light" {
-  var user = start_sample()
+  var user = sample_on_jan_9()
   _ = user.press("raEntrance case\t2026-06\t2026-11\t50\t200\r")
   expect user.press(home + down.repeat(5)).contains("x remove this past light")
   expect not user.press(down).contains("x remove")
@@ -144,7 +146,7 @@ test "among any look-alikes, x removes the chosen line's own entry, or nothing" 
   entries.push(Entry { span: span("2026-05", "2026-06"), without: museum })
   entries.push(Entry { span: span("2026-08", "2026-10"), without: museum })
 
-  var user = start(museum)
+  var user = start_on_jan_8(museum)
   _ = user.press("2r" + home)
   for each in month("2026-05")..=month("2026-10") {
     for entry in entries.filter(entry => entry.span.has(each)) {

@@ -1,7 +1,9 @@
 // Which days count for whom, in a month when a piece is rested.
 import ./calendar
 import ./catalog { CaseId, PieceId }
-import ./driver { Driver, clear, down, escape, left, right, rows_of, start, start_sample, up }
+import ./driver {
+  Driver, clear, down, escape, left, right, rows_of, sample_on_jan_9, start_on_jan_8, up,
+}
 import ./exposure
 import ./fixtures { booking, case, day, month, on, small_museum }
 import ./light { LuxHours }
@@ -18,7 +20,7 @@ fn Driver.january(self, id: Int) -> List<(Hours, LuxHours)> {
 
 // The White gauze huipil (5) is rested from the Dim gallery, and the Everyday huipil (3) goes up.
 fn after_a_stand_in() -> Driver {
-  var user = start_sample()
+  var user = sample_on_jan_9()
   expect user.press(down.repeat(3) + "s\r").contains("Everyday huipil stands in")
   user
 }
@@ -44,14 +46,14 @@ test "a stand-in that's rested in its turn has just the days in between" {
 }
 
 test "a piece that's rested and queued elsewhere isn't in both cases at once" {
-  var user = start_sample()
+  var user = sample_on_jan_9()
   _ = user.press("{down}{down}se{down}se\rchain\r")
   expect user.january(12) == [(64, 5120), (152, 4560)]
   expect user.total(12, "2027-01") == 26_960
 }
 
 test "a stand-in is offered for as long as its own days allow" {
-  var user = start_sample()
+  var user = sample_on_jan_9()
   (allowance, stay) = each((101_040, "5 of 5 months"), (101_039, "4 of 5 months"))
   _ = user.press("2/everyday\re\t\t\t\t\t{clear}{allowance}\r")
   expect user.press("1" + down.repeat(3) + "s").contains(stay)
@@ -60,7 +62,7 @@ test "a stand-in is offered for as long as its own days allow" {
 }
 
 test "the queue says how long a piece is safe for, from the day after the rest" {
-  var user = start_sample()
+  var user = sample_on_jan_9()
   (allowance, stay) = each((101_040, "5 months"), (101_039, "4 months"))
   _ = user.press("2/everyday\re\t\t\t\t\t{clear}{allowance}\r")
   expect user.press("1" + down.repeat(3) + "se\reveryday")
@@ -87,7 +89,7 @@ test "the record says from which day the piece counts, on the screen and in the 
 }
 
 test "the calendar puts a piece up on the day of its rest elsewhere, and any other on the 1st" {
-  var user = start_sample()
+  var user = sample_on_jan_9()
   _ = user.press("3aNew\t100\t100\t10\r1{down}{down}se{down}{down}")
   (query, id, name, lux_hours, when, note) = each(
     ("chain", 12, "Chain-stitch huipil", 1520, "on 9 Jan", `"Later in the month, on 2027-01-09"`),
@@ -103,8 +105,10 @@ test "the calendar puts a piece up on the day of its rest elsewhere, and any oth
 }
 
 test "a booking that's lengthened into the month of its piece's rest is interrupted" {
-  var user =
-    start(small_museum([booking(1, 1, "2026-12", "2026-12"), booking(1, 2, "2027-01", "2027-01")]))
+  var user = start_on_jan_8(small_museum([
+    booking(1, 1, "2026-12", "2026-12"),
+    booking(1, 2, "2027-01", "2027-01"),
+  ]))
   _ = user.press("{down}se{up}{left}++")
   expect user.january(1) == [(80, 4000), (230, 11_500)]
   expect reports.changeovers(user.app.museum, user.app.today).lines()[1..] == [
@@ -123,7 +127,7 @@ test "a saved museum counts from the latest rest, wherever that falls in a booki
   )
   file = saved.encode(small_museum([booking(1, 1, "2026-12", "2027-02")]))
     .replace(`"part_months": []`, "\"part_months\": [{parts.join(", ")}]")
-  user = start(saved.decode(file))
+  user = start_on_jan_8(saved.decode(file))
   expect user.january(1) == [(200, 10_000), (110, 5500)] and user.january(2) == [(50, 2500)]
 
   // The clock had been set back for the last rest, whose days were taken already.
@@ -157,7 +161,7 @@ fn start_with_telltale_hours() -> Driver {
 
   museum.schedule = Schedule.new([Week { from: day("2027-01-01"), hours: [0; 7] }], open_days)
   museum.put_case(case(3))
-  var user = start(museum)
+  var user = start_on_jan_8(museum)
   user.app.set_today(on("2027-01-{first_open_day}"))
   user
 }
@@ -308,11 +312,12 @@ test "a merge in a month of rests keeps every stay's days, and is refused if two
       }
 
       expect not share_a_day
-      expect start(after).recorded() == in_order(stays.map(stay => if stay.piece == duplicate {
-        Stay { ..stay, piece: kept }
-      } else {
-        stay
-      }))
+      expect start_on_jan_8(after).recorded()
+        == in_order(stays.map(stay => if stay.piece == duplicate {
+          Stay { ..stay, piece: kept }
+        } else {
+          stay
+        }))
     }
   }
 }

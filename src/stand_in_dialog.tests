@@ -1,5 +1,5 @@
 import ./catalog { PieceId }
-import ./driver { clear, down, escape, left, right, start, start_sample }
+import ./driver { clear, down, escape, left, right, sample_on_jan_9, start_on_jan_8 }
 import ./exposure
 import ./fixtures { booking, month, on, small_museum, year_in }
 import ./museum { Museum }
@@ -12,7 +12,7 @@ fn hours_of_part_months(museum: Museum) -> List<(PieceId, MonthHours)> {
 }
 
 test "stand-ins follow one another until the whole booking is safe" {
-  var user = start(small_museum([booking(1, 1, "2027-01", "2027-08")]))
+  var user = start_on_jan_8(small_museum([booking(1, 1, "2027-01", "2027-08")]))
   screen = user.press("s")
   expect screen.contains("Rest Huipil 1, Apr 2027 to Aug 2027") and screen.contains("3 of 5 months")
   expect user.press(down + "\r").contains("Huipil 3 stands in, Apr 2027 to Jun 2027.")
@@ -22,7 +22,7 @@ test "stand-ins follow one another until the whole booking is safe" {
 }
 
 test "a piece that has no mark rests from the cursor" {
-  var user = start(small_museum([booking(1, 1, "2027-01", "2027-03")]))
+  var user = start_on_jan_8(small_museum([booking(1, 1, "2027-01", "2027-03")]))
   _ = user.press(right + right + "s" + escape)
   expect year_in(user.app.museum, 1) == "111........."
   _ = user.press("se")
@@ -30,7 +30,7 @@ test "a piece that has no mark rests from the cursor" {
 }
 
 test "an overdue piece comes down today, and its past stays as it was" {
-  var user = start(small_museum([booking(1, 1, "2026-01", "2027-02")]))
+  var user = start_on_jan_8(small_museum([booking(1, 1, "2026-01", "2027-02")]))
   expect user.press(left + "s\r").contains("The days so far stay on record.")
   expect user.app.museum.bookings
     == [booking(1, 1, "2026-01", "2026-12"), booking(2, 1, "2027-01", "2027-02")]
@@ -41,13 +41,13 @@ test "it says so if nothing can stand in, or the booking is over" {
   var museum =
     small_museum([booking(1, 1, "2027-01", "2027-08"), booking(1, 1, "2026-12", "2026-12")])
   for id in 2..=4 { museum.remove_piece(PieceId(id)) }
-  var user = start(museum)
+  var user = start_on_jan_8(museum)
   expect user.press("s\r").contains("No rested piece")
   expect user.press(escape + left + "s").contains("That booking has already ended.")
 }
 
 test "a choice that's left open until the gap has begun keeps the light since then" {
-  var user = start(small_museum([booking(1, 1, "2027-01", "2027-08")]))
+  var user = start_on_jan_8(small_museum([booking(1, 1, "2027-01", "2027-08")]))
   _ = user.press("s")
   user.app.set_today(on("2027-04-03"))
   _ = user.press("\r")
@@ -55,7 +55,7 @@ test "a choice that's left open until the gap has begun keeps the light since th
 }
 
 test "a choice that's left open beyond the gap's first month can't erase that month" {
-  var user = start(small_museum([booking(1, 1, "2027-01", "2027-08")]))
+  var user = start_on_jan_8(small_museum([booking(1, 1, "2027-01", "2027-08")]))
   _ = user.press("s")
   user.app.set_today(on("2027-05-01"))
   _ = user.press(each("\r", "e") + "y")
@@ -64,15 +64,17 @@ test "a choice that's left open beyond the gap's first month can't erase that mo
 }
 
 test "a choice isn't taken after the clock is set back, when the stand-in would have more days" {
-  var user = start(small_museum([booking(1, 1, "2026-01", "2027-08")]))
+  var user = start_on_jan_8(small_museum([booking(1, 1, "2026-01", "2027-08")]))
   _ = user.press("s")
   user.app.set_today(on("2027-01-07"))
   expect user.press("\r").contains("The date has changed") and user.app.revision == 0
 }
 
 test "a corrected brightness counts for the days before a piece came down" {
-  var user =
-    start(small_museum([booking(1, 1, "2027-01", "2027-01"), booking(1, 2, "2027-03", "2027-04")]))
+  var user = start_on_jan_8(small_museum([
+    booking(1, 1, "2027-01", "2027-01"),
+    booking(1, 2, "2027-03", "2027-04"),
+  ]))
   _ = user.press("se")
   expect user.app.marks.is_empty()
 
@@ -83,7 +85,7 @@ test "a corrected brightness counts for the days before a piece came down" {
 }
 
 test "a community is the same with a straight apostrophe or a curly one" {
-  var user = start_sample()
+  var user = sample_on_jan_9()
   _ = user.press("2/gala\re\t{clear}Me'phaa\r{escape}/everyday\re\t{clear}Me’phaa\r")
   expect user.press("1s").lines().any(line => {
     line.contains("Everyday huipil")
@@ -96,7 +98,7 @@ test "a community is the same with a straight apostrophe or a curly one" {
 }
 
 test "a stand-in is offered only the light that its loan leaves" {
-  var user = start_sample()
+  var user = sample_on_jan_9()
   expect user.offer_rows()[0] == "Red wedding huipil both 3 of 3 months never"
   _ = user.send_away("red wedding", "Puebla\t2027-09\t2028-05\t50\t240")
   expect user.total(2, "2028-05") == 108_000
@@ -114,7 +116,7 @@ test "a stand-in is offered until it leaves, and is rested by dark months but no
     ("2027-04\t2027-04", ""),
     ("2027-02", ""),
   )
-  var user = start_sample()
+  var user = sample_on_jan_9()
   _ = user.send_away("everyday", "Puebla\t{typed}")
   expect user.app.museum.absences.size == 1
   offer = user.offer_rows().filter(row => row.starts_with("Everyday")).join("")
