@@ -1,6 +1,5 @@
-import ./catalog { LuxChange }
 import ./driver { clear, down, escape, sample_on_jan_9, start_on_jan_8 }
-import ./fixtures { case, month, small_museum }
+import ./fixtures { case_with_changes, small_museum }
 
 test "one brightness is removed without a question, and undo brings it back" {
   var user = sample_on_jan_9()
@@ -34,13 +33,8 @@ test "Esc removes nothing, and the first brightness can't be removed" {
 }
 
 test "a month that was listed twice by hand is one entry, and goes whole" {
-  listed = [("2028-01", 30), ("2027-03", 60), ("2027-03", 65)]
   var museum = small_museum()
-  museum.put_case(Case {
-    ..case(1),
-    changes: listed.map(((code, lux)) => LuxChange { from: month(code), lux }),
-  })
-
+  museum.put_case(case_with_changes([("2028-01", 30), ("2027-03", 60), ("2027-03", 65)]))
   var user = start_on_jan_8(museum)
   screen = user.press("3b\r")
   expect screen.contains("Removed 65 lux from Mar 2027.")

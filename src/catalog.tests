@@ -1,4 +1,4 @@
-import ./fixtures { case, month }
+import ./fixtures { case, case_with_changes, month }
 
 test "a change of brightness leaves the months before it alone" {
   var dimmed = case(1, 80)
@@ -26,11 +26,10 @@ test "traditions match however they're typed, but blanks don't" {
 }
 
 test "changes that were listed by hand count by their months, whatever their order" {
-  listed = [("2028-01", 30), ("2027-03", 60), ("2027-06", 55), ("2027-06", 50), ("2027-01", 70)]
-  edited = Case {
-    ..case(1, 80),
-    changes: listed.map(((code, lux)) => LuxChange { from: month(code), lux }),
-  }
+  edited = case_with_changes(
+    [("2028-01", 30), ("2027-03", 60), ("2027-06", 55), ("2027-06", 50), ("2027-01", 70)],
+    first_lux: 80,
+  )
 
   expect ["2026-12", "2027-01", "2027-05", "2027-06", "2028-01"].map(
     code => edited.lux_in(month(code))

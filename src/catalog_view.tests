@@ -1,6 +1,6 @@
 import ./catalog { CaseId, Dimensions, LuxChange }
 import ./driver { clear, down, escape, sample_on_jan_9, start_on_jan_8 }
-import ./fixtures { booking, case, month, on, piece, small_museum }
+import ./fixtures { booking, case, case_with_changes, month, on, piece, small_museum }
 import ./light { Lux }
 import ./opening { Schedule }
 import ./sample
@@ -83,13 +83,8 @@ test "the search narrows the list, and Esc clears it" {
 }
 
 test "changes of brightness that were listed by hand are shown as they count" {
-  listed = [("2028-01", 30), ("2027-03", 60), ("2027-03", 65)]
   var museum = small_museum()
-  museum.put_case(Case {
-    ..case(1),
-    changes: listed.map(((code, lux)) => LuxChange { from: month(code), lux }),
-  })
-
+  museum.put_case(case_with_changes([("2028-01", 30), ("2027-03", 60), ("2027-03", 65)]))
   var user = start_on_jan_8(museum)
   expect user.press("3").contains("50 lux, then 65 from Mar 2027, then 30 from Jan 2028")
 }

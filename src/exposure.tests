@@ -11,8 +11,8 @@ test "a piece must come down in the month that would take it over" {
 test "past light is added to the plan until it leaves the period" {
   planned = booking(1, 1, each("2027-01", "2027-02"), "2027-03")
   var museum = small_museum([planned])
-  loan = PastLight { span: span("2026-02", "2026-02"), lux: 200, hours: 200, place: "Loan" }
-  museum.put_piece(Piece { ..piece(1), past: [loan] })
+  past = PastLight { span: span("2026-02", "2026-02"), lux: 200, hours: 200, place: "Loan" }
+  museum.put_piece(Piece { ..piece(1), past: [past] })
 
   is_in_january = planned.span.first == month("2027-01")
   expect due_down(museum, planned) == if is_in_january { month("2027-01") } else { none }

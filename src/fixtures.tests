@@ -1,7 +1,7 @@
 // Short ways for tests to write values.
 import time { Date }
 import ./away { Absence, Lighting }
-import ./catalog { Case, CaseId, Dimensions, Piece, PieceId }
+import ./catalog { Case, CaseId, Dimensions, LuxChange, Piece, PieceId }
 import ./light { Allowance, Amount, Lux }
 import ./months { Month, Span }
 import ./museum { Booking, Museum }
@@ -57,6 +57,12 @@ pub fn piece(id: Int, lux_hours: Amount = 47_000) -> Piece {
 
 pub fn case(id: Int, first_lux: Lux = 50) -> Case {
   Case { id: CaseId(id), name: "Case {id}", size: Dimensions { width: 90, height: 100 }, first_lux }
+}
+
+// Case 1, with these months and brightnesses in this order, as a hand-edited file might have them.
+pub fn case_with_changes(listed: [(Str, Lux)], first_lux: Lux = 50) -> Case {
+  changes = listed.map(((code, lux)) => LuxChange { from: month(code), lux })
+  Case { ..case(1, first_lux), changes }
 }
 
 // It has pieces 1 to 4 and cases 1 and 2, and is open ten hours every day.

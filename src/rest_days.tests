@@ -254,6 +254,16 @@ test "each day is counted once for a piece and once for a case, and a rest chang
   }
 }
 
+fn after_turns(turns: [Turn]) -> Driver {
+  var user = start_with_telltale_hours()
+  for turn in turns {
+    user.go_to(turn)
+    if user.app.selected_booking() is none { user.queue(turn) } else { user.rest(turn) }
+  }
+
+  user
+}
+
 // The days that each piece spends in each case.
 fn joined(stays: [Stay]) -> Map<(PieceId, CaseId), Int> {
   var sums = Map<(PieceId, CaseId), Int>()
@@ -264,12 +274,7 @@ fn joined(stays: [Stay]) -> Map<(PieceId, CaseId), Int> {
 test "staff who follow the calendar hang each piece for just the days in its record" (
   turns: [Turn; 14],
 ) {
-  var user = start_with_telltale_hours()
-  for turn in turns {
-    user.go_to(turn)
-    if user.app.selected_booking() is none { user.queue(turn) } else { user.rest(turn) }
-  }
-
+  user = after_turns(turns)
   var hung = List<Stay>()
   january = calendar.changeovers(user.app.museum, []).filter(line => line.month.month == 1)
   for id in user.app.museum.cases.keys() {
@@ -290,12 +295,7 @@ test "staff who follow the calendar hang each piece for just the days in its rec
 test "a merge in a month of rests keeps every stay's days, and is refused if two would share one" (
   turns: [Turn; 8],
 ) {
-  var user = start_with_telltale_hours()
-  for turn in turns {
-    user.go_to(turn)
-    if user.app.selected_booking() is none { user.queue(turn) } else { user.rest(turn) }
-  }
-
+  user = after_turns(turns)
   (before, stays) = (copy user.app.museum.value, user.recorded())
   for duplicate in before.pieces.keys() {
     for kept in before.pieces.keys().filter(id => id != duplicate) {
@@ -325,12 +325,7 @@ test "a merge in a month of rests keeps every stay's days, and is refused if two
 test "after any rests, each lane's panel has its piece's hours on record, or if it's empty, all" (
   turns: [Turn; 8],
 ) {
-  var user = start_with_telltale_hours()
-  for turn in turns {
-    user.go_to(turn)
-    if user.app.selected_booking() is none { user.queue(turn) } else { user.rest(turn) }
-  }
-
+  var user = after_turns(turns)
   for lane in 0..3 {
     user.app.lane = lane
     var hours = Hours.units(days(first_open_day, 31))

@@ -45,8 +45,8 @@ test "a stand-in comes down in time for its next case" {
 test "past light counts until it leaves the period, and the longest rested comes first" {
   var museum = museum_with([])
   for (id, code) in [(2, "2026-04"), (3, "2026-05"), (4, "2020-01")] {
-    loan = PastLight { span: span(code, code), lux: 1000, hours: 200, place: "Loan" }
-    museum.put_piece(Piece { ..piece(id), past: [loan] })
+    past = PastLight { span: span(code, code), lux: 1000, hours: 200, place: "Loan" }
+    museum.put_piece(Piece { ..piece(id), past: [past] })
   }
 
   expect offers(museum) == [(4, 3), (2, 3)]
@@ -70,8 +70,8 @@ test "a month on show with no light is a month of rest" {
 test "the least past light in the month before ends a rest, but none at all doesn't" {
   var museum = museum_with([])
   for (id, lux, hours) in [(2, 1, Hours.units(1)), (3, 0, 200), (4, 50, 0)] {
-    loan = PastLight { span: span("2027-03", "2027-03"), lux, hours, place: "Loan" }
-    museum.put_piece(Piece { ..piece(id), past: [loan] })
+    past = PastLight { span: span("2027-03", "2027-03"), lux, hours, place: "Loan" }
+    museum.put_piece(Piece { ..piece(id), past: [past] })
   }
 
   expect offers(museum) == [(3, 3), (4, 3)]
