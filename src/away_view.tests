@@ -119,6 +119,16 @@ test "a brightness or hours of 0 are dark, and need no last month" {
   expect user.press("6").contains("In the dark, at ")
 }
 
+test "with no last month, the total is for this month, or for the first if that's later" {
+  (first, expected) = each(
+    ("2026-01", "72,000 of 120,000 lux-hours in 5 years, by the end of Jan 2027"),
+    ("2030-06", "48,000 of 120,000 lux-hours in 5 years, by the end of Jun 2030"),
+  )
+  var user = sample_on_jan_9()
+  _ = user.send_away("everyday", "Store\t{first}")
+  expect user.press("6").contains(expected)
+}
+
 test "the keys are named on the screens and in the help, in 80 by 24" {
   var user = sample_on_jan_9()
   _ = user.send_away("red wedding", "Puebla\t2027-09")

@@ -1,4 +1,4 @@
-import ./driver { Driver, clear, down, escape, sample_on_jan_9, start_on_jan_8 }
+import ./driver { Driver, clear, down, escape, sample_on_jan_9, start_on_jan_8, up }
 import ./fixtures { booking, day, month, small_museum }
 import ./saved
 
@@ -52,6 +52,23 @@ test "the first hours, saved with From left alone, are corrected" {
   var user = sample_on_jan_9()
   _ = user.press("4e\t{clear}8\r")
   expect user.app.museum.schedule.weeks.size == 1 and user.total(1, "2027-01") == 36_800
+}
+
+test "later hours move with their From, and are dated 1900 once the first are removed" {
+  var user = sample_on_jan_9()
+  _ = user.press("4a{clear}2027-03-01\t{clear}8\r")
+  expect user.hours_in(["2027-03"]) == ["248"]
+
+  _ = user.press("{down}e{clear}2027-06-01\r")
+  expect user.app.museum.schedule.weeks.size == 2
+  expect user.hours_in(["2027-03", "2027-06"]) == ["208", "240"]
+
+  screen = user.press(up + "x")
+  expect user.app.pending is none and screen.contains("At first         Mon 8")
+  expect user.app.museum.schedule.weeks.map(week => week.from) == [day("1900-01-01")]
+  expect saved.encode(user.app.museum).contains(`"from": "1900-01-01"`)
+  expect user.total(1, "2027-01") == 36_800
+  expect user.app.due(booking(1, 1, "2026-11", "2027-06")) == month("2027-03")
 }
 
 test "a saved museum's first hours count from 1900, whatever their date" {

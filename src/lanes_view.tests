@@ -1,4 +1,4 @@
-import ./driver { Driver, escape, home, right, start_on_jan_8 }
+import ./driver { Driver, down, escape, home, right, sample_on_jan_9, start_on_jan_8 }
 import ./fixtures { booking, month, small_museum, year_in }
 
 // The cursor is in January, on a booking that has begun.
@@ -25,6 +25,18 @@ test "keys rearrange the queue, and u takes back each change" {
   expect user.year_after("x") == "11.333......"
   expect user.year_after("uuuuu") == "1122333....."
   expect user.press("u").contains("There's nothing to undo.")
+}
+
+test "undo goes back 100 changes, and no further" {
+  var user = sample_on_jan_9()
+  expect user.press(down.repeat(3) + right.repeat(8) + "+".repeat(101))
+    .contains("Silk-flowered huipil stays for 107 months.")
+
+  expect user.press("u".repeat(100)).contains("Undone.")
+  expect user.app.museum.bookings.has(booking(4, 4, "2027-09", "2028-03"))
+
+  oldest = copy user.app.museum.value
+  expect user.press("u").contains("There's nothing to undo.") and user.app.museum.value == oldest
 }
 
 test "a change that would put a piece in two cases is refused whole" {

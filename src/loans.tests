@@ -60,6 +60,21 @@ test "a loan can mark a later booking, and not itself" {
   expect user.total(4, "2028-02") == 60_000 and user.app.due(silk) is none
 }
 
+test "a loan that's edited to 0 lux loses its mark, though it still has no most lux" {
+  var user = sample_on_jan_9()
+  _ = user.send_away("gala", "Puebla\t2027-07\t2027-08\t50\t240")
+  expect user.absence_rows() == ["Gala huipil Puebla Jul 2027 Aug 2027 50 none ▼ Jul 2027"]
+  lit = user.press("")
+  expect lit.contains("94,800 of 60,000 lux-hours in 3 years, by the end of Jul 2027")
+  expect lit.contains("▼ 1 absence over the allowance.")
+  expect user.app.due(booking(1, 1, "2026-11", "2027-06")) == month("2027-04")
+
+  dark = user.press("e\t\t\t{clear}0\r")
+  expect dark.contains("82,800 of 60,000 lux-hours in 3 years, by the end of Aug 2027")
+  expect not dark.contains("absence over the allowance")
+  expect user.absence_rows() == ["Gala huipil Puebla Jul 2027 Aug 2027 0 none"]
+}
+
 test "the warning has the count and the soonest, and follows the date" {
   var museum = small_museum()
   museum.add_absence(loan(1, "2027-01", "2027-06"))

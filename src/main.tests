@@ -26,6 +26,11 @@ fn open_sample() -> HostProcess {
   program
 }
 
+fn open_sample_on_jan_9() -> HostProcess {
+  move_clock((time.parse("2027-01-09T12:00:00Z") else panic("it's a time")) - Clock.now())
+  open_sample()
+}
+
 fn saved_museum() -> Museum {
   text = read_file("plan/museum.json") else panic("nothing is saved")
   saved.decode(text) catch invalid { panic("{invalid.reason}") }
@@ -80,8 +85,7 @@ test "a loan is the same after quitting and reopening" with scenarios {
 
 test "a merge is saved, and the duplicate's light record goes" with scenarios {
   scenarios.run(main, autostart: false, () => {
-    move_clock((time.parse("2027-01-09T12:00:00Z") else panic("it's a time")) - Clock.now())
-    first = open_sample()
+    first = open_sample_on_jan_9()
     press(first, "2aRed wedding huipil\t\t\t90\t112\t300,000\t5\r", "Saved #15")
     press(first, "raPuebla\t2026-01\t2026-09\t50\t240\r", "Sep 2026")
     press(first, "\x1bw", "Wrote changeovers.csv")
@@ -97,6 +101,19 @@ test "a merge is saved, and the duplicate's light record goes" with scenarios {
     press(second, "2", "Technique")
     numbers = screen(second).lines()[3..].filter_map(row => (try row.words().first()).to_int())
     expect numbers.sorted() == List.filled_by(14, at => at + 1)
+  })
+}
+
+test "a new piece that gets a removed one's number takes over its light record" with scenarios {
+  scenarios.run(main, autostart: false, () => {
+    program = open_sample_on_jan_9()
+    press(program, "w", "Wrote changeovers.csv")
+    press(program, "2/heron\rx", "Removed Heron servilleta.")
+    press(program, "aRebozo\tMitla\tIkat\t70\t110\t25,000\t3\r", "Saved Rebozo.")
+    program.type_text("q")
+    expect program.wait_for_exit(5s) == 0
+    record = read_file("plan/light-records/piece-14.csv") else panic("there's no record")
+    expect record.contains("Piece,Rebozo (no. 14)") and not record.contains("Heron")
   })
 }
 

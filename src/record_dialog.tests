@@ -15,6 +15,17 @@ test "past light joins the record, and brings the mark forward" {
   expect not user.press("y").contains("Puebla") and user.app.marks.is_empty()
 }
 
+test "x asks before it removes the least past light, but not if it's at 0 lux or 0 hours" {
+  (lighting, asks) = each(("0\t240", false), ("50\t0", false), ("1\t0.01", true))
+  var user = sample_on_jan_9()
+  expect user.press("2/heron\rraPuebla\t2026-05\t2026-06\t{lighting}\r").contains("Jun 2026")
+
+  rows = rows_of(user.press("x"))
+  expect rows.any(row => row.contains("Months: May 2026 to Jun 2026")) == asks
+  expect (user.app.pending is not none) == asks
+  expect user.app.museum.piece(14).past.size == if asks { 1 } else { 0 }
+}
+
 test "a booked month isn't removed from the record" {
   var user = start_on_jan_8(small_museum([booking(1, 1, "2027-01", "2027-03")]))
   _ = user.press("rx" + escape)

@@ -36,6 +36,15 @@ test "a stand-in counts from the day after the rest" {
   expect user.january(5) == [(64, 1920)] and user.january(3) == [(152, 4560)]
 }
 
+test "once x removes the days before a rest, the stand-in counts from the 1st" {
+  var user = after_a_stand_in()
+  _ = user.press("2/white gauze\rrxy{escape}")
+  screen = user.press("1")
+  expect screen.contains("30 lux × 216 hours") and screen.contains("78,480 of 120,000")
+  expect rows_of(user.press("5")).filter(row => row.contains("Jan") and row.contains("Dim gallery"))
+    == ["Jan 2027 Dim gallery White gauze huipil Everyday huipil"]
+}
+
 test "a stand-in that's rested in its turn has just the days in between" {
   var user = after_a_stand_in()
   (date, hours, lux_hours) = each(("2027-01-20", 72, 2160), ("2027-01-09", 0, 0))

@@ -89,6 +89,15 @@ def try_a_restored_folder():
     assert files_in("restored") == before
 
 
+def try_a_deleted_folder():
+    program = Program("deleted", "--sample")
+    program.press("", "Gala huipil")
+    shutil.rmtree("deleted")
+    program.press("+\x0c", "NOT SAVED")
+    assert '"name": "Heron servilleta"' in program.quit(exit_code=1)
+    assert not os.path.exists("deleted")
+
+
 WEEK = [0, 8, 8, 8, 8, 9.25, 5.5]
 END = 2199 * 12 + 11
 HOURS_AWAY = 200.5
@@ -277,4 +286,5 @@ def try_a_large_museum():
 
 try_the_sample()
 try_a_restored_folder()
+try_a_deleted_folder()
 try_a_large_museum()
