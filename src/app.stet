@@ -4,9 +4,9 @@ import ./catalog { CaseId, PieceId }
 import ./catalog_view { PieceList }
 import ./dialogs { Dialog }
 import ./loans { LoanMark }
-import ./months { Month, Span }
+import ./months { Month, Span, Today }
 import ./museum { Booking, Museum, Refusal }
-import ./resting { Mark, Today }
+import ./resting { Mark }
 
 pub data Notice { text: Text = "", is_warning: Bool = false }
 

@@ -3,10 +3,9 @@ import time { Date }
 import ./away { Absence, Lighting }
 import ./catalog { Case, CaseId, Dimensions, LuxChange, Piece, PieceId }
 import ./light { Allowance, Amount, Lux }
-import ./months { Month, Span }
+import ./months { Month, Span, Today }
 import ./museum { Booking, Museum }
 import ./opening { MonthHours, Schedule, Week }
-import ./resting { Today }
 
 pub fn day(text: Str) -> Date { Date.parse(text) else panic("{text} isn't a date") }
 

@@ -2,9 +2,9 @@
 import file_changes
 import io
 import ./catalog { PieceId }
+import ./months { Today }
 import ./museum { Museum }
 import ./reports
-import ./resting { Today }
 import ./saved
 
 // Two copies of the program would overwrite each other's changes, so the second is turned away.

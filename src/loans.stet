@@ -6,9 +6,8 @@ import ./away { Absence, Lighting }
 import ./catalog { Piece }
 import ./exposure { absence_lights, all_light, away_light, is_overexposed }
 import ./light { Lux, in_period }
-import ./months { Month, Span }
+import ./months { Month, Span, Today }
 import ./museum { Museum }
-import ./resting { Today }
 
 // The absence has its piece in the light and over its allowance in this month, which isn't yet
 // past.

@@ -10,9 +10,9 @@ import zone { Zone }
 import extra/term_ui as ui
 import ./app { App }
 import ./folder { Seen }
+import ./months { Today }
 import ./museum { Museum }
 import ./opening { Schedule }
-import ./resting { Today }
 import ./sample
 import ./saved
 import ./view

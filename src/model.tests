@@ -6,10 +6,9 @@ import ./away { Absence, Lighting }
 import ./catalog { Case, CaseId, Dimensions, LuxChange, PastLight, Piece, PieceId }
 import ./fixtures { case, day, on, piece }
 import ./light { Allowance }
-import ./months { Span }
+import ./months { Span, Today }
 import ./museum { Booking, Museum }
 import ./opening { Schedule, SpecialDays, Week }
-import ./resting { Today }
 
 // January 2027, from which the drafts' months and the model's lists are counted.
 pub const first_month = (2027 - 1900) * 12

@@ -1,4 +1,4 @@
-// Months and runs of months, in which everything is planned.
+// Months and runs of months, in which everything is planned, and where today falls in them.
 import json { Json }
 import time
 
@@ -58,6 +58,13 @@ pub fn to_calendar(month: Month) -> time.YearMonth {
   claim from_calendar(result) == month
 
   time.YearMonth { year: first_year + month / 12, month: month % 12 + 1 }
+}
+
+pub data Today { date: Day, month: Month } where month == of_day(date)
+
+pub fn Today.of(date: time.Date) -> Today? {
+  day = try Day.of(date)
+  Today { date: day, month: of_day(day) }
 }
 
 // Reads a month such as 2027-03.

@@ -3,10 +3,10 @@ import csv
 import ./calendar { AwayLine, Changeover }
 import ./catalog { Piece, PieceId }
 import ./loans
-import ./months
+import ./months { Today }
 import ./museum { Museum }
 import ./record
-import ./resting { Today }
+import ./resting
 
 // Without this mark, Excel garbles accented letters.
 const byte_order_mark = "\u{feff}"

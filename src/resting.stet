@@ -1,23 +1,15 @@
 // Taking a piece down to rest, without losing the light that it has already had.
 part proofs/resting
 
-import time { Date }
 import ./away { Absence }
 import ./catalog { PastLight, Piece, PieceId }
 import ./exposure { is_overexposed }
 import ./lanes
-import ./loans
 import ./light { Dose, LuxHours }
-import ./months { Day, Month, Span }
+import ./loans
+import ./months { Day, Month, Span, Today }
 import ./museum { Booking, Museum, PartMonth, clashes, has_same_setting, holds_up }
 import ./stand_ins { StandIn }
-
-pub data Today { date: Day, month: Month } where month == months.of_day(date)
-
-pub fn Today.of(date: Date) -> Today? {
-  day = try Day.of(date)
-  Today { date: day, month: months.of_day(day) }
-}
 
 // The part of the booking from this month on.
 pub fn part_from(booking: Booking, month: Int) -> Booking? {

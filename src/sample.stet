@@ -1,10 +1,9 @@
 // A made-up collection for trying the program, with its plan placed around today.
 import ./catalog { Case, CaseId, Dimensions, PastLight, Piece, PieceId }
 import ./light { Allowance }
-import ./months { Span }
+import ./months { Span, Today }
 import ./museum { Booking, Museum, Refusal }
 import ./opening { Schedule }
-import ./resting { Today }
 
 const fugitive = Allowance { lux_hours: 60_000, years: 3 }
 const sensitive = Allowance { lux_hours: 120_000, years: 5 }
