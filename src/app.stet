@@ -6,6 +6,7 @@ import ./dialogs { Dialog }
 import ./loans { LoanMark }
 import ./months { Month, Span, Today }
 import ./museum { Booking, Museum, Refusal }
+import ./received
 import ./resting { Mark }
 
 pub data Notice { text: Text = "", is_warning: Bool = false }
@@ -71,7 +72,7 @@ pub type App {
   // Received light is only erased by a yes or an undo. The two helpers count as part of their
   // callers.
   claim every method except [answer_pending, undo, apply, set_museum] {
-    resting.keeps_light(old @museum, @museum, @today)
+    received.keeps_light(old @museum, @museum, @today)
   }
 
 pub fn App.new(take museum: Museum, today: Today) -> App {
@@ -89,7 +90,7 @@ pub fn App.attempt<E>(edit self, make: fn(Museum) -> Change fails Refusal | E) -
 
   if change.question is some(question) {
     @pending = Pending { change: Frozen.of(change), question }
-  } else if resting.erased_light(@museum, change.museum, @today) is some((piece, month)) {
+  } else if received.erased_light(@museum, change.museum, @today) is some((piece, month)) {
     @pending = Pending { change: Frozen.of(change), question: :erase(piece, month) }
   } else {
     @apply(change)
