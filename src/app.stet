@@ -3,11 +3,10 @@ import ./away { Absence }
 import ./catalog { CaseId, PieceId }
 import ./catalog_view { PieceList }
 import ./dialogs { Dialog }
-import ./loans { LoanMark }
+import ./marks { Marks, are_all_marks, is_due }
 import ./months { Month, Span, Today }
 import ./museum { Booking, Museum, Refusal }
 import ./received
-import ./resting { Mark }
 
 pub data Notice { text: Text = "", is_warning: Bool = false }
 
@@ -46,9 +45,7 @@ pub type App {
   // It's frozen because the state is copied for every key.
   pub readonly museum: Frozen<Museum>,
   pub readonly today: Today,
-  // In both, the soonest comes first.
-  pub readonly marks: List<Mark>,
-  pub readonly loan_marks: List<LoanMark>,
+  pub readonly marks: Marks,
   // Counts the changes to the museum.
   pub readonly revision: Int = 0,
   // Why the last change isn't on the disk.
@@ -67,8 +64,7 @@ pub type App {
   pub notice: Notice = Notice {},
 }
   // The marks are never out of date.
-  claim resting.are_all_marks(@museum, @marks, @today)
-  claim loans.are_all_marks(@museum, @loan_marks, @today)
+  claim are_all_marks(@museum, @marks, @today)
   // Received light is only erased by a yes or an undo. The two helpers count as part of their
   // callers.
   claim every method except [answer_pending, undo, apply, set_museum] {
@@ -76,9 +72,8 @@ pub type App {
   }
 
 pub fn App.new(take museum: Museum, today: Today) -> App {
-  marks = resting.marks(museum, today)
-  loan_marks = loans.marks(museum, today)
-  App { museum: Frozen.of(museum), today, marks, loan_marks, month: today.month }
+  marks = Marks.of(museum, today)
+  App { museum: Frozen.of(museum), today, marks, month: today.month }
 }
 
 // Every change to the museum comes through here. Returns false if it's refused.
@@ -127,8 +122,7 @@ pub fn App.undo(edit self) {
 fn App.set_museum(edit self, take museum: Frozen<Museum>) {
   @museum = museum
   @revision += 1
-  @marks = resting.marks(@museum, @today)
-  @loan_marks = loans.marks(@museum, @today)
+  @marks = Marks.of(@museum, @today)
   @move_cursor(0, 0)  // Its case may be gone.
 }
 
@@ -136,20 +130,19 @@ fn App.set_museum(edit self, take museum: Frozen<Museum>) {
 pub fn App.set_today(edit self, today: Today) {
   if today == @today { return }
   @today = today
-  @marks = resting.marks(@museum, @today)
-  @loan_marks = loans.marks(@museum, @today)
+  @marks = Marks.of(@museum, @today)
 }
 
 pub fn App.due(self, booking: Booking) -> Month? {
-  claim if @museum.bookings.has(booking) { resting.is_due(@museum, booking, result, @today) }
+  claim if @museum.bookings.has(booking) { is_due(@museum, :booked(booking), result, @today) }
 
-  @marks.first_where(mark => mark.booking == booking)?.due
+  @marks.bookings.first_where(mark => mark.booking == booking)?.due
 }
 
 pub fn App.loan_due(self, absence: Absence) -> Month? {
-  claim if @museum.absences.has(absence) { loans.is_due(@museum, absence, result, @today) }
+  claim if @museum.absences.has(absence) { is_due(@museum, :away(absence), result, @today) }
 
-  @loan_marks.first_where(mark => mark.absence == absence)?.due
+  @marks.loans.first_where(mark => mark.absence == absence)?.due
 }
 
 pub fn App.selected_case(self) -> CaseId? { @museum.cases.keys().get(@lane) }
@@ -170,9 +163,10 @@ pub fn App.move_cursor(edit self, lanes: Int, distance: Int) {
 }
 
 pub fn App.go_to_next_mark(edit self) {
-  here = @marks.find_where(mark => mark.due == @month and mark.booking.case == @selected_case())
-  next = if here is some(at) { (at + 1) % @marks.size } else { 0 }
-  mark = @marks.get(next) else return @tell("No piece has to come down early.")
+  here =
+    @marks.bookings.find_where(mark => mark.due == @month and mark.booking.case == @selected_case())
+  next = if here is some(at) { (at + 1) % @marks.bookings.size } else { 0 }
+  mark = @marks.bookings.get(next) else return @tell("No piece has to come down early.")
   @lane = @museum.cases.keys().find(mark.booking.case) else panic("a booking's case exists")
   @month = mark.due
 }

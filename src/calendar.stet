@@ -3,10 +3,9 @@
 import time { Date, YearMonth }
 import ./away { Absence }
 import ./catalog { CaseId, PieceId }
-import ./loans { LoanMark }
-import ./museum { Booking, Museum, PartMonth, last_rest }
-import ./resting { Mark }
+import ./marks { BookingMark, LoanMark, Marks }
 import ./months
+import ./museum { Booking, Museum, PartMonth, last_rest }
 
 pub data Changeover {
   // It isn't a Month, since a piece that stays to the end of the calendar comes down after it.
@@ -116,7 +115,7 @@ spec fn is_told(found: [Changeover], swap: Swap) -> Bool {
       and (swap.up is none or found.any(line => tells(line, swap) and line.day == swap.up_day)))
 }
 
-spec fn is_for(changeover: Changeover, mark: Mark) -> Bool {
+spec fn is_for(changeover: Changeover, mark: BookingMark) -> Bool {
   changeover.is_needed
     and number(changeover.month) == mark.due
     and changeover.case == mark.booking.case
@@ -124,7 +123,7 @@ spec fn is_for(changeover: Changeover, mark: Mark) -> Bool {
     and changeover.up is none
 }
 
-pub fn changeovers(museum: Museum, marks: [Mark]) -> List<Changeover> {
+pub fn changeovers(museum: Museum, marks: [BookingMark]) -> List<Changeover> {
   // Every line comes from a swap or a mark,
   claim every each in result {
     swaps(museum).any(swap => tells(each, swap)) or marks.any(mark => is_for(each, mark))
@@ -349,19 +348,19 @@ pub fn Entry.month(self) -> YearMonth {
 }
 
 // The whole calendar, in which each month's changeovers come before its absences.
-pub fn entries(museum: Museum, marks: [Mark], loan_marks: [LoanMark]) -> List<Entry> {
+pub fn entries(museum: Museum, marks: Marks) -> List<Entry> {
   claim every entry: Entry {
     result.has(entry) == match entry {
-      :changeover(each) => changeovers(museum, marks).has(each)
-      :away(line) => away_lines(museum, loan_marks).has(line)
+      :changeover(each) => changeovers(museum, marks.bookings).has(each)
+      :away(line) => away_lines(museum, marks.loans).has(line)
     }
   }
 
   claim every i in 1..result.size { number(result[i - 1].month()) <= number(result[i].month()) }
 
   // The sort is stable.
-  var all = changeovers(museum, marks).map(each => Entry.changeover(each))
-  all += away_lines(museum, loan_marks).map(line => Entry.away(line))
+  var all = changeovers(museum, marks.bookings).map(each => Entry.changeover(each))
+  all += away_lines(museum, marks.loans).map(line => Entry.away(line))
   all.sort_by(entry => (entry.month().year, entry.month().month))
   all
 }

@@ -6,7 +6,7 @@ import ./reports
 
 fn listed(bookings: [Booking]) -> List<Text> {
   museum = small_museum(bookings)
-  changeovers(museum, resting.marks(museum, on("2027-01-08"))).map(each => {
+  changeovers(museum, Marks.of(museum, on("2027-01-08")).bookings).map(each => {
     down = each.down.map(id => " -{id}") else ""
     up = each.up.map(id => " +{id}") else ""
     "{each.month} case {each.case}{down}{up}{if each.is_needed { "!" } else { "" }}"
@@ -46,7 +46,7 @@ test "the screen leaves out the months that are over" {
 type Below12 = Int where 0 <= it < 12
 
 // The rows for one case as one month begins, from what the lanes show then and the month before.
-fn rows_from_lanes(museum: Museum, case: CaseId, at: Int, marks: [Mark]) -> List<Text> {
+fn rows_from_lanes(museum: Museum, case: CaseId, at: Int, marks: [BookingMark]) -> List<Text> {
   names = [at - 1, at].map(each => {
     museum.booking_at(case, each).map(held => "Huipil {held.piece} (no. {held.piece})") else ""
   })
@@ -85,7 +85,7 @@ test "the saved calendar has one row for each change in the lanes and each mark,
 ) {
   museum = drafted(drafts)
   today = on("2027-01-08")
-  marks = resting.marks(museum, today)
+  marks = Marks.of(museum, today).bookings
   var expected = List<Text>()
   for at in month("2026-01")..month("2029-01") {
     for id in 1..=2 { expected += rows_from_lanes(museum, CaseId(id), at, marks) }

@@ -16,7 +16,7 @@ const columns = [
 
 pub fn show(edit app: App) {
   this_month = app.today.date.year_month()
-  coming = calendar.entries(app.museum, app.marks, app.loan_marks)
+  coming = calendar.entries(app.museum, app.marks)
     .filter(entry => this_month.months_until(entry.month()) >= 0)
   app.calendar_row = ui.table_list(
     "calendar",

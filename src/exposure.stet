@@ -1,8 +1,8 @@
-// Adds a piece's past light to its bookings and its loans, and finds when it must come down.
+// Adds a piece's past light to its bookings and its loans.
 import time { Date }
 import ./away { Absence }
 import ./catalog { CaseId, PastLight, Piece, PieceId }
-import ./light { Dose, Origin, exact_total, exceeds, in_period }
+import ./light { Dose, Origin, exact_total, in_period }
 import ./months { Day, Month }
 import ./museum { Booking, Museum, PartMonth, holds_up, last_rest }
 import ./opening { MonthHours, is_after }
@@ -423,22 +423,6 @@ pub proof fn totals_only_fall_in_the_store(museum: Museum, piece: Piece, month: 
     absence.piece != piece.id
       or away_light(absence, years, month) <= away_light(absence, years, month - 1)
   }
-}
-
-// The first month of the booking that would take its piece over its allowance. The piece must come
-// down before that month begins.
-pub fn due_down(museum: Museum, booking: Booking) -> Month? {
-  claim museum.pieces.get(booking.piece) is some(piece) and match result {
-    some(due) => booking.span.has(due)
-      and is_overexposed(museum, piece, due)
-      and every month in booking.span.first..due { not is_overexposed(museum, piece, month) }
-    none => every month in booking.span.first..=booking.span.last {
-      not is_overexposed(museum, piece, month)
-    }
-  }
-
-  piece = museum.piece(booking.piece)
-  light.first_month_over(doses(museum, piece), piece.allowance, booking.span)
 }
 
 // The last month, up to this one, in which the piece has any light.

@@ -4,13 +4,15 @@ import ./saved
 
 test "a closure takes its hours out of the month, and can lift a mark" {
   var user = start_on_jan_8(small_museum([booking(1, 1, "2027-01", "2027-04")]))
-  expect user.app.marks.size == 1
+  expect user.app.marks.bookings.size == 1
   screen = user.press("4s{clear}2027-03-01\t{clear}2027-03-26\t\tRepairs\r")
   expect screen.contains("2027-03-01 to 2027-03-26  Closed  Repairs")
-  expect user.app.museum.schedule.hours_in(month("2027-03")) == 50 and user.app.marks.is_empty()
+  expect user.app.museum.schedule.hours_in(month("2027-03")) == 50
+    and user.app.marks.bookings.is_empty()
 
   _ = user.press(down + "e\t\t{clear}0.25\r")
-  expect user.app.museum.schedule.hours_in(month("2027-03")) == 56.5 and user.app.marks.size == 1
+  expect user.app.museum.schedule.hours_in(month("2027-03")) == 56.5
+    and user.app.marks.bookings.size == 1
   _ = user.press("x")
   expect user.app.museum.schedule.special_days.is_empty()
 }
@@ -45,7 +47,7 @@ test "the first hours, saved with a later From, are added from that day" {
   screen = user.press("4e{clear}2027-06-01\t{clear}8\r")
   expect screen.contains("At first         Mon 0") and screen.contains("From 2027-06-01  Mon 8")
   expect user.app.pending is none and user.hours_in(["2027-05", "2027-06"]) == ["208", "240"]
-  expect user.total(1, "2027-01") == 31_600 and user.app.marks[0].due == month("2027-04")
+  expect user.total(1, "2027-01") == 31_600 and user.app.marks.bookings[0].due == month("2027-04")
 }
 
 test "the first hours, saved with From left alone, are corrected" {

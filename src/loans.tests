@@ -29,7 +29,7 @@ test "a booking that's made later can mark a loan, until it's undone" {
 
   screen = user.press("1+")
   expect screen.contains("Red wedding huipil stays for 2 months.") and screen.contains(warning)
-  expect user.app.marks.all(each => each.booking.piece != 2)
+  expect user.app.marks.bookings.all(each => each.booking.piece != 2)
   expect user.absence_rows() == ["Red wedding huipil Puebla Sep 2027 May 2028 50 45 ▼ May 2028"]
   expect user.press("").contains("128,800 of 120,000 lux-hours in 5 years, by the end of May 2028")
 
@@ -44,7 +44,7 @@ test "every screen warns of a marked loan, beside the marked bookings, which are
   expect screen.contains(warning) and screen.contains("▼ 3 bookings over the allowance.")
   for _ in 0..4 {
     _ = user.press("1n")
-    expect user.app.marks.any(each => each.due == user.app.month)
+    expect user.app.marks.bookings.any(each => each.due == user.app.month)
   }
 }
 
@@ -52,7 +52,7 @@ test "a loan can mark a later booking, and not itself" {
   var user = sample_on_jan_9()
   _ = user.send_away("silk", "Puebla\t2027-03\t2027-04\t50\t240")
   silk = user.app.museum.bookings[7]
-  expect user.app.loan_marks.is_empty() and user.app.due(silk) == month("2028-02")
+  expect user.app.marks.loans.is_empty() and user.app.due(silk) == month("2028-02")
   expect user.total(4, "2028-02") == 61_440
   expect user.absence_rows() == ["Silk-flowered huipil Puebla Mar 2027 Apr 2027 50 47"]
 

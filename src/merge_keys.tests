@@ -70,7 +70,7 @@ test "neighboring bookings stay two, each with its mark, and the piece stays up 
   lane = user.app.museum.lane(1)
   expect lane == [booking(1, 1, "2026-11", "2027-06"), booking(1, 1, "2027-07", "2027-11")]
   expect user.app.due(lane[0]) == month("2027-04") and user.app.due(lane[1]) == month("2027-07")
-  expect user.total(1, "2027-07") == 93_600 and user.app.marks.size == 4
+  expect user.total(1, "2027-07") == 93_600 and user.app.marks.bookings.size == 4
   expect reports.changeovers(user.app.museum, user.app.today)
       .lines()
       .filter(line => line.contains("Entrance case"))

@@ -6,6 +6,7 @@ import ./driver { down, escape, home, rows_of, squeezed, start_on_jan_8 }
 import ./exposure
 import ./fixtures { on }
 import ./loans
+import ./marks { Marks, booking_due }
 import ./model { AbsenceDraft, Plan, Small, World, first_month, horizon, is_away_in }
 import ./months { Span }
 import ./museum { Booking, Museum }
@@ -25,7 +26,7 @@ fn by_month(made: Museum, recorded: Piece) -> List<Int> {
 test "each booking is marked where the model first goes over" (world: World) {
   made = world.museum()
   for each in made.bookings {
-    expect resting.mark(made, each, world.today()) == world.due(Plan.of(made), each)
+    expect booking_due(made, each, world.today()) == world.due(Plan.of(made), each)
   }
 }
 
@@ -98,15 +99,15 @@ test "a curator who follows every mark overexposes nothing" (world: World) {
   for edit draft in planned.pieces { draft.past = none }
 
   var made = planned.museum()
-  while made.bookings.first_where(each => resting.mark(made, each, today) is not none)
+  while made.bookings.first_where(each => booking_due(made, each, today) is not none)
       is some(tired) {
-    due = resting.mark(made, tired, today) else panic("it's marked")
+    due = booking_due(made, tired, today) else panic("it's marked")
     gap = Booking { ..tired, span: Span { first: due, last: tired.span.last } }
     made = resting.rest(made, tired, gap.span, stand_ins.suggest(made, gap).first()?.booking, today)
   }
 
   // A marked loan is dimmed to its most lux, or called off if it has none.
-  while loans.marks(made, today).first() is some(mark) {
+  while Marks.of(made, today).loans.first() is some(mark) {
     most = loans.most_lux(made, mark.absence, today)
     made.remove_absence(mark.absence)
     if most is some(lux) and mark.absence.lighting is some(there) {
@@ -161,7 +162,7 @@ test "the screen says that all's well only if no piece is about to go over" (wor
   user.app.set_today(today)
 
   // The marks are followed, so that only past light and loans are left to do any harm.
-  while user.app.marks.first() is some(mark) {
+  while user.app.marks.bookings.first() is some(mark) {
     (user.app.lane, user.app.month) = (Int(mark.booking.case) - 1, mark.due)
     _ = user.press("se")
   }

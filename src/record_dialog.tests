@@ -9,10 +9,10 @@ test "past light joins the record, and brings the mark forward" {
   expect rows.has("Jun 2026 Puebla 45 200.5 9,022.5 18,045 past")
   expect rows.has("Jan 2027 Case 1 50 310 15,500 33,545 this month")
   expect rows.has("Feb 2027 Case 1 50 280 14,000 ▼ 47,545 planned")
-  expect user.app.marks.map(mark => mark.due) == [month("2027-02")]
+  expect user.app.marks.bookings.map(mark => mark.due) == [month("2027-02")]
 
   expect user.press(home + "x").contains("Erase light that's on record?")
-  expect not user.press("y").contains("Puebla") and user.app.marks.is_empty()
+  expect not user.press("y").contains("Puebla") and user.app.marks.bookings.is_empty()
 }
 
 test "x asks before it removes the least past light, but not if it's at 0 lux or 0 hours" {

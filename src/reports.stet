@@ -2,11 +2,10 @@
 import csv
 import ./calendar { AwayLine, Changeover }
 import ./catalog { Piece, PieceId }
-import ./loans
+import ./marks { Marks }
 import ./months { Today }
 import ./museum { Museum }
 import ./record
-import ./resting
 
 // Without this mark, Excel garbles accented letters.
 const byte_order_mark = "\u{feff}"
@@ -14,7 +13,7 @@ const byte_order_mark = "\u{feff}"
 pub fn changeovers(museum: Museum, today: Today) -> Text {
   var sheet = csv.Writer.for_people(',')
   sheet.write_row(["Start of month", "Case", "Take down", "Put up", "Note"])
-  for entry in calendar.entries(museum, resting.marks(museum, today), loans.marks(museum, today)) {
+  for entry in calendar.entries(museum, Marks.of(museum, today)) {
     match entry {
       :changeover(each) => sheet.write_row([
         "{each.month}",

@@ -67,7 +67,7 @@ test "a stand-in is offered for as long as its own days allow" {
   _ = user.press("2/everyday\re\t\t\t\t\t{clear}{allowance}\r")
   expect user.press("1" + down.repeat(3) + "s").contains(stay)
   _ = user.press("\r")
-  expect user.app.marks.all(mark => mark.booking.piece != 3)
+  expect user.app.marks.bookings.all(mark => mark.booking.piece != 3)
 }
 
 test "the queue says how long a piece is safe for, from the day after the rest" {

@@ -1,11 +1,10 @@
 // Taking a piece down to rest, without losing the light that it has already had.
 part proofs/resting
 
-import ./catalog { Piece, PieceId }
+import ./catalog { PieceId }
 import ./exposure { is_overexposed }
 import ./lanes
-import ./light
-import ./loans
+import ./marks
 import ./months { Month, Span, Today }
 import ./museum { Booking, Museum, PartMonth, clashes, has_same_setting, holds_up }
 import ./received { booked_in, given_in, parts_in, received_in }
@@ -14,142 +13,6 @@ import ./stand_ins { StandIn }
 // The part of the booking from this month on.
 pub fn part_from(booking: Booking, month: Int) -> Booking? {
   Booking { ..booking, span: try months.span(max(booking.span.first, month), booking.span.last) }
-}
-
-// The booking has its piece on show and over its allowance in this month, which isn't yet past.
-pub spec fn is_harmful(museum: Museum, booking: Booking, month: Int, today: Today) -> Bool {
-  today.month <= month
-    and booking.span.has(month)
-    and museum.pieces.get(booking.piece) is some(piece)
-    and is_overexposed(museum, piece, month)
-}
-
-// `due` is the booking's first harmful month, or none if it has none.
-pub spec fn is_due(museum: Museum, booking: Booking, due: Month?, today: Today) -> Bool {
-  (if due is some(first) { is_harmful(museum, booking, first, today) } else { true })
-    and every month in 0..(due else months.count) { not is_harmful(museum, booking, month, today) }
-}
-
-// The month in which the booking's piece must come down. It's too late for the months that are
-// over.
-pub fn mark(museum: Museum, booking: Booking, today: Today) -> Month? {
-  claim is_due(museum, booking, result, today)
-
-  exposure.due_down(museum, try part_from(booking, today.month))
-}
-
-// The piece of this booking must come down before the month `due`.
-pub data Mark { booking: Booking, due: Month }
-
-// Each mark is at its booking's first harmful month, and a booking with no mark has no such month.
-pub spec fn are_all_marks(museum: Museum, found: [Mark], today: Today) -> Bool {
-  found.all(
-    each => museum.bookings.has(each.booking) and is_due(museum, each.booking, each.due, today)
-  )
-    and every booking in museum.bookings {
-      is_due(museum, booking, none, today) or found.any(each => each.booking == booking)
-    }
-}
-
-// The soonest comes first.
-pub fn marks(museum: Museum, today: Today) -> List<Mark> {
-  claim are_all_marks(museum, result, today)
-  claim every i in 1..result.size { result[i - 1].due <= result[i].due }
-
-  found =
-    museum.bookings.filter_map(booking => Mark { booking, due: try mark(museum, booking, today) })
-  found.sorted_by(each => (each.due, each.booking.case))
-}
-
-// Whether the piece has light on record for this month, other than from a booking or a loan.
-spec fn has_unbooked_light(museum: Museum, piece: Piece, month: Int) -> Bool {
-  piece.past.any(past => past.span.has(month))
-    or museum.part_months.any(part => part.piece == piece.id and part.month() == month)
-}
-
-spec fn is_harmless_ahead(museum: Museum, piece: Piece, today: Today) -> Bool {
-  every month in today.month + 1..months.count {
-    if has_unbooked_light(museum, piece, month) { not is_overexposed(museum, piece, month) }
-  }
-}
-
-// Light can be on record for a later month if the file was edited by hand, or the clock was wrong.
-// It has no booking to mark, so this finds a piece that it takes over its allowance, and when.
-pub fn over_without_booking(museum: Museum, today: Today) -> (PieceId, Month)? {
-  claim match result {
-    some((id, month)) => month > today.month
-      and museum.pieces.get(id) is some(piece)
-      and has_unbooked_light(museum, piece, month)
-      and is_overexposed(museum, piece, month)
-    none => every _, piece in museum.pieces { is_harmless_ahead(museum, piece, today) }
-  }
-
-  for id, piece in museum.pieces {
-    if over_by_past_light(museum, piece, today) is some(month) { return (id, month) }
-  }
-
-  for part in museum.part_months {
-    if part.month() <= today.month { continue }
-    piece = museum.piece(part.piece)
-    if light.is_over(exposure.doses(museum, piece), piece.allowance, part.month()) {
-      return (part.piece, part.month())
-    }
-  }
-
-  // The search for the proof is long without this.
-  prove every part in museum.part_months {
-    part.month() <= today.month
-      or not is_overexposed(museum, museum.piece(part.piece), part.month())
-  }
-
-  none
-}
-
-fn over_by_past_light(museum: Museum, piece: Piece, today: Today) -> Month? {
-  claim match result {
-    some(month) => month > today.month
-      and has_unbooked_light(museum, piece, month)
-      and is_overexposed(museum, piece, month)
-    none => every month in today.month + 1..months.count {
-      if piece.past.any(past => past.span.has(month)) { not is_overexposed(museum, piece, month) }
-    }
-  }
-
-  for past in piece.past {
-    ahead = months.span(max(past.span.first, today.month + 1), past.span.last) else continue
-    doses = exposure.doses(museum, piece)
-    if light.first_month_over(doses, piece.allowance, ahead) is some(month) { return month }
-  }
-
-  none
-}
-
-// Marks only fall on months that are booked or lent, and this says that they and the warning above
-// are enough. With neither on the screen, a piece that's within its allowance now never goes over,
-// on show, away or in the store.
-pub proof fn unmarked_pieces_come_to_no_harm(
-  museum: Museum,
-  piece: Piece,
-  today: Today,
-  last: Int,
-) {
-  require are_all_marks(museum, [], today), loans.are_all_marks(museum, [], today)
-  require museum.pieces.get(piece.id) == piece, today.month <= last
-  require is_harmless_ahead(museum, piece, today)
-  require not is_overexposed(museum, piece, today.month)
-  decreases last - today.month
-  claim not is_overexposed(museum, piece, last)
-
-  if last > today.month {
-    unmarked_pieces_come_to_no_harm(museum, piece, today, last - 1)
-    if not has_unbooked_light(museum, piece, last)
-        and not museum.bookings.any(booking => booking.piece == piece.id and booking.span.has(last))
-        and not museum.absences.any(
-          absence => absence.piece == piece.id and exposure.absence_lights(absence, last)
-        ) {
-      exposure.totals_only_fall_in_the_store(museum, piece, last)
-    }
-  }
 }
 
 // Whether `part` is all of the booking before the gap, or all of it after the stand-in.
@@ -253,7 +116,7 @@ pub fn rest(
   claim if succeeds and is_offered and stand_in is some(relief) {
     every absence in result.absences {
       if absence.piece == relief.piece and absence.span().last >= gap.first {
-        loans.is_due(result, absence, none, today)
+        marks.is_due(result, :away(absence), none, today)
       }
     }
   }

@@ -1,5 +1,6 @@
 import ./fixtures { booking, case, day, month, on, piece, small_museum, span, year_in }
 import ./light { Dose, Lux }
+import ./marks { over_without_booking }
 import ./opening { DayHours, Schedule, Week }
 import ./received { erased_light }
 import ./stand_ins
@@ -13,13 +14,6 @@ fn rested(stand_in: Booking?, date: Str) -> Museum {
 
 fn doses_in_april(museum: Museum) -> List<Dose> {
   exposure.doses(museum, museum.piece(PieceId(1))).filter(dose => dose.month == month("2027-04"))
-}
-
-test "a piece that's overdue is marked for this month, and a booking that has ended isn't" {
-  museum = small_museum([long()])
-  expect mark(museum, long(), on("2027-01-08")) == month("2027-04")
-  expect mark(museum, long(), on("2027-06-08")) == month("2027-06")
-  expect mark(museum, long(), on("2027-10-01")) is none
 }
 
 test "the piece keeps the months that its stand-in can't cover" {

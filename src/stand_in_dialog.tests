@@ -18,7 +18,7 @@ test "stand-ins follow one another until the whole booking is safe" {
   expect user.press(down + "\r").contains("Huipil 3 stands in, Apr 2027 to Jun 2027.")
   expect year_in(user.app.museum, 1) == "11133311...."
   _ = user.press("s\r")
-  expect year_in(user.app.museum, 1) == "11133322...." and user.app.marks.is_empty()
+  expect year_in(user.app.museum, 1) == "11133322...." and user.app.marks.bookings.is_empty()
 }
 
 test "a piece that has no mark rests from the cursor" {
@@ -76,12 +76,12 @@ test "a corrected brightness counts for the days before a piece came down" {
     booking(1, 2, "2027-03", "2027-04"),
   ]))
   _ = user.press("se")
-  expect user.app.marks.is_empty()
+  expect user.app.marks.bookings.is_empty()
 
   // The case turns out to have been at 250 lux since the month began, and not 50.
   _ = user.press("3e\t\t\t{clear}250\r")
   expect user.press("2r").contains("20,000")
-  expect user.app.marks.map(mark => mark.due) == [month("2027-04")]
+  expect user.app.marks.bookings.map(mark => mark.due) == [month("2027-04")]
 }
 
 test "a community is the same with a straight apostrophe or a curly one" {

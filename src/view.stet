@@ -9,8 +9,8 @@ import ./catalog_view
 import ./dialogs
 import ./hours_view
 import ./lanes_view
+import ./marks
 import ./months { Month }
-import ./resting
 
 pub fn show(edit app: App) {
   // A notice lasts until the next key.
@@ -97,7 +97,7 @@ fn status_line(app: App) {
     ui.text("NOT SAVED, and still trying: {problem}", style: Style { color: :red, reverse: true })
   }
 
-  unmarked = resting.over_without_booking(app.museum, app.today)
+  unmarked = marks.over_without_booking(app.museum, app.today)
   if unmarked is some((piece, month)) {
     ui.text(
       "▼ {app.museum.label(piece)} goes over in {months.name(month)}, by past light that's dated ahead.",
@@ -105,8 +105,8 @@ fn status_line(app: App) {
     )
   }
 
-  if app.loan_marks.first() is some(mark) {
-    count = app.loan_marks.size.with_noun("absence", "absences")
+  if app.marks.loans.first() is some(mark) {
+    count = app.marks.loans.size.with_noun("absence", "absences")
     ui.text(marks_warning(app, count, mark.absence.piece, mark.due), style: Style { color: :red })
   }
 
@@ -116,15 +116,15 @@ fn status_line(app: App) {
     })
   }
 
-  soonest = app.marks.first() else {
-    if unmarked is none and app.loan_marks.is_empty() {
+  soonest = app.marks.bookings.first() else {
+    if unmarked is none and app.marks.loans.is_empty() {
       ui.label("Nothing has to come down early.", style: Style { dim: true })
     }
 
     return
   }
 
-  count = app.marks.size.with_noun("booking", "bookings")
+  count = app.marks.bookings.size.with_noun("booking", "bookings")
   ui.label(marks_warning(app, count, soonest.booking.piece, soonest.due), style: Style {
     color: :yellow,
   })
