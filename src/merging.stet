@@ -1,129 +1,164 @@
-// What a merge does to the light. `Museum.merged` makes the change, and this has only claims.
-import ./catalog { PieceId }
-import ./exposure {
-  all_light, booked_hours, booked_light, light_away, light_from, light_from_parts, part_light,
+// Merges a piece that was entered twice. proofs/merging.stet says what that does to the light.
+part of museum
+
+// `other` is nowhere else while `one` is on show or away, and none of its rests would take days
+// from a stay of `one`'s.
+pub spec fn is_apart(museum: Museum, one: PieceId, other: PieceId) -> Bool {
+  (every booking in museum.bookings {
+    if booking.piece == one {
+      museum.bookings.all(
+        each => each.piece != other or not clashes(each, Booking { ..booking, piece: other })
+      )
+        and is_home(museum.absences, other, booking.span)
+        and every part in museum.part_months {
+          if part.piece == other and booking.span.has(part.month()) {
+            not is_after(part.until, museum.rest_before(booking, part.month()))
+          }
+        }
+    }
+  })
+    and (every at, part in museum.part_months {
+      if part.piece == one {
+        museum.absences.all(each => not contradicts(each, PartMonth { ..part, piece: other }))
+          and every earlier in museum.part_months[..at] {
+            if earlier.piece == other and earlier.month() == part.month() {
+              not is_after(earlier.until, museum.rest_before_part(at))
+            }
+          }
+      }
+    })
+    and every absence in museum.absences {
+      absence.piece != one or is_home(museum.absences, other, absence.span())
+    }
 }
-import ./months { Month }
-import ./museum { Booking, Museum, is_apart, is_merged, owner_after }
 
-spec data Merge { before: Museum, after: Museum, duplicate: PieceId, kept: PieceId }
-
-// What `Museum.merged` claims of every merge that it accepts.
-spec fn Merge.is_made(self) -> Bool {
-  @duplicate != @kept
-    and is_apart(@before, @duplicate, @kept)
-    and is_apart(@before, @kept, @duplicate)
-    and is_merged(@before, @after, @duplicate, @kept)
+pub spec fn owner_after(id: PieceId, duplicate: PieceId, kept: PieceId) -> PieceId {
+  if id == duplicate { kept } else { id }
 }
 
-spec fn Merge.moved(self, booking: Booking) -> Booking {
-  Booking { ..booking, piece: owner_after(booking.piece, @duplicate, @kept) }
+// The duplicate is gone, all that was its is the kept piece's, and nothing else has changed.
+pub spec fn is_merged(before: Museum, after: Museum, duplicate: PieceId, kept: PieceId) -> Bool {
+  before.pieces.get(duplicate) is some(gone)
+    and before.pieces.get(kept) is some(piece)
+    and after.pieces.get(kept) is some(joined)
+    and joined.past == piece.past + gone.past
+    and joined == Piece { ..piece, past: joined.past }
+    and not after.pieces.has(duplicate)
+    and (every id: PieceId {
+      id == duplicate or id == kept or after.pieces.get(id) == before.pieces.get(id)
+    })
+    and identical(after.cases, before.cases)
+    and identical(after.schedule, before.schedule)
+    and after.bookings == before.bookings.map(each => Booking {
+      ..each,
+      piece: owner_after(each.piece, duplicate, kept),
+    })
+    and after.part_months == before.part_months.map(each => PartMonth {
+      ..each,
+      piece: owner_after(each.piece, duplicate, kept),
+    })
+    and after.absences == before.absences.map(each => Absence {
+      ..each,
+      piece: owner_after(each.piece, duplicate, kept),
+    })
 }
 
-spec fn total(museum: Museum, id: PieceId, years: Int, last: Int) -> Int {
-  piece = museum.pieces.get(id) else return 0
-  all_light(museum, piece, years, last)
-}
+// The same museum, in which all that was the duplicate's is the kept piece's.
+pub fn Museum.merged(self, duplicate: PieceId, kept: PieceId) -> Museum {
+  require duplicate != kept
 
-// A period of 300 years goes back to the start of the calendar, so this leaves just the one month.
-spec fn light_in(museum: Museum, id: PieceId, month: Month) -> Int {
-  total(museum, id, 300, month) - total(museum, id, 300, month - 1)
-}
+  // Nothing is refused without cause.
+  claim succeeds
+    == (@pieces.has(duplicate)
+      and @pieces.has(kept)
+      and is_apart(self, duplicate, kept)
+      and is_apart(self, kept, duplicate)
+      and every booking in @bookings {
+        booking.piece != duplicate
+          or is_fitting(Booking { ..booking, piece: kept }, @pieces, @cases)
+      })
 
-// In each month, the kept piece has what the two entries had, and any other has what it had.
-pub proof fn no_light_is_lost_or_gained(merge: Merge, id: PieceId, month: Month) {
-  require merge.is_made(), id != merge.duplicate
-  claim light_in(merge.after, id, month)
-    == light_in(merge.before, id, month)
-      + if id == merge.kept { light_in(merge.before, merge.duplicate, month) } else { 0 }
+  claim if succeeds { is_merged(self, result, duplicate, kept) }
 
-  if merge.after.pieces.has(id) {
-    totals_add_up(merge, id, 300, month)
-    totals_add_up(merge, id, 300, month - 1)  // The month is the difference of these two.
+  gone = @pieces.get(duplicate) else fail Refusal.unknown_piece(duplicate)
+  piece = @pieces.get(kept) else fail Refusal.unknown_piece(kept)
+  @check_apart(duplicate, kept)
+  @check_apart(kept, duplicate)
+  for booking in @bookings {
+    if booking.piece == duplicate and not fits(piece.size, @case(booking.case).size) {
+      fail Refusal.does_not_fit(Booking { ..booking, piece: kept })
+    }
   }
+
+  var changed = Museum {
+    ..self,
+    bookings: @bookings.map(each => Booking { ..each, piece: heir(each.piece, duplicate, kept) }),
+    part_months: @part_months.map(each => PartMonth {
+      ..each,
+      piece: heir(each.piece, duplicate, kept),
+    }),
+    absences: @absences.map(each => Absence { ..each, piece: heir(each.piece, duplicate, kept) }),
+  }
+
+  changed.put_piece(Piece { ..piece, past: piece.past + gone.past })
+  changed.remove_piece(duplicate)
+  changed
 }
 
-// The same, for every rolling period.
-pub proof fn totals_add_up(merge: Merge, id: PieceId, years: Int, last: Int) {
-  spec before = merge.before
-  spec after = merge.after
-
-  require merge.is_made(), after.pieces.has(id)
-
-  claim total(after, id, years, last)
-    == total(before, id, years, last)
-      + if id == merge.kept { total(before, merge.duplicate, years, last) } else { 0 }
-
-  bookings_add_up(merge, id, years, last)
-  part_months_add_up(merge, id, years, last)
-  absences_add_up(merge, id, years, last)
+fn heir(id: PieceId, duplicate: PieceId, kept: PieceId) -> PieceId {
+  if id == duplicate { kept } else { id }
 }
 
-// No stay begins on another day than it did.
-pub proof fn a_booking_keeps_its_days(merge: Merge, booking: Booking, month: Int) {
-  require merge.is_made(), merge.before.bookings.has(booking), booking.span.has(month)
-  claim merge.after.rest_before(merge.moved(booking), month)
-    == merge.before.rest_before(booking, month)
-}
+// Fails if `other` is in the way of any of `one`'s bookings, part months or absences. A rest is in
+// the way of a later stay that counts that day, since the stay would lose its days until then.
+fn Museum.check_apart(self, one: PieceId, other: PieceId) {
+  claim succeeds == is_apart(self, one, other)
 
-pub proof fn a_part_month_keeps_its_days(merge: Merge, at: Size) {
-  require merge.is_made(), at < merge.before.part_months.size
-  claim merge.after.rest_before_part(at) == merge.before.rest_before_part(at)
-}
-
-proof fn bookings_add_up(merge: Merge, id: PieceId, years: Int, last: Int) {
-  spec before = merge.before
-  spec after = merge.after
-
-  require merge.is_made(), id != merge.duplicate
-
-  claim light_from(after, after.bookings, id, years, last)
-    == light_from(before, before.bookings, id, years, last)
-      + if id == merge.kept {
-        light_from(before, before.bookings, merge.duplicate, years, last)
-      } else {
-        0
+  for booking in @bookings {
+    if booking.piece != one { continue }
+    here = Refusal.piece_is_booked(booking)
+    for each in @bookings {
+      if each.piece == other and each.span.overlaps(booking.span) {
+        fail Refusal.two_places(here, :piece_is_booked(each))
       }
+    }
 
-  prove every each in before.bookings {
-    booked_light(after, merge.moved(each), years, last) == booked_light(before, each, years, last)
-  } by {
-    prove every month: Month {
-      if each.span.has(month) {
-        booked_hours(after, merge.moved(each).piece, each.case, month)
-          == booked_hours(before, each.piece, each.case, month)
+    if @absence_during(other, booking.span) is some(absence) {
+      fail Refusal.two_places(here, :piece_is_away(absence))
+    }
+
+    for part in @part_months {
+      if part.piece == other
+          and booking.span.has(part.month())
+          and part.ends_after(@rest_before(booking, part.month())) {
+        fail Refusal.two_places(here, :was_on_show(part))
       }
-    } by {
-      if each.span.has(month) { a_booking_keeps_its_days(merge, each, month) }
+    }
+  }
+
+  for at, part in @part_months {
+    if part.piece != one { continue }
+    after = @rest_before_part(at)
+    for earlier in @part_months[..at] {
+      if earlier.piece == other and earlier.month() == part.month() and earlier.ends_after(after) {
+        fail Refusal.two_places(:was_on_show(part), :was_on_show(earlier))
+      }
+    }
+
+    for absence in @absences {
+      if not can_follow(absence, PartMonth { ..part, piece: other }) {
+        fail Refusal.two_places(:was_on_show(part), :piece_is_away(absence))
+      }
+    }
+  }
+
+  for absence in @absences {
+    if absence.piece == one and @absence_during(other, absence.span()) is some(each) {
+      fail Refusal.two_places(:piece_is_away(absence), :piece_is_away(each))
     }
   }
 }
 
-proof fn part_months_add_up(merge: Merge, id: PieceId, years: Int, last: Int) {
-  spec before = merge.before
-  spec count = before.part_months.size
-
-  require merge.is_made(), id != merge.duplicate
-
-  claim light_from_parts(merge.after, count, id, years, last)
-    == light_from_parts(before, count, id, years, last)
-      + if id == merge.kept {
-        light_from_parts(before, count, merge.duplicate, years, last)
-      } else {
-        0
-      }
-
-  prove every at in 0..count { part_light(merge.after, at) == part_light(before, at) } by {
-    a_part_month_keeps_its_days(merge, at)
-  }
-}
-
-proof fn absences_add_up(merge: Merge, id: PieceId, years: Int, last: Int) {
-  spec absences = merge.before.absences
-
-  require merge.is_made(), id != merge.duplicate
-
-  claim light_away(merge.after.absences, id, years, last)
-    == light_away(absences, id, years, last)
-      + if id == merge.kept { light_away(absences, merge.duplicate, years, last) } else { 0 }
+fn PartMonth.ends_after(self, rest: Day?) -> Bool {
+  if rest is some(day) { @until > day } else { true }
 }
