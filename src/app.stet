@@ -4,6 +4,7 @@ import ./catalog { CaseId, PieceId }
 import ./catalog_view { PieceList }
 import ./dialogs { Dialog }
 import ./marks { Marks, are_all_marks, is_due }
+import ./messages
 import ./months { Month, Span, Today }
 import ./museum { Booking, Museum, Refusal }
 import ./received
@@ -79,7 +80,7 @@ pub fn App.new(take museum: Museum, today: Today) -> App {
 // Every change to the museum comes through here. Returns false if it's refused.
 pub fn App.attempt<E>(edit self, make: fn(Museum) -> Change fails Refusal | E) -> Bool {
   change = make(@museum) catch Refusal(refusal) {
-    @warn("Not possible: {@museum.explain(refusal)}")
+    @warn("Not possible: {messages.explain(@museum, refusal)}")
     return false
   }
 

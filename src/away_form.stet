@@ -4,6 +4,7 @@ import ./away { Absence, Lighting }
 import ./catalog { PieceId }
 import ./form { Field, Fields }
 import ./form_dialog { Form }
+import ./messages
 import ./months { Month }
 import ./museum { Museum }
 import ./opening
@@ -35,7 +36,7 @@ pub fn save(museum: Museum, piece: PieceId, before: Absence?, fields: Fields) ->
   var changed = museum
   if before is some(replaced) { changed.remove_absence(replaced) }
   changed.add_absence(absence)
-  Change { museum: changed, done: museum.whereabouts(absence), absence }
+  Change { museum: changed, done: messages.whereabouts(museum, absence), absence }
 }
 
 fn read_absence(piece: PieceId, fields: Fields) -> Absence {

@@ -7,6 +7,7 @@ import ./away_form { absence_form }
 import ./exposure
 import ./light
 import ./loans
+import ./messages
 import ./months
 import ./opening
 
@@ -80,7 +81,7 @@ fn most_lux_name(app: App, absence: Absence) -> Text {
 
 // The columns are often too narrow for the names.
 fn details(app: App, absence: Absence) {
-  ui.text(app.museum.whereabouts(absence), style: Style { bold: true })
+  ui.text(messages.whereabouts(app.museum, absence), style: Style { bold: true })
   ui.label(lighting_name(absence))
 
   piece = app.museum.piece(absence.piece)

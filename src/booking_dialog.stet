@@ -5,6 +5,7 @@ import ./app { App, Change }
 import ./catalog { CaseId, PieceId, fits }
 import ./dialogs { Outcome }
 import ./lanes
+import ./messages
 import ./months { Month }
 import ./museum { Booking, Museum }
 import ./queuing
@@ -28,7 +29,7 @@ const months_ahead = 36
 
 pub fn open(edit app: App, case: CaseId) {
   first = lanes.first_empty_month(app.museum, case, app.month)
-    else return app.warn(app.museum.explain(:outside_calendar))
+    else return app.warn(messages.explain(app.museum, :outside_calendar))
   var picker = Picker { case, first, length: min(usual_length, months.count - first) }
   picker.search(app.museum)
   if picker.found.is_empty() {

@@ -6,6 +6,7 @@ import ./booking_dialog
 import ./exposure
 import ./lanes
 import ./light
+import ./messages
 import ./months { Month }
 import ./museum { Booking }
 import ./opening
@@ -105,7 +106,7 @@ fn details(app: App) {
 fn booking_details(app: App, booking: Booking) {
   piece = app.museum.piece(booking.piece)
   total = light.total(exposure.doses(app.museum, piece), piece.allowance.years, app.month)
-  ui.label(app.museum.description(piece.id), style: Style { bold: true })
+  ui.label(messages.description(app.museum, piece.id), style: Style { bold: true })
   ui.label("{light.amount_name(total)} of {piece.allowance.name()}, by the end of this month")
 
   booked = "Booked {booking.span.name()}."

@@ -4,6 +4,7 @@ import ./catalog { Dimensions, PastLight, Piece, PieceId }
 import ./exposure
 import ./fixtures { booking, day, in_the_dark, loan, piece, small_museum, span }
 import ./light { Allowance, Dose }
+import ./messages
 import ./museum { Booking, Museum, PartMonth }
 import ./opening { Schedule, Week }
 import ./saved
@@ -39,7 +40,7 @@ fn lines_of(made: Museum, ids: [PieceId]) -> List<Dose> {
 }
 
 fn why_not(made: Museum, duplicate: PieceId, kept: PieceId) -> Text {
-  _ = made.merged(duplicate, kept) catch refusal { return made.explain(refusal) }
+  _ = made.merged(duplicate, kept) catch refusal { return messages.explain(made, refusal) }
   ""
 }
 

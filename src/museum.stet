@@ -1,6 +1,6 @@
 // The collection, its bookings and its absences. Every change goes through here, so nothing can
 // break the rules about where a piece may be.
-part merging
+part merging, names
 
 import ./away { Absence }
 import ./catalog { Case, CaseId, Piece, PieceId, fits, plain_spelling }
@@ -81,10 +81,6 @@ pub type Museum {
     (@name_counts.get(spelling) else 0) == count_named(@pieces, spelling)
   }
 
-spec fn count_named(pieces: Map<PieceId, Piece>, spelling: Text) -> Int {
-  pieces.values().count(piece => plain_spelling(piece.name) == spelling)
-}
-
 pub spec fn clashes(one: Booking, other: Booking) -> Bool {
   (one.piece == other.piece or one.case == other.case)
     and max(one.span.first, other.span.first) <= min(one.span.last, other.span.last)
@@ -157,36 +153,6 @@ pub fn Museum.piece(self, id: PieceId) -> read Piece {
 
 pub fn Museum.case(self, id: CaseId) -> read Case {
   @cases.get(id) else panic("a case's id comes from this museum")
-}
-
-// What the screens call a piece. Its number comes first if another piece has its name.
-pub fn Museum.label(self, id: PieceId) -> Text {
-  claim @pieces.get(id) is some(piece)
-    and result
-      == if count_named(@pieces, plain_spelling(piece.name)) > 1 {
-        "#{id} {piece.name}"
-      } else {
-        piece.name
-      }
-
-  name = @piece(id).name
-  if (@name_counts.get(plain_spelling(name)) else 0) > 1 { "#{id} {name}" } else { name }
-}
-
-pub fn Museum.description(self, id: PieceId) -> Text {
-  piece = @piece(id)
-  parts = [@label(id), piece.community, piece.technique, piece.size.name()]
-  parts.filter(part => not part.is_empty()).join(" · ")
-}
-
-fn count_name(edit counts: Frozen<Map<Text, Int>>, name: Str, change: Int) {
-  spelling = plain_spelling(name)
-  count = (counts.get(spelling) else 0) + change
-  counts.edit_value(map => if count == 0 {
-    _ = map.swap_remove(spelling)
-  } else {
-    map[spelling] = count
-  })
 }
 
 pub fn Museum.next_piece_id(self) -> PieceId {
@@ -396,27 +362,4 @@ pub fn Museum.lane(self, case: CaseId) -> List<Booking> {
 
 pub fn Museum.booking_at(self, case: CaseId, month: Int) -> Booking? {
   @bookings.first_where(booking => booking.case == case and booking.span.has(month))
-}
-
-pub fn Museum.whereabouts(self, absence: Absence) -> Text {
-  "{@label(absence.piece)} is away at {absence.place}, {absence.months_name()}."
-}
-
-// The refusal has to have come from a change to this museum.
-pub fn Museum.explain(self, refusal: Refusal) -> Text {
-  match refusal {
-    :unknown_piece(id) => "There's no piece {id}."
-    :outside_calendar => "The calendar runs from {months.first_year} to {months.last_year}."
-    :unknown_case(id) => "There's no case {id}."
-    :does_not_fit(booking) =>
-      "{@label(booking.piece)} wouldn't fit in {@case(booking.case).name} ({booking.span.name()})."
-    :piece_is_booked(booking) =>
-      "{@label(booking.piece)} is in {@case(booking.case).name}, {booking.span.name()}."
-    :case_is_booked(booking) =>
-      "{@case(booking.case).name} holds {@label(booking.piece)}, {booking.span.name()}."
-    :was_on_show(part) => "{@label(part.piece)} was in {@case(part.case).name} until {part.until}."
-    :piece_is_away(absence) => @whereabouts(absence)
-    :two_places(one, other) =>
-      "{@explain(one)} {@explain(other)} One piece can't be in both places at once."
-  }
 }

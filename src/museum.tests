@@ -1,5 +1,6 @@
 import ./catalog { Dimensions }
 import ./fixtures { booking, case, day, in_the_dark, loan, month, piece, small_museum }
+import ./messages
 
 test "a piece can go straight to another case, but can't share a month with it" {
   first = booking(1, 1, "2027-01", "2027-03")
@@ -8,7 +9,8 @@ test "a piece can go straight to another case, but can't share a month with it" 
   expect museum.book(booking(2, 1, "2026-01", "2028-01")) fails :case_is_booked(_)
   museum.book(booking(1, 2, "2027-04", "2027-04"))
   expect museum.booking_at(CaseId(1), month("2027-03")) == first
-  expect museum.explain(:piece_is_booked(first)) == "Huipil 1 is in Case 1, Jan 2027 to Mar 2027."
+  expect messages.explain(museum, :piece_is_booked(first))
+    == "Huipil 1 is in Case 1, Jan 2027 to Mar 2027."
 }
 
 test "a piece isn't turned on its side to fit" {
@@ -60,7 +62,7 @@ test "a piece can leave straight from a case or another place, but can't share a
   museum.add_absence(loan(2, "2027-01", "2027-05"))
   expect museum.add_absence(in_the_dark(1, "2027-05", "")) fails :piece_is_away(_)
   museum.add_absence(in_the_dark(1, "2027-06", ""))
-  expect museum.absences.map(absence => museum.explain(:piece_is_away(absence))) == [
+  expect museum.absences.map(absence => messages.explain(museum, :piece_is_away(absence))) == [
     "Huipil 1 is away at Puebla, Apr 2027 to May 2027.",
     "Huipil 2 is away at Puebla, Jan 2027 to May 2027.",
     "Huipil 1 is away at Conservation, from Jun 2027 until further notice.",

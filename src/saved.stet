@@ -2,6 +2,7 @@
 import json { Json }
 import ./away { Absence }
 import ./catalog { Case, Piece }
+import ./messages
 import ./museum { Booking, Museum, PartMonth, Refusal }
 import ./opening { Schedule, SpecialDays, Weeks }
 
@@ -38,7 +39,7 @@ pub fn decode(bytes: [u8]) -> Museum {
   saved = json.decode_saved<Saved>(bytes) catch e { fail Invalid { reason: "{e}" } }
   var museum = Museum.new(Schedule.new(saved.weeks, saved.special_days))
   enter(edit museum, saved) catch Refusal(refusal) {
-    fail Invalid { reason: "a booking isn't possible. {museum.explain(refusal)}" }
+    fail Invalid { reason: "a booking isn't possible. {messages.explain(museum, refusal)}" }
   }
 
   museum
@@ -58,13 +59,13 @@ fn enter(edit museum: Museum, saved: Saved) {
   for booking in saved.bookings { museum.book(booking) }
   for part in saved.part_months {
     museum.add_part_month(part) catch refusal {
-      fail Invalid { reason: "a part month isn't possible. {museum.explain(refusal)}" }
+      fail Invalid { reason: "a part month isn't possible. {messages.explain(museum, refusal)}" }
     }
   }
 
   for absence in saved.absences {
     museum.add_absence(absence) catch refusal {
-      fail Invalid { reason: "an absence isn't possible. {museum.explain(refusal)}" }
+      fail Invalid { reason: "an absence isn't possible. {messages.explain(museum, refusal)}" }
     }
   }
 }

@@ -4,6 +4,7 @@ import extra/term_ui as ui
 import extra/tui { Style }
 import ./app { App, Change }
 import ./dialogs { Outcome }
+import ./messages
 import ./months
 import ./museum { Booking }
 import ./resting
@@ -82,7 +83,7 @@ fn offer_table(app: App, edit choice: Choice) {
   )
 
   piece = choice.offers[choice.selected].booking.piece
-  ui.label(app.museum.description(piece), style: Style { dim: true })
+  ui.label(messages.description(app.museum, piece), style: Style { dim: true })
 }
 
 table kinship(shares_community: Bool, shares_technique: Bool) -> Text {
