@@ -128,7 +128,7 @@ fn safety_label(museum: Museum, picker: Picker, piece: PieceId) {
   }
 
   limit = min(max(months_ahead, picker.length), months.count - picker.first)
-  safe = queuing.longest_safe(museum, picker.booking(piece, limit))
+  safe = queuing.safe_for(museum, picker.booking(piece, limit))
     else return ui.label("must rest", style: Style { color: :red })
   length = safe.span.length()
   ui.label(

@@ -1,4 +1,7 @@
 // Adds a piece's past light to its bookings and its loans.
+//
+// The spec functions give light in hundredths of a lux-hour. Those that take `years` and `last`
+// give it for the period of so many years that ends with the month `last`.
 import time { Date }
 import ./away { Absence }
 import ./catalog { CaseId, PastLight, Piece, PieceId }
@@ -13,8 +16,6 @@ pub spec fn booked_hours(museum: Museum, piece: PieceId, case: CaseId, month: Mo
   museum.schedule.hours_in(month, last_rest(museum.part_months, piece, case, month))
 }
 
-// The light from one booking in the period of so many years that ends with the month `last`. Like
-// the seven functions below, it's in hundredths of a lux-hour.
 pub spec fn booked_light(museum: Museum, booking: Booking, years: Int, last: Int) -> Int {
   case = museum.cases.get(booking.case) else return 0
   range_list(booking.span.first, booking.span.last + 1).sum(month => {
@@ -39,17 +40,21 @@ pub spec fn monthly_light(absence: Absence) -> Int {
   if absence.lighting is some(lighting) { lighting.lux * lighting.hours.units } else { 0 }
 }
 
-pub spec fn away_light(absence: Absence, years: Int, last: Int) -> Int {
+pub spec fn absence_light(absence: Absence, years: Int, last: Int) -> Int {
   range_list(absence.span().first, absence.span().last + 1).sum(month => {
     if in_period(month, years, last) { monthly_light(absence) } else { 0 }
   })
 }
 
-pub spec fn light_away(absences: [Absence], piece: PieceId, years: Int, last: Int) -> Int {
-  absences.sum(absence => if absence.piece == piece { away_light(absence, years, last) } else { 0 })
+pub spec fn light_from_absences(absences: [Absence], piece: PieceId, years: Int, last: Int) -> Int {
+  absences.sum(absence => if absence.piece == piece {
+    absence_light(absence, years, last)
+  } else {
+    0
+  })
 }
 
-pub spec fn light_from(
+pub spec fn light_from_bookings(
   museum: Museum,
   bookings: [Booking],
   piece: PieceId,
@@ -95,9 +100,9 @@ pub spec fn light_from_parts(
 
 pub spec fn all_light(museum: Museum, piece: Piece, years: Int, last: Int) -> Int {
   piece.past.sum(past => past_light(past, years, last))
-    + light_from(museum, museum.bookings, piece.id, years, last)
+    + light_from_bookings(museum, museum.bookings, piece.id, years, last)
     + light_from_parts(museum, museum.part_months.size, piece.id, years, last)
-    + light_away(museum.absences, piece.id, years, last)
+    + light_from_absences(museum.absences, piece.id, years, last)
 }
 
 // Whether this day's hours are among those that `booked_light` adds up.
@@ -147,7 +152,7 @@ pub fn booked_doses(museum: Museum, booking: Booking) -> List<Dose> {
   }
 
   claim every month: Month {
-    has_light(result, month) == booking_lights(museum, booking, month)
+    has_light(result, month) == is_lit_by_booking(museum, booking, month)
   }
 
   claim result.size == booking.span.length()
@@ -208,7 +213,7 @@ pub fn past_doses(past: PastLight, origin: Origin? = none) -> List<Dose> {
     exact_total(result, years, last) == past_light(past, years, last)
   }
 
-  claim every month: Month { has_light(result, month) == past_lights(past, month) }
+  claim every month: Month { has_light(result, month) == is_lit_by_past(past, month) }
   claim result.size == past.span.length()
   claim every at, dose in result {
     dose.month == past.span.first + at and dose.lux == past.lux and dose.hours == past.hours
@@ -223,12 +228,14 @@ pub fn past_doses(past: PastLight, origin: Origin? = none) -> List<Dose> {
 }
 
 // A dark absence has none.
-fn away_doses(absence: Absence) -> List<Dose> {
+fn absence_doses(absence: Absence) -> List<Dose> {
   claim every years: Int, last: Int {
-    exact_total(result, years, last) == away_light(absence, years, last)
+    exact_total(result, years, last) == absence_light(absence, years, last)
   }
 
-  claim every month: Month { has_light(result, month) == absence_lights(absence, month) }
+  claim every month: Month {
+    has_light(result, month) == is_lit_by_absence(absence, month)
+  }
 
   past_doses(absence.light() else return [])
 }
@@ -256,26 +263,26 @@ fn days_name(after: Day?, until: Day) -> Text {
 
 fn day_after(day: Day) -> Date { day.plus_days(1) else panic("a Day is before 2200") }
 
-spec fn past_lights(past: PastLight, month: Month) -> Bool {
+spec fn is_lit_by_past(past: PastLight, month: Month) -> Bool {
   past.span.has(month) and past.lux > 0 and past.hours > 0
 }
 
-pub spec fn absence_lights(absence: Absence, month: Int) -> Bool {
+pub spec fn is_lit_by_absence(absence: Absence, month: Int) -> Bool {
   absence.span().has(month)
     and absence.lighting is some(lighting)
     and lighting.lux > 0
     and lighting.hours > 0
 }
 
-spec fn booking_lights(museum: Museum, booking: Booking, month: Month) -> Bool {
+spec fn is_lit_by_booking(museum: Museum, booking: Booking, month: Month) -> Bool {
   booking.span.has(month)
     and museum.cases.get(booking.case) is some(case)
     and case.lux_in(month) > 0
     and booked_hours(museum, booking.piece, booking.case, month) > 0
 }
 
-// Whether any of the first `count` part months does.
-spec fn parts_light(museum: Museum, count: Int, piece: PieceId, month: Month) -> Bool {
+// Only the first `count` part months are looked at.
+spec fn is_lit_by_parts(museum: Museum, count: Int, piece: PieceId, month: Month) -> Bool {
   any at, part in museum.part_months {
     at < count and part.piece == piece and part.month() == month and part_light(museum, at) > 0
   }
@@ -288,10 +295,10 @@ pub spec fn is_lit(museum: Museum, piece: Piece, month: Month) -> Bool {
 }
 
 spec fn is_lit_with(museum: Museum, piece: Piece, bookings: [Booking], month: Month) -> Bool {
-  piece.past.any(past => past_lights(past, month))
-    or bookings.any(each => each.piece == piece.id and booking_lights(museum, each, month))
-    or parts_light(museum, museum.part_months.size, piece.id, month)
-    or museum.absences.any(each => each.piece == piece.id and absence_lights(each, month))
+  piece.past.any(past => is_lit_by_past(past, month))
+    or bookings.any(each => each.piece == piece.id and is_lit_by_booking(museum, each, month))
+    or is_lit_by_parts(museum, museum.part_months.size, piece.id, month)
+    or museum.absences.any(each => each.piece == piece.id and is_lit_by_absence(each, month))
 }
 
 spec fn has_light(doses: [Dose], month: Month) -> Bool {
@@ -314,8 +321,8 @@ pub fn doses_if_booked(museum: Museum, piece: Piece, bookings: [Booking]) -> Lis
   claim every years: Int, last: Int {
     exact_total(result, years, last)
       == all_light(museum, piece, years, last)
-        - light_from(museum, museum.bookings, piece.id, years, last)
-        + light_from(museum, bookings, piece.id, years, last)
+        - light_from_bookings(museum, museum.bookings, piece.id, years, last)
+        + light_from_bookings(museum, bookings, piece.id, years, last)
   }
 
   claim every month: Month {
@@ -329,7 +336,7 @@ pub fn doses_if_booked(museum: Museum, piece: Piece, bookings: [Booking]) -> Lis
     }
 
     invariant every month: Month {
-      has_light(found, month) == piece.past[..at].any(each => past_lights(each, month))
+      has_light(found, month) == piece.past[..at].any(each => is_lit_by_past(each, month))
     }
 
     found.append(past_doses(past, :past_light(at)))
@@ -344,7 +351,7 @@ pub fn doses_if_booked(museum: Museum, piece: Piece, bookings: [Booking]) -> Lis
 
     invariant every month: Month {
       has_light(found, month)
-        == (has_light(from_past, month) or parts_light(museum, at, piece.id, month))
+        == (has_light(from_past, month) or is_lit_by_parts(museum, at, piece.id, month))
     }
 
     if part.piece == piece.id { found.push(part_dose(museum, at)) }
@@ -355,14 +362,14 @@ pub fn doses_if_booked(museum: Museum, piece: Piece, bookings: [Booking]) -> Lis
     invariant every years: Int, last: Int {
       exact_total(found, years, last)
         == exact_total(unbooked, years, last)
-          + light_from(museum, bookings[..at], piece.id, years, last)
+          + light_from_bookings(museum, bookings[..at], piece.id, years, last)
     }
 
     invariant every month: Month {
       has_light(found, month)
         == (has_light(unbooked, month)
           or bookings[..at].any(
-            each => each.piece == piece.id and booking_lights(museum, each, month)
+            each => each.piece == piece.id and is_lit_by_booking(museum, each, month)
           ))
     }
 
@@ -374,18 +381,18 @@ pub fn doses_if_booked(museum: Museum, piece: Piece, bookings: [Booking]) -> Lis
     invariant every years: Int, last: Int {
       exact_total(found, years, last)
         == exact_total(at_home, years, last)
-          + light_away(museum.absences[..at], piece.id, years, last)
+          + light_from_absences(museum.absences[..at], piece.id, years, last)
     }
 
     invariant every month: Month {
       has_light(found, month)
         == (has_light(at_home, month)
           or museum.absences[..at].any(
-            each => each.piece == piece.id and absence_lights(each, month)
+            each => each.piece == piece.id and is_lit_by_absence(each, month)
           ))
     }
 
-    if absence.piece == piece.id { found.append(away_doses(absence)) }
+    if absence.piece == piece.id { found.append(absence_doses(absence)) }
   }
 
   found
@@ -403,7 +410,7 @@ pub proof fn totals_only_fall_in_the_store(museum: Museum, piece: Piece, month: 
 
   require every part in museum.part_months { part.piece != piece.id or part.month() != month }
   require every absence in museum.absences {
-    absence.piece != piece.id or not absence_lights(absence, month)
+    absence.piece != piece.id or not is_lit_by_absence(absence, month)
   }
 
   spec years = piece.allowance.years
@@ -421,7 +428,7 @@ pub proof fn totals_only_fall_in_the_store(museum: Museum, piece: Piece, month: 
 
   prove every absence in museum.absences {
     absence.piece != piece.id
-      or away_light(absence, years, month) <= away_light(absence, years, month - 1)
+      or absence_light(absence, years, month) <= absence_light(absence, years, month - 1)
   }
 }
 

@@ -3,7 +3,7 @@ part proofs/loans
 
 import ./away { Absence, Lighting }
 import ./catalog { Piece }
-import ./exposure { all_light, away_light }
+import ./exposure { absence_light, all_light }
 import ./light { Lux, in_period }
 import ./months { Month, Span, Today }
 import ./museum { Museum }
@@ -26,7 +26,7 @@ spec fn is_over_at(museum: Museum, absence: Absence, lux: Int, today: Today, las
   piece = museum.pieces.get(absence.piece) else return false
   lighting = absence.lighting else return false
   years = piece.allowance.years
-  other_light = all_light(museum, piece, years, last) - away_light(absence, years, last)
+  other_light = all_light(museum, piece, years, last) - absence_light(absence, years, last)
   count = months_in(absence.span(), years, last)
   coming = months_to_come(absence.span(), years, last, today)
   own_light = max(lux, lighting.lux) * (lighting.hours.units * (count - coming))

@@ -2,7 +2,7 @@
 // that's dated ahead. A loan is any absence with light.
 import ./away { Absence }
 import ./catalog { Piece, PieceId }
-import ./exposure { absence_lights, is_overexposed }
+import ./exposure { is_lit_by_absence, is_overexposed }
 import ./light
 import ./months { Month, Span, Today }
 import ./museum { Booking, Museum }
@@ -22,7 +22,7 @@ pub spec type Stay = booked(Booking) | away(Absence)
 spec fn is_harmful(museum: Museum, stay: Stay, month: Int, today: Today) -> Bool {
   (id, is_exposed) = match stay {
     :booked(booking) => (booking.piece, booking.span.has(month))
-    :away(absence) => (absence.piece, absence_lights(absence, month))
+    :away(absence) => (absence.piece, is_lit_by_absence(absence, month))
   }
 
   today.month <= month
@@ -189,7 +189,7 @@ pub proof fn unmarked_pieces_come_to_no_harm(
     if not has_unbooked_light(museum, piece, last)
         and not museum.bookings.any(booking => booking.piece == piece.id and booking.span.has(last))
         and not museum.absences.any(
-          absence => absence.piece == piece.id and absence_lights(absence, last)
+          absence => absence.piece == piece.id and is_lit_by_absence(absence, last)
         ) {
       exposure.totals_only_fall_in_the_store(museum, piece, last)
     }

@@ -18,7 +18,7 @@ pub data Week { from: Date, hours: [DayHours; 7] }
 pub data SpecialDays { first: Date, last: Date, hours: DayHours, reason: Text }
   where first.day_number() <= last.day_number(), "must not end before it begins"
 
-// The first week also stands for all the time before it, so that no month is left without hours.
+// A Schedule dates the first week 1900-01-01, so that no month is left without hours.
 pub type Weeks = List<Week> where it.size > 0, "must have at least one week"
 
 // A Schedule never changes, so its table of months can't go out of date.
@@ -29,7 +29,7 @@ pub type Schedule {
   by_month: List<MonthHours>,
 } where by_month.size == months.count
   claim is_in_order(@weeks)
-  // So no week that's added can come first, and reach back before its own day.
+  // So no week that's added can come first, and lose its own date.
   claim @weeks[0].from == first_day
   claim every month, hours in @by_month {
     month >= months.count
@@ -48,6 +48,7 @@ pub spec fn open_time_on(weeks: [Week], special_days: [SpecialDays], day: Date) 
     return special.hours.units
   }
 
+  // A file's weeks may all begin later, until they're dated by `from_first_day`.
   earliest = weeks.first() else return 0
   week = weeks.last_where(each => each.from <= day) else earliest
   week.hours[day.weekday() - 1].units

@@ -15,7 +15,7 @@ test "a month's hours follow its real days" {
   expect schedule.hours_through(day("2027-01-08")) == 56
 }
 
-test "new hours begin on their day, and the first hours reach back" {
+test "new hours begin on their day, and the first hours in 1900" {
   schedule = Schedule.new([every_day("2027-04-11", 7.25), every_day("2027-01-01", 10)], [])
   expect schedule.hours_in(month("1999-04")) == 300
   expect schedule.hours_in(month("2027-04")) == 245

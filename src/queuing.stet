@@ -3,7 +3,7 @@
 part proofs/queuing
 
 import ./catalog { Piece }
-import ./exposure { all_light, is_overexposed, light_from }
+import ./exposure { all_light, is_overexposed, light_from_bookings }
 import ./lanes { Push }
 import ./light
 import ./months { Month }
@@ -19,8 +19,8 @@ spec fn light_once_pushed(
 ) -> Int {
   years = piece.allowance.years
   all_light(museum, piece, years, last)
-    - light_from(museum, push.before, piece.id, years, last)
-    + light_from(museum, [stay] + push.after, piece.id, years, last)
+    - light_from_bookings(museum, push.before, piece.id, years, last)
+    + light_from_bookings(museum, [stay] + push.after, piece.id, years, last)
 }
 
 // A stay that would push a booking off the calendar is refused, so it does no harm.
@@ -54,8 +54,8 @@ pub proof fn a_safe_stay_does_no_harm(
   }
 }
 
-// As much of `wanted` as is safe, and is also safe for any shorter time.
-pub fn longest_safe(museum: Museum, wanted: Booking) -> Booking? {
+// As much of `wanted` as is safe to queue, for that long or any shorter time.
+pub fn safe_for(museum: Museum, wanted: Booking) -> Booking? {
   spec first = wanted.span.first
   claim museum.pieces.get(wanted.piece) is some(piece) and match result {
     some(stay) => stay == wanted.through(stay.span.last)
@@ -65,7 +65,7 @@ pub fn longest_safe(museum: Museum, wanted: Booking) -> Booking? {
     none => not may_queue(museum, piece, wanted.through(first))
   }
 
-  unpushed = try stand_ins.longest_safe(museum, wanted)
+  unpushed = try stand_ins.longest_without_pushing(museum, wanted)
   spec queued = museum.piece(wanted.piece)
   prove every last in first..=unpushed.span.last {
     is_safe(museum, queued, wanted.through(last))
@@ -109,9 +109,9 @@ fn is_safe_once_pushed(museum: Museum, stay: Booking) -> Bool {
   var staying = museum.bookings.filter(each => each.piece == stay.piece)
   for at, each in push.before {
     invariant every years: Int, last: Int {
-      light_from(museum, staying, piece.id, years, last)
-        == light_from(museum, museum.bookings, piece.id, years, last)
-          - light_from(museum, push.before[..at], piece.id, years, last)
+      light_from_bookings(museum, staying, piece.id, years, last)
+        == light_from_bookings(museum, museum.bookings, piece.id, years, last)
+          - light_from_bookings(museum, push.before[..at], piece.id, years, last)
     }
 
     if each.piece != stay.piece { continue }

@@ -1,9 +1,9 @@
 // Finds the pieces that can safely take the place of one that must rest.
 import ./catalog { CaseId, Piece, PieceId, fits, is_same_tradition }
 import ./exposure { all_light, booked_light, is_lit }
+import ./light { Dose }
 import ./months { Month, Span }
 import ./museum { Booking, Museum, is_fitting, is_home }
-import ./light { Dose }
 
 // With this booking added, the piece fits the case and isn't anywhere else, and no period from then
 // on has too much light, counting its past, all its other bookings and its loans.
@@ -48,8 +48,8 @@ fn can_hang(museum: Museum, booking: Booking, had: [Dose]) -> Bool {
   light.stays_within(doses, piece.allowance, booking.span.first)
 }
 
-// As much of `wanted` as is safe, from its first month on.
-pub fn longest_safe(museum: Museum, wanted: Booking) -> Booking? {
+// As much of `wanted` as is safe, from its first month on, if no other booking moves.
+pub fn longest_without_pushing(museum: Museum, wanted: Booking) -> Booking? {
   claim museum.pieces.get(wanted.piece) is some(piece) and match result {
     some(booking) => is_safe(museum, piece, booking)
       and booking.case == wanted.case
@@ -119,7 +119,7 @@ fn offer(museum: Museum, gap: Booking, id: PieceId) -> StandIn? {
   last_lit = exposure.last_lit(museum, piece, gap.span.first)
   if last_lit is some(month) and month >= gap.span.first - 1 { return none }
 
-  booking = try longest_safe(museum, Booking { ..gap, piece: id })
+  booking = try longest_without_pushing(museum, Booking { ..gap, piece: id })
   StandIn { booking, shares_community, shares_technique, last_lit }
 }
 

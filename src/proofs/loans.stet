@@ -32,7 +32,7 @@ proof fn spare_light_decides(
 
   count_of_months(span, years, last, today)
   prove months_in(span, years, last) == through - from + 1
-  prove away_light(absence, years, last) == lighting.lux * hours
+  prove absence_light(absence, years, last) == lighting.lux * hours
   prove lighting.hours.units
       * (months_in(span, years, last) - months_to_come(span, years, last, today))
     == hours - coming
@@ -70,7 +70,7 @@ proof fn dimming_later_is_no_worse(
     spec count = months_in(absence.span(), years, last)
     spec to_come = months_to_come(absence.span(), years, last, today)
     spec begun = lighting.hours.units * (count - to_come)
-    prove away_light(absence, years, last) == lighting.lux * (lighting.hours.units * count)
+    prove absence_light(absence, years, last) == lighting.lux * (lighting.hours.units * count)
     prove begun >= 0
   }
 }

@@ -2,7 +2,8 @@
 // since museum would then have to import exposure.
 import ../catalog { PieceId }
 import ../exposure {
-  all_light, booked_hours, booked_light, light_away, light_from, light_from_parts, part_light,
+  all_light, booked_hours, booked_light, light_from_absences, light_from_bookings, light_from_parts,
+  part_light,
 }
 import ../months { Month }
 import ../museum { Booking, Museum, is_apart, is_merged, owner_after }
@@ -78,10 +79,10 @@ proof fn bookings_add_up(merge: Merge, id: PieceId, years: Int, last: Int) {
 
   require merge.is_made(), id != merge.duplicate
 
-  claim light_from(after, after.bookings, id, years, last)
-    == light_from(before, before.bookings, id, years, last)
+  claim light_from_bookings(after, after.bookings, id, years, last)
+    == light_from_bookings(before, before.bookings, id, years, last)
       + if id == merge.kept {
-        light_from(before, before.bookings, merge.duplicate, years, last)
+        light_from_bookings(before, before.bookings, merge.duplicate, years, last)
       } else {
         0
       }
@@ -124,7 +125,11 @@ proof fn absences_add_up(merge: Merge, id: PieceId, years: Int, last: Int) {
 
   require merge.is_made(), id != merge.duplicate
 
-  claim light_away(merge.after.absences, id, years, last)
-    == light_away(absences, id, years, last)
-      + if id == merge.kept { light_away(absences, merge.duplicate, years, last) } else { 0 }
+  claim light_from_absences(merge.after.absences, id, years, last)
+    == light_from_absences(absences, id, years, last)
+      + if id == merge.kept {
+        light_from_absences(absences, merge.duplicate, years, last)
+      } else {
+        0
+      }
 }

@@ -14,8 +14,8 @@ proof fn exchanging_light(
   spec years = piece.allowance.years
   claim all_light(after, piece, years, last)
     == all_light(before, piece, years, last)
-      - light_from(before, removed, piece.id, years, last)
-      + light_from(before, added, piece.id, years, last)
+      - light_from_bookings(before, removed, piece.id, years, last)
+      + light_from_bookings(before, added, piece.id, years, last)
 }
 
 proof fn pushing_others_is_harmless(museum: Museum, piece: Piece, stay: Booking) {
