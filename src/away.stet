@@ -1,12 +1,12 @@
 // The months that a piece spends away: on loan, with the conservator or in retirement.
 import json { Json }
 import time { YearMonth }
-import ./catalog { Name, PastLight, PieceId }
+import ./catalog { Name, PieceId }
 import ./light { Lux }
 import ./months { Month, Span }
 import ./opening { MonthHours }
 
-// The place's brightness, and its open hours in each month.
+// The place's brightness, and its open hours in each month, whatever the museum's own.
 pub data Lighting { lux: Lux, hours: MonthHours }
 
 pub fn is_dark(lighting: Lighting?) -> Bool {
@@ -28,11 +28,8 @@ pub fn Absence.is_dark(self) -> Bool { is_dark(@lighting) }
 
 pub fn Absence.has_hours(self) -> Bool { @lighting is some(known) and known.hours > 0 }
 
-// It counts just as past light does, whatever the museum's own hours. A dark absence has none.
-pub fn Absence.light(self) -> PastLight? {
-  if @is_dark() { return none }
-  lighting = try @lighting
-  PastLight { span: @span(), lux: lighting.lux, hours: lighting.hours, place: @place }
+pub fn Absence.lighting_unless_dark(self) -> Lighting? {
+  if @is_dark() { none } else { @lighting }
 }
 
 pub fn Absence.has_ended(self, this_month: Month) -> Bool { @span().last < this_month }

@@ -5,8 +5,8 @@
 import time { Date }
 import ./away { Absence }
 import ./catalog { CaseId, PastLight, Piece, PieceId }
-import ./light { Dose, Origin, exact_total, in_period }
-import ./months { Day, Month }
+import ./light { Dose, Lux, Origin, exact_total, in_period }
+import ./months { Day, Month, Span }
 import ./museum { Booking, Museum, PartMonth, holds_up, last_rest }
 import ./opening { MonthHours, is_after }
 
@@ -190,6 +190,7 @@ pub fn booked_doses(museum: Museum, booking: Booking) -> List<Dose> {
       lux: case.lux_in(month),
       hours,
       place: if after is some(day) { "{case.name}, from {day_after(day)}" } else { case.name },
+      origin: :booking,
     })
   }
 
@@ -208,23 +209,37 @@ pub proof fn other_part_months_dont_count(
   claim last_rest(some_of, piece, case, month) == last_rest(all, piece, case, month)
 }
 
-pub fn past_doses(past: PastLight, origin: Origin? = none) -> List<Dose> {
+// One dose for each month of the span, all alike.
+fn steady_doses(span: Span, lux: Lux, hours: MonthHours, place: Str, origin: Origin) -> List<Dose> {
+  claim every years: Int, last: Int {
+    exact_total(result, years, last) == range_list(span.first, span.last + 1).sum(month => {
+      if in_period(month, years, last) { lux * hours.units } else { 0 }
+    })
+  }
+
+  claim every month: Month {
+    has_light(result, month) == (span.has(month) and lux > 0 and hours > 0)
+  }
+
+  claim result.size == span.length()
+  claim every at, dose in result {
+    dose.month == span.first + at and dose.lux == lux and dose.hours == hours
+  }
+
+  var doses = List<Dose>()
+  for month in span.first..span.last + 1 { doses.push(Dose { month, lux, hours, place, origin }) }
+  doses
+}
+
+// `at` is the entry's position in its piece's past light.
+fn past_doses(past: PastLight, at: Size) -> List<Dose> {
   claim every years: Int, last: Int {
     exact_total(result, years, last) == past_light(past, years, last)
   }
 
   claim every month: Month { has_light(result, month) == is_lit_by_past(past, month) }
-  claim result.size == past.span.length()
-  claim every at, dose in result {
-    dose.month == past.span.first + at and dose.lux == past.lux and dose.hours == past.hours
-  }
 
-  var doses = List<Dose>()
-  for month in past.span.first..past.span.last + 1 {
-    doses.push(Dose { month, lux: past.lux, hours: past.hours, place: past.place, origin })
-  }
-
-  doses
+  steady_doses(past.span, past.lux, past.hours, past.place, :past_light(at))
 }
 
 // A dark absence has none.
@@ -237,7 +252,8 @@ fn absence_doses(absence: Absence) -> List<Dose> {
     has_light(result, month) == is_lit_by_absence(absence, month)
   }
 
-  past_doses(absence.light() else return [])
+  lighting = absence.lighting_unless_dark() else return []
+  steady_doses(absence.span(), lighting.lux, lighting.hours, absence.place, :absence)
 }
 
 pub fn part_dose(museum: Museum, at: Size) -> Dose {
@@ -339,7 +355,7 @@ pub fn doses_if_booked(museum: Museum, piece: Piece, bookings: [Booking]) -> Lis
       has_light(found, month) == piece.past[..at].any(each => is_lit_by_past(each, month))
     }
 
-    found.append(past_doses(past, :past_light(at)))
+    found.append(past_doses(past, at))
   }
 
   spec from_past = found

@@ -13,14 +13,16 @@ pub type Years = Int where 1 <= it <= months.count / 12
 // A piece may receive this much light in any run of months that's this many years long.
 pub data Allowance { lux_hours: Amount, years: Years }
 
-// A position in the piece's past light, or in the museum's part months.
-pub type Origin = past_light(Size) | part_month(Size)
+// Where a dose comes from. The positions are in the piece's past light, and in the museum's part
+// months.
+pub type Origin = past_light(Size) | part_month(Size) | booking | absence
 
-// One month of light in one place. A piece's light record is a list of these, in any order. Those
-// of bookings and absences have no origin.
-pub data Dose { month: Month, lux: Lux, hours: MonthHours, place: Text, origin: Origin? = none }
+// One month of light in one place. A piece's light record is a list of these, in any order.
+pub data Dose { month: Month, lux: Lux, hours: MonthHours, place: Text, origin: Origin }
 
-pub fn Dose.lux_hours(self) -> LuxHours { LuxHours.units(@lux * @hours.units) }
+pub fn lux_hours(lux: Lux, hours: MonthHours) -> LuxHours { LuxHours.units(lux * hours.units) }
+
+pub fn Dose.lux_hours(self) -> LuxHours { lux_hours(@lux, @hours) }
 
 // Whether `month` is in the period of so many years that ends with the month `last`.
 pub spec fn in_period(month: Int, years: Int, last: Int) -> Bool {

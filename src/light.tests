@@ -1,7 +1,7 @@
 import ./fixtures { month, span }
 
 fn dose(code: Str, lux: Lux, hours: MonthHours) -> Dose {
-  Dose { month: month(code), lux, hours, place: "" }
+  Dose { month: month(code), lux, hours, place: "", origin: :booking }
 }
 
 const yearly = Allowance { lux_hours: 20_000, years: 1 }

@@ -2,9 +2,10 @@
 import ./away { Absence }
 import ./catalog { PastLight, PieceId }
 import ./exposure
-import ./light { Dose, LuxHours }
-import ./months { Month, Today }
+import ./light { Dose, Lux, LuxHours }
+import ./months { Month, Span, Today }
 import ./museum { Booking, Museum }
+import ./opening { MonthHours }
 
 // A piece's past light in one month. Like the amounts below, it's in hundredths of a lux-hour.
 spec fn past_in(entries: [PastLight], month: Month) -> Int {
@@ -103,7 +104,7 @@ fn totals_so_far(museum: Museum, today: Today) -> Map<(PieceId, Month), LuxHours
             + if other == id { past_in(piece.past[..at], month) } else { 0 }
       }
 
-      add_past(edit totals, id, past)
+      add_months(edit totals, id, past.span, past.lux, past.hours)
     }
   }
 
@@ -157,27 +158,34 @@ fn totals_so_far(museum: Museum, today: Today) -> Map<(PieceId, Month), LuxHours
     }
 
     begun = months.span(absence.first, min(absence.span().last, today.month)) else continue
-    lit = absence.light() else continue
-    add_past(edit totals, absence.piece, PastLight { ..lit, span: begun })
+    lighting = absence.lighting_unless_dark() else continue
+    add_months(edit totals, absence.piece, begun, lighting.lux, lighting.hours)
   }
 
   totals
 }
 
-fn add_past(edit totals: Map<(PieceId, Month), LuxHours>, piece: PieceId, past: PastLight) {
+fn add_months(
+  edit totals: Map<(PieceId, Month), LuxHours>,
+  piece: PieceId,
+  span: Span,
+  lux: Lux,
+  hours: MonthHours,
+) {
   claim every id: PieceId, month: Month {
     total_in(totals, id, month)
-      == total_in(old totals, id, month) + if id == piece { past_in([past], month) } else { 0 }
+      == total_in(old totals, id, month)
+        + if id == piece and span.has(month) { lux * hours.units } else { 0 }
   }
 
-  for done, dose in exposure.past_doses(past) {
+  for next in span.first..span.last + 1 {
     invariant every id: PieceId, month: Month {
       total_in(totals, id, month)
         == total_in(old totals, id, month)
-          + if id == piece and month < past.span.first + done { past_in([past], month) } else { 0 }
+          + if id == piece and span.first <= month < next { lux * hours.units } else { 0 }
     }
 
-    totals.get_or_insert((piece, dose.month), 0) += dose.lux_hours()
+    totals.get_or_insert((piece, next), 0) += light.lux_hours(lux, hours)
   }
 }
 

@@ -53,7 +53,7 @@ pub fn show(edit app: App, edit reading: Reading) -> Outcome {
     if lines.get(reading.selected) is some(line) {
       // The column is often too narrow for the days that follow the case's name.
       ui.text(line.dose.place, style: Style { dim: true })
-      if line.dose.origin is some(origin) { removal_key(edit app, piece.id, origin) }
+      removal_key(edit app, piece.id, line.dose.origin)
     }
 
     if ui.is_pressed(:escape, help: "close") { outcome = :closed }
@@ -89,6 +89,7 @@ fn removal_key(edit app: App, id: PieceId, origin: Origin) {
     :part_month(at) => if ui.is_pressed(:char('x'), help: "remove these days") {
       remove_part_month(edit app, at)
     }
+    :booking | :absence => {}
   }
 }
 
