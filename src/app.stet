@@ -7,6 +7,7 @@ import ./marks { Marks, are_all_marks, is_due }
 import ./messages
 import ./months { Month, Span, Today }
 import ./museum { Booking, Museum, Refusal }
+import ./opening { Schedule, SpecialDays, Weeks }
 import ./received
 
 pub data Notice { text: Text = "", is_warning: Bool = false }
@@ -19,6 +20,12 @@ pub data Change {
   month: Month? = none,
   absence: Absence? = none,
   question: Question? = none,
+}
+
+pub fn Change.of_hours(museum: Museum, weeks: Weeks, special_days: [SpecialDays]) -> Change {
+  var changed = museum
+  changed.schedule = Schedule.new(weeks, special_days)
+  Change { museum: changed, done: "The opening hours are changed." }
 }
 
 pub type Question =

@@ -1,9 +1,9 @@
 // The list of absences, and the keys that change them.
 import extra/term_ui as ui
 import extra/tui { Style }
+import ./absence_form
 import ./app { App, Change }
 import ./away { Absence }
-import ./away_form { absence_form }
 import ./exposure
 import ./light
 import ./loans
@@ -45,7 +45,7 @@ pub fn show(edit app: App) {
   ui.separator()
   details(app, absence)
   if ui.is_pressed(:char('e'), help: "edit") {
-    app.dialogs.push(:form(absence_form(app.museum, absence.piece, absence)))
+    app.dialogs.push(:form(absence_form.new(app.museum, absence.piece, absence)))
   }
 
   if ui.is_pressed(:char('x'), help: "remove") {

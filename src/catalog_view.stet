@@ -1,15 +1,17 @@
 // The lists of pieces and of cases.
 import extra/term_ui as ui
 import extra/tui { Style }
+import ./absence_form
 import ./app { App, Change }
-import ./away_form { absence_form }
 import ./brightness_dialog
+import ./case_form
 import ./catalog { Case, Piece, PieceId }
-import ./catalog_forms { case_form, merge_form, piece_form }
 import ./exposure
 import ./light
+import ./merge_form
 import ./months
 import ./museum { Museum }
+import ./piece_form
 import ./record_dialog
 import ./search
 import ./timeline
@@ -70,7 +72,7 @@ pub fn show_pieces(edit app: App, edit list: PieceList) {
     (row, column) => { piece_cell(app, app.museum.piece(list.found[row]), column) },
   )
   if ui.is_pressed(:char('a'), help: "add") {
-    app.dialogs.push(:form(piece_form(app.museum, none)))
+    app.dialogs.push(:form(piece_form.new(app.museum, none)))
   }
 
   piece = copy app.museum.piece(list.found.get(list.selected) else return)
@@ -78,15 +80,15 @@ pub fn show_pieces(edit app: App, edit list: PieceList) {
   ui.label("{piece.size.name()} · may receive {piece.allowance.name()}")
   if ui.is_pressed(:char('r'), help: "light record") { record_dialog.open(edit app, piece.id) }
   if ui.is_pressed(:char('e'), help: "edit") {
-    app.dialogs.push(:form(piece_form(app.museum, piece)))
+    app.dialogs.push(:form(piece_form.new(app.museum, piece)))
   }
 
   if ui.is_pressed(:char('s'), help: "send away") {
-    app.dialogs.push(:form(absence_form(app.museum, piece.id, none)))
+    app.dialogs.push(:form(absence_form.new(app.museum, piece.id, none)))
   }
 
   if ui.is_pressed(:char('m'), help: "merge") {
-    app.dialogs.push(:form(merge_form(app.museum, piece.id)))
+    app.dialogs.push(:form(merge_form.new(app.museum, piece.id)))
   }
 
   if ui.is_pressed(:char('x'), help: "remove") {
@@ -132,14 +134,14 @@ pub fn show_cases(edit app: App) {
     },
   )
   if ui.is_pressed(:char('a'), help: "add") {
-    app.dialogs.push(:form(case_form(app.museum, none, app.today.month)))
+    app.dialogs.push(:form(case_form.new(app.museum, none, app.today.month)))
   }
 
   case = cases.get(app.lane) else return
   ui.separator()
   ui.text(lighting_history(case))
   if ui.is_pressed(:char('e'), help: "edit") {
-    app.dialogs.push(:form(case_form(app.museum, case, app.today.month)))
+    app.dialogs.push(:form(case_form.new(app.museum, case, app.today.month)))
   }
 
   if ui.is_pressed(:char('b'), help: "remove a brightness") {

@@ -2,6 +2,7 @@
 import ./app { App }
 import ./booking_dialog
 import ./brightness_dialog
+import ./form { Form }
 import ./form_dialog
 import ./help_dialog
 import ./record_dialog
@@ -11,7 +12,7 @@ pub type Dialog =
   | stand_ins(stand_in_dialog.Choice)
   | booking(booking_dialog.Picker)
   | brightness(brightness_dialog.Removal)
-  | form(form_dialog.Form)
+  | form(Form)
   | record(record_dialog.Reading)
   | help
 

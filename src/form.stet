@@ -1,7 +1,9 @@
-// The fields of a form, and reading what's typed in them.
+// A form and its fields, and reading what's typed in them. Each form has a module whose name ends
+// in _form, with a `new` that fills it in and a `save` that makes its change.
 import time { Date }
 import unicode
-import ./catalog { Centimeters, Dimensions, Name }
+import ./away { Absence }
+import ./catalog { CaseId, Centimeters, Dimensions, Name, PieceId }
 import ./light { Amount, Lux, LuxHours, Years }
 import ./months { Month }
 import ./opening { DayHours, Hours, MonthHours }
@@ -12,6 +14,22 @@ pub data Field { label: Text, text: Text = "", hint: Text = "" }
 pub data Mistake { label: Text, message: Text }
 
 pub data Fields { all: List<Field> }
+
+// What a form adds or edits.
+pub type Subject =
+  | piece(PieceId)
+  | duplicate(PieceId)
+  | past_light(PieceId)
+  | absence(PieceId, Absence?)
+  | case(CaseId)
+  | week(Size?)
+  | special_days(Size?)
+
+pub data Form { title: Text, subject: Subject, fields: Fields, problem: Text = "" }
+
+pub fn Form.new(title: Str, subject: Subject, take fields: List<Field>) -> Form {
+  Form { title, subject, fields: Fields { all: fields } }
+}
 
 pub fn mistake(label: Str, message: Str) -> Mistake {
   Mistake { label, message: "{label} {message}." }
@@ -43,6 +61,13 @@ pub fn Fields.whole(self, label: Str) -> Int {
 
 fn Fields.centimeters(self, label: Str) -> Centimeters {
   Centimeters.of(@whole(label)) else fail mistake(label, "must be at least 1")
+}
+
+pub fn size_fields(size: Dimensions?, hint: Str) -> List<Field> {
+  [
+    Field { label: "Width", text: size.map(known => "{known.width}") else "", hint },
+    Field { label: "Height", text: size.map(known => "{known.height}") else "", hint },
+  ]
 }
 
 pub fn Fields.dimensions(self) -> Dimensions {

@@ -1,33 +1,18 @@
 // Shows a form, and makes its change when Enter is pressed.
 import extra/term_ui as ui
 import extra/tui { Style }
+import ./absence_form
 import ./app { App, Change }
-import ./away { Absence }
-import ./away_form
-import ./catalog { CaseId, PieceId }
-import ./catalog_forms
+import ./case_form
 import ./dialogs { Outcome }
-import ./form { Field, Fields, Mistake }
-import ./hours_view
+import ./form { Form }
+import ./merge_form
 import ./months { Month }
 import ./museum { Museum }
-import ./record_dialog
-
-// What a form adds or edits.
-pub type Subject =
-  | piece(PieceId)
-  | duplicate(PieceId)
-  | past_light(PieceId)
-  | absence(PieceId, Absence?)
-  | case(CaseId)
-  | week(Size?)
-  | special_days(Size?)
-
-pub type Form { title: Text, subject: Subject, fields: Fields, problem: Text = "" }
-
-pub fn Form.new(title: Str, subject: Subject, take fields: List<Field>) -> Form {
-  Form { title, subject, fields: Fields { all: fields } }
-}
+import ./past_light_form
+import ./piece_form
+import ./special_days_form
+import ./week_form
 
 pub fn show(edit app: App, edit form: Form) -> Outcome {
   var outcome = Outcome.stays_open
@@ -67,12 +52,12 @@ fn submit(edit app: App, edit form: Form) -> Outcome {
 
 fn change(museum: Museum, form: Form, this_month: Month) -> Change {
   match form.subject {
-    :piece(id) => catalog_forms.save_piece(museum, id, form.fields)
-    :duplicate(id) => catalog_forms.merge(museum, id, form.fields)
-    :past_light(id) => record_dialog.save_past(museum, id, form.fields, this_month)
-    :absence(id, before) => away_form.save(museum, id, before, form.fields)
-    :case(id) => catalog_forms.save_case(museum, id, form.fields)
-    :week(position) => hours_view.save_week(museum, position, form.fields)
-    :special_days(position) => hours_view.save_days(museum, position, form.fields)
+    :piece(id) => piece_form.save(museum, id, form.fields)
+    :duplicate(id) => merge_form.save(museum, id, form.fields)
+    :past_light(id) => past_light_form.save(museum, id, form.fields, this_month)
+    :absence(id, before) => absence_form.save(museum, id, before, form.fields)
+    :case(id) => case_form.save(museum, id, form.fields)
+    :week(position) => week_form.save(museum, position, form.fields)
+    :special_days(position) => special_days_form.save(museum, position, form.fields)
   }
 }

@@ -1,16 +1,11 @@
-// The opening hours: their list, and the forms that change it.
+// The list of opening hours, and the keys that change it.
 import extra/term_ui as ui
 import extra/tui { Style }
 import ./app { App, Change }
-import ./form { Field, Fields }
-import ./form_dialog { Form }
 import ./months
-import ./museum { Museum }
-import ./opening { DayHours, Schedule, SpecialDays, Week, Weeks, hours_name }
-
-const weekdays: [Str; 7] = [
-  "Monday", "Tuesday", "Wednesday", "Thursday", "Friday", "Saturday", "Sunday",
-]
+import ./opening { SpecialDays, Week, Weeks, hours_name, weekdays }
+import ./special_days_form
+import ./week_form
 
 // The list has the weeks, and then the special days.
 pub fn show(edit app: App) {
@@ -30,21 +25,24 @@ pub fn show(edit app: App) {
 
   row = app.hours_row
   if ui.is_pressed(:char('a'), help: "add usual hours") {
-    app.dialogs.push(:form(week_form(Week { ..weeks[weeks.size - 1], from: app.today.date }, none)))
+    week = Week { ..weeks[weeks.size - 1], from: app.today.date }
+    app.dialogs.push(:form(week_form.new(week, none)))
   }
 
   if ui.is_pressed(:char('s'), help: "add special days") {
-    today = app.today.date
-    app.dialogs.push(
-      :form(days_form(SpecialDays { first: today, last: today, hours: 0, reason: "" }, none))
-    )
+    days = SpecialDays { first: app.today.date, last: app.today.date, hours: 0, reason: "" }
+    app.dialogs.push(:form(special_days_form.new(days, none)))
   }
 
   if ui.is_pressed(:char('e'), help: "edit") {
     at = row - weeks.size
-    app.dialogs.push(
-      :form(if at < 0 { week_form(weeks[row], row) } else { days_form(special_days[at], at) })
-    )
+    form = if at < 0 {
+      week_form.new(weeks[row], row)
+    } else {
+      special_days_form.new(special_days[at], at)
+    }
+
+    app.dialogs.push(:form(form))
   }
 
   if ui.is_pressed(:char('x'), help: "remove") { remove(edit app, row) }
@@ -80,61 +78,5 @@ fn remove(edit app: App, row: Size) {
   if row < weeks.size { weeks.remove(row) } else { special_days.remove(row - weeks.size) }
   kept = Weeks.of(weeks)
     else return app.warn("The museum needs some usual hours. Press e to edit these.")
-  _ = app.attempt(museum => with_hours(museum, kept, special_days))
-}
-
-fn with_hours(museum: Museum, weeks: Weeks, special_days: [SpecialDays]) -> Change {
-  var changed = museum
-  changed.schedule = Schedule.new(weeks, special_days)
-  Change { museum: changed, done: "The opening hours are changed." }
-}
-
-// `position` is that of the entry that's being edited, or none for a new one.
-fn week_form(week: Week, position: Size?) -> Form {
-  var fields: List<Field> = [
-    Field { label: "From", text: "{week.from}", hint: "the first day of these hours" },
-  ]
-  for day, label in weekdays {
-    fields.push(Field { label, text: hours_name(week.hours[day]), hint: "hours, or 0 if closed" })
-  }
-
-  Form.new("Usual hours", :week(position), fields)
-}
-
-pub fn save_week(museum: Museum, position: Size?, fields: Fields) -> Change {
-  var week = Week { from: fields.date("From"), hours: [0; 7] }
-  for day, label in weekdays { week.hours[day] = fields.day_hours(label) }
-
-  // The first hours can't be moved, so with a later day, they stay and the new ones are added.
-  var weeks: List<Week> = museum.schedule.weeks
-  if position is some(at) and (at > 0 or week.from == weeks[0].from) { weeks.remove(at) }
-  if weeks.any(other => other.from == week.from) {
-    fail form.mistake("From", "is the first day of other usual hours")
-  }
-
-  with_hours(museum, weeks + [week], museum.schedule.special_days)
-}
-
-fn days_form(days: SpecialDays, position: Size?) -> Form {
-  Form.new("Special days", :special_days(position), [
-    Field { label: "First day", text: "{days.first}" },
-    Field { label: "Last day", text: "{days.last}" },
-    Field { label: "Hours", text: hours_name(days.hours), hint: "each day, or 0 if closed" },
-    Field { label: "Reason", text: days.reason },
-  ])
-}
-
-pub fn save_days(museum: Museum, position: Size?, fields: Fields) -> Change {
-  (first, last) = (fields.date("First day"), fields.date("Last day"))
-  if last < first { fail form.mistake("Last day", "can't be before the first") }
-  days = SpecialDays {
-    first,
-    last,
-    hours: fields.day_hours("Hours"),
-    reason: fields.text("Reason"),
-  }
-
-  var special_days = museum.schedule.special_days
-  if position is some(at) { special_days[at] = days } else { special_days.push(days) }
-  with_hours(museum, museum.schedule.weeks, special_days)
+  _ = app.attempt(museum => Change.of_hours(museum, kept, special_days))
 }

@@ -1,5 +1,6 @@
 import ./driver { Driver, clear, down, escape, sample_on_jan_9, start_on_jan_8, up }
 import ./fixtures { booking, day, month, small_museum }
+import ./opening { Schedule }
 import ./saved
 
 test "a closure takes its hours out of the month, and can lift a mark" {

@@ -11,6 +11,10 @@ pub fn hours_name(hours: Hours) -> Text { hours.text().without_trailing_zeros() 
 
 const first_day = Date { year: months.first_year, month: 1, day: 1 }
 
+pub const weekdays: [Str; 7] = [
+  "Monday", "Tuesday", "Wednesday", "Thursday", "Friday", "Saturday", "Sunday",
+]
+
 // The usual hours from Monday to Sunday, from this day until the next Week begins.
 pub data Week { from: Date, hours: [DayHours; 7] }
 

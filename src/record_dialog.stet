@@ -1,15 +1,13 @@
-// Shows a piece's light record, and adds or removes its past light.
+// Shows a piece's light record, with the keys that add or remove its past light.
 import extra/term_ui as ui
 import extra/tui { Style }
 import ./app { App, Change }
-import ./catalog { PastLight, PieceId }
+import ./catalog { PieceId }
 import ./dialogs { Outcome }
-import ./form { Field, Fields }
-import ./form_dialog { Form }
 import ./light { Origin, amount_name }
-import ./months { Month }
-import ./museum { Museum }
+import ./months
 import ./opening
+import ./past_light_form
 import ./record { Line }
 
 pub type Reading { piece: PieceId, selected: Size }
@@ -47,7 +45,7 @@ pub fn show(edit app: App, edit reading: Reading) -> Outcome {
     )
 
     if ui.is_pressed(:char('a'), help: "add past light") {
-      app.dialogs.push(:form(past_form(piece.id)))
+      app.dialogs.push(:form(past_light_form.new(piece.id)))
     }
 
     if lines.get(reading.selected) is some(line) {
@@ -113,32 +111,4 @@ fn remove_past(edit app: App, id: PieceId, at: Size) {
       question: if has_light { :remove_past(id, removed.span) } else { none },
     }
   })
-}
-
-fn past_form(piece: PieceId) -> Form {
-  Form.new("Past light", :past_light(piece), [
-    Field { label: "Place", hint: "an exhibition, a loan, a studio" },
-    Field { label: "First month", hint: "such as 2025-03" },
-    Field { label: "Last month", hint: "blank if it's the same" },
-    Field { label: "Brightness", hint: "lux" },
-    Field { label: "Hours", hint: "in each of those months" },
-  ])
-}
-
-pub fn save_past(museum: Museum, id: PieceId, fields: Fields, this_month: Month) -> Change {
-  last_label = if fields.text("Last month").is_empty() { "First month" } else { "Last month" }
-  span = months.span(fields.month("First month"), fields.month(last_label))
-    else fail form.mistake(last_label, "can't be before the first")
-  if span.last > this_month { fail form.mistake(last_label, "can't be in the future") }
-
-  var piece = copy museum.piece(id), changed = museum
-  piece.past.push(PastLight {
-    span,
-    lux: fields.lux("Brightness"),
-    hours: fields.month_hours("Hours"),
-    place: fields.text("Place"),
-  })
-
-  changed.put_piece(piece)
-  Change { museum: changed, done: "Added the light of {span.name()}." }
 }

@@ -1,7 +1,8 @@
 import ./away { Absence }
+import ./catalog { PastLight }
 import ./driver { down, escape, home, rows_of, sample_on_jan_9, squeezed, start_on_jan_8, up }
 import ./fixtures { booking, day, loan, month, small_museum, span }
-import ./museum { PartMonth }
+import ./museum { Museum, PartMonth }
 
 test "past light joins the record, and brings the mark forward" {
   var user = start_on_jan_8(small_museum([booking(1, 1, "2027-01", "2027-03")]))

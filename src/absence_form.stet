@@ -1,16 +1,15 @@
-// The form for an absence: what it shows, and the change that it makes.
+// The form that adds or edits an absence.
 import ./app { Change }
 import ./away { Absence, Lighting }
 import ./catalog { PieceId }
-import ./form { Field, Fields }
-import ./form_dialog { Form }
+import ./form { Field, Fields, Form }
 import ./messages
 import ./months { Month }
 import ./museum { Museum }
 import ./opening
 
 // With no absence, it's the form for a new one.
-pub fn absence_form(museum: Museum, piece: PieceId, absence: Absence?) -> Form {
+pub fn new(museum: Museum, piece: PieceId, absence: Absence?) -> Form {
   lighting = absence?.lighting
   Form.new("Absence of {museum.label(piece)}", :absence(piece, absence), [
     Field { label: "Place", text: absence?.place else "", hint: "a borrower, a conservator" },
