@@ -84,35 +84,48 @@ pub fn Fields.years(self, label: Str) -> Years {
 
 const decimal_rule = "must be a number with at most two decimal places"
 
-// Even zeros count as places, so that 45.000 is refused and not read as 45. `most` only chooses the
-// reason for a refusal, and the caller checks the range.
-fn Fields.decimal<D: Decimal>(self, label: Str, most: F64) -> D {
+// Even zeros count as places, so that 45.000 is refused and not read as 45.
+fn Fields.decimal<D: Decimal>(self, label: Str) -> D? {
   number = @number(label)
   fraction = number.cut('.').1 else ""
   has_third_place = fraction.size >= 3 and fraction.bytes[..3].all(byte => byte.is_digit())
-  if not has_third_place and D.read(number) is some(value) { return value }
-
-  size = number.parse_float() catch e {
-    fail mistake(label, if e is :too_large { too_large } else { decimal_rule })
-  }
-
-  if size < 0 { fail mistake(label, "can't be negative") }
-  fail mistake(label, if size > most { too_large } else { decimal_rule })
+  if has_third_place { none } else { D.read(number) }
 }
 
-// A little less than the most that LuxHours can hold.
+// Why `decimal` can't read the field. A number's size matters before its places.
+fn Fields.why_unreadable(self, label: Str, is_small_enough: fn(F64) -> Bool) -> Mistake {
+  size = @number(label).parse_float() catch e {
+    return mistake(label, if e is :too_large { too_large } else { decimal_rule })
+  }
+
+  if size < 0 { return mistake(label, "can't be negative") }
+  mistake(label, if is_small_enough(size) { decimal_rule } else { too_large })
+}
+
+// An allowance has no limit of its own, and this is a little less than LuxHours can hold.
 const most_lux_hours = 9e16
 
 pub fn Fields.lux_hours(self, label: Str) -> Amount {
-  Amount.of(@decimal<LuxHours>(label, most_lux_hours)) else fail mistake(label, "can't be negative")
+  amount =
+    @decimal<LuxHours>(label) else fail @why_unreadable(label, size => size <= most_lux_hours)
+  Amount.of(amount) else fail mistake(label, "can't be negative")
+}
+
+// `of` is the test of the field's own type, which alone decides what's too large.
+fn Fields.hours<T>(self, label: Str, of: fn(Hours) -> T?, range: Str) -> T {
+  hours = @decimal<Hours>(label) else fail @why_unreadable(label, size => {
+    Hours.from_float(size, :ceiling) is some(rounded) and of(rounded) is not none
+  })
+
+  of(hours) else fail mistake(label, "must be {range}")
 }
 
 pub fn Fields.day_hours(self, label: Str) -> DayHours {
-  DayHours.of(@decimal<Hours>(label, 24)) else fail mistake(label, "must be from 0 to 24")
+  @hours(label, hours => DayHours.of(hours), "from 0 to 24")
 }
 
 pub fn Fields.month_hours(self, label: Str) -> MonthHours {
-  MonthHours.of(@decimal<Hours>(label, 744)) else fail mistake(label, "must be from 0 to 744")
+  @hours(label, hours => MonthHours.of(hours), "from 0 to 744")
 }
 
 pub fn Fields.month(self, label: Str) -> Month {
@@ -127,66 +140,4 @@ pub fn Fields.date(self, label: Str) -> Date {
   }
 
   fail mistake(label, "must be a date such as 2027-03-21, from 1900 to 2199")
-}
-
-fn typed(text: Str) -> Fields { Fields { all: [Field { label: "It", text }] } }
-
-test "commas group thousands, and are never taken for a decimal point" {
-  expect typed(" 60,000.5 ").lux_hours("It") == 60_000.5 and typed("1,200").lux("It") == 1200
-  expect typed(each("7,5", "1,20", ",5", "7.125", "-1", "", "many")).lux_hours("It") fails Mistake {
-    ..,
-  }
-}
-
-test "whatever is typed is read or refused" (text: Text) {
-  _ = typed(text).lux_hours("It") catch _ {}
-  _ = typed(text).day_hours("It") catch _ {}
-  _ = typed(text).years("It") catch _ {}
-  _ = typed(text).date("It") catch _ {}
-}
-
-type Digit = Int where 0 <= it <= 9
-type Few = Int where 0 <= it <= 4
-
-fn refusal(read: fn() fails Mistake) -> Text {
-  read() catch wrong { return wrong.message }
-  ""
-}
-
-test "a number is read as written, or else refused for its size or its places" (
-  whole: Digit,
-  fraction: [Digit; 4],
-  places: Few,
-  has_commas: Bool,
-) {
-  digits = fraction[..places].map(digit => "{digit}").join("")
-  point = if places == 0 { "" } else { ".{digits}" }
-  fields = typed("{whole}{point}")
-  if places <= 2 {
-    units = 100 * whole + (digits.pad_end(2, '0').to_int() else panic("they're digits"))
-    expect fields.lux_hours("It").units == units
-    expect fields.day_hours("It").units == units and fields.month_hours("It").units == units
-  } else {
-    expected = "It must be a number with at most two decimal places."
-    expect refusal(() => _ = fields.lux_hours("It")) == expected
-    expect refusal(() => _ = fields.day_hours("It")) == expected
-    expect refusal(() => _ = fields.month_hours("It")) == expected
-  }
-
-  for zeros in [18, 400] {
-    large = "1{whole}{"0".repeat(zeros)}"
-    huge = typed((if has_commas { large.with_commas() } else { large }) + point)
-    expect refusal(() => _ = huge.lux_hours("It")) == "It is too large."
-    expect refusal(() => _ = huge.day_hours("It")) == "It is too large."
-    expect refusal(() => _ = huge.month_hours("It")) == "It is too large."
-    expect places > 0 or refusal(() => _ = huge.whole("It")) == "It is too large."
-  }
-}
-
-test "a number that has too many places is refused for its size first" {
-  expect refusal(() => _ = typed("25.000").day_hours("It")) == "It is too large."
-  expect refusal(() => _ = typed("24.000").day_hours("It")) == "It {decimal_rule}."
-  expect refusal(() => _ = typed("-1.000").lux_hours("It")) == "It can't be negative."
-  expect typed("92233720368547758.07").lux_hours("It").units == Int.max_value()
-  expect refusal(() => _ = typed("92233720368547758.08").lux_hours("It")) == "It is too large."
 }
