@@ -5,7 +5,6 @@ import ./absence_form
 import ./app { App, Change }
 import ./away { Absence }
 import ./exposure
-import ./light
 import ./loans
 import ./messages
 import ./months
@@ -84,13 +83,11 @@ fn details(app: App, absence: Absence) {
   ui.text(messages.whereabouts(app.museum, absence), style: Style { bold: true })
   ui.label(lighting_name(absence))
 
-  piece = app.museum.piece(absence.piece)
-  due = app.loan_due(absence)
-  month = due else absence.last else max(absence.first, app.today.month)
-  total = light.total(exposure.doses(app.museum, piece), piece.allowance.years, month)
+  month = app.loan_due(absence) else absence.last else max(absence.first, app.today.month)
+  used = exposure.usage(app.museum, app.museum.piece(absence.piece), month)
   ui.label(
-    "{light.amount_name(total)} of {piece.allowance.name()}, by the end of {months.name(month)}",
-    style: if total > piece.allowance.lux_hours { alarm } else { Style {} },
+    "{used.name()}, by the end of {months.name(month)}",
+    style: if used.is_over() { alarm } else { Style {} },
   )
 }
 

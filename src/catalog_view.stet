@@ -7,14 +7,12 @@ import ./brightness_dialog
 import ./case_form
 import ./catalog { Case, Piece, PieceId }
 import ./exposure
-import ./light
 import ./merge_form
 import ./months
 import ./museum { Museum }
 import ./piece_form
 import ./record_dialog
 import ./search
-import ./timeline
 
 // `found` is kept because searching a large collection is too slow to do for every frame.
 pub type PieceList {
@@ -107,9 +105,9 @@ fn piece_cell(app: App, piece: Piece, column: Size) {
     2 => ui.label(piece.community)
     3 => ui.label(piece.technique)
     else => {
-      total = light.total(exposure.doses(app.museum, piece), piece.allowance.years, app.today.month)
-      style = Style { color: if total > piece.allowance.lux_hours { :red } else { :usual } }
-      ui.label(timeline.share_used(total, piece.allowance), style: style, align: :right)
+      used = exposure.usage(app.museum, piece, app.today.month)
+      style = Style { color: if used.is_over() { :red } else { :usual } }
+      ui.label(used.percentage(), style: style, align: :right)
     }
   }
 }

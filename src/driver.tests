@@ -75,6 +75,5 @@ pub fn Driver.offer_rows(edit self) -> List<Text> {
 
 // A piece's light in the period that ends with this month.
 pub fn Driver.total(self, id: Int, last: Str) -> LuxHours {
-  piece = @app.museum.piece(PieceId(id))
-  light.total(exposure.doses(@app.museum, piece), piece.allowance.years, month(last))
+  exposure.usage(@app.museum, @app.museum.piece(PieceId(id)), month(last)).total
 }

@@ -5,7 +5,7 @@
 import time { Date }
 import ./away { Absence }
 import ./catalog { CaseId, PastLight, Piece, PieceId }
-import ./light { Dose, Lux, Origin, exact_total, in_period }
+import ./light { Dose, Lux, Origin, Usage, exact_total, in_period }
 import ./months { Day, Month, Span }
 import ./museum { Booking, Museum, PartMonth, holds_up, last_rest }
 import ./opening { MonthHours, is_after }
@@ -416,6 +416,14 @@ pub fn doses_if_booked(museum: Museum, piece: Piece, bookings: [Booking]) -> Lis
 
 pub spec fn is_overexposed(museum: Museum, piece: Piece, last: Int) -> Bool {
   all_light(museum, piece, piece.allowance.years, last) > piece.allowance.lux_hours.units
+}
+
+// How much of its allowance the piece has used by the end of this month.
+pub fn usage(museum: Museum, piece: Piece, last: Month) -> Usage {
+  claim result.total.units == all_light(museum, piece, piece.allowance.years, last)
+  claim result.is_over() == is_overexposed(museum, piece, last)
+
+  light.usage(doses(museum, piece), piece.allowance, last)
 }
 
 pub proof fn totals_only_fall_in_the_store(museum: Museum, piece: Piece, month: Int) {

@@ -5,7 +5,6 @@ import ./app { App, Change }
 import ./booking_dialog
 import ./exposure
 import ./lanes
-import ./light
 import ./messages
 import ./months { Month }
 import ./museum { Booking }
@@ -105,9 +104,9 @@ fn details(app: App) {
 
 fn booking_details(app: App, booking: Booking) {
   piece = app.museum.piece(booking.piece)
-  total = light.total(exposure.doses(app.museum, piece), piece.allowance.years, app.month)
+  used = exposure.usage(app.museum, piece, app.month)
   ui.label(messages.description(app.museum, piece.id), style: Style { bold: true })
-  ui.label("{light.amount_name(total)} of {piece.allowance.name()}, by the end of this month")
+  ui.label("{used.name()}, by the end of this month")
 
   booked = "Booked {booking.span.name()}."
   due = app.due(booking) else return ui.label(booked)

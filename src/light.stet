@@ -55,10 +55,17 @@ pub fn total(doses: [Dose], years: Years, last: Month) -> LuxHours {
   sum
 }
 
-pub fn is_over(doses: [Dose], allowance: Allowance, last: Month) -> Bool {
-  claim result == exceeds(doses, allowance, last)
+// The light in one period, and the allowance that it counts against.
+pub data Usage { total: LuxHours, allowance: Allowance }
 
-  total(doses, allowance.years, last) > allowance.lux_hours
+pub fn Usage.is_over(self) -> Bool { @total > @allowance.lux_hours }
+
+// For the allowance's period that ends with the month `last`.
+pub fn usage(doses: [Dose], allowance: Allowance, last: Month) -> Usage {
+  claim result.total.units == exact_total(doses, allowance.years, last)
+  claim result.allowance == allowance and result.is_over() == exceeds(doses, allowance, last)
+
+  Usage { total: total(doses, allowance.years, last), allowance }
 }
 
 // The first month of `span` that ends a period with too much light.
@@ -71,7 +78,7 @@ pub fn first_month_over(doses: [Dose], allowance: Allowance, span: Span) -> Mont
   }
 
   for month in span.first..=span.last {
-    if is_over(doses, allowance, month) { return month }
+    if usage(doses, allowance, month).is_over() { return month }
   }
 
   none
@@ -156,4 +163,14 @@ pub fn amount_name(amount: LuxHours) -> Text {
 
 pub fn Allowance.name(self) -> Text {
   "{amount_name(@lux_hours)} lux-hours in {@years.with_noun("year", "years")}"
+}
+
+pub fn Usage.name(self) -> Text { "{amount_name(@total)} of {@allowance.name()}" }
+
+// It's rounded up, so that it's above 100% exactly when the piece is over its allowance.
+pub fn Usage.percentage(self) -> Text {
+  if @total == 0 { return "0%" }
+  if @allowance.lux_hours == 0 { return "over" }
+  percent = (@total.units * 100).ceil_div(@allowance.lux_hours.units)
+  if percent < 1000 { "{percent}%" } else { "over" }
 }

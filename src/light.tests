@@ -30,5 +30,14 @@ test "a later period counts against staying within, and one that's over and done
   expect stays_within([], Allowance { lux_hours: 0, years: 300 }, 0)
 }
 
+fn share_used(total: LuxHours, lux_hours: Amount) -> Text {
+  Usage { total, allowance: Allowance { lux_hours, years: 1 } }.percentage()
+}
+
+test "a share is above 100% only when it's over" {
+  expect share_used(1000, 1000) == "100%" and share_used(1000.01, 1000) == "101%"
+  expect share_used(10_000, 1000) == "over" and share_used(0.01, 0) == "over"
+}
+
 expect amount_name(1_010_412.5) == "1,010,412.5" and amount_name(100) == "100"
 expect yearly.name() == "20,000 lux-hours in 1 year"

@@ -135,8 +135,7 @@ pub fn over_without_booking(museum: Museum, today: Today) -> (PieceId, Month)? {
 
   for part in museum.part_months {
     if part.month() <= today.month { continue }
-    piece = museum.piece(part.piece)
-    if light.is_over(exposure.doses(museum, piece), piece.allowance, part.month()) {
+    if exposure.usage(museum, museum.piece(part.piece), part.month()).is_over() {
       return (part.piece, part.month())
     }
   }

@@ -28,12 +28,12 @@ pub fn lines(museum: Museum, piece: Piece, this_month: Month) -> List<Line> {
 
   doses = exposure.doses(museum, piece)
   doses.sorted_by(dose => dose.month).map(dose => {
-    total = light.total(doses, piece.allowance.years, dose.month)
+    used = light.usage(doses, piece.allowance, dose.month)
     Line {
       dose,
       status: status(dose.month, this_month),
-      total,
-      is_over: total > piece.allowance.lux_hours,
+      total: used.total,
+      is_over: used.is_over(),
     }
   })
 }

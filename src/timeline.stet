@@ -5,7 +5,7 @@ import extra/tui { Color, Frame, Style }
 import ./app { App }
 import ./catalog { Case, Piece }
 import ./exposure
-import ./light { Allowance, LuxHours }
+import ./light
 import ./months { Month, Span }
 import ./museum { Booking }
 
@@ -126,9 +126,9 @@ fn draw_shares(
   piece = app.museum.piece(booking.piece)
   doses = exposure.doses(app.museum, piece)
   for month in visible.first..=visible.last {
-    total = light.total(doses, piece.allowance.years, month)
-    style = if total > piece.allowance.lux_hours { alarm } else { muted }
-    text = "{if app.due(booking) == month { "▼" } else { "" }}{share_used(total, piece.allowance)}"
+    used = light.usage(doses, piece.allowance, month)
+    style = if used.is_over() { alarm } else { muted }
+    text = "{if app.due(booking) == month { "▼" } else { "" }}{used.percentage()}"
     frame.put(
       column + (month - visible.first) * month_width,
       row,
@@ -140,19 +140,4 @@ fn draw_shares(
       },
     )
   }
-}
-
-// It's rounded up, so that it's above 100% exactly when the piece is over its allowance.
-pub fn share_used(total: LuxHours, allowance: Allowance) -> Text {
-  if total == 0 { return "0%" }
-  if allowance.lux_hours == 0 { return "over" }
-  percent = (total.units * 100).ceil_div(allowance.lux_hours.units)
-  if percent < 1000 { "{percent}%" } else { "over" }
-}
-
-test "a share is above 100% only when it's over" {
-  allowance = Allowance { lux_hours: 1000, years: 1 }
-  expect share_used(1000, allowance) == "100%" and share_used(1000.01, allowance) == "101%"
-  expect share_used(10_000, allowance) == "over"
-  expect share_used(0.01, Allowance { lux_hours: 0, years: 1 }) == "over"
 }
