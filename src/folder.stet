@@ -1,5 +1,6 @@
-// The folder in which a museum is kept.
-import file_changes
+// The folder in which a museum is kept, and the rule for saving there: nothing is written while
+// museum.json holds somebody else's work.
+import file_changes { Snapshot }
 import io
 import ./catalog { PieceId }
 import ./months { Today }
@@ -22,6 +23,8 @@ pub type Seen {
   held: Frozen<List<u8>>? = none,
   // What it has tried to save since. A save that fails may still have replaced the file.
   tried: Frozen<List<u8>>? = none,
+  // How many changes the window had made by its last save that succeeded.
+  revision: Int = 0,
 }
 
 pub fn Seen.new() -> Seen { Seen {} }
@@ -32,44 +35,61 @@ fn Seen.may_replace(self, found: List<u8>?) -> Bool {
   (@held is some(held) and held.value == bytes) or (@tried is some(tried) and tried.value == bytes)
 }
 
+// Whether a file that may be replaced already has this revision. After a failed save, it may have
+// either of two.
+fn Seen.is_up_to_date(self, found: List<u8>?, revision: Int) -> Bool {
+  found is not none and @tried is none and @revision == revision
+}
+
 pub data ChangedElsewhere {}
 
 pub ChangedElsewhere is Shown {
   fn text(self) -> LogLine { "museum.json was changed outside this window" }
 }
 
+fn museum_file(folder: Path) -> Path { "{folder}/museum.json" }
+
 // Returns none only if no museum has been saved here.
 pub fn load(folder: Path, edit seen: Seen) -> Museum? {
   claim if succeeds and result is none { io.read failed io.Error { reason: :missing, .. } }
 
-  bytes = io.read("{folder}/museum.json") catch io.Error { reason: :missing, .. } { return none }
+  bytes = io.read(museum_file(folder)) catch io.Error { reason: :missing, .. } { return none }
   museum = saved.decode(bytes)
   seen = Seen { held: Frozen.of(bytes) }
   museum
 }
 
-// Whether the file is still as this window read it, or as its last save left it.
-pub fn is_intact(folder: Path, seen: Seen) -> Bool {
-  found = file_changes.snapshot("{folder}/museum.json")
-  seen.tried is none and found.bytes is not none and seen.may_replace(found.bytes)
+// Returns museum.json as it is now, or fails if it has somebody else's work.
+fn check_unchanged(folder: Path, seen: Seen) -> Snapshot {
+  claim if succeeds { seen.may_replace(result.bytes) }
+
+  found = file_changes.snapshot(museum_file(folder))
+  if not seen.may_replace(found.bytes) { fail ChangedElsewhere {} }
+  found
 }
 
-pub fn save(folder: Path, edit seen: Seen, museum: Museum) {
-  claim before file_changes.Snapshot.replace_if_unchanged(replaced, _, _) {
+// Saves the museum, unless the file has it already. `revision` counts the changes that the window
+// has made to it. A file that was changed elsewhere is a failure even if there's nothing to save.
+pub fn save(folder: Path, edit seen: Seen, museum: Museum, revision: Int) {
+  claim before Snapshot.replace_if_unchanged(replaced, _, _) {
     (old seen).may_replace(replaced.bytes)
   }
 
-  claim never uses files except [files.read, file_changes.Snapshot.replace_if_unchanged]
+  // A change only counts as saved once a save has succeeded.
+  claim seen.revision == (old seen).revision or Snapshot.replace_if_unchanged returned _
+  claim never uses files except [files.read, Snapshot.replace_if_unchanged]
 
-  path: Path = "{folder}/museum.json"
-  found = file_changes.snapshot(path)
-  if not seen.may_replace(found.bytes) { fail ChangedElsewhere {} }
+  found = check_unchanged(folder, seen)
+  if seen.is_up_to_date(found.bytes, revision) { return }
+
+  // The file may hold what an earlier save tried, which is about to be forgotten. If this save
+  // fails too, those bytes must still count as the window's own.
   if found.bytes is some(bytes) { seen.held = Frozen.of(copy bytes) }
 
   encoded = Frozen.of(saved.encode(museum).into_bytes())
   seen.tried = encoded
-  found.replace_if_unchanged(path, encoded.value)
-  seen = Seen { held: encoded }
+  found.replace_if_unchanged(museum_file(folder), encoded.value)
+  seen = Seen { held: encoded, revision }
 }
 
 // Whether there's any file that `write_reports` could replace or delete.
@@ -81,9 +101,7 @@ pub fn has_reports(folder: Path) -> Bool {
 
 // Brings changeovers.csv and the folder light-records up to date.
 pub fn write_reports(folder: Path, seen: Seen, museum: Museum, today: Today) {
-  found = file_changes.snapshot("{folder}/museum.json")
-  if not seen.may_replace(found.bytes) { fail ChangedElsewhere {} }
-
+  _ = check_unchanged(folder, seen)
   write_report("{folder}/changeovers.csv", reports.changeovers(museum, today))
 
   records: Path = "{folder}/light-records"

@@ -59,10 +59,10 @@ test "a power cut during a save leaves the old museum or the new one" {
   (before, after) = (small_museum(), small_museum([booking(1, 1, "2027-01", "2027-03")]))
   io.make_folders("plan")
   var seen = Seen.new()
-  save("plan", edit seen, before)
+  save("plan", edit seen, before, 0)
   Disk.power_loss_after = each(0..10)
   var is_saved = true
-  save("plan", edit seen, after) catch _ { is_saved = false }
+  save("plan", edit seen, after, 1) catch _ { is_saved = false }
   Disk.restart(each(0..5))
   found = load("plan", edit seen)
   expect found == after or (found == before and not is_saved)
@@ -72,7 +72,7 @@ test "a file that can't be opened isn't taken for a missing one" {
   io.make_folders("plan")
   var seen = Seen.new()
   expect load("plan", edit seen) is none
-  save("plan", edit seen, small_museum())
+  save("plan", edit seen, small_museum(), 0)
   Fs.denied = ["plan/museum.json"]
   expect load("plan", edit seen) fails io.Error { reason: :denied, .. }
 }
@@ -82,24 +82,40 @@ fn booked_until(last: Str) -> Museum { small_museum([booking(1, 1, "2027-01", la
 test "what a failed save leaves in the file isn't taken for somebody else's work" {
   io.make_folders("plan")
   var seen = Seen.new()
-  save("plan", edit seen, small_museum())
-  for last in ["2027-01", "2027-02"] {
+  save("plan", edit seen, small_museum(), 0)
+  for at, last in ["2027-01", "2027-02"] {
     Fs.failing_changes = [each(0..10)]
-    save("plan", edit seen, booked_until(last)) catch io.Error(_) {}
+    save("plan", edit seen, booked_until(last), at + 1) catch io.Error(_) {}
   }
 
   Fs.failing_changes = []
-  save("plan", edit seen, booked_until("2027-03"))
-  expect is_intact("plan", seen) and load("plan", edit seen) == booked_until("2027-03")
+  save("plan", edit seen, booked_until("2027-03"), 3)
+  expect seen.is_up_to_date(check_unchanged("plan", seen).bytes, 3)
+  expect load("plan", edit seen) == booked_until("2027-03")
+}
+
+test "a revision that's saved already is only written again if the file is missing" {
+  io.make_folders("plan")
+  var seen = Seen.new()
+  save("plan", edit seen, small_museum(), 0)
+
+  // Any write would fail.
+  Fs.failing_changes = [0]
+  save("plan", edit seen, small_museum(), 0)
+  Fs.failing_changes = []
+
+  io.remove("plan/museum.json")
+  save("plan", edit seen, small_museum(), 0)
+  expect load("plan", edit seen) == small_museum()
 }
 
 test "of the windows that save at once, only one does, and its work is kept" {
   io.make_folders("plan")
   var seen = Seen.new()
-  if each(true, false) { save("plan", edit seen, small_museum()) }
+  if each(true, false) { save("plan", edit seen, small_museum(), 0) }
   winners = simulate(() => tasks.map(["2027-01", "2027-02", "2027-03"], last => {
     var own = copy seen
-    save("plan", edit own, booked_until(last)) catch _ { return none }
+    save("plan", edit own, booked_until(last), 1) catch _ { return none }
     some(booked_until(last))
   })).filter_map(winner => winner)
 

@@ -27,7 +27,7 @@ Options is cli.Cli { folder as "FOLDER" }
 
 // The folder is locked before it's read, and nothing is saved over a file that couldn't be read.
 claim before folder.load(_, _) { folder.claim_for_this_run returned _ }
-claim before folder.save(_, _, _) { folder.load returned _ }
+claim before folder.save(_, _, _, _) { folder.load returned _ }
 
 claim never uses files except [
   files.read,
@@ -42,8 +42,7 @@ const retry_interval = 2s
 
 type Failure { message: LogLine }
 
-// `saved_revision` is the revision of the museum that the folder holds.
-type State { app: App, saved_revision: Int, seen: Seen }
+type State { app: App, seen: Seen }
 
 fn today_in(local: Zone) -> Today? { Today.of(local.to_local(Clock.now()).date) }
 
@@ -78,27 +77,18 @@ fn load_or_create(path: Path, edit seen: Seen, wants_sample: Bool, today: Today)
     Museum.new(Schedule.usual())
   }
 
-  folder.save(path, edit seen, created) catch e {
+  folder.save(path, edit seen, created, revision: 0) catch e {
     fail Failure { message: "can't save the museum: {e}" }
   }
 
   created
 }
 
-fn save_changes(path: Path, edit state: State) {
-  // A change only counts as saved once a save has succeeded.
-  claim state.saved_revision == (old state).saved_revision or folder.save returned _
-
-  if state.saved_revision != state.app.revision or not folder.is_intact(path, state.seen) {
-    folder.save(path, edit state.seen, state.app.museum)
-    state.saved_revision = state.app.revision
-  }
-
-  state.app.save_problem = none
-}
-
 fn save_or_warn(path: Path, edit state: State) {
-  save_changes(path, edit state) catch e { state.app.save_problem = "{e}" }
+  state.app.save_problem = none
+  folder.save(path, edit state.seen, state.app.museum, state.app.revision) catch e {
+    state.app.save_problem = "{e}"
+  }
 }
 
 fn autosave(path: Path, edit state: State) {
@@ -151,7 +141,7 @@ fn run(options: Options) -> ui.Ending {
 
   var seen = Seen.new()
   app = App.new(load_or_create(path, edit seen, options.sample, today), today)
-  var state = State { saved_revision: app.revision, app, seen }
+  var state = State { app, seen }
   ending = run_on_screen(path, edit state, local) catch e {
     save_before_leaving(path, edit state)
     fail Failure { message: "can't use the terminal: {e}" }
@@ -166,7 +156,7 @@ fn run(options: Options) -> ui.Ending {
 }
 
 fn save_before_leaving(path: Path, edit state: State) {
-  save_changes(path, edit state) catch e {
+  folder.save(path, edit state.seen, state.app.museum, state.app.revision) catch e {
     Console.print(saved.encode(state.app.museum))
     fail Failure { message: "can't save museum.json, so it's printed above: {e}" }
   }
