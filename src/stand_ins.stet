@@ -1,8 +1,8 @@
 // Finds the pieces that can safely take the place of one that must rest.
-import ./catalog { CaseId, Piece, PieceId, fits, is_same_tradition }
+import ./catalog { Piece, PieceId, fits, is_same_tradition }
 import ./exposure { all_light, booked_light, is_lit }
 import ./light { Dose }
-import ./months { Month, Span }
+import ./months { Month }
 import ./museum { Booking, Museum, is_fitting, is_home }
 
 // With this booking added, the piece fits the case and isn't anywhere else, and no period from then
