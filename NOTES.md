@@ -26,8 +26,8 @@ SPEC.md and README.md give the rest.
 - Months run from 1900 to 2199, brightness is whole lux up to 200,000, and hours and lux-hours have up to two decimal places. A form refuses more digits after the point, even zeros, as in 45.000. A number that's too large is refused for that, whatever its places.
 
 ### Brightness and hours
-- Every brightness that's entered with a month is kept and shown in the case's history, even one that changes nothing. A second entry for the same month replaces the first, as does the one that's listed later in a hand-edited file.
-- The form for editing a case opens with Brightness blank. Left so, it changes no brightness, and From is ignored. A case's first brightness can't be removed, and is corrected by leaving From blank.
+- Every brightness that's entered with a month is kept and shown in the case's history, even one that changes nothing. A second entry for the same month replaces the first. A hand-edited file may list them in any order, and of two for one month, the one that's listed later counts.
+- The form for editing a case opens with Brightness blank. Left so, it changes no brightness, and From is ignored. Any brightness that has a month can be removed, but a case's first can only be corrected, by leaving From blank.
 - A new museum is open 8 hours a day and closed on Mondays. Special days replace the usual hours, and where they overlap, the one added later counts.
 - The first usual hours are always dated 1900-01-01, whatever a saved file says, and so are the next if the first are removed. Saving them with a later From adds hours from that day, and with From left alone corrects them, for the past too. Editing any other hours' From moves that entry.
 
@@ -62,7 +62,7 @@ SPEC.md and README.md give the rest.
 - The Away screen lists absences by first month and then piece number. Those whose last month is over come after the rest, in the same order.
 
 ### Merges
-- The two names needn't match. The duplicate's past light follows the kept piece's, and neighboring bookings aren't joined.
+- The two names needn't match. The duplicate's stays keep their cases, places and dates, and the kept piece keeps its own number, name, community, technique, size and allowance. The duplicate's past light follows the kept piece's, and neighboring bookings aren't joined.
 - A merge asks just one question, with both pieces' numbers, as in "#15 Huipil". It's one change, for saving and for undo.
 - A merge is refused in its form, before the question, for a blank, a number that no piece has or the duplicate's own. So is one that would leave the kept piece with a booking or an absence that would be refused by itself, and a clash names both entries' places and dates. In the month of one entry's rest, the other's later stays must already count from after that day, as its stand-in's does, even if the days in question had no light.
 
