@@ -92,8 +92,6 @@ fn steps(doses: [Dose], years: Years, span: Span) -> List<LuxHours> {
 
   var found = List.filled(span.last - span.first, LuxHours.units(0))
   for done, dose in doses {
-    invariant found.size == span.last - span.first
-
     // A dose only changes the total as it enters the period, and as it leaves.
     invariant every at, step in found { step.units == rise(doses[..done], years, span.first + at) }
 
